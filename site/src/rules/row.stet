@@ -1,0 +1,78 @@
+// A line of spots, kept as runs of equal ones, since most of a row is alike.
+import ./spot { Spot, unseen }
+
+// Every row is as long as the fan's radius, and has one spot for each tenth of a millimeter.
+pub const row_length = 920
+
+// The positions from `from` up to `to`, which isn't included.
+pub data Span { from: Int, to: Int }
+
+pub fn Span.has(self, x: Int) -> Bool { @from <= x < @to }
+pub fn Span.is_empty(self) -> Bool { @to <= @from }
+
+pub data Run { from: Int, to: Int, spot: Spot }
+
+pub type Row { pub readonly runs: List<Run> }
+  claim end_of(@runs) == row_length and is_unbroken(@runs)
+
+pub fn Row.new() -> Row {
+  claim every x in 0..row_length { result.at(x) == unseen }
+
+  Row { runs: [Run { from: 0, to: row_length, spot: unseen }] }
+}
+
+pub fn Row.at(self, x: Int) -> Spot { spot_in(@runs, x) }
+
+// The row with `change` made to each spot in the span.
+pub fn Row.changed(self, span: Span, change: pure fn(Spot) -> Spot) -> Row {
+  claim every x in 0..row_length {
+    result.at(x) == if span.has(x) { change(@at(x)) } else { @at(x) }
+  }
+
+  var runs = List<Run>()
+  for i, run in @runs {
+    invariant end_of(runs) == end_of(@runs[..i]) and is_unbroken(runs)
+    invariant every x in 0..end_of(runs) {
+      spot_in(runs, x) == if span.has(x) { change(@at(x)) } else { @at(x) }
+    }
+
+    prove every x in run.from..run.to { @at(x) == run.spot }
+    extend(edit runs, min(run.to, span.from), run.spot)
+    if end_of(runs) < min(run.to, span.to) {
+      extend(edit runs, min(run.to, span.to), change(run.spot))
+    }
+
+    extend(edit runs, run.to, run.spot)
+  }
+
+  Row { runs }
+}
+
+// Adds copies of a spot until the runs reach `to`.
+fn extend(edit runs: List<Run>, to: Int, spot: Spot) {
+  proved require is_unbroken(runs)
+  claim is_unbroken(runs) and end_of(runs) == max(end_of(old runs), to)
+  claim every x in 0..end_of(runs) {
+    spot_in(runs, x) == if x < end_of(old runs) { spot_in(old runs, x) } else { spot }
+  }
+
+  from = end_of(runs)
+  if to <= from { return }
+  if runs.size > 0 and runs[runs.size - 1].spot == spot {
+    runs[runs.size - 1].to = to
+  } else {
+    runs.push(Run { from, to, spot })
+  }
+}
+
+fn end_of(runs: [Run]) -> Int { runs.last()?.to else 0 }
+
+fn spot_in(runs: [Run], x: Int) -> Spot { runs.first_where(run => x < run.to)?.spot else unseen }
+
+// Each run starts where the one before it ends.
+spec fn is_unbroken(runs: [Run]) -> Bool {
+  (every i, run in runs { 0 <= run.from < run.to and run.from == end_of(runs[..i]) })
+    and (every later in 0..runs.size {
+      every i in 0..later { runs[i].to <= runs[later].from }
+    })
+}

@@ -1,0 +1,79 @@
+// What one speck of paper holds. Each seat has a layer of its own, so neither can lose its ink to
+// the other.
+import ./ink { Ink }
+import ./seat { Seat }
+
+// A seat that can't see the spot has nowhere to put ink on it.
+pub type Layer = hidden | bare | inked(Ink)
+
+// `bring_forward` is the only way to put one seat's ink over the other's.
+pub type Touch = paint(ink: Ink, avoids_shared: Bool) | erase | bring_forward
+
+// `front` is the seat whose ink is printed if both have some here.
+pub data Spot { left: Layer, right: Layer, front: Seat = :left }
+
+pub const unseen = Spot { left: :hidden, right: :hidden }
+
+pub fn Spot.layer(self, seat: Seat) -> Layer {
+  if seat == :left { @left } else { @right }
+}
+
+pub fn Spot.is_seen_from(self, seat: Seat) -> Bool { @layer(seat) != :hidden }
+pub fn Spot.is_shared(self) -> Bool { @left != :hidden and @right != :hidden }
+pub fn Spot.has_ink_of(self, seat: Seat) -> Bool { @layer(seat) is :inked(_) }
+
+pub fn Spot.shows_ink_of(self, seat: Seat) -> Bool {
+  @has_ink_of(seat) and (@front == seat or not @has_ink_of(seat.other()))
+}
+
+// Whether this seat has ink here that the other's covers.
+pub fn Spot.covers_ink_of(self, seat: Seat) -> Bool {
+  @has_ink_of(seat) and not @shows_ink_of(seat)
+}
+
+pub fn Spot.printed_ink(self) -> Ink? {
+  claim (result is none) == (@left is not :inked(_) and @right is not :inked(_))
+  claim every seat: Seat, ink: Ink {
+    if @shows_ink_of(seat) and @layer(seat) == :inked(ink) { result == ink }
+  }
+
+  if @layer(@front) is :inked(ink) { return ink }
+  if @layer(@front.other()) is :inked(ink) { ink } else { none }
+}
+
+pub fn Spot.with_layer(self, seat: Seat, layer: Layer) -> Spot {
+  if seat == :left { Spot { ..self, left: layer } } else { Spot { ..self, right: layer } }
+}
+
+pub fn Spot.after(self, seat: Seat, touch: Touch) -> Spot {
+  // A spot that's hidden from a seat stays hidden, and so stays free of its ink.
+  claim result.is_seen_from(seat) == @is_seen_from(seat)
+
+  // The other seat's ink is never changed, and is only covered on request.
+  claim result.layer(seat.other()) == @layer(seat.other())
+  claim if @shows_ink_of(seat.other()) and touch != :bring_forward {
+    result.printed_ink() == @printed_ink()
+  }
+
+  // Each touch does its job.
+  claim match touch {
+    :paint(ink, avoids_shared) => if @is_seen_from(seat) and not (avoids_shared and @is_shared()) {
+      result.layer(seat) == :inked(ink)
+    } else {
+      result == self
+    }
+    :erase => not result.has_ink_of(seat)
+    :bring_forward => result.layer(seat) == @layer(seat) and not result.covers_ink_of(seat)
+  }
+
+  if not @is_seen_from(seat) { return self }
+  match touch {
+    :paint(_, true) if @is_shared() => self
+    :paint(ink, _) => {
+      front = if @shows_ink_of(seat.other()) { seat.other() } else { seat }
+      Spot { ..@with_layer(seat, :inked(ink)), front }
+    }
+    :erase => @with_layer(seat, :bare)
+    :bring_forward => if @covers_ink_of(seat) { Spot { ..self, front: seat } } else { self }
+  }
+}

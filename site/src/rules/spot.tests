@@ -1,0 +1,31 @@
+const shared = Spot { left: :bare, right: :bare }
+
+fn Spot.painted(self, seat: Seat, ink: Ink) -> Spot { @after(seat, :paint(ink, false)) }
+
+test "the ink that was there first is printed, until the other is brought forward" (first: Seat) {
+  spot = shared.painted(first, :gold).painted(first.other(), :teal)
+  expect spot.printed_ink() == :gold
+  expect spot.covers_ink_of(first.other()) and not spot.covers_ink_of(first)
+
+  swapped = spot.after(first.other(), :bring_forward)
+  expect swapped.printed_ink() == :teal
+  expect swapped.covers_ink_of(first)
+}
+
+test "a seat paints over its own ink, whether that's in front or behind" (first: Seat) {
+  spot = shared.painted(first, :gold).painted(first.other(), :teal)
+  expect spot.painted(first, :berry).printed_ink() == :berry
+  expect spot.painted(first.other(), :berry).printed_ink() == :gold
+}
+
+test "erasing uncovers the other seat's ink, which then stays in front" (first: Seat) {
+  spot = shared.painted(first, :gold).painted(first.other(), :teal).after(first, :erase)
+  expect spot.printed_ink() == :teal
+  expect spot.painted(first, :gold).printed_ink() == :teal
+}
+
+test "paint that avoids shared paper only lands where one seat looks" {
+  expect shared.after(:left, :paint(:gold, true)) == shared
+  expect Spot { left: :bare, right: :hidden }.after(:left, :paint(:gold, true)).printed_ink()
+    == :gold
+}
