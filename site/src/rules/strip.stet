@@ -1,0 +1,95 @@
+// The paper of one face. Ink only ever reaches paper through `Strip.touch`.
+import ./region { Region }
+import ./row { Row, Span, row_length }
+import ./seat { Seat }
+import ./spot { Spot, Touch }
+
+// What a seat sees of a face. `front` is the face's outline, or none if it has its back to the
+// seat. Each of the `shadows` is the part that's behind one of the other faces.
+pub data Sight { front: Region?, shadows: List<Region> }
+
+pub spec fn Sight.sees(self, x: Int, y: Int) -> Bool {
+  @front is some(front) and front.has(x, y) and not @shadows.any(shadow => shadow.has(x, y))
+}
+
+// The rows run along the ridge, and row 0 is next to it.
+pub type Strip { left: Frozen<Sight>, right: Frozen<Sight>, pub readonly rows: List<Frozen<Row>> }
+  // A seat's ink is only ever on the printed side of a face, where no other face is in the way.
+  // That's because a spot can only hold ink from a seat that it's seen from.
+  claim every y, row in @rows { matches_sights(row.value, y, @left.value, @right.value) }
+
+spec fn matches_sights(row: Row, y: Int, left: Sight, right: Sight) -> Bool {
+  every x in 0..row_length {
+    row.at(x).is_seen_from(:left) == left.sees(x, y)
+      and row.at(x).is_seen_from(:right) == right.sees(x, y)
+  }
+}
+
+pub fn Strip.new(row_count: Size, left: Sight, right: Sight) -> Strip {
+  claim result.left.value == left and result.right.value == right and result.rows.size == row_count
+
+  var rows = List<Frozen<Row>>()
+  for y in 0..row_count {
+    invariant rows.size == y and every i, row in rows { matches_sights(row.value, i, left, right) }
+
+    rows.push(Frozen.of(blank_row(y, left, right)))
+  }
+
+  Strip { left: Frozen.of(left), right: Frozen.of(right), rows }
+}
+
+fn blank_row(y: Int, left: Sight, right: Sight) -> Row {
+  claim matches_sights(result, y, left, right)
+
+  revealed(revealed(Row(), y, :left, left), y, :right, right)
+}
+
+// Gives a seat a bare layer wherever it sees the row.
+fn revealed(before: Row, y: Int, seat: Seat, sight: Sight) -> Row {
+  proved require every x in 0..row_length { before.at(x).layer(seat) == :hidden }
+  claim every x in 0..row_length {
+    result.at(x) == before.at(x).with_layer(seat, if sight.sees(x, y) { :bare } else { :hidden })
+  }
+
+  front = sight.front else return before
+  var row = before.changed(front.span(y), spot => spot.with_layer(seat, :bare))
+  for i, shadow in sight.shadows {
+    invariant every x in 0..row_length {
+      is_seen = front.has(x, y) and not sight.shadows[..i].any(other => other.has(x, y))
+      row.at(x) == before.at(x).with_layer(seat, if is_seen { :bare } else { :hidden })
+    }
+
+    span = shadow.span(y)
+    if not span.is_empty() {
+      row = row.changed(span, spot => spot.with_layer(seat, :hidden))
+    }
+  }
+
+  row
+}
+
+pub fn Strip.at(self, x: Int, y: Int) -> Spot { @rows[y].value.at(x) }
+
+// A part of row `y` that's behind a mark, as the mark's seat sees it.
+pub data Cover { y: Int, span: Span }
+
+pub spec fn is_covered(covers: [Cover], x: Int, y: Int) -> Bool {
+  covers.any(cover => cover.y == y and cover.span.has(x))
+}
+
+pub fn Strip.touch(edit self, seat: Seat, touch: Touch, covers: [Cover]) {
+  claim @rows.size == old @rows.size
+  claim every y in 0..@rows.size, x in 0..row_length {
+    @at(x, y)
+      == if is_covered(covers, x, y) {
+        (old self).at(x, y).after(seat, touch)
+      } else {
+        (old self).at(x, y)
+      }
+  }
+
+  for cover in covers {
+    row = @rows[cover.y].value.changed(cover.span, spot => spot.after(seat, touch))
+    @rows[cover.y] = Frozen.of(row)
+  }
+}
