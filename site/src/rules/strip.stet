@@ -93,3 +93,7 @@ pub fn Strip.touch(edit self, seat: Seat, touch: Touch, covers: [Cover]) {
     @rows[cover.y] = Frozen.of(row)
   }
 }
+
+pub fn Strip.count(self, is_included: pure fn(Spot) -> Bool) -> Int {
+  @rows.sum(row => row.runs.sum(run => if is_included(run.spot) { run.to - run.from } else { 0 }))
+}

@@ -1,0 +1,90 @@
+// The whole piece of paper, with both pictures on it.
+import ./blot { Blot, covers_of }
+import ./fan { Fan }
+import ./row { Span, row_length }
+import ./seat { Seat }
+import ./setup { Setup }
+import ./sight { sight_of }
+import ./spot { Spot, Touch }
+import ./strip { Cover, Strip }
+
+// There's a strip for each of the fan's faces.
+pub type Sheet {
+  pub readonly setup: Setup,
+  pub readonly fan: Fan,
+  pub readonly strips: List<Strip>,
+}
+
+pub fn Sheet.new(setup: Setup) -> Sheet {
+  fan = setup.fan()
+  row_count =
+    (fan.outline.map(corner => corner.y).max() else 0.0).ceil().to_int_clamped(0, row_length)
+  strips = List.filled_by(fan.faces.size, i => {
+    left = sight_of(fan, i, setup.viewpoint(:left))
+    right = sight_of(fan, i, setup.viewpoint(:right))
+    Strip(row_count, left, right)
+  })
+
+  Sheet { setup, fan, strips }
+}
+
+// Touches the paper that a seat sees behind the blots.
+pub fn Sheet.draw(edit self, seat: Seat, touch: Touch, blots: [Blot]) {
+  claim @strips.size == old @strips.size
+  claim every i, strip in @strips { respects_other_seat((old @strips)[i], strip, seat, touch) }
+
+  spec before = @strips
+  viewpoint = @setup.viewpoint(seat)
+  for i in 0..@strips.size {
+    invariant @strips.size == before.size
+    invariant every later in i..before.size { identical(@strips[later], before[later]) }
+    invariant every done in 0..i {
+      respects_other_seat(before[done], @strips[done], seat, touch)
+    }
+
+    face = @fan.faces[i]
+    if not viewpoint.sees_front_of(face) { continue }
+    covers = covers_of(blots, viewpoint.projection(face), @strips[i].rows.size)
+    @strips[i].touch(seat, touch, covers)
+  }
+}
+
+// The other seat keeps all of its ink. Unless this seat asks to come forward, every spot that was
+// printed in that ink still is.
+spec fn respects_other_seat(before: Strip, after: Strip, seat: Seat, touch: Touch) -> Bool {
+  after.rows.size == before.rows.size and every y in 0..before.rows.size, x in 0..row_length {
+    (was, now) = (before.at(x, y), after.at(x, y))
+    may_cover = touch == :bring_forward or not was.shows_ink_of(seat.other())
+    now.layer(seat.other()) == was.layer(seat.other())
+      and (may_cover or now.printed_ink() == was.printed_ink())
+  }
+}
+
+// Puts a seat's ink in front wherever both seats have some.
+pub fn Sheet.bring_forward(edit self, seat: Seat) {
+  for edit strip in @strips {
+    covers =
+      List.filled_by(strip.rows.size, y => Cover { y, span: Span { from: 0, to: row_length } })
+    strip.touch(seat, :bring_forward, covers)
+  }
+}
+
+// Some of the paper. Its faces are numbered from 1 at the left, as they are on the printed sheet.
+pub data Extent { spot_count: Int = 0, faces: List<Int> = [] }
+
+// The paper that both seats see.
+pub fn Sheet.shared(self) -> Extent { @extent_of(spot => spot.is_shared()) }
+
+// The paper where this seat's ink is under the other's.
+pub fn Sheet.covered(self, seat: Seat) -> Extent { @extent_of(spot => spot.covers_ink_of(seat)) }
+
+fn Sheet.extent_of(self, is_included: pure fn(Spot) -> Bool) -> Extent {
+  var extent = Extent {}
+  for i, strip in @strips {
+    count = strip.count(is_included)
+    extent.spot_count += count
+    if count > 0 { extent.faces.push(i + 1) }
+  }
+
+  extent
+}

@@ -1,0 +1,92 @@
+import math { pi }
+import random
+import ./geometry { Point, polar }
+import ./helpers { first_hit, is_first_seen, margin, picture_of }
+
+const gold = Touch.paint(:gold, false)
+const teal = Touch.paint(:teal, false)
+
+fn everything() -> List<Blot> { [Blot.line(Point {}, Point {}, 4000.0)] }
+
+fn distance_to_line(point: Point, from: Point, to: Point) -> F64 {
+  share = ((point - from).dot(to - from) / (to - from).dot(to - from)).clamp(0.0, 1.0)
+  (from + (to - from) * share - point).length()
+}
+
+test "a stroke lands on the first face behind it, and nowhere else" (
+  setup: Setup,
+  seat: Seat,
+  seed: u32,
+) {
+  set_time_limit(120s)
+  var rng = random.new(seed), sheet = Sheet(setup)
+  (from, to) = (polar(900.0 * rng.float(), -rng.float()), polar(900.0 * rng.float(), rng.float()))
+  sheet.draw(seat, gold, [Blot.line(from, to, 200.0)])
+
+  degrees = seat.side * F64(setup.seat_angle)
+  for _ in 0..200 {
+    face = rng.below(sheet.strips.size)
+    (x, y) = (rng.below(920), rng.below(sheet.strips[face].rows.size))
+    middle = Point { x: F64(x) + 0.5, y: F64(y) + 0.5 }
+    distance = distance_to_line(picture_of(sheet.fan, degrees, face, middle), from, to)
+
+    // The brush is a polygon, which is up to 0.5 narrower than a circle, and the edges of shadows
+    // are rounded by less than 0.02.
+    if 99.4 < distance < 100.1 { continue }
+    spot = sheet.strips[face].at(x, y)
+    expect not spot.has_ink_of(seat.other())
+    expect [0.0, -0.02, 0.02].any(nudge => {
+      is_seen = is_first_seen(sheet.fan, degrees, face, middle + Point { y: nudge })
+      spot.has_ink_of(seat) == (distance < 100.0 and is_seen)
+    })
+  }
+}
+
+// Faces 13 and 14 are the two sides of the ridge at the top of a fan with 13 pleats.
+test "the two pictures take turns across the middle of the sheet" {
+  var sheet = Sheet(Setup { pleats: 13 })
+  sheet.draw(:left, gold, everything())
+  sheet.draw(:right, teal, everything())
+  expect [10, 11, 12, 13, 14, 15].map(
+    i => sheet.strips[i].at(600, 5).printed_ink()?.name else "none"
+  ) == ["gold", "teal", "gold", "teal", "gold", "teal"]
+
+  // The bottom of each valley is hidden from both seats.
+  expect [10, 11, 12, 13, 14, 15].all(i => sheet.strips[i].at(600, 120).printed_ink() is none)
+}
+
+test "the shared faces are those whose ridge both seats can see" (setup: Setup) {
+  set_time_limit(120s)
+  sheet = Sheet(setup)
+  shared = sheet.shared().faces
+  for i, face in sheet.fan.faces {
+    seats = [-F64(setup.seat_angle), F64(setup.seat_angle)]
+    if seats.all(degrees => is_first_seen(sheet.fan, degrees, i, Point { x: 600.5, y: 0.5 })) {
+      expect shared.has(i + 1)
+    }
+
+    if face.normal.x.abs() * seats[1].to_radians().tan() > face.normal.z {
+      expect not shared.has(i + 1)
+    }
+
+    expect shared.has(i + 1) == shared.has(2 * setup.pleats - i)
+  }
+}
+
+test "the later stroke goes under the earlier one, and that's reported until it's dealt with" {
+  var sheet = Sheet(Setup {})
+  sheet.draw(:left, gold, everything())
+  expect sheet.covered(:left) == Extent {} and sheet.covered(:right) == Extent {}
+
+  sheet.draw(:right, teal, everything())
+  expect sheet.shared().spot_count > 0
+  expect sheet.covered(:right) == sheet.shared() and sheet.covered(:left) == Extent {}
+
+  sheet.bring_forward(:right)
+  expect sheet.covered(:left) == sheet.shared() and sheet.covered(:right) == Extent {}
+
+  sheet.draw(:right, :erase, everything())
+  expect sheet.covered(:left) == Extent {}
+  expect sheet.extent_of(spot => spot.printed_ink() == :gold)
+    == sheet.extent_of(spot => spot.is_seen_from(:left))
+}
