@@ -8,7 +8,7 @@ import ./strip { Cover }
 import ./viewpoint { Projection }
 
 // No corner is farther than `reach` from `center`.
-pub type Blot { corners: List<Point>, center: Point, reach: F64 }
+pub type Blot { pub readonly corners: List<Point>, center: Point, reach: F64 }
 
 pub fn Blot.new(take corners: List<Point>) -> Blot {
   var center = Point {}, reach = 0.0

@@ -1,0 +1,95 @@
+// A mark is one gesture in one seat's view. It's kept as it was drawn, so that it can be carried
+// onto the paper again when the fan or the seats change.
+import json { Json }
+import ./blot { Blot }
+import ./feather
+import ./geometry { Point, polar }
+import ./ink { Ink }
+import ./lettering { Stencil }
+import ./seat { Seat }
+import ./setup { Setup }
+import ./spot { Touch }
+import ./viewpoint { Viewpoint }
+
+// A tool that leaves no trail is a stamp, which goes where the gesture ends.
+pub table Tool | label: Str | leaves_trail: Bool {
+  brush        | "Brush"    | true
+  feather      | "Feather"  | false
+  name         | "Name"     | false
+  eraser       | "Eraser"   | true
+}
+
+pub type Scale = Int where 1 <= it <= 10
+
+// A point of the fan's middle plane. A mark therefore stays in its place when a seat moves.
+pub type Place = (i16, i16)
+pub type Trail = List<Place> where it.size > 0
+
+pub fn place_of(point: Point) -> Place { (rounded(point.x), rounded(point.y)) }
+
+fn rounded(length: F64) -> i16 {
+  i16(length.round().to_int_clamped(i16.min_value(), i16.max_value()))
+}
+
+pub fn point_of(place: Place) -> Point { Point { x: F64(place.0), y: F64(place.1) } }
+
+// A brush that `repeats` makes the same mark all round the fan.
+pub data Brush {
+  tool: Tool = :brush,
+  ink: Ink = :gold,
+  scale: Scale = 4,
+  repeats: Bool = false,
+  avoids_shared: Bool = false,
+}
+
+pub data Mark { seat: Seat, brush: Brush, trail: Trail }
+
+Tool is Json
+Brush is Json
+Mark is Json
+
+const repeat_degrees = 18.0
+
+pub fn Brush.line_width(self) -> F64 { 4.0 + 4.0 * F64(@scale) + F64(@scale * @scale) }
+
+// One color of a mark, or what an eraser takes away.
+pub data Coat { touch: Touch, blots: List<Blot> }
+
+// What the mark looks like from its seat, from the bottom coat up.
+pub fn Mark.coats(self, setup: Setup, name: Stencil) -> List<Coat> {
+  viewpoint = setup.viewpoint(@seat)
+  end = point_of(@trail[@trail.size - 1])
+  match @brush.tool {
+    :brush => [@coat(@brush.ink, @lines(viewpoint))]
+    :eraser => [Coat { touch: :erase, blots: @lines(viewpoint) }]
+    :name => [@coat(@brush.ink, name.arched(end.length(), @brush.scale, setup))]
+    :feather => {
+      eyes = @turns().map(turn => turned(end, turn))
+      feather.parts(eyes, @brush.scale, @brush.ink, viewpoint)
+        .map(((ink, blots)) => @coat(ink, blots))
+    }
+  }
+}
+
+fn Mark.coat(self, ink: Ink, take blots: List<Blot>) -> Coat {
+  Coat { touch: :paint(ink, @brush.avoids_shared), blots }
+}
+
+fn Mark.lines(self, viewpoint: Viewpoint) -> List<Blot> {
+  @turns().flat_map(turn => {
+    points = @trail.map(place => viewpoint.from_plane(turned(point_of(place), turn)))
+    List.filled_by(
+      points.size,
+      i => Blot.line(points[max(i - 1, 0)], points[i], @brush.line_width()),
+    )
+  })
+}
+
+// The angles at which the mark is made, in radians. The copies go right round the hub, and those
+// that miss the fan leave nothing.
+fn Mark.turns(self) -> List<F64> {
+  if not @brush.repeats { return [0.0] }
+  List.filled_by(20, i => (F64(i) * repeat_degrees).to_radians())
+}
+
+fn turned(point: Point, turn: F64) -> Point { polar(point.length(), point.angle() + turn) }

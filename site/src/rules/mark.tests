@@ -1,0 +1,40 @@
+import ./helpers { first_hit }
+import ./sheet { Sheet }
+
+fn sheet_with(mark: Mark) -> Sheet {
+  var sheet = Sheet(Setup {})
+  for coat in mark.coats(Setup {}, Stencil {}) { sheet.draw(mark.seat, coat.touch, coat.blots) }
+  sheet
+}
+
+// The ink that a seat at 45 degrees sees in line with a point of the fan's plane.
+fn seen(sheet: Sheet, seat: Seat, distance: F64, degrees: F64) -> Ink? {
+  point = polar(distance, degrees.to_radians())
+  hit = try first_hit(sheet.fan, seat.side * 45.0, Point { x: point.x / 2.0.sqrt(), y: point.y })
+  sheet.strips[hit.face].at(hit.point.x.to_int_clamped(), hit.point.y.to_int_clamped())
+    .printed_ink()
+}
+
+test "a line is as wide as its brush, and only its own seat sees it at the top" (seat: Seat) {
+  sheet = sheet_with(Mark { seat, brush: Brush { scale: 4 }, trail: [(-100, 600), (100, 600)] })
+  expect [580.0, 584.0, 616.0, 620.0].map(distance => seen(sheet, seat, distance, 0.0) == :gold)
+    == [false, true, true, false]
+  expect seen(sheet, seat.other(), 600.0, 0.0) is none
+}
+
+test "a repeating dot comes every 18 degrees" {
+  sheet = sheet_with(Mark { seat: :left, brush: Brush { repeats: true }, trail: [(0, 600)] })
+  for degrees in [-72.0, -54.0, -36.0, -18.0, 0.0, 18.0, 36.0, 54.0] {
+    expect seen(sheet, :left, 600.0, degrees) == :gold
+    expect seen(sheet, :left, 600.0, degrees + 9.0) is none
+  }
+}
+
+test "a feather's eye is where the gesture ended, on a quill from the hub" {
+  brush = Brush { tool: :feather, ink: :emerald, scale: 6 }
+  sheet = sheet_with(Mark { seat: :right, brush, trail: [(300, 400), (0, 700)] })
+  expect [400.0, 680.0, 720.0, 745.0, 768.0, 790.0].map(
+    distance => seen(sheet, :right, distance, 0.0)?.name else ""
+  ) == ["gold", "midnight", "sky", "copper", "gold", "emerald"]
+  expect seen(sheet, :right, 500.0, 36.9) is none
+}
