@@ -1,0 +1,92 @@
+// All that the host has decided. It's what is saved, and each guest's sheet is made from it.
+import json { Json }
+import ./ink { Ink }
+import ./lettering { Stencil }
+import ./mark { Mark }
+import ./seat { Seat }
+import ./setup { Setup }
+import ./sheet { Sheet }
+import ./spot { Spot }
+
+pub type Step = mark(Mark) | bring_forward(Seat)
+
+pub fn Step.seat(self) -> Seat {
+  match self {
+    :mark(mark) => mark.seat
+    :bring_forward(seat) => seat
+  }
+}
+
+pub fn Step.is_name(self) -> Bool { self is :mark(mark) and mark.brush.tool == :name }
+
+pub fn Step.apply(self, edit sheet: Sheet, name: Stencil) {
+  match self {
+    :mark(mark) => for coat in mark.coats(sheet.setup, name) {
+      sheet.draw(mark.seat, coat.touch, coat.blots)
+    }
+    :bring_forward(seat) => sheet.bring_forward(seat)
+  }
+}
+
+// The color behind each picture.
+pub data Backdrops { left: Ink = :white, right: Ink = :white }
+
+pub fn Backdrops.of(self, seat: Seat) -> Ink {
+  if seat == :left { @left } else { @right }
+}
+
+pub fn Backdrops.set(edit self, seat: Seat, ink: Ink) {
+  if seat == :left { @left = ink } else { @right = ink }
+}
+
+// The color that's printed on a spot, or none for bare paper. Where both seats see the spot, its
+// backdrop is that of the seat that the face leans toward.
+pub fn Backdrops.color_of(self, spot: Spot, leans_toward: Seat) -> Ink? {
+  // A backdrop never hides a stroke, and is left off the paper that its seat can't see.
+  claim if spot.printed_ink() is some(ink) { result == ink }
+  claim (result is none) == (spot.left == :hidden and spot.right == :hidden)
+  claim every seat: Seat {
+    if spot.layer(seat) == :bare and spot.layer(seat.other()) == :hidden { result == @of(seat) }
+  }
+
+  if spot.printed_ink() is some(ink) { return ink }
+  if spot.is_seen_from(leans_toward) { return @of(leans_toward) }
+  if spot.is_seen_from(leans_toward.other()) { @of(leans_toward.other()) } else { none }
+}
+
+pub data Design {
+  setup: Setup = Setup {},
+  backdrops: Backdrops = Backdrops {},
+  steps: List<Frozen<Step>> = [],
+}
+
+Step is Json
+Backdrops is Json
+Design is Json
+
+pub fn Design.sheet(self, name: Stencil) -> Sheet {
+  var sheet = Sheet(@setup)
+  for step in @steps { step.value.apply(edit sheet, name) }
+  sheet
+}
+
+pub fn Design.has_name(self) -> Bool { @steps.any(step => step.value.is_name()) }
+
+pub fn Design.is_blank(self, seat: Seat) -> Bool {
+  @backdrops.of(seat) == :white and not @steps.any(step => step.value.seat() == seat)
+}
+
+pub fn Design.clear(edit self, seat: Seat) {
+  claim @is_blank(seat) and @setup == old @setup
+
+  // The other picture is left alone.
+  claim @steps == (old @steps).filter(step => step.value.seat() == seat.other())
+  claim @backdrops.of(seat.other()) == (old @backdrops).of(seat.other())
+
+  @steps.retain(step => step.value.seat() != seat)
+  @backdrops.set(seat, :white)
+}
+
+pub fn Design.remove_name(edit self, seat: Seat) {
+  @steps.retain(step => step.value.seat() != seat or not step.value.is_name())
+}

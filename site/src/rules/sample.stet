@@ -1,0 +1,35 @@
+// The peacock that the page opens with: a name from the left, and feathers from the right.
+import ./design { Backdrops, Design, Step }
+import ./geometry { polar }
+import ./mark { Brush, Mark, Place, place_of }
+import ./seat { Seat }
+
+pub fn sample() -> Design {
+  marks = [
+    feathers(760.0, 9.0, Brush { ink: :emerald, scale: 6 }),
+    feathers(570.0, 0.0, Brush { ink: :teal, scale: 4 }),
+    feathers(400.0, 9.0, Brush { ink: :emerald, scale: 2 }),
+    mark(:left, Brush { ink: :copper, scale: 1, avoids_shared: true }, arc(800.0)),
+    mark(:left, Brush { ink: :copper, scale: 1, avoids_shared: true }, arc(390.0)),
+    mark(:left, Brush { ink: :teal, scale: 3, repeats: true, avoids_shared: true }, [
+      at(845.0, 0.0),
+    ]),
+    mark(:left, Brush { tool: :name, ink: :berry, scale: 8 }, [at(600.0, 0.0)]),
+  ]
+
+  Design {
+    backdrops: Backdrops { left: :blush, right: :midnight },
+    steps: marks.map(each => Frozen.of(Step.mark(each))),
+  }
+}
+
+fn feathers(distance: F64, degrees: F64, brush: Brush) -> Mark {
+  stamp = Brush { ..brush, tool: :feather, repeats: true, avoids_shared: true }
+  mark(:right, stamp, [at(distance, degrees)])
+}
+
+fn mark(seat: Seat, brush: Brush, trail: [Place]) -> Mark { Mark { seat, brush, trail } }
+
+fn arc(distance: F64) -> List<Place> { List.filled_by(49, i => at(distance, 2.0 * F64(i - 24))) }
+
+fn at(distance: F64, degrees: F64) -> Place { place_of(polar(distance, degrees.to_radians())) }
