@@ -11,33 +11,41 @@ pub data Bar { left: F64, right: F64, bottom: F64, top: F64 }
 // The shape of a line of text. Its origin is in the middle, and its unit is the font's size.
 pub data Stencil { width: F64 = 0.0, height: F64 = 0.0, bars: List<Bar> = [] }
 
-// The name, centered on the top of the fan and as near to `distance` from the hub as will fit. It
-// looks the same from either seat. A long name is made smaller.
-pub fn Stencil.arched(self, distance: F64, scale: Scale, setup: Setup) -> List<Blot> {
+// The arch's radius, as a multiple of its height above the hub.
+const flatness = 1.15
+
+// Where a stencil goes in a picture. `height` is its middle's, and `size` is the font's.
+data Arch { height: F64, size: F64 }
+
+fn Arch.place(self, x: F64, y: F64) -> Point {
+  bend = @height * flatness
+  polar(bend + y * @size, x * @size / bend) + Point { y: @height - bend }
+}
+
+// The name, centered on the top of the fan and as near to `height` above the hub as there's room
+// for. It looks the same from either seat. A long name is made smaller until it fits.
+pub fn Stencil.arched(self, height: F64, scale: Scale, setup: Setup) -> List<Blot> {
   if @bars.is_empty() { return [] }
-  viewpoint = setup.viewpoint(:left)
-  (inner, outer) = (hole_radius + 30.0, valley_length(setup.pleats) - 30.0)
-  wanted_size = min(100.0 + 22.0 * F64(scale), 0.9 * (outer - inner) / @height)
-  room = wanted_size * @height / 2.0
-  arch = distance.clamp(inner + room, outer - room)
+  size = 100.0 + 22.0 * F64(scale)
+  var arch = Arch { height: height.clamp(400.0 + size / 4.0, 740.0 - size / 2.0), size }
+  while not @fits(arch, setup) { arch.size *= 0.98 }
 
-  // The letters are widened by about as much as the slanting view narrows them.
-  widening = 0.9 / viewpoint.rightward.x
-  widest_angle = (0.68 * F64(setup.spread)).to_radians()
-  size = min(wanted_size, widest_angle * arch / (@width * widening))
+  @bars.map(bar => Blot([
+    arch.place(bar.left, bar.bottom),
+    arch.place(bar.right, bar.bottom),
+    arch.place(bar.right, bar.top),
+    arch.place(bar.left, bar.top),
+  ]))
+}
 
-  @bars.map(bar => {
-    corners = [
-      (bar.left, bar.bottom),
-      (bar.right, bar.bottom),
-      (bar.right, bar.top),
-      (bar.left, bar.top),
-    ]
-    Blot(
-      corners.map(
-        ((x, y)) => viewpoint.from_plane(polar(arch + y * size, x * size * widening / arch))
-      )
-    )
+// The name keeps clear of the fan's outer pleats, since both seats usually see those.
+fn Stencil.fits(self, arch: Arch, setup: Setup) -> Bool {
+  (x, y) = (@width / 2.0, @height / 2.0)
+  extremes = [arch.place(0.0, -y), arch.place(0.0, y), arch.place(x, -y), arch.place(x, y)]
+  x * arch.size < arch.height and extremes.all(corner => {
+    point = setup.viewpoint(:left).to_plane(corner)
+    hole_radius + 30.0 < point.length() < 0.93 * valley_length(setup.pleats)
+      and point.angle().to_degrees() < 0.33 * F64(setup.spread)
   })
 }
 

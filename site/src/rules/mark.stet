@@ -62,7 +62,7 @@ pub fn Mark.coats(self, setup: Setup, name: Stencil) -> List<Coat> {
   match @brush.tool {
     :brush => [@coat(@brush.ink, @lines(viewpoint))]
     :eraser => [Coat { touch: :erase, blots: @lines(viewpoint) }]
-    :name => [@coat(@brush.ink, name.arched(end.length(), @brush.scale, setup))]
+    :name => [@coat(@brush.ink, name.arched(end.y, @brush.scale, setup))]
     :feather => {
       eyes = @turns().map(turn => turned(end, turn))
       feather.parts(eyes, @brush.scale, @brush.ink, viewpoint)

@@ -24,7 +24,7 @@ pub fn sample() -> Design {
 }
 
 fn feathers(distance: F64, degrees: F64, brush: Brush) -> Mark {
-  stamp = Brush { ..brush, tool: :feather, repeats: true, avoids_shared: true }
+  stamp = Brush { ..brush, tool: :feather, repeats: true }
   mark(:right, stamp, [at(distance, degrees)])
 }
 

@@ -1,4 +1,3 @@
-import math { pi }
 import random
 import ./geometry { Point, polar }
 import ./helpers { first_hit, is_first_seen, margin, picture_of }

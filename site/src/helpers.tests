@@ -1,0 +1,41 @@
+// Page tests aim at points of the fan, and read colors back, with their own arithmetic.
+import test_tabs { BrowserTab, TestColor, css, open_tab, wait }
+import ./rules/ink { Ink }
+
+pub const left = css(".seat-left canvas")
+pub const right = css(".seat-right canvas")
+
+pub fn open_page() -> BrowserTab {
+  tab = open_tab("/")
+  tab.resize(1440, 1200)
+  wait(100ms)
+  tab
+}
+
+// A point of a seat's canvas, from tenths of a millimeter to the right of the hub and above it.
+// This holds while the seats are at 45 degrees or more.
+pub fn on_canvas(tab: BrowserTab, canvas: Str, x: F64, y: F64) -> (F64, F64) {
+  width = tab.bounding_box(canvas).width
+  (width / 2.0 + x * width / 1562.5, (1000.0 - y) * width / 1562.5)
+}
+
+pub fn ink_at(tab: BrowserTab, canvas: Str, x: F64, y: F64) -> Text {
+  (column, row) = on_canvas(tab, canvas, x, y)
+  ink_name(tab.color_at(canvas, column, row))
+}
+
+// The ink that a pixel is closest to, in any light, or "nothing" where the canvas is clear.
+pub fn ink_name(color: TestColor) -> Text {
+  if color.a < 128 { return "nothing" }
+  nearest =
+    Ink.all.min_by(ink => [0, 8, 16, 24, 32].map(shade => mismatch(ink, shade, color)).min() else 0)
+  nearest?.name else panic("there are inks")
+}
+
+fn mismatch(ink: Ink, shade_percent: Int, color: TestColor) -> Int {
+  hex = "{ink.color}"
+  [(1, color.r, 30), (3, color.g, 20), (5, color.b, 40)].sum(((at, seen, shade)) => {
+    channel = hex[at..at + 2].parse_digits(16) else panic("a color is in hex")
+    (seen - (channel * (100 - shade_percent) + shade * shade_percent) / 100).pow(2)
+  })
+}
