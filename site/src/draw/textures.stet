@@ -24,7 +24,7 @@ pub fn Textures.update(edit self, sheet: Sheet, backdrops: Backdrops) {
   for i, strip in sheet.strips {
     edit texture = @faces[i]
     pen = pen_of(texture.ink)
-    leans_toward = if sheet.fan.faces[i].normal.x < 0.0 { Seat.left } else { Seat.right }
+    leans_toward = sheet.fan.faces[i].leans_toward
     for y, row in strip.rows {
       if texture.rows.get(y) != row { paint_row(pen, row.value, y, backdrops, leans_toward) }
     }

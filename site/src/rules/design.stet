@@ -21,9 +21,7 @@ pub fn Step.is_name(self) -> Bool { self is :mark(mark) and mark.brush.tool == :
 
 pub fn Step.apply(self, edit sheet: Sheet, name: Stencil) {
   match self {
-    :mark(mark) => for coat in mark.coats(sheet.setup, name) {
-      sheet.draw(mark.seat, coat.touch, coat.blots)
-    }
+    :mark(mark) => mark.draw_on(edit sheet, name)
     :bring_forward(seat) => sheet.bring_forward(seat)
   }
 }

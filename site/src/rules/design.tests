@@ -21,5 +21,5 @@ test "removing one seat's name leaves every other mark" {
   design.remove_name(:right)
   expect design == sample()
   design.remove_name(:left)
-  expect design.steps == sample().steps[..6] and not design.has_name()
+  expect design.steps == sample().steps[..7] and not design.has_name()
 }

@@ -3,6 +3,7 @@
 import math { pi }
 import ./folds { Fold, Pleats, folds }
 import ./geometry { Point, Vector, polar }
+import ./seat { Seat }
 
 // The flat sheet is 184 mm across, which fits both A4 and Letter paper.
 pub const radius = 920.0
@@ -18,7 +19,7 @@ pub data Crease { fold: Fold, direction: Vector }
 // The flat piece between a ridge and a valley. A point on it is given by x, which runs `along` the
 // ridge from the hub, and y, which runs `across` toward the valley. `normal` points out of the
 // printed side.
-pub data Face { along: Vector, across: Vector, normal: Vector }
+pub data Face { along: Vector, across: Vector, normal: Vector, leans_toward: Seat }
 
 pub fn Face.at(self, point: Point) -> Vector { @along * point.x + @across * point.y }
 
@@ -57,7 +58,8 @@ fn face_between(left: Crease, right: Crease) -> Face {
   along = ridge.direction
   across = valley.direction - along * valley.direction.dot(along)
   normal = right.direction.cross(left.direction)
-  Face { along, across: across / across.length(), normal: normal / normal.length() }
+  leans_toward = if right.fold == :ridge { Seat.left } else { Seat.right }
+  Face { along, across: across / across.length(), normal: normal / normal.length(), leans_toward }
 }
 
 // How far from the hub a valley ends. It's shorter than a ridge, so each pleat looks like a

@@ -8,6 +8,7 @@ import ./ink { Ink }
 import ./lettering { Stencil }
 import ./seat { Seat }
 import ./setup { Setup }
+import ./sheet { Sheet }
 import ./spot { Touch }
 import ./viewpoint { Viewpoint }
 
@@ -39,7 +40,7 @@ pub data Brush {
   ink: Ink = :gold,
   scale: Scale = 4,
   repeats: Bool = false,
-  avoids_shared: Bool = false,
+  own_faces_only: Bool = false,
 }
 
 pub data Mark { seat: Seat, brush: Brush, trail: Trail }
@@ -52,28 +53,37 @@ const repeat_degrees = 18.0
 
 pub fn Brush.line_width(self) -> F64 { 4.0 + 4.0 * F64(@scale) + F64(@scale * @scale) }
 
+pub fn Mark.draw_on(self, edit sheet: Sheet, name: Stencil) {
+  for coat in @coats(sheet.setup, name) {
+    sheet.draw(
+      @seat,
+      coat.touch,
+      coat.blots,
+      own_faces_only: @brush.own_faces_only and @brush.tool != :eraser,
+    )
+  }
+}
+
 // One color of a mark, or what an eraser takes away.
-pub data Coat { touch: Touch, blots: List<Blot> }
+data Coat { touch: Touch, blots: List<Blot> }
 
 // What the mark looks like from its seat, from the bottom coat up.
-pub fn Mark.coats(self, setup: Setup, name: Stencil) -> List<Coat> {
+fn Mark.coats(self, setup: Setup, name: Stencil) -> List<Coat> {
   viewpoint = setup.viewpoint(@seat)
   end = point_of(@trail[@trail.size - 1])
   match @brush.tool {
-    :brush => [@coat(@brush.ink, @lines(viewpoint))]
+    :brush => [painted(@brush.ink, @lines(viewpoint))]
     :eraser => [Coat { touch: :erase, blots: @lines(viewpoint) }]
-    :name => [@coat(@brush.ink, name.arched(end.y, @brush.scale, setup))]
+    :name => [painted(@brush.ink, name.arched(end.y, @brush.scale, setup))]
     :feather => {
       eyes = @turns().map(turn => turned(end, turn))
       feather.parts(eyes, @brush.scale, @brush.ink, viewpoint)
-        .map(((ink, blots)) => @coat(ink, blots))
+        .map(((ink, blots)) => painted(ink, blots))
     }
   }
 }
 
-fn Mark.coat(self, ink: Ink, take blots: List<Blot>) -> Coat {
-  Coat { touch: :paint(ink, @brush.avoids_shared), blots }
-}
+fn painted(ink: Ink, take blots: List<Blot>) -> Coat { Coat { touch: :paint(ink), blots } }
 
 fn Mark.lines(self, viewpoint: Viewpoint) -> List<Blot> {
   @turns().flat_map(turn => {

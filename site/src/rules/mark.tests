@@ -1,9 +1,8 @@
 import ./helpers { first_hit }
-import ./sheet { Sheet }
 
 fn sheet_with(mark: Mark) -> Sheet {
   var sheet = Sheet(Setup {})
-  for coat in mark.coats(Setup {}, Stencil {}) { sheet.draw(mark.seat, coat.touch, coat.blots) }
+  mark.draw_on(edit sheet, Stencil {})
   sheet
 }
 

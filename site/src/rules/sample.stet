@@ -9,12 +9,11 @@ pub fn sample() -> Design {
     feathers(760.0, 9.0, Brush { ink: :emerald, scale: 6 }),
     feathers(570.0, 0.0, Brush { ink: :teal, scale: 4 }),
     feathers(400.0, 9.0, Brush { ink: :emerald, scale: 2 }),
-    mark(:left, Brush { ink: :copper, scale: 1, avoids_shared: true }, arc(800.0)),
-    mark(:left, Brush { ink: :copper, scale: 1, avoids_shared: true }, arc(390.0)),
-    mark(:left, Brush { ink: :teal, scale: 3, repeats: true, avoids_shared: true }, [
-      at(845.0, 0.0),
-    ]),
-    mark(:left, Brush { tool: :name, ink: :berry, scale: 8 }, [at(600.0, 0.0)]),
+    mark(:left, Brush { ink: :copper, scale: 1 }, arc(790.0)),
+    mark(:left, Brush { ink: :copper, scale: 1 }, arc(375.0)),
+    mark(:left, Brush { ink: :teal, scale: 3, repeats: true }, [at(835.0, 0.0)]),
+    mark(:left, Brush { ink: :berry, scale: 2, repeats: true }, [at(835.0, 9.0)]),
+    mark(:left, Brush { tool: :name, ink: :berry, scale: 8 }, [at(590.0, 0.0)]),
   ]
 
   Design {
@@ -28,8 +27,10 @@ fn feathers(distance: F64, degrees: F64, brush: Brush) -> Mark {
   mark(:right, stamp, [at(distance, degrees)])
 }
 
-fn mark(seat: Seat, brush: Brush, trail: [Place]) -> Mark { Mark { seat, brush, trail } }
+fn mark(seat: Seat, brush: Brush, trail: [Place]) -> Mark {
+  Mark { seat, brush: Brush { ..brush, own_faces_only: true }, trail }
+}
 
-fn arc(distance: F64) -> List<Place> { List.filled_by(49, i => at(distance, 2.0 * F64(i - 24))) }
+fn arc(distance: F64) -> List<Place> { List.filled_by(91, i => at(distance, 2.0 * F64(i - 45))) }
 
 fn at(distance: F64, degrees: F64) -> Place { place_of(polar(distance, degrees.to_radians())) }

@@ -28,8 +28,15 @@ pub fn Sheet.new(setup: Setup) -> Sheet {
   Sheet { setup, fan, strips }
 }
 
-// Touches the paper that a seat sees behind the blots.
-pub fn Sheet.draw(edit self, seat: Seat, touch: Touch, blots: [Blot]) {
+// Touches the paper that a seat sees behind the blots. A seat's own faces are those that lean
+// toward it.
+pub fn Sheet.draw(
+  edit self,
+  seat: Seat,
+  touch: Touch,
+  blots: [Blot],
+  own_faces_only: Bool = false,
+) {
   claim @strips.size == old @strips.size
   claim every i, strip in @strips { respects_other_seat((old @strips)[i], strip, seat, touch) }
 
@@ -43,7 +50,10 @@ pub fn Sheet.draw(edit self, seat: Seat, touch: Touch, blots: [Blot]) {
     }
 
     face = @fan.faces[i]
-    if not viewpoint.sees_front_of(face) { continue }
+    if not viewpoint.sees_front_of(face) or (own_faces_only and face.leans_toward != seat) {
+      continue
+    }
+
     covers = covers_of(blots, viewpoint.projection(face), @strips[i].rows.size)
     @strips[i].touch(seat, touch, covers)
   }

@@ -2,8 +2,8 @@ import random
 import ./geometry { Point, polar }
 import ./helpers { first_hit, is_first_seen, margin, picture_of }
 
-const gold = Touch.paint(:gold, false)
-const teal = Touch.paint(:teal, false)
+const gold = Touch.paint(:gold)
+const teal = Touch.paint(:teal)
 
 fn everything() -> List<Blot> { [Blot.line(Point {}, Point {}, 4000.0)] }
 
@@ -88,4 +88,14 @@ test "the later stroke goes under the earlier one, and that's reported until it'
   expect sheet.covered(:left) == Extent {}
   expect sheet.extent_of(spot => spot.printed_ink() == :gold)
     == sheet.extent_of(spot => spot.is_seen_from(:left))
+}
+
+test "two pictures that keep to their own faces never meet" (setup: Setup) {
+  set_time_limit(120s)
+  var sheet = Sheet(setup)
+  sheet.draw(:left, gold, everything(), own_faces_only: true)
+  sheet.draw(:right, teal, everything(), own_faces_only: true)
+  expect sheet.extent_of(spot => spot.has_ink_of(:left)).faces.all(number => number % 2 == 1)
+  expect sheet.extent_of(spot => spot.has_ink_of(:right)).faces.all(number => number % 2 == 0)
+  expect sheet.strips[setup.pleats].at(600, 1).printed_ink() is not none
 }

@@ -7,7 +7,7 @@ import ./seat { Seat }
 pub type Layer = hidden | bare | inked(Ink)
 
 // `bring_forward` is the only way to put one seat's ink over the other's.
-pub type Touch = paint(ink: Ink, avoids_shared: Bool) | erase | bring_forward
+pub type Touch = paint(Ink) | erase | bring_forward
 
 // `front` is the seat whose ink is printed if both have some here.
 pub data Spot { left: Layer, right: Layer, front: Seat = :left }
@@ -57,19 +57,14 @@ pub fn Spot.after(self, seat: Seat, touch: Touch) -> Spot {
 
   // Each touch does its job.
   claim match touch {
-    :paint(ink, avoids_shared) => if @is_seen_from(seat) and not (avoids_shared and @is_shared()) {
-      result.layer(seat) == :inked(ink)
-    } else {
-      result == self
-    }
+    :paint(ink) => result.layer(seat) == if @is_seen_from(seat) { :inked(ink) } else { :hidden }
     :erase => not result.has_ink_of(seat)
     :bring_forward => result.layer(seat) == @layer(seat) and not result.covers_ink_of(seat)
   }
 
   if not @is_seen_from(seat) { return self }
   match touch {
-    :paint(_, true) if @is_shared() => self
-    :paint(ink, _) => {
+    :paint(ink) => {
       front = if @shows_ink_of(seat.other()) { seat.other() } else { seat }
       Spot { ..@with_layer(seat, :inked(ink)), front }
     }

@@ -1,6 +1,6 @@
 const shared = Spot { left: :bare, right: :bare }
 
-fn Spot.painted(self, seat: Seat, ink: Ink) -> Spot { @after(seat, :paint(ink, false)) }
+fn Spot.painted(self, seat: Seat, ink: Ink) -> Spot { @after(seat, :paint(ink)) }
 
 test "the ink that was there first is printed, until the other is brought forward" (first: Seat) {
   spot = shared.painted(first, :gold).painted(first.other(), :teal)
@@ -22,10 +22,4 @@ test "erasing uncovers the other seat's ink, which then stays in front" (first: 
   spot = shared.painted(first, :gold).painted(first.other(), :teal).after(first, :erase)
   expect spot.printed_ink() == :teal
   expect spot.painted(first, :gold).printed_ink() == :teal
-}
-
-test "paint that avoids shared paper only lands where one seat looks" {
-  expect shared.after(:left, :paint(:gold, true)) == shared
-  expect Spot { left: :bare, right: :hidden }.after(:left, :paint(:gold, true)).printed_ink()
-    == :gold
 }
