@@ -53,8 +53,9 @@ const repeat_degrees = 18.0
 
 pub fn Brush.line_width(self) -> F64 { 4.0 + 4.0 * F64(@scale) + F64(@scale * @scale) }
 
-pub fn Mark.draw_on(self, edit sheet: Sheet, name: Stencil) {
-  for coat in @coats(sheet.setup, name) {
+// `drawn` is how many places of the trail are on the sheet already.
+pub fn Mark.draw_on(self, edit sheet: Sheet, name: Stencil, drawn: Size = 0) {
+  for coat in @coats(sheet.setup, name, drawn) {
     sheet.draw(
       @seat,
       coat.touch,
@@ -68,12 +69,12 @@ pub fn Mark.draw_on(self, edit sheet: Sheet, name: Stencil) {
 data Coat { touch: Touch, blots: List<Blot> }
 
 // What the mark looks like from its seat, from the bottom coat up.
-fn Mark.coats(self, setup: Setup, name: Stencil) -> List<Coat> {
+fn Mark.coats(self, setup: Setup, name: Stencil, drawn: Size) -> List<Coat> {
   viewpoint = setup.viewpoint(@seat)
   end = point_of(@trail[@trail.size - 1])
   match @brush.tool {
-    :brush => [painted(@brush.ink, @lines(viewpoint))]
-    :eraser => [Coat { touch: :erase, blots: @lines(viewpoint) }]
+    :brush => [painted(@brush.ink, @lines(viewpoint, drawn))]
+    :eraser => [Coat { touch: :erase, blots: @lines(viewpoint, drawn) }]
     :name => [painted(@brush.ink, name.arched(end.y, @brush.scale, setup))]
     :feather => {
       eyes = @turns().map(turn => turned(end, turn))
@@ -85,14 +86,18 @@ fn Mark.coats(self, setup: Setup, name: Stencil) -> List<Coat> {
 
 fn painted(ink: Ink, take blots: List<Blot>) -> Coat { Coat { touch: :paint(ink), blots } }
 
-fn Mark.lines(self, viewpoint: Viewpoint) -> List<Blot> {
-  @turns().flat_map(turn => {
-    points = @trail.map(place => viewpoint.from_plane(turned(point_of(place), turn)))
-    List.filled_by(
-      points.size,
-      i => Blot.line(points[max(i - 1, 0)], points[i], @brush.line_width()),
-    )
-  })
+// There's a dot at the trail's first place, and a line to each of the others.
+fn Mark.lines(self, viewpoint: Viewpoint, drawn: Size) -> List<Blot> {
+  var blots = List<Blot>()
+  for turn in @turns() {
+    for i in drawn..@trail.size {
+      from = viewpoint.from_plane(turned(point_of(@trail[max(i - 1, 0)]), turn))
+      to = viewpoint.from_plane(turned(point_of(@trail[i]), turn))
+      blots.push(Blot.line(from, to, @brush.line_width()))
+    }
+  }
+
+  blots
 }
 
 // The angles at which the mark is made, in radians. The copies go right round the hub, and those
