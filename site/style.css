@@ -32,3 +32,25 @@
     linear-gradient(transparent 88%, #4a3a30 88%, #2b211c),
     radial-gradient(ellipse at 50% 50%, #8fb0ab, #4a6d70 60%, #2f4c53);
 }
+
+.actions { display: flex; gap: 6px }
+
+.toolbar { display: flex; flex-wrap: wrap; grid-column: 1 / -1; align-items: center; gap: 10px 24px; padding: 8px 12px }
+label.inline { display: flex; align-items: center; gap: 8px; white-space: nowrap }
+label.inline input[type="range"] { width: 120px }
+.swatches { display: flex; flex-wrap: wrap; gap: 7px }
+.swatch { width: 28px; height: 28px; min-height: 0; padding: 0; border: 1px solid #ffffff55; border-radius: 50% }
+.swatch[aria-pressed="true"] { box-shadow: 0 0 0 2px var(--panel), 0 0 0 4px #f3d48b }
+
+.seat select { width: auto }
+.easel { position: relative; overflow: hidden }
+.easel canvas { cursor: crosshair; touch-action: none }
+.brush-ring {
+  position: absolute;
+  aspect-ratio: 1;
+  border: 1px solid #fff;
+  border-radius: 50%;
+  box-shadow: 0 0 0 1px #0008;
+  pointer-events: none;
+  translate: -50% -50%;
+}

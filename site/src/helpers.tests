@@ -39,3 +39,28 @@ fn mismatch(ink: Ink, shade_percent: Int, color: TestColor) -> Int {
     (seen - (channel * (100 - shade_percent) + shade * shade_percent) / 100).pow(2)
   })
 }
+
+pub fn open_blank_page() -> BrowserTab {
+  tab = open_page()
+  tab.click("Clear the left picture")
+  tab.click("Clear the right picture")
+  tab
+}
+
+pub fn aim(tab: BrowserTab, canvas: Str, x: F64, y: F64) {
+  (column, row) = on_canvas(tab, canvas, x, y)
+  tab.point_at(canvas, column, row)
+}
+
+// Presses at the first point and drags through the rest, without letting go.
+pub fn start_stroke(tab: BrowserTab, canvas: Str, points: [(F64, F64)]) {
+  for i, (x, y) in points {
+    aim(tab, canvas, x, y)
+    if i == 0 { tab.pointer_down() }
+  }
+}
+
+pub fn stroke(tab: BrowserTab, canvas: Str, points: [(F64, F64)]) {
+  start_stroke(tab, canvas, points)
+  tab.pointer_up()
+}

@@ -1,6 +1,74 @@
-// The design that's being worked on.
+// The design that's being worked on, and every way to change it.
+import storage
+import extra/undo
 import ./draw/stencils { stencil_of }
+import ./rules/design { Design }
+import ./rules/ink { Ink }
+import ./rules/mark { Mark, Place }
 import ./rules/sample { sample }
+import ./rules/seat { Seat }
+import ./rules/work { Gesture, Work }
 
-pub var design = sample()
-pub var sheet = sample().sheet(stencil_of("Amelia"))
+// Each step of the history keeps its sheet, so that Undo needn't carry the design again.
+const undo_steps = 100
+
+live saved = storage.slot("design", sample(), on.outside_change: reopen())
+
+var work = Work(@saved.value, Frozen.of(stencil_of("Amelia")))
+var history = undo.History<Work>.new(max_steps: undo_steps)
+var gesture: Gesture? = none
+
+pub live design = @work.design
+pub live sheet = if @gesture is some(gesture) { gesture.sheet } else { @work.sheet }
+pub live can_undo = @history.can_undo()
+pub live can_redo = @history.can_redo()
+
+// Another tab has changed the design. Undo would now erase that tab's work.
+fn reopen() {
+  @gesture = none
+  @history.clear()
+  @work = @work.with_design(@saved.value)
+}
+
+fn commit(next: Work) {
+  @gesture = none
+  if next.design == @work.design { return }
+  @history.record(@work)
+  @work = next
+  @saved.set(next.design)
+}
+
+fn redesign(change: fn(edit Design)) {
+  var next = copy @work.design
+  change(edit next)
+  commit(@work.with_design(next))
+}
+
+pub fn start_mark(mark: Mark) { @gesture = Gesture(@work, mark) }
+
+pub fn move_mark(place: Place) {
+  if edit @gesture is some(gesture) { gesture.move_to(place) }
+}
+
+pub fn cancel_mark() { @gesture = none }
+
+// A mark that left the paper as it was isn't kept, so that Undo always has something to show.
+pub fn finish_mark() {
+  next = @gesture?.finish() else return
+  if next.sheet == @work.sheet { cancel_mark() } else { commit(next) }
+}
+
+pub fn set_backdrop(seat: Seat, ink: Ink) { redesign(next => next.backdrops.set(seat, ink)) }
+
+pub fn clear(seat: Seat) { redesign(next => next.clear(seat)) }
+
+// In the middle of a gesture, the gesture is the thing to undo.
+pub fn step_back() {
+  if @gesture is not none { return cancel_mark() }
+  if @history.undo(edit @work) { @saved.set(@work.design) }
+}
+
+pub fn step_forward() {
+  cancel_mark()
+  if @history.redo(edit @work) { @saved.set(@work.design) }
+}

@@ -1,4 +1,3 @@
-import ./ink { Ink }
 import ./lettering { trace }
 import ./mark { Brush, Tool }
 import ./seat { Seat }

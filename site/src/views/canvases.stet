@@ -6,13 +6,29 @@ import ../studio
 
 var textures = Textures()
 
-pub fn paint_scene(canvas: HTMLCanvasElement, width: Int, scene: Scene) {
-  @textures.update(studio.sheet, studio.design.backdrops)
-  scene.paint(canvas, width, @textures)
+// A canvas that shows the design in a scene, and is painted again when either changes.
+pub view FanCanvas(scene: Scene, ...canvas) {
+  var target: HTMLCanvasElement? = none
+  var width = 0
+
+  fn watch(element: HTMLCanvasElement) {
+    @target = element
+    ResizeObserver(_ => @width = sharp_width(element)).observe(element)
+  }
+
+  task repaint {
+    run while @width > 0
+    restart on scene, studio.sheet, studio.design.backdrops, @width
+
+    @textures.update(studio.sheet.value, studio.design.backdrops)
+    scene.paint(@target else return, @width, @textures)
+  }
+
+  <canvas role="img" on.mount={watch(element)} ...></canvas>
 }
 
 // How many pixels wide to paint a canvas. Each has at least two for one of the page's, since thin
 // lines on a face that's nearly edge on would otherwise break up.
-pub fn sharp_width(canvas: HTMLCanvasElement) -> Int {
-  (F64(canvas.client_width) * max(window.device_pixel_ratio, 2.0)).round().to_int_clamped(1, 2400)
+fn sharp_width(canvas: HTMLCanvasElement) -> Int {
+  (F64(canvas.client_width) * max(window.device_pixel_ratio, 2.0)).round().to_int_clamped(0, 2400)
 }

@@ -1,0 +1,128 @@
+import test_tabs { open_tab, wait }
+import ./helpers {
+  aim, ink_at, left, on_canvas, open_blank_page, open_page, right, start_stroke, stroke,
+}
+
+with test_tabs
+
+const across_the_top = [(-200.0, 600.0), (200.0, 600.0)]
+
+test "a stroke shows whole from its own seat, and not at all from the other" {
+  tab = open_blank_page()
+  stroke(tab, left, across_the_top)
+  tab.click("Berry ink")
+  stroke(tab, right, [(-200.0, 500.0), (200.0, 500.0)])
+  for x in [-190.0, -110.0, -30.0, 50.0, 130.0, 190.0] {
+    expect [600.0, 500.0].map(y => ink_at(tab, left, x, y)) == ["sapphire", "white"]
+    expect [600.0, 500.0].map(y => ink_at(tab, right, x, y)) == ["white", "berry"]
+  }
+
+  expect ink_at(tab, left, 240.0, 600.0) == "white"
+}
+
+test "size, repeat and the feather do what they say" {
+  tab = open_blank_page()
+  tab.type("Size", "10")
+  tab.click("Repeat")
+  stroke(tab, left, [(0.0, 700.0)])
+
+  // The next dot is 18 degrees round, and the view narrows its 216 to 153.
+  expect [(15.0, 760.0), (153.0, 666.0), (15.0, 790.0)].map(((x, y)) => ink_at(tab, left, x, y))
+    == ["sapphire", "sapphire", "white"]
+
+  tab.click("Repeat")
+  tab.press("f")
+  stroke(tab, right, [(-300.0, 500.0), (0.0, 700.0)])
+  expect ink_at(tab, right, -10.0, 670.0) == "midnight"
+    and ink_at(tab, right, -300.0, 500.0) == "white"
+}
+
+test "the eraser takes off its own seat's ink, down to the background" {
+  tab = open_page()
+  tab.click("Eraser")
+  tab.type("Size", "10")
+  stroke(tab, left, [(-150.0, 780.0), (150.0, 780.0)])
+  expect ink_at(tab, left, 20.0, 789.0) == "blush" and ink_at(tab, right, 84.0, 770.0) == "sky"
+
+  tab.click("Gold ink")
+  expect tab.attribute("Brush", "aria-pressed") == "true"
+}
+
+test "undo and redo go through strokes, backgrounds and clearing" {
+  tab = open_page()
+  expect tab.is_disabled("Undo") and tab.is_disabled("Redo")
+  stroke(tab, left, [(20.0, 740.0)])
+  tab.type("Background of the left picture", "On gold")
+  tab.click("Clear the left picture")
+  expect tab.is_disabled("Clear the left picture") and ink_at(tab, right, 84.0, 770.0) == "sky"
+
+  for (stroke_ink, background) in [
+    ("white", "white"), ("sapphire", "gold"), ("sapphire", "blush"),
+  ] {
+    expect (ink_at(tab, left, 20.0, 740.0), ink_at(tab, left, 20.0, 420.0))
+      == (stroke_ink, background)
+    tab.press("ctrl+z")
+  }
+
+  expect ink_at(tab, left, 20.0, 740.0) == "blush" and tab.is_disabled("Undo")
+  tab.click("Redo")
+  expect ink_at(tab, left, 20.0, 740.0) == "sapphire"
+}
+
+test "a stroke that misses the fan isn't a step to undo" {
+  tab = open_page()
+  stroke(tab, left, [(-700.0, 900.0), (-600.0, 950.0)])
+  expect tab.is_disabled("Undo")
+}
+
+test "Escape or Undo in the middle of a stroke drops just that stroke" {
+  tab = open_blank_page()
+  for key in ["escape", "ctrl+z"] {
+    start_stroke(tab, left, across_the_top)
+    expect ink_at(tab, left, 50.0, 600.0) == "sapphire"
+    tab.press(key)
+    aim(tab, left, 200.0, 500.0)
+    tab.pointer_up()
+    expect ink_at(tab, left, 50.0, 600.0) == "white" and ink_at(tab, left, 200.0, 500.0) == "white"
+    expect tab.is_disabled("Redo")
+  }
+}
+
+test "a second finger doesn't draw, and a touch that's interrupted leaves nothing" {
+  tab = test_tabs.open_blank_tab()
+  tab.add_touch_screen()
+  tab.resize(1440, 1200)
+  tab.visit("/")
+  (x, y) = on_canvas(tab, left, 20.0, 740.0)
+  tab.finger_down(left, x, y)
+  tab.finger_down(right, x, y, finger: 2)
+  tab.finger_move(right, x + 40.0, y, finger: 2)
+  tab.finger_up(finger: 2)
+  expect ink_at(tab, left, 20.0, 740.0) == "sapphire" and tab.is_disabled("Undo")
+
+  tab.cancel_touch()
+  expect ink_at(tab, left, 20.0, 740.0) == "blush" and tab.is_disabled("Undo")
+}
+
+test "the design outlasts a reload, and follows another tab" {
+  tab = open_blank_page()
+  stroke(tab, left, across_the_top)
+  other = open_page()
+  expect ink_at(other, left, 50.0, 600.0) == "sapphire"
+
+  stroke(other, right, across_the_top)
+  wait(1s)
+  expect ink_at(tab, right, 50.0, 600.0) == "sapphire" and tab.is_disabled("Undo")
+
+  other.click("Undo")
+  other.reload()
+  expect ink_at(other, left, 50.0, 600.0) == "sapphire"
+    and ink_at(other, right, 50.0, 600.0) == "white"
+}
+
+test "a saved design that breaks the limits gives way to the sample" {
+  tab = open_page()
+  tab.store(:local, "design", `{"setup":{"pleats":100000}}`)
+  tab.reload()
+  expect ink_at(tab, right, 84.0, 770.0) == "sky"
+}

@@ -1,0 +1,72 @@
+// The choice of tool, ink and size.
+import icons { Icon }
+import ../rules/ink { Ink }
+import ../rules/mark { Brush, Tool }
+
+pub var brush = Brush { ink: :sapphire }
+
+pub fn pick_tool(tool: Tool) { @brush.tool = tool }
+
+// Someone who picks an ink means to draw with it.
+fn pick_ink(ink: Ink) {
+  @brush.ink = ink
+  if @brush.tool == :eraser { @brush.tool = :brush }
+}
+
+pub view Toolbar() {
+  <section class="panel toolbar" aria-label="Tools">
+    <div class="segmented" role="group" aria-label="Tool">
+      for tool in Tool.all {
+        <button aria-pressed={@brush.tool == tool} on.click={pick_tool(tool)}>
+          <ToolIcon tool={tool}/>
+          {tool.label}
+        </button>
+      }
+    </div>
+    <div class="swatches" role="group" aria-label="Ink">
+      for ink in Ink.all {
+        <button
+          class="swatch"
+          style.background-color={ink.color}
+          aria-label="{ink.label} ink"
+          data-tip={ink.label}
+          aria-pressed={@brush.ink == ink}
+          on.click={pick_ink(ink)}
+        ></button>
+      }
+    </div>
+    <label class="inline">
+      "Size" <input type="range" min="1" max="10" value={edit @brush.scale}/>
+    </label>
+    <label class="inline" data-tip="Makes each mark again every 18° round the fan.">
+      <input
+        type="checkbox"
+        role="switch"
+        disabled={@brush.tool == :name}
+        checked={edit @brush.repeats}
+      />
+      "Repeat"
+    </label>
+    <label
+      class="inline"
+      data-tip="Keeps ink to the faces that lean toward your seat, so that it can't meet the other picture."
+    >
+      <input
+        type="checkbox"
+        role="switch"
+        disabled={@brush.tool == :eraser}
+        checked={edit @brush.own_faces_only}
+      />
+      "Own faces only"
+    </label>
+  </section>
+}
+
+view ToolIcon(tool: Tool) {
+  match tool {
+    :brush => <Icon name={icons.brush}/>
+    :feather => <Icon name={icons.feather}/>
+    :name => <Icon name={icons.signature}/>
+    :eraser => <Icon name={icons.eraser}/>
+  }
+}
