@@ -4,6 +4,7 @@ import widgets/tooltips
 import ./rules/mark { Tool }
 import ./rules/seat { Seat }
 import ./studio
+import ./views/notices { SharedNotice }
 import ./views/seat_view { SeatView }
 import ./views/toolbar { Toolbar }
 
@@ -37,6 +38,7 @@ view Page() {
     <main>
       <Toolbar/>
       for seat in Seat.all { <SeatView seat={seat}/> }
+      <SharedNotice/>
     </main>
     <tooltips.Tooltips/>
   </div>

@@ -64,3 +64,15 @@ pub fn stroke(tab: BrowserTab, canvas: Str, points: [(F64, F64)]) {
   start_stroke(tab, canvas, points)
   tab.pointer_up()
 }
+
+// The middle of the last face, as the right seat sees it. The left seat sees it as a sliver.
+pub const on_last_face = (405.0, 176.0)
+
+// Puts a gold dot on the last face from the right, and then paints all over it from the left.
+pub fn draw_overlap(tab: BrowserTab) {
+  tab.click("Gold ink")
+  stroke(tab, right, [on_last_face])
+  tab.click("Teal ink")
+  tab.type("Size", "10")
+  stroke(tab, left, [(330.0, 150.0), (500.0, 220.0)])
+}

@@ -20,6 +20,9 @@ var gesture: Gesture? = none
 
 pub live design = @work.design
 pub live sheet = if @gesture is some(gesture) { gesture.sheet } else { @work.sheet }
+
+// This leaves out a gesture, so that what's said about the sheet doesn't flicker during one.
+pub live settled_sheet = @work.sheet
 pub live can_undo = @history.can_undo()
 pub live can_redo = @history.can_redo()
 
@@ -59,6 +62,8 @@ pub fn finish_mark() {
 }
 
 pub fn set_backdrop(seat: Seat, ink: Ink) { redesign(next => next.backdrops.set(seat, ink)) }
+
+pub fn bring_forward(seat: Seat) { commit(@work.with_step(:bring_forward(seat))) }
 
 pub fn clear(seat: Seat) { redesign(next => next.clear(seat)) }
 

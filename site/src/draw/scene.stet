@@ -1,6 +1,5 @@
 // The folded fan on its stand, from any viewpoint.
 import browser
-import math { tau }
 import ../rules/fan { Face, Fan }
 import ../rules/frame { Frame }
 import ../rules/geometry { Vector }
@@ -10,7 +9,13 @@ import ./stand
 import ./textures { Texture, Textures }
 
 // `spread` is the angle that the stand was cut for, however far `fan` is open.
-pub data Scene { fan: Fan, spread: Int, viewpoint: Viewpoint, frame: Frame }
+pub data Scene {
+  fan: Fan,
+  spread: Int,
+  viewpoint: Viewpoint,
+  frame: Frame,
+  is_hatched: Bool = false,
+}
 
 // A unit vector toward the lamp, which hangs above the table.
 const light = Vector { x: 0.0, y: 0.6, z: 0.8 }
@@ -56,15 +61,16 @@ fn Scene.paint_face(self, pen: CanvasRenderingContext2D, face: Face, texture: Te
   trace_polygon(pen, @fan.outline)
   pen.fill_style = paper
   pen.fill()
-  if @viewpoint.sees_front_of(face) { pen.draw_image(texture.ink, 0, 0) }
+  if @viewpoint.sees_front_of(face) {
+    pen.draw_image(texture.ink, 0, 0)
+    if @is_hatched and texture.is_hatched { pen.draw_image(texture.hatching, 0, 0) }
+  }
 
   // A face is darker as it turns from the lamp, and toward its valley.
   dimness = 0.14 * (1.0 - face.normal.dot(light).abs())
-  valley = @fan.creases[0].direction.dot(@fan.creases[1].direction).acos() / tau
-  shade = pen.create_conic_gradient(0, 0, 0)
-  shade.add_color_stop(0, "rgb(30 20 40 / {dimness * 0.2})")
-  shade.add_color_stop(valley, "rgb(30 20 40 / {dimness + 0.2})")
-  shade.add_color_stop(1, "rgb(30 20 40 / 0)")
+  shade = pen.create_linear_gradient(0, 0, 0, texture.ink.height)
+  shade.add_color_stop(0, "rgb(30 20 40 / {dimness * 0.3})")
+  shade.add_color_stop(1, "rgb(30 20 40 / {dimness + 0.22})")
   pen.fill_style = shade
   pen.fill()
 }

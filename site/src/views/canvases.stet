@@ -27,8 +27,8 @@ pub view FanCanvas(scene: Scene, ...canvas) {
   <canvas role="img" on.mount={watch(element)} ...></canvas>
 }
 
-// How many pixels wide to paint a canvas. Each has at least two for one of the page's, since thin
-// lines on a face that's nearly edge on would otherwise break up.
+// How many pixels wide to paint a canvas. Each has more pixels than it shows, since thin lines
+// on a face that's nearly edge on would otherwise break up.
 fn sharp_width(canvas: HTMLCanvasElement) -> Int {
-  (F64(canvas.client_width) * max(window.device_pixel_ratio, 2.0)).round().to_int_clamped(0, 2400)
+  (F64(canvas.client_width) * max(window.device_pixel_ratio, 1.5)).round().to_int_clamped(0, 2400)
 }

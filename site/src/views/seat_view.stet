@@ -8,6 +8,7 @@ import ../rules/mark { Mark, Place, place_of }
 import ../rules/seat { Seat }
 import ../studio
 import ./canvases { FanCanvas }
+import ./notices { CoveredNotice }
 import ./toolbar
 
 // The pointer that's drawing. Any other, such as a resting palm, is ignored until it lifts.
@@ -45,6 +46,7 @@ pub view SeatView(seat: Seat) {
       </button>
     </header>
     <Easel seat={seat}/>
+    <CoveredNotice seat={seat}/>
   </section>
 }
 
@@ -84,6 +86,7 @@ view Easel(seat: Seat) {
         spread: @setup.spread,
         viewpoint: @viewpoint,
         frame: @shown,
+        is_hatched: true,
       }}
       aria-label="The fan from the {seat.name} seat"
       on.pointerdown={press(event)}
