@@ -13,7 +13,9 @@
 :root, body { background: var(--night) }
 
 .page { max-width: 1800px; margin: 0 auto; padding: 14px 20px 32px; background: none }
-.page main { display: grid; grid-template-columns: 1fr 1fr; gap: 14px; padding: 0 }
+.page main, .desk, .results { display: grid; align-content: start; gap: 12px; padding: 0 }
+.page main { grid-template-columns: minmax(0, 1fr) clamp(330px, 25%, 440px) }
+.desk { grid-template-columns: 1fr 1fr }
 
 .masthead { display: flex; flex-wrap: wrap; align-items: center; gap: 8px 16px; margin-bottom: 14px }
 .masthead hgroup { display: flex; flex: 1; flex-wrap: wrap; align-items: baseline; gap: 0 16px }
@@ -26,8 +28,7 @@
 .panel canvas { display: block; width: 100% }
 
 /* The canvases are clear, and this is the lit room and the table behind them. */
-.seat canvas {
-  aspect-ratio: 5 / 4;
+.seat canvas, .turntable canvas {
   background:
     linear-gradient(transparent 88%, #4a3a30 88%, #2b211c),
     radial-gradient(ellipse at 50% 50%, #8fb0ab, #4a6d70 60%, #2f4c53);
@@ -44,7 +45,7 @@ label.inline input[type="range"] { width: 120px }
 
 .seat select { width: auto }
 .easel { position: relative; overflow: hidden }
-.easel canvas { cursor: crosshair; touch-action: none }
+.easel canvas { aspect-ratio: 5 / 4; cursor: crosshair; touch-action: none }
 .brush-ring {
   position: absolute;
   aspect-ratio: 1;
@@ -63,3 +64,9 @@ label.inline input[type="range"] { width: 120px }
 .covered { display: flex; align-items: center; gap: 10px }
 .covered:has(p) { padding: 8px 10px 8px 14px; background: #4a1738 }
 .covered p { flex: 1; margin: 0 }
+
+.turntable canvas { aspect-ratio: 8 / 5; cursor: grab; touch-action: pan-y }
+.turntable .segmented button { padding-inline: 8px }
+.sliders { display: grid; grid-template-columns: auto 1fr 4.4em; align-items: center; gap: 6px 10px; padding: 10px 14px }
+.sliders input { width: 100%; min-width: 0 }
+.sliders output { color: var(--muted-foreground); font-variant-numeric: tabular-nums; text-align: end; white-space: nowrap }

@@ -7,6 +7,7 @@ import ./studio
 import ./views/notices { SharedNotice }
 import ./views/seat_view { SeatView }
 import ./views/toolbar { Toolbar }
+import ./views/turntable { Turntable }
 
 type Shortcut = undo | redo | cancel | pick(Tool)
 
@@ -37,8 +38,11 @@ view Page() {
     <Masthead/>
     <main>
       <Toolbar/>
-      for seat in Seat.all { <SeatView seat={seat}/> }
-      <SharedNotice/>
+      <div class="desk">
+        for seat in Seat.all { <SeatView seat={seat}/> }
+        <SharedNotice/>
+      </div>
+      <div class="results"><Turntable/></div>
     </main>
     <tooltips.Tooltips/>
   </div>

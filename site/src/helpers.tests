@@ -4,6 +4,7 @@ import ./rules/ink { Ink }
 
 pub const left = css(".seat-left canvas")
 pub const right = css(".seat-right canvas")
+pub const folded = css(".turntable canvas")
 
 pub fn open_page() -> BrowserTab {
   tab = open_tab("/")
@@ -22,6 +23,11 @@ pub fn on_canvas(tab: BrowserTab, canvas: Str, x: F64, y: F64) -> (F64, F64) {
 pub fn ink_at(tab: BrowserTab, canvas: Str, x: F64, y: F64) -> Text {
   (column, row) = on_canvas(tab, canvas, x, y)
   ink_name(tab.color_at(canvas, column, row))
+}
+
+pub fn folded_ink_at(tab: BrowserTab, x: F64, y: F64) -> Text {
+  scale = tab.bounding_box(folded).width / 2000.0
+  ink_name(tab.color_at(folded, (1000.0 + x) * scale, (1000.0 - y) * scale))
 }
 
 // The ink that a pixel is closest to, in any light, or "nothing" where the canvas is clear.

@@ -1,0 +1,99 @@
+// The finished peacock, to turn and close. Nothing here changes the design.
+import ../draw/scene { Scene }
+import ../rules/fan { Fan }
+import ../rules/frame
+import ../rules/viewpoint { Viewpoint }
+import ../studio
+import ./canvases { FanCanvas }
+
+const farthest_turn = 80.0
+
+// Paper has some thickness, so a shut fan is still this many degrees wide.
+const shut_degrees = 4.0
+
+const glide_ms = 700.0
+
+// How far the eye is to the right of straight in front, in degrees.
+var turn = 0.0
+var percent_open = 100
+var dragging_pointer: Int? = none
+
+live setup = studio.design.setup
+live degrees_open = shut_degrees + (F64(@setup.spread) - shut_degrees) * F64(@percent_open) / 100.0
+live whole_turn = @turn.round().to_int_clamped()
+
+live stops = [("Left seat", -@setup.seat_angle), ("Front", 0), ("Right seat", @setup.seat_angle)]
+
+action glide_to(target: F64) {
+  restart if running
+
+  from = @turn
+  if not Window.matches_media("(prefers-reduced-motion: reduce)") {
+    started = await Window.next_frame()
+    loop {
+      share = (await Window.next_frame() - started) / glide_ms
+      if share >= 1.0 { break }
+      @turn = from + (target - from) * share * share * (3.0 - 2.0 * share)
+    }
+  }
+
+  @turn = target
+}
+
+fn turn_to(degrees: F64) {
+  glide_to.stop()
+  @turn = degrees.clamp(-farthest_turn, farthest_turn)
+}
+
+// Pulling the fan's front to the right shows what the left seat sees.
+fn drag(event: PointerEvent) {
+  if @dragging_pointer == event.id { turn_to(@turn - 180.0 * event.dx / event.width) }
+}
+
+fn describe(degrees: Int) -> Text {
+  if degrees == 0 { return "front" }
+  "{degrees.abs()}° {if degrees < 0 { "left" } else { "right" }}"
+}
+
+pub view Turntable() {
+  <section class="panel turntable" aria-label="Turn and close">
+    <header>
+      <h2>"Turn it"</h2>
+      <div class="segmented" role="group" aria-label="Look from">
+        for (label, degrees) in @stops key label {
+          <button aria-pressed={@whole_turn == degrees} on.click={glide_to(F64(degrees))}>
+            {label}
+          </button>
+        }
+      </div>
+    </header>
+    <FanCanvas
+      scene={Scene {
+        fan: Fan(@setup.pleats, @degrees_open),
+        spread: @setup.spread,
+        viewpoint: Viewpoint(@turn),
+        frame: frame.for_turning,
+      }}
+      aria-label="The folded peacock"
+      on.pointerdown={if event.button == 0 { @dragging_pointer = event.id }}
+      on.pointermove={drag(event)}
+      on.pointerup={@dragging_pointer = none}
+      on.pointercancel={@dragging_pointer = none}
+    />
+    <div class="sliders">
+      <label for="turn">"Turn"</label>
+      <input
+        id="turn"
+        type="range"
+        min="-80"
+        max="80"
+        value={@whole_turn}
+        on.input={turn_to(F64(value))}
+      />
+      <output for="turn">{describe(@whole_turn)}</output>
+      <label for="open">"Open"</label>
+      <input id="open" type="range" min="0" max="100" value={edit @percent_open}/>
+      <output for="open">"{@percent_open}%"</output>
+    </div>
+  </section>
+}

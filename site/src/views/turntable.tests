@@ -1,0 +1,55 @@
+import test_tabs { css, wait }
+import ../helpers {
+  draw_overlap, folded, folded_ink_at, left, on_last_face, open_blank_page, right, stroke,
+}
+
+with test_tabs
+
+test "turning to each seat shows the picture that was drawn from it" {
+  tab = open_blank_page()
+  tab.type("Size", "10")
+  stroke(tab, left, [(-200.0, 600.0), (200.0, 600.0)])
+  tab.click("Berry ink")
+  stroke(tab, right, [(-200.0, 600.0), (200.0, 600.0)])
+
+  tab.set_frame_rate(5)
+  for (stop, readout, ink) in [
+    ("Left seat", "45° left", "sapphire"), ("Right seat", "45° right", "berry"),
+  ] {
+    tab.click(stop)
+    wait(2s)
+    expect tab.texts(css("output[for=turn]")) == [readout]
+    expect [-150.0, -30.0, 30.0, 150.0].all(x => folded_ink_at(tab, x, 600.0) == ink)
+  }
+}
+
+test "the ink that was there first stays in front until the other is brought forward" {
+  tab = open_blank_page()
+  draw_overlap(tab)
+  tab.type("Turn", "45")
+  expect folded_ink_at(tab, on_last_face.0, on_last_face.1) == "gold"
+  tab.click("Bring the left picture to the front")
+  expect folded_ink_at(tab, on_last_face.0, on_last_face.1) == "teal"
+}
+
+test "closing the fan folds it upright, and leaves the design alone" {
+  tab = open_blank_page()
+  saved = tab.stored(:local, "design")
+  expect folded_ink_at(tab, 500.0, 500.0) == "white"
+  tab.type("Open", "0")
+  expect folded_ink_at(tab, 500.0, 500.0) == "nothing" and folded_ink_at(tab, 0.0, 700.0) == "white"
+  expect tab.stored(:local, "design") == saved
+}
+
+test "a drag turns the fan, takes over from a glide, and stops when it's let go" {
+  tab = open_blank_page()
+  width = tab.bounding_box(folded).width
+  tab.click("Right seat")
+  tab.point_at(folded, 20.0, 100.0)
+  tab.pointer_down()
+  tab.point_at(folded, width - 5.0, 100.0)
+  tab.pointer_up()
+  tab.point_at(folded, 20.0, 100.0)
+  wait(1s)
+  expect tab.texts(css("output[for=turn]")) == ["80° left"]
+}
