@@ -70,3 +70,13 @@ label.inline input[type="range"] { width: 120px }
 .sliders { display: grid; grid-template-columns: auto 1fr 4.4em; align-items: center; gap: 6px 10px; padding: 10px 14px }
 .sliders input { width: 100%; min-width: 0 }
 .sliders output { color: var(--muted-foreground); font-variant-numeric: tabular-nums; text-align: end; white-space: nowrap }
+
+.hint { margin: 0; padding: 0 14px 12px; color: var(--muted-foreground); font-size: 0.9em }
+.setup-body { display: grid; grid-template-columns: 1fr 140px; align-items: center; padding: 0 14px 8px 0 }
+.setup .sliders { grid-template-columns: auto 1fr 2.6em; padding-block: 0 }
+.plan-left { color: #fbdcd0 }
+.plan-right { color: #3fbfe0 }
+.plan line { stroke: currentColor; stroke-linecap: round; stroke-width: 2.5 }
+.plan .sight { stroke-dasharray: 1 5; stroke-width: 1.5 }
+.plan circle { fill: currentColor }
+.plan text { fill: var(--night); font-size: 11px; font-weight: 700; text-anchor: middle }

@@ -6,6 +6,7 @@ import ./rules/seat { Seat }
 import ./studio
 import ./views/notices { SharedNotice }
 import ./views/seat_view { SeatView }
+import ./views/setup_panel { SetupPanel }
 import ./views/toolbar { Toolbar }
 import ./views/turntable { Turntable }
 
@@ -41,6 +42,7 @@ view Page() {
       <div class="desk">
         for seat in Seat.all { <SeatView seat={seat}/> }
         <SharedNotice/>
+        <SetupPanel/>
       </div>
       <div class="results"><Turntable/></div>
     </main>

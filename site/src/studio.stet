@@ -7,6 +7,7 @@ import ./rules/ink { Ink }
 import ./rules/mark { Mark, Place }
 import ./rules/sample { sample }
 import ./rules/seat { Seat }
+import ./rules/setup { Setup }
 import ./rules/work { Gesture, Work }
 
 // Each step of the history keeps its sheet, so that Undo needn't carry the design again.
@@ -62,6 +63,8 @@ pub fn finish_mark() {
 }
 
 pub fn set_backdrop(seat: Seat, ink: Ink) { redesign(next => next.backdrops.set(seat, ink)) }
+
+pub fn set_setup(setup: Setup) { redesign(next => next.setup = setup) }
 
 pub fn bring_forward(seat: Seat) { commit(@work.with_step(:bring_forward(seat))) }
 

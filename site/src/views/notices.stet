@@ -8,7 +8,7 @@ pub view SharedNotice() {
 
   <p class="panel legend">
     if @shared.faces.is_empty() {
-      "No face is seen from both seats, so the two pictures can't meet."
+      "No face is seen from both seats, so the two pictures can’t meet."
     } else {
       <span class="key shared"></span>
       <span>

@@ -1,0 +1,93 @@
+// The fan's shape, and where the guests sit.
+import ../rules/fan { flat_degrees }
+import ../rules/geometry { Point, polar }
+import ../rules/seat { Seat }
+import ../rules/setup { SeatAngle, Setup, Spread }
+import ../studio
+
+pub view SetupPanel() {
+  // The setup while a slider is being dragged. The design is only carried again once it's let go.
+  var trial: Setup? = none
+
+  live shown = @trial else studio.design.setup
+
+  fn settle() {
+    studio.set_setup(@shown)
+    @trial = none
+  }
+
+  <section class="panel setup" aria-label="Fan and seats">
+    <header><h2>"Fan and seats"</h2></header>
+    <div class="setup-body">
+      <div class="sliders" on.change={settle()} on.pointerup={settle()} on.pointercancel={settle()}>
+        <label for="pleats">"Pleats"</label>
+        <input
+          id="pleats"
+          type="range"
+          min="8"
+          max="24"
+          value={@shown.pleats}
+          on.input={@trial = Setup { ..@shown, pleats: value }}
+        />
+        <output for="pleats">"{@shown.pleats}"</output>
+        <label for="spread">"Spread"</label>
+        <input
+          id="spread"
+          type="range"
+          min="110"
+          max="180"
+          step="5"
+          value={@shown.spread}
+          on.input={@trial = Setup { ..@shown, spread: value }}
+        />
+        <output for="spread">"{@shown.spread}°"</output>
+        <label for="seats">"Seats"</label>
+        <input
+          id="seats"
+          type="range"
+          min="25"
+          max="60"
+          step="5"
+          value={@shown.seat_angle}
+          on.input={@trial = Setup { ..@shown, seat_angle: value }}
+        />
+        <output for="seats">"±{@shown.seat_angle}°"</output>
+      </div>
+      <Plan setup={@shown}/>
+    </div>
+    <p class="hint">
+      "A narrower spread, or seats that are farther apart, leaves less paper shared."
+    </p>
+  </section>
+}
+
+// A sketch from above of the pleats at the top of the fan, and the seat that each face leans
+// toward.
+view Plan(setup: Setup) {
+  face_width = 18.0
+  step = face_width * F64(setup.spread) / flat_degrees
+  depth = (face_width * face_width - step * step).sqrt()
+
+  <svg
+    class="plan"
+    viewBox="-70 -22 140 96"
+    role="img"
+    aria-label="The fan and both seats from above"
+  >
+    for seat in Seat.all {
+      chair = polar(68.0, seat.side * F64(setup.seat_angle).to_radians())
+
+      <g class="plan-{seat.name}">
+        for pleat in -2..=2 {
+          ridge = 2.0 * step * F64(pleat)
+          <line x1={ridge} y1="0" x2={ridge + seat.side * step} y2={-depth}/>
+        }
+        <line class="sight" x1={chair.x * 0.15} y1={chair.y * 0.15} x2={chair.x} y2={chair.y}/>
+        <circle cx={chair.x} cy={chair.y} r="10"/>
+        <text x={chair.x} y={chair.y + 4.0}>
+          if seat == :left { "L" } else { "R" }
+        </text>
+      </g>
+    }
+  </svg>
+}
