@@ -80,3 +80,9 @@ label.inline input[type="range"] { width: 120px }
 .plan .sight { stroke-dasharray: 1 5; stroke-width: 1.5 }
 .plan circle { fill: currentColor }
 .plan text { fill: var(--night); font-size: 11px; font-weight: 700; text-anchor: middle }
+
+.guests .multi-select { width: auto; margin: 0 14px 10px }
+.guests .chip { max-width: 100%; overflow-wrap: anywhere }
+.guests .hint { overflow-wrap: anywhere }
+.guests .chip:has(.peek[aria-pressed="true"]) { background: #f3d48b; color: var(--night) }
+.peek { display: grid; place-items: center; width: 24px; height: 24px; color: inherit }

@@ -1,9 +1,11 @@
 import icons { Icon }
 import widgets/shortcuts { Command }
+import widgets/toasts
 import widgets/tooltips
 import ./rules/mark { Tool }
 import ./rules/seat { Seat }
 import ./studio
+import ./views/guest_panel { GuestPanel }
 import ./views/notices { SharedNotice }
 import ./views/seat_view { SeatView }
 import ./views/setup_panel { SetupPanel }
@@ -42,11 +44,13 @@ view Page() {
       <div class="desk">
         for seat in Seat.all { <SeatView seat={seat}/> }
         <SharedNotice/>
+        <GuestPanel/>
         <SetupPanel/>
       </div>
       <div class="results"><Turntable/></div>
     </main>
     <tooltips.Tooltips/>
+    <toasts.ToastList/>
   </div>
 }
 

@@ -82,3 +82,8 @@ pub fn draw_overlap(tab: BrowserTab) {
   tab.type("Size", "10")
   stroke(tab, left, [(330.0, 150.0), (500.0, 220.0)])
 }
+
+pub fn add_guest(tab: BrowserTab, name: Str) {
+  tab.type("Add a guest", name)
+  tab.press("enter")
+}

@@ -1,7 +1,9 @@
 // The design that's being worked on, and every way to change it.
 import storage
+import widgets/toasts
 import extra/undo
 import ./draw/stencils { stencil_of }
+import ./guests
 import ./rules/design { Design }
 import ./rules/ink { Ink }
 import ./rules/mark { Mark, Place }
@@ -15,7 +17,8 @@ const undo_steps = 100
 
 live saved = storage.slot("design", sample(), on.outside_change: reopen())
 
-var work = Work(@saved.value, Frozen.of(stencil_of("Amelia")))
+var name = Frozen.of(stencil_of(guests.shown))
+var work = Work(@saved.value, @name)
 var history = undo.History<Work>.new(max_steps: undo_steps)
 var gesture: Gesture? = none
 
@@ -26,6 +29,14 @@ pub live sheet = if @gesture is some(gesture) { gesture.sheet } else { @work.she
 pub live settled_sheet = @work.sheet
 pub live can_undo = @history.can_undo()
 pub live can_redo = @history.can_redo()
+
+task follow_guest {
+  restart on guests.shown
+
+  @gesture = none
+  @name = Frozen.of(stencil_of(guests.shown))
+  @work = @work.with_name(@name)
+}
 
 // Another tab has changed the design. Undo would now erase that tab's work.
 fn reopen() {
@@ -48,7 +59,13 @@ fn redesign(change: fn(edit Design)) {
   commit(@work.with_design(next))
 }
 
-pub fn start_mark(mark: Mark) { @gesture = Gesture(@work, mark) }
+pub fn start_mark(mark: Mark) {
+  if mark.brush.tool == :name and guests.names.is_empty() {
+    return toasts.show("Add a guest first, so that there’s a name to put here.")
+  }
+
+  @gesture = Gesture(@work, mark)
+}
 
 pub fn move_mark(place: Place) {
   if edit @gesture is some(gesture) { gesture.move_to(place) }
@@ -73,10 +90,16 @@ pub fn clear(seat: Seat) { redesign(next => next.clear(seat)) }
 // In the middle of a gesture, the gesture is the thing to undo.
 pub fn step_back() {
   if @gesture is not none { return cancel_mark() }
-  if @history.undo(edit @work) { @saved.set(@work.design) }
+  if @history.undo(edit @work) { resume() }
 }
 
 pub fn step_forward() {
   cancel_mark()
-  if @history.redo(edit @work) { @saved.set(@work.design) }
+  if @history.redo(edit @work) { resume() }
+}
+
+// A step from the history may have been made while another guest was shown.
+fn resume() {
+  @work = @work.with_name(@name)
+  @saved.set(@work.design)
 }

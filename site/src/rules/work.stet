@@ -30,6 +30,10 @@ pub fn Work.with_design(self, design: Design) -> Work {
   Work(design, @name)
 }
 
+pub fn Work.with_name(self, name: Frozen<Stencil>) -> Work {
+  if name == @name or not @design.has_name() { Work { ..self, name } } else { Work(@design, name) }
+}
+
 // A mark that's still being made. `base` is the work without it, and `sheet` is how it looks so
 // far.
 pub type Gesture { pub readonly mark: Mark, base: Work, pub readonly sheet: Frozen<Sheet> }

@@ -1,0 +1,54 @@
+import test_tabs { css }
+import ../helpers { add_guest, ink_at, left, open_blank_page, open_page, right, stroke }
+
+with test_tabs
+
+// In any font, a solid block has ink in its middle, and a pair of brackets has none there.
+const block = "███"
+const gap = "[     ]"
+
+test "the name follows the guest who's shown, even after an undo" {
+  tab = open_page()
+  add_guest(tab, block)
+  expect ink_at(tab, left, 20.0, 590.0) == "berry"
+  stroke(tab, right, [(0.0, 600.0)])
+
+  add_guest(tab, gap)
+  expect ink_at(tab, left, 20.0, 590.0) == "blush"
+  tab.click("Undo")
+  expect ink_at(tab, left, 20.0, 590.0) == "blush"
+
+  tab.click("Show {block}’s peacock")
+  expect ink_at(tab, left, 20.0, 590.0) == "berry"
+  expect tab.has_text(css(".guests .hint"), "You’re looking at {block}’s.")
+}
+
+test "the Name tool puts the name in a picture, and then moves it" {
+  tab = open_blank_page()
+  expect tab.has_text(css(".guests .hint"), "Neither picture has a name in it.")
+  add_guest(tab, block)
+  tab.click("Name")
+  tab.type("Size", "1")
+  stroke(tab, right, [(0.0, 450.0)])
+  expect [450.0, 660.0].map(y => ink_at(tab, right, 20.0, y)) == ["sapphire", "white"]
+  stroke(tab, right, [(0.0, 660.0)])
+  expect [450.0, 660.0].map(y => ink_at(tab, right, 20.0, y)) == ["white", "sapphire"]
+  expect ink_at(tab, left, 20.0, 660.0) == "white"
+}
+
+test "the list is saved, and with nobody on it the Name tool says what's missing" {
+  tab = open_page()
+  for _ in 0..3 { tab.click(css(".chip:first-of-type .chip-remove")) }
+  tab.reload()
+  expect tab.has_text(css(".guests .hint"), "Add your guests")
+  tab.click("Name")
+  stroke(tab, left, [(0.0, 600.0)])
+  expect tab.is_visible("Add a guest first, so that there’s a name to put here.")
+  expect tab.is_disabled("Undo")
+}
+
+test "typing a name doesn't pick tools" {
+  tab = open_page()
+  add_guest(tab, "Stefan")
+  expect tab.attribute("Brush", "aria-pressed") == "true"
+}
