@@ -86,3 +86,5 @@ label.inline input[type="range"] { width: 120px }
 .guests .hint { overflow-wrap: anywhere }
 .guests .chip:has(.peek[aria-pressed="true"]) { background: #f3d48b; color: var(--night) }
 .peek { display: grid; place-items: center; width: 24px; height: 24px; color: inherit }
+
+.flat canvas { aspect-ratio: 1; background: #fff }

@@ -9,6 +9,7 @@ import ./views/guest_panel { GuestPanel }
 import ./views/notices { SharedNotice }
 import ./views/seat_view { SeatView }
 import ./views/setup_panel { SetupPanel }
+import ./views/sheet_panel { SheetPanel }
 import ./views/toolbar { Toolbar }
 import ./views/turntable { Turntable }
 
@@ -47,7 +48,7 @@ view Page() {
         <GuestPanel/>
         <SetupPanel/>
       </div>
-      <div class="results"><Turntable/></div>
+      <div class="results"><Turntable/><SheetPanel/></div>
     </main>
     <tooltips.Tooltips/>
     <toasts.ToastList/>

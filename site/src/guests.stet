@@ -1,13 +1,15 @@
 // The guest list. Everyone gets the same design, with their own name in it.
+import json { Json }
 import storage
 
-const sample_names: List<Text> = ["Amelia", "Theo", "Noor"]
+data GuestList { names: List<Text> }
+GuestList is Json
 
-live saved = storage.slot("guests", sample_names)
+live saved = storage.slot("guests", GuestList { names: ["Amelia", "Theo", "Noor"] })
 
 var chosen = ""
 
-pub live names = @saved.value
+pub live names = @saved.value.names
 
 // The guest whose peacock is on the screen. It's empty if there are no guests.
 pub live shown = if @names.has(@chosen) { @chosen } else { @names.first() else "" }
@@ -17,5 +19,5 @@ pub fn show(name: Str) { @chosen = name }
 // Someone who has just typed a name wants to see it.
 pub fn set_names(new_names: [Text]) {
   if new_names.last_where(name => not @names.has(name)) is some(added) { @chosen = added }
-  @saved.set(new_names)
+  @saved.set(GuestList { names: new_names })
 }

@@ -1,7 +1,7 @@
 // The design that's being worked on, and every way to change it.
 import storage
-import widgets/toasts
 import extra/undo
+import widgets/toasts
 import ./draw/stencils { stencil_of }
 import ./guests
 import ./rules/design { Design }

@@ -20,13 +20,12 @@ pub data Scene {
 // A unit vector toward the lamp, which hangs above the table.
 const light = Vector { x: 0.0, y: 0.6, z: 0.8 }
 
-// This also sets the canvas's size, to `width` pixels.
-pub fn Scene.paint(self, canvas: HTMLCanvasElement, width: Int, textures: Textures) {
-  scale = F64(width) / @frame.width
-  canvas.width = width
+// This also sets the canvas's height, to suit its width.
+pub fn Scene.paint(self, canvas: HTMLCanvasElement, textures: Textures) {
+  scale = F64(canvas.width) / @frame.width
   canvas.height = (@frame.height * scale).round()
   pen = pen_of(canvas)
-  hub = @frame.hub(F64(width))
+  hub = @frame.hub(F64(canvas.width))
   pen.set_transform(scale, 0, 0, -scale, hub.x, hub.y)
 
   @paint_stand(pen)

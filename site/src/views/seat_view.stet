@@ -81,13 +81,13 @@ view Easel(seat: Seat) {
 
   <div class="easel">
     <FanCanvas
-      scene={Scene {
+      subject={:folded(Scene {
         fan: @setup.fan(),
         spread: @setup.spread,
         viewpoint: @viewpoint,
         frame: @shown,
         is_hatched: true,
-      }}
+      })}
       aria-label="The fan from the {seat.name} seat"
       on.pointerdown={press(event)}
       on.pointermove={move(event)}

@@ -68,12 +68,12 @@ pub view Turntable() {
       </div>
     </header>
     <FanCanvas
-      scene={Scene {
+      subject={:folded(Scene {
         fan: Fan(@setup.pleats, @degrees_open),
         spread: @setup.spread,
         viewpoint: Viewpoint(@turn),
         frame: frame.for_turning,
-      }}
+      })}
       aria-label="The folded peacock"
       on.pointerdown={if event.button == 0 { @dragging_pointer = event.id }}
       on.pointermove={drag(event)}

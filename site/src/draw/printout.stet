@@ -1,0 +1,157 @@
+// The page to print: the flat sheet with its fold lines, the stand, and how to put them together.
+// It's drawn in tenths of a millimeter, with y pointing down.
+import browser
+import ../rules/fan { Fan, flat_degrees, hole_radius, radius, valley_length }
+import ../rules/folds { Fold }
+import ../rules/geometry { Point, polar }
+import ../rules/setup { Setup }
+import ../rules/viewpoint { Viewpoint }
+import ./pen { on_face, paper, pen_of, stroke_line }
+import ./stand
+import ./textures { Textures }
+
+// This fits inside margins of 10 mm on both A4 and Letter. The sheet has the square at the top.
+pub const page_width = 1900
+pub const page_height = 2560
+
+const sheet_hub = Point { x: 950.0, y: 950.0 }
+const stand_hub = Point { x: 410.0, y: 2215.0 }
+const foot_depth = 330.0
+const line_color = "#3c3c46"
+
+// A canvas that's as high as it's wide gets just the sheet.
+pub fn paint(canvas: HTMLCanvasElement, setup: Setup, textures: Textures) {
+  pen = pen_of(canvas)
+  scale = F64(canvas.width) / F64(page_width)
+  pen.set_transform(scale, 0, 0, scale, 0, 0)
+  pen.fill_style = paper
+  pen.fill_rect(0, 0, page_width, page_height)
+
+  pen.save()
+  pen.transform(1, 0, 0, -1, sheet_hub.x, sheet_hub.y)
+  paint_sheet(pen, setup, textures)
+  pen.restore()
+  paint_face_numbers(pen, setup)
+
+  if canvas.height > canvas.width {
+    paint_stand(pen, setup)
+    paint_instructions(pen, setup)
+  }
+}
+
+fn paint_sheet(pen: CanvasRenderingContext2D, setup: Setup, textures: Textures) {
+  flat = Fan(setup.pleats, flat_degrees)
+  for i, face in flat.faces {
+    on_face(pen, Viewpoint(0.0).projection(face), () => {
+      pen.draw_image(textures.faces[i].ink, 0, 0)
+      paint_cut_edges(pen, flat.outline)
+    })
+  }
+
+  for i, crease in flat.creases {
+    length = if crease.fold == :ridge { radius } else { valley_length(setup.pleats) }
+    direction = Point { x: crease.direction.x, y: crease.direction.y }
+    is_edge = i == 0 or i == flat.faces.size
+    paint_line(
+      pen,
+      direction * hole_radius,
+      direction * length,
+      if is_edge { [] } else { dashes(crease.fold) },
+    )
+  }
+}
+
+// An outline goes round the tip first, and its last two corners are on the hole.
+fn paint_cut_edges(pen: CanvasRenderingContext2D, outline: [Point]) {
+  for i in 1..outline.size {
+    if i != outline.size - 2 { paint_line(pen, outline[i - 1], outline[i], []) }
+  }
+}
+
+fn dashes(fold: Fold) -> List<F64> {
+  if fold == :ridge { [40.0, 20.0] } else { [4.0, 12.0] }
+}
+
+// The white edging lets a line show on dark ink.
+fn paint_line(pen: CanvasRenderingContext2D, from: Point, to: Point, pattern: [F64]) {
+  pen.set_line_dash(pattern)
+  pen.line_width = 4
+  pen.stroke_style = "rgb(255 255 255 / 0.6)"
+  stroke_line(pen, from, to)
+  pen.line_width = 2
+  pen.stroke_style = line_color
+  stroke_line(pen, from, to)
+  pen.set_line_dash(List<F64>())
+}
+
+// The numbers are outside the rim, and are cut off with the waste.
+fn paint_face_numbers(pen: CanvasRenderingContext2D, setup: Setup) {
+  count = 2 * setup.pleats
+  pen.font = "22px sans-serif"
+  pen.text_align = :center
+  pen.text_baseline = :middle
+  pen.fill_style = line_color
+  for i in 0..count {
+    angle = flat_degrees.to_radians() * ((F64(i) + 0.5) / F64(count) - 0.5)
+    place = polar(radius + 10.0, angle)
+    pen.fill_text("{i + 1}", sheet_hub.x + place.x, sheet_hub.y - place.y)
+  }
+}
+
+fn paint_stand(pen: CanvasRenderingContext2D, setup: Setup) {
+  pen.save()
+  pen.translate(stand_hub.x, stand_hub.y)
+  stand.paint(pen, setup.spread)
+
+  (half_width, base) = (stand.base_half_width, stand.base_depth)
+  pen.fill_style = "#cfe3dd"
+  pen.fill_rect(-half_width, base, 2.0 * half_width, foot_depth - base)
+  paint_line(
+    pen,
+    Point { x: -half_width, y: base },
+    Point { x: half_width, y: base },
+    dashes(:ridge),
+  )
+
+  pen.scale(1, -1)
+  pen.line_width = 3
+  pen.stroke_style = paper
+  for crease in setup.fan().creases {
+    if crease.fold == :ridge { continue }
+    direction = Point { x: crease.direction.x, y: crease.direction.y }
+    stroke_line(pen, direction * (hole_radius + 10.0), direction * stand.backing_radius)
+  }
+
+  pen.restore()
+}
+
+fn paint_instructions(pen: CanvasRenderingContext2D, setup: Setup) {
+  left = 900.0
+  pen.text_align = :left
+  pen.fill_style = line_color
+  pen.font = "italic 56px Georgia, 'Times New Roman', serif"
+  pen.fill_text("To fold the peacock", left, 1990)
+
+  pen.font = "34px sans-serif"
+  legend = [
+    ("Ridge: the crease points at you", Fold.ridge),
+    ("Valley: the crease points away", Fold.valley),
+  ]
+  for i, (label, fold) in legend {
+    y = 2075.0 + 55.0 * F64(i)
+    paint_line(pen, Point { x: left, y }, Point { x: left + 160.0, y }, dashes(fold))
+    pen.fill_text(label, left + 190.0, y)
+  }
+
+  steps = [
+    "1. Cut out the ring, its middle and the stand.",
+    "2. Fold the {setup.pleats} ridges and the {setup.pleats - 1} valleys in turn.",
+    "3. Glue the edges and valleys to the stand’s white lines,",
+    "    with face 1 on the left. The tail then spreads {setup.spread}°.",
+    "4. Fold the stand’s foot back, and put a coin on it.",
+    "5. Look from {setup.seat_angle}° to either side, level with the fan.",
+  ]
+  for i, step in steps {
+    pen.fill_text(step, left, 2220 + 58 * i, F64(page_width) - left)
+  }
+}
