@@ -88,3 +88,28 @@ label.inline input[type="range"] { width: 120px }
 .peek { display: grid; place-items: center; width: 24px; height: 24px; color: inherit }
 
 .flat canvas { aspect-ratio: 1; background: #fff }
+
+@media screen {
+  .paper-only { display: none }
+  dialog.printing { width: min(1040px, 94vw); max-width: none; min-height: min(600px, 90dvh); background: var(--panel) }
+  .printing > header { display: flex; flex-wrap: wrap; align-items: center; gap: 8px }
+  .printing hgroup { flex: 1 1 260px }
+  .proofs { display: grid; grid-template-columns: repeat(auto-fit, minmax(250px, 1fr)); gap: 18px; margin-top: 16px }
+  .proofs figure { width: 100%; max-width: 460px; margin: 0 auto }
+  .leaf { box-sizing: content-box; aspect-ratio: 190 / 256; padding: 4%; border-radius: 4px; background: #fff }
+  .proofs img { display: block; width: 100% }
+  .proofs figcaption { display: flex; flex-wrap: wrap; align-items: center; justify-content: space-between; min-height: 40px; overflow-wrap: anywhere }
+  .proofs figcaption p { flex-basis: 100%; margin: 0 }
+}
+
+@page { size: portrait; margin: 10mm }
+
+@media print {
+  :root, body { background: #fff }
+  .page { padding: 0 }
+  .masthead, .page main, .printing > header, .proofs figcaption { display: none }
+  dialog.printing { width: auto; max-width: none; margin: 0; padding: 0; border: 0 }
+  .proofs, .proofs figure { margin: 0 }
+  .proofs figure + figure { break-before: page }
+  .proofs img, .paper-only { display: block; width: 190mm; max-width: 100%; margin: 0 auto }
+}

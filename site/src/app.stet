@@ -7,19 +7,21 @@ import ./rules/seat { Seat }
 import ./studio
 import ./views/guest_panel { GuestPanel }
 import ./views/notices { SharedNotice }
+import ./views/printing { Printing }
 import ./views/seat_view { SeatView }
 import ./views/setup_panel { SetupPanel }
 import ./views/sheet_panel { SheetPanel }
 import ./views/toolbar { Toolbar }
 import ./views/turntable { Turntable }
 
-type Shortcut = undo | redo | cancel | pick(Tool)
+type Shortcut = undo | redo | cancel | print | pick(Tool)
 
 const commands: List<Command<Shortcut>> = [
   Command { id: :undo, label: "Undo", keys: "mod+z" },
   Command { id: :redo, label: "Redo", keys: "mod+shift+z" },
   Command { id: :redo, label: "Redo", keys: "mod+y" },
   Command { id: :cancel, label: "Drop the stroke", keys: "escape" },
+  Command { id: :print, label: "Print", keys: "mod+p" },
   Command { id: :pick(:brush), label: "Brush", keys: "b" },
   Command { id: :pick(:feather), label: "Feather", keys: "f" },
   Command { id: :pick(:name), label: "Name", keys: "n" },
@@ -33,6 +35,7 @@ fn press(key: KeyEvent) {
     :undo => studio.step_back()
     :redo => studio.step_forward()
     :cancel => studio.cancel_mark()
+    :print => printing.open_dialog()
     :pick(tool) => toolbar.pick_tool(tool)
   }
 }
@@ -50,6 +53,7 @@ view Page() {
       </div>
       <div class="results"><Turntable/><SheetPanel/></div>
     </main>
+    <Printing/>
     <tooltips.Tooltips/>
     <toasts.ToastList/>
   </div>
@@ -69,6 +73,10 @@ view Masthead() {
       <button class="ghost" disabled={not studio.can_redo} on.click={studio.step_forward()}>
         <Icon name={icons.redo_2}/>
         "Redo"
+      </button>
+      <button class="primary" on.click={printing.open_dialog()}>
+        <Icon name={icons.printer}/>
+        "Print…"
       </button>
     </div>
   </header>

@@ -10,17 +10,26 @@ import ./pen { on_face, paper, pen_of, stroke_line }
 import ./stand
 import ./textures { Textures }
 
-// This fits inside margins of 10 mm on both A4 and Letter. The sheet has the square at the top.
-pub const page_width = 1900
-pub const page_height = 2560
+// This fits inside margins of 10 mm on both A4 and Letter.
+const page_width = 1900
+const page_height = 2560
 
 const sheet_hub = Point { x: 950.0, y: 950.0 }
 const stand_hub = Point { x: 410.0, y: 2215.0 }
 const foot_depth = 330.0
 const line_color = "#3c3c46"
 
-// A canvas that's as high as it's wide gets just the sheet.
-pub fn paint(canvas: HTMLCanvasElement, setup: Setup, textures: Textures) {
+// This sizes the canvas to a pixel for each spot, which is 254 to the inch.
+pub fn paint_page(canvas: HTMLCanvasElement, setup: Setup, textures: Textures, title: Str) {
+  canvas.width = page_width
+  canvas.height = page_height
+  paint_top(canvas, setup, textures)
+  paint_stand(pen_of(canvas), setup)
+  paint_instructions(pen_of(canvas), setup, title)
+}
+
+// The square at the top of the page, which has just the sheet, as wide as the canvas.
+pub fn paint_top(canvas: HTMLCanvasElement, setup: Setup, textures: Textures) {
   pen = pen_of(canvas)
   scale = F64(canvas.width) / F64(page_width)
   pen.set_transform(scale, 0, 0, scale, 0, 0)
@@ -32,11 +41,6 @@ pub fn paint(canvas: HTMLCanvasElement, setup: Setup, textures: Textures) {
   paint_sheet(pen, setup, textures)
   pen.restore()
   paint_face_numbers(pen, setup)
-
-  if canvas.height > canvas.width {
-    paint_stand(pen, setup)
-    paint_instructions(pen, setup)
-  }
 }
 
 fn paint_sheet(pen: CanvasRenderingContext2D, setup: Setup, textures: Textures) {
@@ -75,8 +79,8 @@ fn dashes(fold: Fold) -> List<F64> {
 // The white edging lets a line show on dark ink.
 fn paint_line(pen: CanvasRenderingContext2D, from: Point, to: Point, pattern: [F64]) {
   pen.set_line_dash(pattern)
-  pen.line_width = 4
-  pen.stroke_style = "rgb(255 255 255 / 0.6)"
+  pen.line_width = 6
+  pen.stroke_style = "rgb(255 255 255 / 0.7)"
   stroke_line(pen, from, to)
   pen.line_width = 2
   pen.stroke_style = line_color
@@ -125,12 +129,12 @@ fn paint_stand(pen: CanvasRenderingContext2D, setup: Setup) {
   pen.restore()
 }
 
-fn paint_instructions(pen: CanvasRenderingContext2D, setup: Setup) {
+fn paint_instructions(pen: CanvasRenderingContext2D, setup: Setup, title: Str) {
   left = 900.0
   pen.text_align = :left
   pen.fill_style = line_color
   pen.font = "italic 56px Georgia, 'Times New Roman', serif"
-  pen.fill_text("To fold the peacock", left, 1990)
+  pen.fill_text(title, left, 1990, F64(page_width) - left)
 
   pen.font = "34px sans-serif"
   legend = [
@@ -146,7 +150,7 @@ fn paint_instructions(pen: CanvasRenderingContext2D, setup: Setup) {
   steps = [
     "1. Cut out the ring, its middle and the stand.",
     "2. Fold the {setup.pleats} ridges and the {setup.pleats - 1} valleys in turn.",
-    "3. Glue the edges and valleys to the stand’s white lines,",
+    "3. Glue the backs of the valleys to the stand’s white lines,",
     "    with face 1 on the left. The tail then spreads {setup.spread}°.",
     "4. Fold the stand’s foot back, and put a coin on it.",
     "5. Look from {setup.seat_angle}° to either side, level with the fan.",

@@ -9,7 +9,7 @@ pub const backing_radius = 390.0
 pub const base_depth = 200.0
 pub const base_half_width = 250.0
 
-const mound = "M-250 200C-250 50 -150 -30 0 -30C150 -30 250 50 250 200Z"
+const mound = "M-250 200C-250 30 -160 -70 0 -70C160 -70 250 30 250 200Z"
 
 // Each part is a color and an SVG path, from the back to the front.
 const bird: List<(Text, Text)> = [

@@ -36,7 +36,7 @@ fn paint(canvas: HTMLCanvasElement, width: Int, subject: Subject) {
     :folded(scene) => scene.paint(canvas, @textures)
     :flat => {
       canvas.height = width
-      printout.paint(canvas, studio.design.setup, @textures)
+      printout.paint_top(canvas, studio.design.setup, @textures)
     }
   }
 }

@@ -1,0 +1,97 @@
+import test_tabs { BrowserTab, TestColor, becomes_true, css, wait }
+import ../helpers { draw_overlap, ink_name, open_blank_page, open_page }
+
+with test_tabs
+
+const paper = css(".paper-only")
+
+fn open_printing(tab: BrowserTab) {
+  tab.set_frame_rate(5)
+  tab.click("Print…")
+  expect becomes_true(20s, () => tab.is_enabled("Print now"))
+}
+
+// The color at a distance from the hub, and `faces` of the way round from the sheet's left edge.
+fn color_on_paper(tab: BrowserTab, distance: F64, faces: F64) -> TestColor {
+  scale = tab.bounding_box(paper).width / 1900.0
+  angle = (320.0 * faces / 36.0 - 160.0).to_radians()
+  (x, y) = (950.0 + distance * angle.sin(), 950.0 - distance * angle.cos())
+  tab.color_at(paper, x * scale, y * scale)
+}
+
+// A long dash covers the first of these two points and not the second, and dots do the opposite.
+fn line_on_paper(tab: BrowserTab, crease: Int) -> Text {
+  match [306.0, 330.0].map(distance => color_on_paper(tab, distance, F64(crease)).g < 200) {
+    [true, true] => "cut"
+    [true, false] => "ridge"
+    [false, true] => "valley"
+    else => "none"
+  }
+}
+
+test "the printed fold lines take turns between ridge and valley" {
+  set_time_limit(120s)
+  tab = open_blank_page()
+  tab.set_printing(true)
+  expect List.filled_by(37, crease => line_on_paper(tab, crease)).join(" ")
+    == "cut {"ridge valley ".repeat(17)}ridge cut"
+
+  // The page is 190 mm wide, and none of the controls are on it.
+  expect tab.bounding_box(paper).width.is_near(190.0 * 96.0 / 25.4, 0.1)
+  expect not tab.is_visible("Brush")
+}
+
+// The dot is 60 mm from the hub, in the middle of face 36.
+test "the printed sheet has the ink that's in front, and no hatching" {
+  tab = open_blank_page()
+  draw_overlap(tab)
+  tab.set_printing(true)
+  expect [590.0, 596.0, 602.0, 608.0, 614.0].all(distance => {
+    color_on_paper(tab, distance, 35.5) == TestColor { r: 233, g: 180, b: 58, a: 255 }
+  })
+
+  expect ink_name(color_on_paper(tab, 680.0, 35.5)) == "teal"
+}
+
+test "each guest gets a different sheet, to print or download" {
+  set_time_limit(120s)
+  tab = open_page()
+  open_printing(tab)
+  titles: List<Text> = ["Amelia’s peacock", "Theo’s peacock", "Noor’s peacock"]
+  expect tab.texts(css("figcaption strong")) == titles
+  expect tab.has_text(css(".printing hgroup"), "3 sheets for A4")
+  expect tab.count(css("figcaption .warning")) == 0
+
+  for title in titles { tab.click("Download {title}") }
+  wait(1s)
+  files = tab.downloads()
+  expect files.map(file => file.name) == titles.map(title => "{title}.png")
+  expect files.all(file => file.body.be32(16) == 1900 and file.body.be32(20) == 2560)
+  expect Set.of(files.map(file => file.body)).size == 3
+
+  tab.set_printing(true)
+  expect tab.bounding_boxes(css(".proofs img")).map(box => box.width.round())
+    == [718.0, 718.0, 718.0]
+  expect not tab.is_visible("Print now")
+}
+
+test "a design with no name is one sheet, which says if some of its ink is covered" {
+  tab = open_blank_page()
+  draw_overlap(tab)
+  open_printing(tab)
+  expect tab.texts(css("figcaption strong")) == ["Your peacock"]
+  expect tab.texts(css("figcaption .warning"))
+    == ["19 mm² of the left picture is under the right one."]
+}
+
+test "closing the dialog before it's ready, and opening it again, repeats no sheet" {
+  set_time_limit(120s)
+  tab = open_page()
+  tab.store(:local, "guests", `{"names":["A","B","C","D","E","F","G","H"]}`)
+  tab.reload()
+  tab.press("ctrl+p")
+  expect tab.is_disabled("Print now")
+  tab.click("Close")
+  open_printing(tab)
+  expect tab.count(css(".proofs img")) == 8
+}
