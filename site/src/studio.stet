@@ -12,8 +12,9 @@ import ./rules/seat { Seat }
 import ./rules/setup { Setup }
 import ./rules/work { Gesture, Work }
 
-// Each step of the history keeps its sheet, so that Undo needn't carry the design again.
-const undo_steps = 100
+// Each step of the history keeps its sheet, so that Undo needn't carry the design again. A sheet
+// can take a few megabytes.
+const undo_steps = 50
 
 live saved = storage.slot("design", sample(), on.outside_change: reopen())
 

@@ -5,7 +5,6 @@ import ../rules/design { Backdrops }
 import ../rules/row { Row, row_length }
 import ../rules/seat { Seat }
 import ../rules/sheet { Sheet }
-import ../rules/spot { Spot }
 import ../rules/strip { Strip }
 import ./pen { new_canvas, pen_of }
 
@@ -39,15 +38,16 @@ pub fn Textures.update(edit self, sheet: Sheet, backdrops: Backdrops) {
 }
 
 fn Texture.update(edit self, strip: Strip, backdrops: Backdrops, leans_toward: Seat) {
-  if @rows == strip.rows { return }
-  pen = pen_of(@ink)
+  (ink_pen, hatching_pen) = (pen_of(@ink), pen_of(@hatching))
   for y, row in strip.rows {
-    if @rows.get(y) != row { paint_row(pen, row.value, y, backdrops, leans_toward) }
+    if @rows.get(y) == row { continue }
+    paint_row(ink_pen, row.value, y, backdrops, leans_toward)
+
+    @is_hatched = @is_hatched or row.runs.any(run => run.spot.is_shared())
+    if @is_hatched { hatch_row(hatching_pen, row.value, y) }
   }
 
   @rows = strip.rows
-  @is_hatched = strip.count(spot => spot.is_shared()) > 0
-  if @is_hatched { hatch(pen_of(@hatching), strip) }
 }
 
 fn paint_row(
@@ -65,29 +65,21 @@ fn paint_row(
   }
 }
 
-fn hatch(pen: CanvasRenderingContext2D, strip: Strip) {
-  pen.reset()
-  pen.fill_style = "#ff9d2e"
-  fill_stripes(pen, strip, 5, spot => spot.is_shared())
-  pen.fill_style = "#ff1fb4"
-  fill_stripes(pen, strip, 18, spot => spot.has_ink_of(:left) and spot.has_ink_of(:right))
-}
-
 const stripe_spacing = 30
 
-fn fill_stripes(
-  pen: CanvasRenderingContext2D,
-  strip: Strip,
-  width: Int,
-  is_marked: fn(Spot) -> Bool,
-) {
-  for y, row in strip.rows {
-    for run in row.runs {
-      if not is_marked(run.spot) { continue }
-      for start in run.from - (run.from + y) % stripe_spacing..run.to by stripe_spacing {
-        (from, to) = (max(start, run.from), min(start + width, run.to))
-        if from < to { pen.fill_rect(from, y, to - from, 1) }
-      }
+// Each row's stripes are one spot along from the last row's, which makes them slant.
+fn hatch_row(pen: CanvasRenderingContext2D, row: Row, y: Int) {
+  pen.clear_rect(0, y, row_length, 1)
+  for run in row.runs {
+    if not run.spot.is_shared() { continue }
+    has_both_inks = run.spot.has_ink_of(:left) and run.spot.has_ink_of(:right)
+    (color, width) = if has_both_inks { ("#ff1fb4", 18) } else { ("#ff9d2e", 5) }
+    pen.fill_style = color
+
+    first_stripe = run.from - (run.from + y) % stripe_spacing
+    for start in first_stripe..run.to by stripe_spacing {
+      (from, to) = (max(start, run.from), min(start + width, run.to))
+      if from < to { pen.fill_rect(from, y, to - from, 1) }
     }
   }
 }
