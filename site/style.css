@@ -12,18 +12,37 @@
 
 :root, body { background: var(--night) }
 
+/* The page's frame */
 .page { max-width: 1800px; margin: 0 auto; padding: 14px 20px 32px; background: none }
 .page main, .desk, .results { display: grid; align-content: start; gap: 12px; padding: 0 }
 .page main { grid-template-columns: minmax(0, 1fr) clamp(330px, 25%, 440px) }
 .desk { grid-template-columns: 1fr 1fr }
 
-.masthead { display: flex; flex-wrap: wrap; align-items: center; gap: 8px 16px; margin-bottom: 14px }
+.masthead {
+  display: flex;
+  flex-wrap: wrap;
+  align-items: center;
+  gap: 8px 16px;
+  margin-bottom: 14px;
+}
 .masthead hgroup { display: flex; flex: 1; flex-wrap: wrap; align-items: baseline; gap: 0 16px }
 .masthead h1 { margin: 0; color: #f3d48b; font-size: 1.7rem; font-style: italic; font-weight: 500 }
 .masthead p { margin: 0 }
 
-.panel { min-width: 0; overflow: hidden; border: 1px solid var(--edge); border-radius: 14px; background: var(--panel) }
-.panel > header { display: flex; align-items: center; gap: 6px; min-height: 48px; padding: 6px 10px 6px 14px }
+.panel {
+  min-width: 0;
+  overflow: hidden;
+  border: 1px solid var(--edge);
+  border-radius: 14px;
+  background: var(--panel);
+}
+.panel > header {
+  display: flex;
+  align-items: center;
+  gap: 6px;
+  min-height: 48px;
+  padding: 6px 10px 6px 14px;
+}
 .panel h2 { flex: 1; margin: 0; font-size: 1.1rem; font-weight: 500 }
 .panel canvas { display: block; width: 100% }
 
@@ -36,13 +55,29 @@
 
 .actions { display: flex; gap: 6px }
 
-.toolbar { display: flex; flex-wrap: wrap; grid-column: 1 / -1; align-items: center; gap: 10px 24px; padding: 8px 12px }
+/* The tools */
+.toolbar {
+  display: flex;
+  flex-wrap: wrap;
+  grid-column: 1 / -1;
+  align-items: center;
+  gap: 10px 24px;
+  padding: 8px 12px;
+}
 label.inline { display: flex; align-items: center; gap: 8px; white-space: nowrap }
 label.inline input[type="range"] { width: 120px }
 .swatches { display: flex; flex-wrap: wrap; gap: 7px }
-.swatch { width: 28px; height: 28px; min-height: 0; padding: 0; border: 1px solid #ffffff55; border-radius: 50% }
+.swatch {
+  width: 28px;
+  height: 28px;
+  min-height: 0;
+  padding: 0;
+  border: 1px solid #ffffff55;
+  border-radius: 50%;
+}
 .swatch[aria-pressed="true"] { box-shadow: 0 0 0 2px var(--panel), 0 0 0 4px #f3d48b }
 
+/* The two views to draw on */
 .seat select { width: auto }
 .easel { position: relative; overflow: hidden }
 .easel canvas { aspect-ratio: 5 / 4; cursor: crosshair; touch-action: none }
@@ -56,7 +91,16 @@ label.inline input[type="range"] { width: 120px }
   translate: -50% -50%;
 }
 
-.legend { display: flex; grid-column: 1 / -1; align-items: center; gap: 12px; max-width: none; margin: 0; padding: 10px 14px }
+/* Notices about shared paper */
+.legend {
+  display: flex;
+  grid-column: 1 / -1;
+  align-items: center;
+  gap: 12px;
+  max-width: none;
+  margin: 0;
+  padding: 10px 14px;
+}
 .legend strong { font-weight: 600 }
 .key { flex: none; width: 26px; height: 20px; border-radius: 4px }
 .key.shared { background: repeating-linear-gradient(135deg, #ff9d2e 0 2px, #fff 2px 7px) }
@@ -65,14 +109,32 @@ label.inline input[type="range"] { width: 120px }
 .covered:has(p) { padding: 8px 10px 8px 14px; background: #4a1738 }
 .covered p { flex: 1; margin: 0 }
 
+/* The turntable */
 .turntable canvas { aspect-ratio: 8 / 5; cursor: grab; touch-action: pan-y }
 .turntable .segmented button { padding-inline: 8px }
-.sliders { display: grid; grid-template-columns: auto 1fr 4.4em; align-items: center; gap: 6px 10px; padding: 10px 14px }
+.sliders {
+  display: grid;
+  grid-template-columns: auto 1fr 4.4em;
+  align-items: center;
+  gap: 6px 10px;
+  padding: 10px 14px;
+}
 .sliders input { width: 100%; min-width: 0 }
-.sliders output { color: var(--muted-foreground); font-variant-numeric: tabular-nums; text-align: end; white-space: nowrap }
+.sliders output {
+  color: var(--muted-foreground);
+  font-variant-numeric: tabular-nums;
+  text-align: end;
+  white-space: nowrap;
+}
 
+/* The fan's settings */
 .hint { margin: 0; padding: 0 14px 12px; color: var(--muted-foreground); font-size: 0.9em }
-.setup-body { display: grid; grid-template-columns: 1fr 140px; align-items: center; padding: 0 14px 8px 0 }
+.setup-body {
+  display: grid;
+  grid-template-columns: 1fr 140px;
+  align-items: center;
+  padding: 0 14px 8px 0;
+}
 .setup .sliders { grid-template-columns: auto 1fr 2.6em; padding-block: 0 }
 .plan-left { color: #fbdcd0 }
 .plan-right { color: #3fbfe0 }
@@ -81,24 +143,50 @@ label.inline input[type="range"] { width: 120px }
 .plan circle { fill: currentColor }
 .plan text { fill: var(--night); font-size: 11px; font-weight: 700; text-anchor: middle }
 
+/* The guests */
 .guests .multi-select { width: auto; margin: 0 14px 10px }
+.guests input { min-width: 7em }
 .guests .chip { max-width: 100%; overflow-wrap: anywhere }
 .guests .hint { overflow-wrap: anywhere }
 .guests .chip:has(.peek[aria-pressed="true"]) { background: #f3d48b; color: var(--night) }
 .peek { display: grid; place-items: center; width: 24px; height: 24px; color: inherit }
 
+/* The flat sheet, and printing */
 .flat canvas { aspect-ratio: 1; background: #fff }
 
 @media screen {
   .paper-only { display: none }
-  dialog.printing { width: min(1040px, 94vw); max-width: none; min-height: min(600px, 90dvh); background: var(--panel) }
+  dialog.printing {
+    width: min(1040px, 94vw);
+    max-width: none;
+    min-height: min(600px, 90dvh);
+    background: var(--panel);
+  }
   .printing > header { display: flex; flex-wrap: wrap; align-items: center; gap: 8px }
   .printing hgroup { flex: 1 1 260px }
-  .proofs { display: grid; grid-template-columns: repeat(auto-fit, minmax(250px, 1fr)); gap: 18px; margin-top: 16px }
+  .proofs {
+    display: grid;
+    grid-template-columns: repeat(auto-fit, minmax(250px, 1fr));
+    gap: 18px;
+    margin-top: 16px;
+  }
   .proofs figure { width: 100%; max-width: 460px; margin: 0 auto }
-  .leaf { box-sizing: content-box; aspect-ratio: 190 / 256; padding: 4%; border-radius: 4px; background: #fff }
+  .leaf {
+    box-sizing: content-box;
+    aspect-ratio: 190 / 256;
+    padding: 4%;
+    border-radius: 4px;
+    background: #fff;
+  }
   .proofs img { display: block; width: 100% }
-  .proofs figcaption { display: flex; flex-wrap: wrap; align-items: center; justify-content: space-between; min-height: 40px; overflow-wrap: anywhere }
+  .proofs figcaption {
+    display: flex;
+    flex-wrap: wrap;
+    align-items: center;
+    justify-content: space-between;
+    min-height: 40px;
+    overflow-wrap: anywhere;
+  }
   .proofs figcaption p { flex-basis: 100%; margin: 0 }
 }
 
@@ -112,4 +200,23 @@ label.inline input[type="range"] { width: 120px }
   .proofs, .proofs figure { margin: 0 }
   .proofs figure + figure { break-before: page }
   .proofs img, .paper-only { display: block; width: 190mm; max-width: 100%; margin: 0 auto }
+}
+
+@media screen and (max-width: 1150px) {
+  .page main { grid-template-columns: minmax(0, 1fr) }
+  .results { grid-template-columns: 8fr 6fr; align-items: start }
+}
+
+@media screen and (max-width: 760px) {
+  .page { padding: 10px 10px 24px }
+  .masthead hgroup { flex-basis: 100% }
+  .actions { flex: 1 }
+  .actions .primary { margin-inline-start: auto }
+  .desk, .results { grid-template-columns: minmax(0, 1fr) }
+  .toolbar { gap: 12px 18px }
+  .toolbar .segmented, .swatches { flex: 1 0 100%; justify-content: space-between }
+  .swatches { gap: 2px }
+  .toolbar .segmented button { padding-inline: 8px }
+  .panel h2 { font-size: 1rem }
+  .setup-body { grid-template-columns: 1fr 96px }
 }
