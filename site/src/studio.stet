@@ -28,6 +28,7 @@ pub live sheet = if @gesture is some(gesture) { gesture.sheet } else { @work.she
 
 // This leaves out a gesture, so that what's said about the sheet doesn't flicker during one.
 pub live settled_sheet = @work.sheet
+pub live is_marking = @gesture is not none
 pub live can_undo = @history.can_undo()
 pub live can_redo = @history.can_redo()
 
@@ -90,7 +91,7 @@ pub fn clear(seat: Seat) { redesign(next => next.clear(seat)) }
 
 // In the middle of a gesture, the gesture is the thing to undo.
 pub fn step_back() {
-  if @gesture is not none { return cancel_mark() }
+  if @is_marking { return cancel_mark() }
   if @history.undo(edit @work) { resume() }
 }
 

@@ -1,6 +1,6 @@
 import test_tabs { open_tab, wait }
 import ./helpers {
-  aim, ink_at, left, on_canvas, open_blank_page, open_page, right, start_stroke, stroke,
+  aim, ink_at, ink_name, left, on_canvas, open_blank_page, open_page, right, start_stroke, stroke,
 }
 
 with test_tabs
@@ -125,4 +125,31 @@ test "a saved design that breaks the limits gives way to the sample" {
   tab.store(:local, "design", `{"setup":{"pleats":100000}}`)
   tab.reload()
   expect ink_at(tab, right, 84.0, 770.0) == "sky"
+}
+
+test "ink lands under the pointer when the seats are close together" {
+  tab = open_blank_page()
+  tab.type("Spread", "110")
+  tab.type("Seats", "30")
+  tab.type("Size", "3")
+  tab.point_at(right, 330.0, 170.0)
+  tab.pointer_down()
+  tab.pointer_up()
+  expect [(330.0, 170.0), (330.0, 178.0), (330.0, 162.0), (338.0, 170.0), (322.0, 170.0)].map(
+    ((x, y)) => ink_name(tab.color_at(right, x, y))
+  ) == ["sapphire", "white", "white", "white", "white"]
+}
+
+test "a stroke that leaves the canvas, or is cut short by printing, is kept" {
+  tab = open_blank_page()
+  stroke(tab, left, [(0.0, 500.0), (1200.0, 500.0)])
+  expect ink_at(tab, left, 200.0, 500.0) == "sapphire"
+    and ink_at(tab, right, -360.0, 500.0) == "white"
+
+  start_stroke(tab, left, across_the_top)
+  tab.press("ctrl+p")
+  tab.pointer_up()
+  tab.click("Close")
+  tab.reload()
+  expect ink_at(tab, left, 50.0, 600.0) == "sapphire"
 }

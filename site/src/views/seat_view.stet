@@ -63,7 +63,10 @@ view Easel(seat: Seat) {
   }
 
   fn press(event: PointerEvent) {
-    if event.button != 0 or (@drawing_pointer is some(id) and id != event.id) { return }
+    if event.button != 0 or (studio.is_marking and @drawing_pointer != event.id) { return }
+
+    // If this pointer's last release was never reported, that stroke is kept.
+    studio.finish_mark()
     @drawing_pointer = event.id
     studio.start_mark(Mark { seat, brush: toolbar.brush, trail: [place_under(event)] })
   }
