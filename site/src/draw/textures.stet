@@ -43,7 +43,7 @@ fn Texture.update(edit self, strip: Strip, backdrops: Backdrops, leans_toward: S
     if @rows.get(y) == row { continue }
     paint_row(ink_pen, row.value, y, backdrops, leans_toward)
 
-    @is_hatched = @is_hatched or row.runs.any(run => run.spot.is_shared())
+    @is_hatched = @is_hatched or row.value.has_any(spot => spot.is_shared())
     if @is_hatched { hatch_row(hatching_pen, row.value, y) }
   }
 

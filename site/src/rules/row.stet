@@ -23,6 +23,13 @@ pub fn Row.new() -> Row {
 
 pub fn Row.at(self, x: Int) -> Spot { spot_in(@runs, x) }
 
+pub fn Row.has_any(self, is_wanted: pure fn(Spot) -> Bool) -> Bool {
+  claim result == any x in 0..row_length { is_wanted(@at(x)) }
+
+  prove every run in @runs { 0 <= run.from < row_length and @at(run.from) == run.spot }
+  @runs.any(run => is_wanted(run.spot))
+}
+
 // The row with `change` made to each spot in the span.
 pub fn Row.changed(self, span: Span, change: pure fn(Spot) -> Spot) -> Row {
   claim every x in 0..row_length {

@@ -83,18 +83,38 @@ pub fn Sheet.bring_forward(edit self, seat: Seat) {
 pub data Extent { spot_count: Int = 0, faces: List<Int> = [] }
 
 // The paper that both seats see.
-pub fn Sheet.shared(self) -> Extent { @extent_of(spot => spot.is_shared()) }
-
-// The paper where this seat's ink is under the other's.
-pub fn Sheet.covered(self, seat: Seat) -> Extent { @extent_of(spot => spot.covers_ink_of(seat)) }
-
-fn Sheet.extent_of(self, is_included: pure fn(Spot) -> Bool) -> Extent {
-  var extent = Extent {}
-  for i, strip in @strips {
-    count = strip.count(is_included)
-    extent.spot_count += count
-    if count > 0 { extent.faces.push(i + 1) }
+pub fn Sheet.shared(self) -> Extent {
+  claim every i, strip in @strips {
+    result.faces.has(i + 1) == any y in 0..strip.rows.size, x in 0..row_length {
+      strip.at(x, y).is_seen_from(:left) and strip.at(x, y).is_seen_from(:right)
+    }
   }
 
-  extent
+  @extent_of(spot => spot.is_shared())
+}
+
+// The paper where this seat's ink is under the other's.
+pub fn Sheet.covered(self, seat: Seat) -> Extent {
+  // No ink goes missing from the print without its face being listed.
+  claim every i, strip in @strips, y in 0..strip.rows.size, x in 0..row_length {
+    if strip.at(x, y).layer(seat) is :inked(ink) and strip.at(x, y).printed_ink() != ink {
+      result.faces.has(i + 1)
+    }
+  }
+
+  @extent_of(spot => spot.covers_ink_of(seat))
+}
+
+fn Sheet.extent_of(self, is_included: pure fn(Spot) -> Bool) -> Extent {
+  claim every i, strip in @strips {
+    result.faces.has(i + 1)
+      == any y in 0..strip.rows.size, x in 0..row_length { is_included(strip.at(x, y)) }
+  }
+
+  var faces = List<Int>()
+  for i, strip in @strips {
+    if strip.has_any(is_included) { faces.push(i + 1) }
+  }
+
+  Extent { faces, spot_count: @strips.sum(strip => strip.count(is_included)) }
 }

@@ -97,3 +97,9 @@ pub fn Strip.touch(edit self, seat: Seat, touch: Touch, covers: [Cover]) {
 pub fn Strip.count(self, is_included: pure fn(Spot) -> Bool) -> Int {
   @rows.sum(row => row.runs.sum(run => if is_included(run.spot) { run.to - run.from } else { 0 }))
 }
+
+pub fn Strip.has_any(self, is_wanted: pure fn(Spot) -> Bool) -> Bool {
+  claim result == any y in 0..@rows.size, x in 0..row_length { is_wanted(@at(x, y)) }
+
+  @rows.any(row => row.value.has_any(is_wanted))
+}

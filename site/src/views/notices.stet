@@ -25,7 +25,7 @@ pub view CoveredNotice(seat: Seat) {
   live covered = studio.settled_sheet.value.covered(seat)
 
   <div class="covered" role="status">
-    if @covered.spot_count > 0 {
+    if not @covered.faces.is_empty() {
       <span class="key overlap"></span>
       <p>
         "{area_of(@covered)} of this picture is under the {seat.other().name} one’s ink, on "

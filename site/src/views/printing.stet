@@ -58,7 +58,7 @@ fn png_of(canvas: HTMLCanvasElement, file_name: Str) -> File? {
 // One guest's name may run into the other picture where another's doesn't.
 fn warning_for(sheet: Sheet, seat: Seat) -> Text? {
   covered = sheet.covered(seat)
-  if covered.spot_count == 0 { return none }
+  if covered.faces.is_empty() { return none }
   "{area_of(covered)} of the {seat.name} picture is under the {seat.other().name} one."
 }
 

@@ -14,17 +14,21 @@ fn pick_ink(ink: Ink) {
 }
 
 table tip_for(tool: Tool) -> Str {
-  :brush => "Draws a line (B)"
+  :brush   => "Draws a line (B)"
   :feather => "Stamps a peacock’s feather (F)"
-  :name => "Places each guest’s name (N)"
-  :eraser => "Takes off this seat’s ink (E)"
+  :name    => "Places each guest’s name (N)"
+  :eraser  => "Takes off this seat’s ink (E)"
 }
 
 pub view Toolbar() {
   <section class="panel toolbar" aria-label="Tools">
     <div class="segmented" role="group" aria-label="Tool">
       for tool in Tool.all {
-        <button aria-pressed={@brush.tool == tool} data-tip={tip_for(tool)} on.click={pick_tool(tool)}>
+        <button
+          aria-pressed={@brush.tool == tool}
+          data-tip={tip_for(tool)}
+          on.click={pick_tool(tool)}
+        >
           <ToolIcon tool={tool}/>
           {tool.label}
         </button>
