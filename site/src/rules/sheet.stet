@@ -43,6 +43,7 @@ pub fn Sheet.draw(
   spec before = @strips
   viewpoint = @setup.viewpoint(seat)
   for i in 0..@strips.size {
+    // Each face is touched once, so it goes straight from how it was to how it ends up.
     invariant @strips.size == before.size
     invariant every later in i..before.size { identical(@strips[later], before[later]) }
     invariant every done in 0..i {

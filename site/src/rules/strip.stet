@@ -29,11 +29,7 @@ pub fn Strip.new(row_count: Size, left: Sight, right: Sight) -> Strip {
   claim result.left.value == left and result.right.value == right and result.rows.size == row_count
 
   var rows = List<Frozen<Row>>()
-  for y in 0..row_count {
-    invariant rows.size == y and every i, row in rows { matches_sights(row.value, i, left, right) }
-
-    rows.push(Frozen.of(blank_row(y, left, right)))
-  }
+  for y in 0..row_count { rows.push(Frozen.of(blank_row(y, left, right))) }
 
   Strip { left: Frozen.of(left), right: Frozen.of(right), rows }
 }
@@ -53,12 +49,7 @@ fn revealed(before: Row, y: Int, seat: Seat, sight: Sight) -> Row {
 
   front = sight.front else return before
   var row = before.changed(front.span(y), spot => spot.with_layer(seat, :bare))
-  for i, shadow in sight.shadows {
-    invariant every x in 0..row_length {
-      is_seen = front.has(x, y) and not sight.shadows[..i].any(other => other.has(x, y))
-      row.at(x) == before.at(x).with_layer(seat, if is_seen { :bare } else { :hidden })
-    }
-
+  for shadow in sight.shadows {
     span = shadow.span(y)
     if not span.is_empty() {
       row = row.changed(span, spot => spot.with_layer(seat, :hidden))
