@@ -9,6 +9,13 @@ test "tracing finds each upright run of dark pixels, and centers them" {
     == [(-1.0, 0.25, 0.75), (-1.0, -0.75, -0.25), (1.0, -0.75, 0.25)]
 }
 
+test "a name reads from left to right, the right way up" {
+  picture = ["#....", ".....", "....#"]
+  blots = trace(5, 3, 5.0, (column, row) => picture[row][column] == '#').arched(600.0, 5, Setup {})
+  expect blots[0].corners.all(corner => corner.x < 0.0 and corner.y > 600.0)
+  expect blots[1].corners.all(corner => corner.x > 0.0 and corner.y < 600.0)
+}
+
 test "a blank name leaves nothing" {
   expect trace(3, 3, 2.0, (_, _) => false).arched(600.0, 5, Setup {}).is_empty()
 }

@@ -52,3 +52,10 @@ test "typing a name doesn't pick tools" {
   add_guest(tab, "Stefan")
   expect tab.attribute("Brush", "aria-pressed") == "true"
 }
+
+test "a name that's typed twice, or is blank, adds nobody" {
+  tab = open_page()
+  add_guest(tab, "Theo")
+  add_guest(tab, "   ")
+  expect tab.count(css(".chip")) == 3
+}

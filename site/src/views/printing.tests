@@ -1,5 +1,5 @@
 import test_tabs { BrowserTab, TestColor, becomes_true, css, wait }
-import ../helpers { draw_overlap, ink_name, open_blank_page, open_page }
+import ../helpers { draw_overlap, ink_name, left, open_blank_page, open_page, right, stroke }
 
 with test_tabs
 
@@ -94,4 +94,33 @@ test "closing the dialog before it's ready, and opening it again, repeats no she
   tab.click("Close")
   open_printing(tab)
   expect tab.count(css(".proofs img")) == 8
+}
+
+// The dot is under the middle of a solid block, and between a pair of brackets.
+test "a warning is given for just the guest whose name runs into the other picture" {
+  set_time_limit(120s)
+  tab = open_blank_page()
+  tab.store(:local, "guests", `{"names":["[     ]","███"]}`)
+  tab.reload()
+  stroke(tab, right, [(0.0, 600.0)])
+  tab.click("Name")
+  stroke(tab, left, [(0.0, 600.0)])
+  tab.type("Seats", "25")
+  open_printing(tab)
+  expect tab.count(css("figure:first-child .warning")) == 0
+  expect tab.has_text(
+    css("figure:last-child .warning"),
+    "of the left picture is under the right one.",
+  )
+}
+
+test "the stand has a white line for each valley, at the angle that the fan was drawn for" {
+  tab = open_blank_page()
+  tab.set_printing(true)
+  scale = tab.bounding_box(paper).width / 1900.0
+  for crease in 1..36 {
+    angle = (150.0 * F64(crease) / 36.0 - 75.0).to_radians()
+    (x, y) = (410.0 + 350.0 * angle.sin(), 2215.0 - 350.0 * angle.cos())
+    expect (tab.color_at(paper, x * scale, y * scale).r > 128) == (crease % 2 == 0)
+  }
 }
