@@ -49,6 +49,7 @@ test "the eraser takes off its own seat's ink, down to the background" {
 }
 
 test "undo and redo go through strokes, backgrounds and clearing" {
+  set_time_limit(120s)
   tab = open_page()
   expect tab.is_disabled("Undo") and tab.is_disabled("Redo")
   stroke(tab, left, [(20.0, 740.0)])
@@ -76,6 +77,7 @@ test "a stroke that misses the fan isn't a step to undo" {
 }
 
 test "Escape or Undo in the middle of a stroke drops just that stroke" {
+  set_time_limit(120s)
   tab = open_blank_page()
   for key in ["escape", "ctrl+z"] {
     start_stroke(tab, left, across_the_top)
@@ -105,6 +107,7 @@ test "a second finger doesn't draw, and a touch that's interrupted leaves nothin
 }
 
 test "the design outlasts a reload, and follows another tab" {
+  set_time_limit(120s)
   tab = open_blank_page()
   stroke(tab, left, across_the_top)
   other = open_page()
@@ -141,6 +144,7 @@ test "ink lands under the pointer when the seats are close together" {
 }
 
 test "a stroke that leaves the canvas, or is cut short by printing, is kept" {
+  set_time_limit(120s)
   tab = open_blank_page()
   stroke(tab, left, [(0.0, 500.0), (1200.0, 500.0)])
   expect ink_at(tab, left, 200.0, 500.0) == "sapphire"

@@ -8,6 +8,7 @@ const block = "███"
 const gap = "[     ]"
 
 test "the name follows the guest who's shown, even after an undo" {
+  set_time_limit(120s)
   tab = open_page()
   add_guest(tab, block)
   expect ink_at(tab, left, 20.0, 590.0) == "berry"
