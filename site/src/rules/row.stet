@@ -30,6 +30,21 @@ pub fn Row.has_any(self, is_wanted: pure fn(Spot) -> Bool) -> Bool {
   @runs.any(run => is_wanted(run.spot))
 }
 
+pub fn Row.count(self, is_included: pure fn(Spot) -> Bool) -> Int {
+  claim result == range_list(0, row_length).count(x => is_included(@at(x)))
+
+  var total = 0
+  for i, run in @runs {
+    invariant total == range_list(0, end_of(@runs[..i])).count(x => is_included(@at(x)))
+
+    prove every x in run.from..run.to { @at(x) == run.spot }
+    proof range_list_join(0, run.from, run.to)
+    if is_included(run.spot) { total += run.to - run.from }
+  }
+
+  total
+}
+
 // The row with `change` made to each spot in the span.
 pub fn Row.changed(self, span: Span, change: pure fn(Spot) -> Spot) -> Row {
   claim every x in 0..row_length {

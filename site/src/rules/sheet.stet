@@ -83,6 +83,12 @@ pub fn Sheet.bring_forward(edit self, seat: Seat) {
 // Some of the paper. Its faces are numbered from 1 at the left, as they are on the printed sheet.
 pub data Extent { spot_count: Int = 0, faces: List<Int> = [] }
 
+// Each number is that of a face, and they go up.
+spec fn Sheet.are_face_numbers(self, numbers: [Int]) -> Bool {
+  (every number in numbers { 1 <= number <= @strips.size })
+    and every i in 1..numbers.size { numbers[i - 1] < numbers[i] }
+}
+
 // The paper that both seats see.
 pub fn Sheet.shared(self) -> Extent {
   claim every i, strip in @strips {
@@ -103,7 +109,22 @@ pub fn Sheet.covered(self, seat: Seat) -> Extent {
     }
   }
 
+  // The notice names just the faces that have such ink, and gives its exact area.
+  claim @are_face_numbers(result.faces)
+  claim every i, strip in @strips {
+    result.faces.has(i + 1)
+      == any y in 0..strip.rows.size, x in 0..row_length { is_underneath(strip.at(x, y), seat) }
+  }
+
+  claim result.spot_count
+    == @strips.sum(strip => strip.spots_where(spot => is_underneath(spot, seat)))
+
   @extent_of(spot => spot.covers_ink_of(seat))
+}
+
+// Both seats have ink here, and the other's is in front. It may be the same color.
+spec fn is_underneath(spot: Spot, seat: Seat) -> Bool {
+  spot.left is :inked(_) and spot.right is :inked(_) and spot.front != seat
 }
 
 fn Sheet.extent_of(self, is_included: pure fn(Spot) -> Bool) -> Extent {
@@ -111,6 +132,9 @@ fn Sheet.extent_of(self, is_included: pure fn(Spot) -> Bool) -> Extent {
     result.faces.has(i + 1)
       == any y in 0..strip.rows.size, x in 0..row_length { is_included(strip.at(x, y)) }
   }
+
+  claim @are_face_numbers(result.faces)
+  claim result.spot_count == @strips.sum(strip => strip.spots_where(is_included))
 
   var faces = List<Int>()
   for i, strip in @strips {

@@ -85,8 +85,15 @@ pub fn Strip.touch(edit self, seat: Seat, touch: Touch, covers: [Cover]) {
   }
 }
 
+// Counts the spots one at a time.
+pub spec fn Strip.spots_where(self, is_included: pure fn(Spot) -> Bool) -> Int {
+  @rows.sum(row => range_list(0, row_length).count(x => is_included(row.value.at(x))))
+}
+
 pub fn Strip.count(self, is_included: pure fn(Spot) -> Bool) -> Int {
-  @rows.sum(row => row.runs.sum(run => if is_included(run.spot) { run.to - run.from } else { 0 }))
+  claim result == @spots_where(is_included)
+
+  @rows.sum(row => row.value.count(is_included))
 }
 
 pub fn Strip.has_any(self, is_wanted: pure fn(Spot) -> Bool) -> Bool {
