@@ -89,15 +89,27 @@ spec fn Sheet.are_face_numbers(self, numbers: [Int]) -> Bool {
     and every i in 1..numbers.size { numbers[i - 1] < numbers[i] }
 }
 
-// The paper that both seats see.
+// The faces that both seats see, and the number of spots that both do.
 pub fn Sheet.shared(self) -> Extent {
+  // A face is listed just when each seat sees some of it, even if they see different parts.
+  claim @are_face_numbers(result.faces)
   claim every i, strip in @strips {
-    result.faces.has(i + 1) == any y in 0..strip.rows.size, x in 0..row_length {
-      strip.at(x, y).is_seen_from(:left) and strip.at(x, y).is_seen_from(:right)
+    result.faces.has(i + 1) == (strip.is_seen_from(:left) and strip.is_seen_from(:right))
+  }
+
+  // So ink can only show in both pictures on a face that's listed.
+  claim every i, strip in @strips, y in 0..strip.rows.size, x in 0..row_length {
+    if strip.at(x, y).left != :hidden and strip.at(x, y).right != :hidden {
+      result.faces.has(i + 1)
     }
   }
 
-  @extent_of(spot => spot.is_shared())
+  var faces = List<Int>()
+  for i, strip in @strips {
+    if strip.is_seen_from(:left) and strip.is_seen_from(:right) { faces.push(i + 1) }
+  }
+
+  Extent { faces, spot_count: @strips.sum(strip => strip.count(spot => spot.is_shared())) }
 }
 
 // The paper where this seat's ink is under the other's.

@@ -72,6 +72,29 @@ test "the shared faces are those whose ridge both seats can see" (setup: Setup) 
   }
 }
 
+// Looks along the ridge, and just inside each corner, since that's where a face first shows.
+fn ray_finds(fan: Fan, degrees: F64, face: Int) -> Bool {
+  along_ridge = [919.5, 850.5, 750.5, 600.5, 450.5, 280.5].map(x => Point { x, y: 0.5 })
+  corners = fan.outline.map(corner => corner + (Point { x: 600.0, y: 20.0 } - corner) * 0.002)
+  (along_ridge + corners).any(point => is_first_seen(fan, degrees, face, point))
+}
+
+test "on every setting of the sliders, the listed faces are hatched, and rays from both seats find them" {
+  set_time_limit(120s)
+  pleats = each(8..=24)
+  for spread in 110..=180 by 5 {
+    for seat_angle in 25..=60 by 5 {
+      sheet = Sheet(Setup { pleats, spread, seat_angle })
+      found = List.filled_by(2 * pleats, i => i + 1).filter(number => {
+        [-seat_angle, seat_angle].all(degrees => ray_finds(sheet.fan, F64(degrees), number - 1))
+      })
+
+      expect (spread, seat_angle, sheet.shared().faces) == (spread, seat_angle, found)
+      expect sheet.shared() == sheet.extent_of(spot => spot.is_shared())
+    }
+  }
+}
+
 test "the later stroke goes under the earlier one, and that's reported until it's dealt with" {
   var sheet = Sheet(Setup {})
   sheet.draw(:left, gold, everything())

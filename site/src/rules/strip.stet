@@ -101,3 +101,9 @@ pub fn Strip.has_any(self, is_wanted: pure fn(Spot) -> Bool) -> Bool {
 
   @rows.any(row => row.value.has_any(is_wanted))
 }
+
+pub fn Strip.is_seen_from(self, seat: Seat) -> Bool {
+  claim result == any y in 0..@rows.size, x in 0..row_length { @at(x, y).layer(seat) != :hidden }
+
+  @has_any(spot => spot.is_seen_from(seat))
+}
