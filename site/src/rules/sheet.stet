@@ -8,17 +8,28 @@ import ./sight { sight_of }
 import ./spot { Spot, Touch }
 import ./strip { Cover, Strip }
 
-// There's a strip for each of the fan's faces.
 pub type Sheet {
   pub readonly setup: Setup,
   pub readonly fan: Fan,
   pub readonly strips: List<Strip>,
 }
+  // There's a strip for each face of the setup's own fan, which has what the setup's own seats see
+  // of that face.
+  claim identical(@fan, @setup.fan()) and @strips.size == @fan.faces.size
+  claim every i, strip in @strips {
+    strip.rows.size == row_count_of(@fan)
+      and strip.left.value == sight_of(@fan, i, @setup.viewpoint(:left))
+      and strip.right.value == sight_of(@fan, i, @setup.viewpoint(:right))
+  }
 
 pub fn Sheet.new(setup: Setup) -> Sheet {
+  claim result.setup == setup
+  claim every strip in result.strips, y in 0..strip.rows.size, x in 0..row_length {
+    strip.at(x, y).printed_ink() is none
+  }
+
   fan = setup.fan()
-  row_count =
-    (fan.outline.map(corner => corner.y).max() else 0.0).ceil().to_int_clamped(0, row_length)
+  row_count = row_count_of(fan)
   strips = List.filled_by(fan.faces.size, i => {
     left = sight_of(fan, i, setup.viewpoint(:left))
     right = sight_of(fan, i, setup.viewpoint(:right))
@@ -26,6 +37,10 @@ pub fn Sheet.new(setup: Setup) -> Sheet {
   })
 
   Sheet { setup, fan, strips }
+}
+
+fn row_count_of(fan: Fan) -> Size {
+  (fan.outline.map(corner => corner.y).max() else 0.0).ceil().to_int_clamped(0, row_length)
 }
 
 // Touches the paper that a seat sees behind the blots. A seat's own faces are those that lean

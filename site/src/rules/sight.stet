@@ -6,6 +6,8 @@ import ./strip { Sight }
 import ./viewpoint { Viewpoint }
 
 pub fn sight_of(fan: Fan, index: Int, viewpoint: Viewpoint) -> Sight {
+  claim if not viewpoint.sees_front_of(fan.faces[index]) { result.front is none }
+
   face = fan.faces[index]
   if not viewpoint.sees_front_of(face) { return Sight { front: none, shadows: [] } }
 

@@ -13,7 +13,11 @@ pub spec fn Sight.sees(self, x: Int, y: Int) -> Bool {
 }
 
 // The rows run along the ridge, and row 0 is next to it.
-pub type Strip { left: Frozen<Sight>, right: Frozen<Sight>, pub readonly rows: List<Frozen<Row>> }
+pub type Strip {
+  pub readonly left: Frozen<Sight>,
+  pub readonly right: Frozen<Sight>,
+  pub readonly rows: List<Frozen<Row>>,
+}
   // A seat's ink is only ever on the printed side of a face, where no other face is in the way.
   // That's because a spot can only hold ink from a seat that it's seen from.
   claim every y, row in @rows { matches_sights(row.value, y, @left.value, @right.value) }
@@ -27,6 +31,7 @@ spec fn matches_sights(row: Row, y: Int, left: Sight, right: Sight) -> Bool {
 
 pub fn Strip.new(row_count: Size, left: Sight, right: Sight) -> Strip {
   claim result.left.value == left and result.right.value == right and result.rows.size == row_count
+  claim every y in 0..row_count, x in 0..row_length { result.at(x, y).printed_ink() is none }
 
   var rows = List<Frozen<Row>>()
   for y in 0..row_count { rows.push(Frozen.of(blank_row(y, left, right))) }
@@ -36,6 +41,7 @@ pub fn Strip.new(row_count: Size, left: Sight, right: Sight) -> Strip {
 
 fn blank_row(y: Int, left: Sight, right: Sight) -> Row {
   claim matches_sights(result, y, left, right)
+  claim every x in 0..row_length { result.at(x).printed_ink() is none }
 
   revealed(revealed(Row(), y, :left, left), y, :right, right)
 }
@@ -69,7 +75,7 @@ pub spec fn is_covered(covers: [Cover], x: Int, y: Int) -> Bool {
 }
 
 pub fn Strip.touch(edit self, seat: Seat, touch: Touch, covers: [Cover]) {
-  claim @rows.size == old @rows.size
+  claim @rows.size == old @rows.size and @left == old @left and @right == old @right
   claim every y in 0..@rows.size, x in 0..row_length {
     @at(x, y)
       == if is_covered(covers, x, y) {
