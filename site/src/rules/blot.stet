@@ -3,8 +3,8 @@
 import math { pi, tau }
 import ./geometry { Point, polar }
 import ./region { Region }
-import ./row { Span }
-import ./strip { Cover }
+import ./row { Span, row_length }
+import ./strip { Cover, is_covered }
 import ./viewpoint { Projection }
 
 // No corner is farther than `reach` from `center`.
@@ -37,22 +37,78 @@ pub fn Blot.oval(center: Point, axis: Point, sideways: Point) -> Blot {
   }))
 }
 
+// The rows of a face that are near enough to be in line with the blot.
+fn Blot.rows_on(self, projection: Projection, rows_per_unit: F64, row_count: Size) -> Span {
+  claim 0 <= result.from and result.to <= row_count
+
+  (middle, reach) = (projection.to_face(@center).y, @reach * rows_per_unit)
+  Span {
+    from: (middle - reach).floor().to_int_clamped(0, row_count),
+    to: (middle + reach).ceil().to_int_clamped(0, row_count),
+  }
+}
+
+fn rows_per_unit_of(projection: Projection) -> F64 {
+  projection.along.length() / projection.along.cross(projection.across).abs()
+}
+
+// The blot's outline, carried onto a face.
+fn Blot.region_on(self, projection: Projection) -> Region? {
+  Region.inside(@corners.map(corner => projection.to_face(corner)))
+}
+
+pub spec fn Blot.is_in_line(self, projection: Projection, row_count: Size, x: Int, y: Int) -> Bool {
+  @rows_on(projection, rows_per_unit_of(projection), row_count).has(y)
+    and @region_on(projection) is some(region)
+    and region.has(x, y)
+}
+
 // The parts of a face's rows that are in line with any of the blots, whether they're hidden or not.
 pub fn covers_of(blots: [Blot], projection: Projection, row_count: Size) -> List<Cover> {
-  rows_per_unit = projection.along.length() / projection.along.cross(projection.across).abs()
-  var rows = List.filled(row_count, List<Span>())
-  for blot in blots {
-    (middle, reach) = (projection.to_face(blot.center).y, blot.reach * rows_per_unit)
-    first = (middle - reach).floor().to_int_clamped(0, row_count)
-    end = (middle + reach).ceil().to_int_clamped(0, row_count)
-    if first == end { continue }
+  claim every y in 0..row_count, x in 0..row_length {
+    is_covered(result, x, y) == blots.any(blot => blot.is_in_line(projection, row_count, x, y))
+  }
 
-    region = Region.inside(blot.corners.map(corner => projection.to_face(corner))) else continue
-    for y in first..end { add_span(edit rows[y], region.span(y)) }
+  rows_per_unit = rows_per_unit_of(projection)
+  var rows = List.filled(row_count, List<Span>())
+  for at, blot in blots {
+    invariant rows.size == row_count
+    invariant every y in 0..row_count, x in 0..row_length {
+      is_in(rows[y], x) == blots[..at].any(done => done.is_in_line(projection, row_count, x, y))
+    }
+
+    near = blot.rows_on(projection, rows_per_unit, row_count)
+    if near.is_empty() { continue }
+
+    region = blot.region_on(projection) else continue
+    spec before = rows
+    for y in near.from..near.to {
+      invariant rows.size == row_count
+      invariant every row in 0..row_count, x in 0..row_length {
+        is_in(rows[row], x)
+          == (is_in(before[row], x) or (near.from <= row < y and region.has(x, row)))
+      }
+
+      add_span(edit rows[y], region.span(y))
+    }
+  }
+
+  flattened(rows)
+}
+
+spec fn is_in(spans: [Span], x: Int) -> Bool { spans.any(span => span.has(x)) }
+
+fn flattened(rows: [List<Span>]) -> List<Cover> {
+  claim every y in 0..rows.size, x in 0..row_length {
+    is_covered(result, x, y) == is_in(rows[y], x)
   }
 
   var covers = List<Cover>()
   for y, spans in rows {
+    invariant every row in 0..rows.size, x in 0..row_length {
+      is_covered(covers, x, row) == (row < y and is_in(rows[row], x))
+    }
+
     for span in spans { covers.push(Cover { y, span }) }
   }
 
@@ -61,6 +117,8 @@ pub fn covers_of(blots: [Blot], projection: Projection, row_count: Size) -> List
 
 // One blot of a stroke usually overlaps the last, and joining them saves most of the work later.
 fn add_span(edit spans: List<Span>, span: Span) {
+  claim every x in 0..row_length { is_in(spans, x) == (is_in(old spans, x) or span.has(x)) }
+
   if span.is_empty() { return }
   if spans.last() is some(last) and span.from <= last.to and last.from <= span.to {
     spans[spans.size - 1] = Span { from: min(last.from, span.from), to: max(last.to, span.to) }

@@ -55,6 +55,18 @@ pub fn Sheet.draw(
   claim @strips.size == old @strips.size
   claim every i, strip in @strips { respects_other_seat((old @strips)[i], strip, seat, touch) }
 
+  // Every spot behind a blot is touched, and no other is.
+  claim @setup == old @setup
+  claim every i, strip in @strips, y in 0..strip.rows.size, x in 0..row_length {
+    was = (old @strips)[i].at(x, y)
+    strip.at(x, y)
+      == if reaches(@setup, seat, blots, own_faces_only, i, x, y) {
+        was.after(seat, touch)
+      } else {
+        was
+      }
+  }
+
   spec before = @strips
   viewpoint = @setup.viewpoint(seat)
   for i in 0..@strips.size {
@@ -65,6 +77,16 @@ pub fn Sheet.draw(
       respects_other_seat(before[done], @strips[done], seat, touch)
     }
 
+    invariant every done in 0..i, y in 0..before[done].rows.size, x in 0..row_length {
+      was = before[done].at(x, y)
+      @strips[done].at(x, y)
+        == if reaches(@setup, seat, blots, own_faces_only, done, x, y) {
+          was.after(seat, touch)
+        } else {
+          was
+        }
+    }
+
     face = @fan.faces[i]
     if not viewpoint.sees_front_of(face) or (own_faces_only and face.leans_toward != seat) {
       continue
@@ -73,6 +95,23 @@ pub fn Sheet.draw(
     covers = covers_of(blots, viewpoint.projection(face), @strips[i].rows.size)
     @strips[i].touch(seat, touch, covers)
   }
+}
+
+// Whether a spot of face `i` is in line with a blot from the seat, and on a face that it may draw
+// on.
+pub spec fn reaches(
+  setup: Setup,
+  seat: Seat,
+  blots: [Blot],
+  own_faces_only: Bool,
+  i: Int,
+  x: Int,
+  y: Int,
+) -> Bool {
+  face = setup.fan().faces.get(i) else return false
+  projection = setup.viewpoint(seat).projection(face)
+  (face.leans_toward == seat or not own_faces_only)
+    and blots.any(blot => blot.is_in_line(projection, row_count_of(setup.fan()), x, y))
 }
 
 // The other seat keeps all of its ink. Unless this seat asks to come forward, every spot that was
