@@ -19,7 +19,18 @@ pub fn Step.seat(self) -> Seat {
 
 pub fn Step.is_name(self) -> Bool { self is :mark(mark) and mark.brush.tool == :name }
 
+// No step changes the other seat's ink, and no mark covers it.
+pub spec fn Step.respects_other_seat(self, before: Sheet, after: Sheet) -> Bool {
+  match self {
+    :mark(mark) => after.keeps_picture_of(mark.seat.other(), before)
+    :bring_forward(seat) =>
+      after.keeps_picture_of(seat, before) and after.keeps_ink_of(seat.other(), before)
+  }
+}
+
 pub fn Step.apply(self, edit sheet: Sheet, name: Stencil) {
+  claim @respects_other_seat(old sheet, sheet)
+
   match self {
     :mark(mark) => mark.draw_on(edit sheet, name)
     :bring_forward(seat) => sheet.bring_forward(seat)

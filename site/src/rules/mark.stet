@@ -55,6 +55,8 @@ pub fn Brush.line_width(self) -> F64 { 4.0 + 4.0 * F64(@scale) + F64(@scale * @s
 
 // `drawn` is how many places of the trail are on the sheet already.
 pub fn Mark.draw_on(self, edit sheet: Sheet, name: Stencil, drawn: Size = 0) {
+  claim sheet.keeps_picture_of(@seat.other(), old sheet)
+
   for coat in @coats(sheet.setup, name, drawn) {
     sheet.draw(
       @seat,
@@ -70,6 +72,8 @@ data Coat { touch: Touch, blots: List<Blot> }
 
 // What the mark looks like from its seat, from the bottom coat up.
 fn Mark.coats(self, setup: Setup, name: Stencil, drawn: Size) -> List<Coat> {
+  claim every coat in result { coat.touch != :bring_forward }
+
   viewpoint = setup.viewpoint(@seat)
   end = point_of(@trail[@trail.size - 1])
   match @brush.tool {

@@ -1,12 +1,12 @@
 // The whole piece of paper, with both pictures on it.
 import ./blot { Blot, covers_of }
 import ./fan { Fan }
-import ./row { Span, row_length }
+import ./row { row_length }
 import ./seat { Seat }
 import ./setup { Setup }
 import ./sight { sight_of }
-import ./spot { Spot, Touch }
-import ./strip { Cover, Strip }
+import ./spot { Spot, Touch, unseen }
+import ./strip { Strip }
 
 pub type Sheet {
   pub readonly setup: Setup,
@@ -43,6 +43,36 @@ fn row_count_of(fan: Fan) -> Size {
   (fan.outline.map(corner => corner.y).max() else 0.0).ceil().to_int_clamped(0, row_length)
 }
 
+// Where a spot is. It's on row `y` of a face, and faces are counted from 0.
+pub data Address { face: Int, x: Int, y: Int }
+
+pub spec fn is_on_paper(setup: Setup, at: Address) -> Bool {
+  0 <= at.face < setup.fan().faces.size
+    and 0 <= at.y < row_count_of(setup.fan())
+    and 0 <= at.x < row_length
+}
+
+pub spec fn Sheet.spot(self, at: Address) -> Spot {
+  strip = @strips.get(at.face) else return unseen
+  if 0 <= at.y < strip.rows.size { strip.at(at.x, at.y) } else { unseen }
+}
+
+// The seat has exactly the ink that it had before, whether that's in front or not.
+pub spec fn Sheet.keeps_ink_of(self, seat: Seat, before: Sheet) -> Bool {
+  @setup == before.setup and every at: Address {
+    if is_on_paper(@setup, at) { @spot(at).layer(seat) == before.spot(at).layer(seat) }
+  }
+}
+
+// As well, every spot that was printed in that ink still is.
+pub spec fn Sheet.keeps_picture_of(self, seat: Seat, before: Sheet) -> Bool {
+  @keeps_ink_of(seat, before) and every at: Address {
+    if is_on_paper(@setup, at) and before.spot(at).shows_ink_of(seat) {
+      @spot(at).shows_ink_of(seat) and @spot(at).printed_ink() == before.spot(at).printed_ink()
+    }
+  }
+}
+
 // Touches the paper that a seat sees behind the blots. A seat's own faces are those that lean
 // toward it.
 pub fn Sheet.draw(
@@ -52,19 +82,21 @@ pub fn Sheet.draw(
   blots: [Blot],
   own_faces_only: Bool = false,
 ) {
-  claim @strips.size == old @strips.size
-  claim every i, strip in @strips { respects_other_seat((old @strips)[i], strip, seat, touch) }
+  // The other seat keeps all of its ink, which is only covered if this seat asks to come forward.
+  claim @keeps_ink_of(seat.other(), old self)
+  claim touch == :bring_forward or @keeps_picture_of(seat.other(), old self)
 
   // Every spot behind a blot is touched, and no other is.
-  claim @setup == old @setup
-  claim every i, strip in @strips, y in 0..strip.rows.size, x in 0..row_length {
-    was = (old @strips)[i].at(x, y)
-    strip.at(x, y)
-      == if reaches(@setup, seat, blots, own_faces_only, i, x, y) {
-        was.after(seat, touch)
-      } else {
-        was
-      }
+  claim every at: Address {
+    was = (old self).spot(at)
+    if is_on_paper(@setup, at) {
+      @spot(at)
+        == if reaches(@setup, seat, blots, own_faces_only, at) {
+          was.after(seat, touch)
+        } else {
+          was
+        }
+    }
   }
 
   spec before = @strips
@@ -73,18 +105,10 @@ pub fn Sheet.draw(
     // Each face is touched once, so it goes straight from how it was to how it ends up.
     invariant @strips.size == before.size
     invariant every later in i..before.size { identical(@strips[later], before[later]) }
-    invariant every done in 0..i {
-      respects_other_seat(before[done], @strips[done], seat, touch)
-    }
-
     invariant every done in 0..i, y in 0..before[done].rows.size, x in 0..row_length {
       was = before[done].at(x, y)
-      @strips[done].at(x, y)
-        == if reaches(@setup, seat, blots, own_faces_only, done, x, y) {
-          was.after(seat, touch)
-        } else {
-          was
-        }
+      is_reached = reaches(@setup, seat, blots, own_faces_only, Address { face: done, x, y })
+      @strips[done].at(x, y) == if is_reached { was.after(seat, touch) } else { was }
     }
 
     face = @fan.faces[i]
@@ -97,41 +121,33 @@ pub fn Sheet.draw(
   }
 }
 
-// Whether a spot of face `i` is in line with a blot from the seat, and on a face that it may draw
-// on.
+// Whether a spot is in line with a blot from the seat, on a face that it may draw on.
 pub spec fn reaches(
   setup: Setup,
   seat: Seat,
   blots: [Blot],
   own_faces_only: Bool,
-  i: Int,
-  x: Int,
-  y: Int,
+  at: Address,
 ) -> Bool {
-  face = setup.fan().faces.get(i) else return false
+  face = setup.fan().faces.get(at.face) else return false
   projection = setup.viewpoint(seat).projection(face)
   (face.leans_toward == seat or not own_faces_only)
-    and blots.any(blot => blot.is_in_line(projection, row_count_of(setup.fan()), x, y))
-}
-
-// The other seat keeps all of its ink. Unless this seat asks to come forward, every spot that was
-// printed in that ink still is.
-spec fn respects_other_seat(before: Strip, after: Strip, seat: Seat, touch: Touch) -> Bool {
-  after.rows.size == before.rows.size and every y in 0..before.rows.size, x in 0..row_length {
-    (was, now) = (before.at(x, y), after.at(x, y))
-    may_cover = touch == :bring_forward or not was.shows_ink_of(seat.other())
-    now.layer(seat.other()) == was.layer(seat.other())
-      and (may_cover or now.printed_ink() == was.printed_ink())
-  }
+    and blots.any(blot => blot.is_in_line(projection, row_count_of(setup.fan()), at.x, at.y))
 }
 
 // Puts a seat's ink in front wherever both seats have some.
 pub fn Sheet.bring_forward(edit self, seat: Seat) {
-  for edit strip in @strips {
-    covers =
-      List.filled_by(strip.rows.size, y => Cover { y, span: Span { from: 0, to: row_length } })
-    strip.touch(seat, :bring_forward, covers)
+  // No ink is lost, and none of this seat's is left underneath.
+  claim @keeps_picture_of(seat, old self) and @keeps_ink_of(seat.other(), old self)
+  claim every at: Address {
+    if is_on_paper(@setup, at) { not is_underneath(@spot(at), seat) }
   }
+
+  claim every at: Address {
+    if is_on_paper(@setup, at) { @spot(at) == (old self).spot(at).after(seat, :bring_forward) }
+  }
+
+  for edit strip in @strips { strip.bring_forward(seat) }
 }
 
 // Some of the paper. Its faces are numbered from 1 at the left, as they are on the printed sheet.

@@ -91,6 +91,20 @@ pub fn Strip.touch(edit self, seat: Seat, touch: Touch, covers: [Cover]) {
   }
 }
 
+pub fn Strip.bring_forward(edit self, seat: Seat) {
+  claim @rows.size == old @rows.size and @left == old @left and @right == old @right
+  claim every y in 0..@rows.size, x in 0..row_length {
+    @at(x, y) == (old self).at(x, y).after(seat, :bring_forward)
+  }
+
+  covers = List.filled_by(@rows.size, y => Cover { y, span: Span { from: 0, to: row_length } })
+  prove every y in 0..@rows.size, x in 0..row_length {
+    covers[y].y == y and is_covered(covers, x, y)
+  }
+
+  @touch(seat, :bring_forward, covers)
+}
+
 // Counts the spots one at a time.
 pub spec fn Strip.spots_where(self, is_included: pure fn(Spot) -> Bool) -> Int {
   @rows.sum(row => range_list(0, row_length).count(x => is_included(row.value.at(x))))

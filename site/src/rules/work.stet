@@ -16,6 +16,9 @@ pub fn Work.new(design: Design, name: Frozen<Stencil>) -> Work {
 }
 
 pub fn Work.with_step(self, step: Step) -> Work {
+  claim step.respects_other_seat(@sheet.value, result.sheet.value)
+  claim result.design == Design { ..@design, steps: @design.steps + [Frozen.of(step)] }
+
   var next = self
   next.design.steps.push(Frozen.of(step))
   next.sheet.edit_value(sheet => step.apply(edit sheet, @name.value))
@@ -37,6 +40,8 @@ pub fn Work.with_name(self, name: Frozen<Stencil>) -> Work {
 // A mark that's still being made. `base` is the work without it, and `sheet` is how it looks so
 // far.
 pub type Gesture { pub readonly mark: Mark, base: Work, pub readonly sheet: Frozen<Sheet> }
+  // However the pointer moves, the other seat's picture is as it was.
+  claim @sheet.value.keeps_picture_of(@mark.seat.other(), @base.sheet.value)
 
 // A picture has one name, so placing it again moves it.
 pub fn Gesture.new(work: Work, mark: Mark) -> Gesture {
@@ -50,6 +55,10 @@ pub fn Gesture.new(work: Work, mark: Mark) -> Gesture {
 const shortest_move = 4.0
 
 pub fn Gesture.move_to(edit self, place: Place) {
+  claim @mark.seat == old @mark.seat
+    and @mark.brush == old @mark.brush
+    and identical(@base, old @base)
+
   last = @mark.trail[@mark.trail.size - 1]
   if (point_of(place) - point_of(last)).length() < shortest_move { return }
 
@@ -64,6 +73,10 @@ pub fn Gesture.move_to(edit self, place: Place) {
 }
 
 pub fn Gesture.finish(self) -> Work {
+  claim result.sheet.value.keeps_picture_of(@mark.seat.other(), @base.sheet.value)
+  claim result.design
+    == Design { ..@base.design, steps: @base.design.steps + [Frozen.of(:mark(@mark))] }
+
   var work = Work { ..@base, sheet: @sheet }
   work.design.steps.push(Frozen.of(:mark(@mark)))
   work
