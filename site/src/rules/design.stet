@@ -5,7 +5,7 @@ import ./lettering { Stencil }
 import ./mark { Mark }
 import ./seat { Seat }
 import ./setup { Setup }
-import ./sheet { Sheet }
+import ./sheet { Address, Sheet, blank_spot, is_on_paper }
 import ./spot { Spot }
 
 pub type Step = mark(Mark) | bring_forward(Seat)
@@ -28,8 +28,22 @@ pub spec fn Step.respects_other_seat(self, before: Sheet, after: Sheet) -> Bool 
   }
 }
 
+// What the step makes of the spot that's at an address.
+pub spec fn Step.after(self, was: Spot, setup: Setup, name: Stencil, at: Address) -> Spot {
+  opaque
+  match self {
+    :mark(mark) => was.after_any(mark.seat, mark.touch_at(setup, name, 0, at))
+    :bring_forward(seat) => was.after(seat, :bring_forward)
+  }
+}
+
 pub fn Step.apply(self, edit sheet: Sheet, name: Stencil) {
   claim @respects_other_seat(old sheet, sheet)
+  claim every at: Address {
+    if is_on_paper(sheet.setup, at) {
+      sheet.spot(at) == @after((old sheet).spot(at), sheet.setup, name, at)
+    }
+  }
 
   match self {
     :mark(mark) => mark.draw_on(edit sheet, name)
@@ -73,9 +87,35 @@ Step is Json
 Backdrops is Json
 Design is Json
 
+// The plain meaning of a design: each spot starts blank, and goes through the steps in turn.
+pub spec fn spot_after(steps: [Frozen<Step>], setup: Setup, name: Stencil, at: Address) -> Spot {
+  last = steps.last() else return blank_spot(setup, at)
+  last.value.after(spot_after(steps[..steps.size - 1], setup, name, at), setup, name, at)
+}
+
+pub spec fn Design.makes(self, sheet: Sheet, name: Stencil) -> Bool {
+  sheet.setup == @setup and every at: Address {
+    if is_on_paper(@setup, at) { sheet.spot(at) == spot_after(@steps, @setup, name, at) }
+  }
+}
+
 pub fn Design.sheet(self, name: Stencil) -> Sheet {
+  claim @makes(result, name)
+
   var sheet = Sheet(@setup)
-  for step in @steps { step.value.apply(edit sheet, name) }
+  for i, step in @steps {
+    invariant sheet.setup == @setup
+    invariant every at: Address {
+      if is_on_paper(@setup, at) { sheet.spot(at) == spot_after(@steps[..i], @setup, name, at) }
+    }
+
+    step.value.apply(edit sheet, name)
+    prove every at: Address {
+      spot_after(@steps[..i + 1], @setup, name, at)
+        == step.value.after(spot_after(@steps[..i], @setup, name, at), @setup, name, at)
+    }
+  }
+
   sheet
 }
 

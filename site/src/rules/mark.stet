@@ -8,7 +8,7 @@ import ./ink { Ink }
 import ./lettering { Stencil }
 import ./seat { Seat }
 import ./setup { Setup }
-import ./sheet { Sheet }
+import ./sheet { Address, Sheet, is_on_paper, reaches }
 import ./spot { Touch }
 import ./viewpoint { Viewpoint }
 
@@ -56,14 +56,67 @@ pub fn Brush.line_width(self) -> F64 { 4.0 + 4.0 * F64(@scale) + F64(@scale * @s
 // `drawn` is how many places of the trail are on the sheet already.
 pub fn Mark.draw_on(self, edit sheet: Sheet, name: Stencil, drawn: Size = 0) {
   claim sheet.keeps_picture_of(@seat.other(), old sheet)
+  claim every at: Address {
+    if is_on_paper(sheet.setup, at) {
+      sheet.spot(at)
+        == (old sheet).spot(at).after_any(@seat, @touch_at(sheet.setup, name, drawn, at))
+    }
+  }
 
-  for coat in @coats(sheet.setup, name, drawn) {
-    sheet.draw(
-      @seat,
-      coat.touch,
-      coat.blots,
-      own_faces_only: @brush.own_faces_only and @brush.tool != :eraser,
+  spec before = sheet
+  coats = @coats(sheet.setup, name, drawn)
+  for i, coat in coats {
+    invariant sheet.keeps_picture_of(@seat.other(), before)
+    invariant every at: Address {
+      if is_on_paper(sheet.setup, at) {
+        sheet.spot(at) == before.spot(at).after_any(@seat, @top_touch(coats[..i], sheet.setup, at))
+      }
+    }
+
+    sheet.draw(@seat, coat.touch, coat.blots, own_faces_only: @brush.keeps_to_own_faces())
+  }
+}
+
+fn Brush.keeps_to_own_faces(self) -> Bool { @own_faces_only and @tool != :eraser }
+
+// What the mark does to a spot, if anything.
+pub spec fn Mark.touch_at(self, setup: Setup, name: Stencil, drawn: Size, at: Address) -> Touch? {
+  opaque
+  match @brush.tool {
+    :brush => if @trail_reaches(setup, drawn, at) { :paint(@brush.ink) } else { none }
+    :eraser => if @trail_reaches(setup, drawn, at) { :erase } else { none }
+    :name => if @reaches(setup, @lettering(setup, name), at) { :paint(@brush.ink) } else { none }
+    :feather => @top_touch(@feather_coats(setup), setup, at)
+  }
+}
+
+spec fn Mark.reaches(self, setup: Setup, blots: [Blot], at: Address) -> Bool {
+  reaches(setup, @seat, blots, @brush.own_faces_only and @brush.tool != :eraser, at)
+}
+
+spec fn Mark.trail_reaches(self, setup: Setup, drawn: Size, at: Address) -> Bool {
+  any turn in @brush.turns(), i in drawn..@trail.size { @line_reaches(setup, turn, i, at) }
+}
+
+spec fn Mark.line_reaches(self, setup: Setup, turn: F64, i: Int, at: Address) -> Bool {
+  0 <= i < @trail.size
+    and @reaches(
+      setup,
+      [@brush.line(@trail[max(i - 1, 0)], @trail[i], turn, setup.viewpoint(@seat))],
+      at,
     )
+}
+
+spec fn Mark.top_touch(self, coats: [Coat], setup: Setup, at: Address) -> Touch? {
+  claim if result is some(touch) {
+    any coat in coats { coat.touch == touch }
+  }
+
+  top = coats.last() else return none
+  if @reaches(setup, top.blots, at) {
+    top.touch
+  } else {
+    @top_touch(coats[..coats.size - 1], setup, at)
   }
 }
 
@@ -72,42 +125,80 @@ data Coat { touch: Touch, blots: List<Blot> }
 
 // What the mark looks like from its seat, from the bottom coat up.
 fn Mark.coats(self, setup: Setup, name: Stencil, drawn: Size) -> List<Coat> {
-  claim every coat in result { coat.touch != :bring_forward }
-
-  viewpoint = setup.viewpoint(@seat)
-  end = point_of(@trail[@trail.size - 1])
-  match @brush.tool {
-    :brush => [painted(@brush.ink, @lines(viewpoint, drawn))]
-    :eraser => [Coat { touch: :erase, blots: @lines(viewpoint, drawn) }]
-    :name => [painted(@brush.ink, name.arched(end.y, @brush.scale, setup))]
-    :feather => {
-      eyes = @turns().map(turn => turned(end, turn))
-      feather.parts(eyes, @brush.scale, @brush.ink, viewpoint)
-        .map(((ink, blots)) => painted(ink, blots))
-    }
+  claim every coat in result {
+    coat.touch is :paint(_) or (coat.touch == :erase and result.size == 1)
   }
+
+  claim every at: Address {
+    @top_touch(result, setup, at) == @touch_at(setup, name, drawn, at)
+  }
+
+  match @brush.tool {
+    :brush => [painted(@brush.ink, @lines(setup, drawn))]
+    :eraser => [Coat { touch: :erase, blots: @lines(setup, drawn) }]
+    :name => [painted(@brush.ink, @lettering(setup, name))]
+    :feather => @feather_coats(setup)
+  }
+}
+
+fn Mark.end(self) -> Point { point_of(@trail[@trail.size - 1]) }
+
+fn Mark.lettering(self, setup: Setup, name: Stencil) -> List<Blot> {
+  name.arched(@end().y, @brush.scale, setup)
+}
+
+fn Mark.feather_coats(self, setup: Setup) -> List<Coat> {
+  claim every coat in result { coat.touch is :paint(_) }
+
+  eyes = @brush.turns().map(turn => turned(@end(), turn))
+  feather.parts(eyes, @brush.scale, @brush.ink, setup.viewpoint(@seat))
+    .map(((ink, blots)) => painted(ink, blots))
 }
 
 fn painted(ink: Ink, take blots: List<Blot>) -> Coat { Coat { touch: :paint(ink), blots } }
 
 // There's a dot at the trail's first place, and a line to each of the others.
-fn Mark.lines(self, viewpoint: Viewpoint, drawn: Size) -> List<Blot> {
+fn Mark.lines(self, setup: Setup, drawn: Size) -> List<Blot> {
+  claim every at: Address {
+    @reaches(setup, result, at) == @trail_reaches(setup, drawn, at)
+  }
+
+  viewpoint = setup.viewpoint(@seat)
   var blots = List<Blot>()
-  for turn in @turns() {
+  turns = @brush.turns()
+  for done, turn in turns {
+    invariant every at: Address {
+      @reaches(setup, blots, at)
+        == any t in 0..done, j in drawn..@trail.size { @line_reaches(setup, turns[t], j, at) }
+    }
+
+    spec before = blots
     for i in drawn..@trail.size {
-      from = viewpoint.from_plane(turned(point_of(@trail[max(i - 1, 0)]), turn))
-      to = viewpoint.from_plane(turned(point_of(@trail[i]), turn))
-      blots.push(Blot.line(from, to, @brush.line_width()))
+      invariant every at: Address {
+        @reaches(setup, blots, at)
+          == (@reaches(setup, before, at)
+            or any j in drawn..i { @line_reaches(setup, turn, j, at) })
+      }
+
+      blots.push(@brush.line(@trail[max(i - 1, 0)], @trail[i], turn, viewpoint))
     }
   }
 
   blots
 }
 
+fn Brush.line(self, from: Place, to: Place, turn: F64, viewpoint: Viewpoint) -> Blot {
+  Blot.line(
+    viewpoint.from_plane(turned(point_of(from), turn)),
+    viewpoint.from_plane(turned(point_of(to), turn)),
+    @line_width(),
+  )
+}
+
 // The angles at which the mark is made, in radians. The copies go right round the hub, and those
 // that miss the fan leave nothing.
-fn Mark.turns(self) -> List<F64> {
-  if not @brush.repeats { return [0.0] }
+fn Brush.turns(self) -> List<F64> {
+  if not @repeats { return [0.0] }
   List.filled_by(20, i => (F64(i) * repeat_degrees).to_radians())
 }
 

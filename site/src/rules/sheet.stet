@@ -5,7 +5,7 @@ import ./row { row_length }
 import ./seat { Seat }
 import ./setup { Setup }
 import ./sight { sight_of }
-import ./spot { Spot, Touch, unseen }
+import ./spot { Layer, Spot, Touch, unseen }
 import ./strip { Strip }
 
 pub type Sheet {
@@ -24,6 +24,10 @@ pub type Sheet {
 
 pub fn Sheet.new(setup: Setup) -> Sheet {
   claim result.setup == setup
+  claim every at: Address {
+    if is_on_paper(setup, at) { result.spot(at) == blank_spot(setup, at) }
+  }
+
   claim every strip in result.strips, y in 0..strip.rows.size, x in 0..row_length {
     strip.at(x, y).printed_ink() is none
   }
@@ -50,6 +54,17 @@ pub spec fn is_on_paper(setup: Setup, at: Address) -> Bool {
   0 <= at.face < setup.fan().faces.size
     and 0 <= at.y < row_count_of(setup.fan())
     and 0 <= at.x < row_length
+}
+
+// Before anything is drawn, a spot has a bare layer for each seat that sees it.
+pub spec fn blank_spot(setup: Setup, at: Address) -> Spot {
+  opaque
+  Spot { left: blank_layer(setup, :left, at), right: blank_layer(setup, :right, at) }
+}
+
+spec fn blank_layer(setup: Setup, seat: Seat, at: Address) -> Layer {
+  sight = sight_of(setup.fan(), at.face, setup.viewpoint(seat))
+  if sight.sees(at.x, at.y) { :bare } else { :hidden }
 }
 
 pub spec fn Sheet.spot(self, at: Address) -> Spot {

@@ -45,6 +45,10 @@ pub fn Spot.with_layer(self, seat: Seat, layer: Layer) -> Spot {
   if seat == :left { Spot { ..self, left: layer } } else { Spot { ..self, right: layer } }
 }
 
+pub spec fn Spot.after_any(self, seat: Seat, touch: Touch?) -> Spot {
+  if touch is some(made) { @after(seat, made) } else { self }
+}
+
 pub fn Spot.after(self, seat: Seat, touch: Touch) -> Spot {
   // A spot that's hidden from a seat stays hidden, and so stays free of its ink.
   claim result.is_seen_from(seat) == @is_seen_from(seat)

@@ -31,7 +31,9 @@ spec fn matches_sights(row: Row, y: Int, left: Sight, right: Sight) -> Bool {
 
 pub fn Strip.new(row_count: Size, left: Sight, right: Sight) -> Strip {
   claim result.left.value == left and result.right.value == right and result.rows.size == row_count
-  claim every y in 0..row_count, x in 0..row_length { result.at(x, y).printed_ink() is none }
+  claim every y in 0..row_count, x in 0..row_length {
+    result.at(x, y).printed_ink() is none and result.at(x, y).front == :left
+  }
 
   var rows = List<Frozen<Row>>()
   for y in 0..row_count { rows.push(Frozen.of(blank_row(y, left, right))) }
@@ -41,7 +43,9 @@ pub fn Strip.new(row_count: Size, left: Sight, right: Sight) -> Strip {
 
 fn blank_row(y: Int, left: Sight, right: Sight) -> Row {
   claim matches_sights(result, y, left, right)
-  claim every x in 0..row_length { result.at(x).printed_ink() is none }
+  claim every x in 0..row_length {
+    result.at(x).printed_ink() is none and result.at(x).front == :left
+  }
 
   revealed(revealed(Row(), y, :left, left), y, :right, right)
 }
