@@ -93,6 +93,21 @@ pub spec fn spot_after(steps: [Frozen<Step>], setup: Setup, name: Stencil, at: A
   last.value.after(spot_after(steps[..steps.size - 1], setup, name, at), setup, name, at)
 }
 
+pub proof fn name_is_unused(
+  steps: [Frozen<Step>],
+  setup: Setup,
+  one: Stencil,
+  other: Stencil,
+  at: Address,
+) {
+  require not steps.any(step => step.value.is_name())
+  claim spot_after(steps, setup, one, at) == spot_after(steps, setup, other, at)
+
+  if steps.size > 0 {
+    name_is_unused(steps[..steps.size - 1], setup, one, other, at)
+  }
+}
+
 pub spec fn Design.makes(self, sheet: Sheet, name: Stencil) -> Bool {
   sheet.setup == @setup and every at: Address {
     if is_on_paper(@setup, at) { sheet.spot(at) == spot_after(@steps, @setup, name, at) }

@@ -9,7 +9,7 @@ import ./lettering { Stencil }
 import ./seat { Seat }
 import ./setup { Setup }
 import ./sheet { Address, Sheet, is_on_paper, reaches }
-import ./spot { Touch }
+import ./spot { Spot, Touch }
 import ./viewpoint { Viewpoint }
 
 // A tool that leaves no trail is a stamp, which goes where the gesture ends.
@@ -105,6 +105,29 @@ spec fn Mark.line_reaches(self, setup: Setup, turn: F64, i: Int, at: Address) ->
       [@brush.line(@trail[max(i - 1, 0)], @trail[i], turn, setup.viewpoint(@seat))],
       at,
     )
+}
+
+// A longer trail touches what the shorter one did, and what its last line does.
+pub proof fn trail_grows(short: Mark, long: Mark, place: Place, setup: Setup, name: Stencil) {
+  require short.brush.tool.leaves_trail
+  require long.seat == short.seat
+    and long.brush == short.brush
+    and long.trail == short.trail + [place]
+  claim every at: Address, was: Spot {
+    was.after_any(long.seat, long.touch_at(setup, name, 0, at))
+      == was
+        .after_any(short.seat, short.touch_at(setup, name, 0, at))
+        .after_any(long.seat, long.touch_at(setup, name, short.trail.size, at))
+  }
+
+  prove every turn in short.brush.turns(), i in 0..short.trail.size, at: Address {
+    long.line_reaches(setup, turn, i, at) == short.line_reaches(setup, turn, i, at)
+  }
+
+  prove every at: Address {
+    long.trail_reaches(setup, 0, at)
+      == (short.trail_reaches(setup, 0, at) or long.trail_reaches(setup, short.trail.size, at))
+  }
 }
 
 spec fn Mark.top_touch(self, coats: [Coat], setup: Setup, at: Address) -> Touch? {

@@ -1,31 +1,38 @@
 // A design together with the sheet that it makes for one guest. Carrying a whole design takes a
 // while, so each new step is added to the sheet that's already there.
-import ./design { Design, Step }
+import ./design { Design, Step, name_is_unused, spot_after }
 import ./lettering { Stencil }
-import ./mark { Mark, Place, point_of }
-import ./sheet { Sheet }
+import ./mark { Mark, Place, point_of, trail_grows }
+import ./sheet { Address, Sheet, is_on_paper }
 
 pub type Work {
   pub readonly design: Design,
   pub readonly name: Frozen<Stencil>,
   pub readonly sheet: Frozen<Sheet>,
 }
+  // However the sheet was built up, it's the one that the saved design makes for this guest.
+  claim @design.makes(@sheet.value, @name.value)
 
 pub fn Work.new(design: Design, name: Frozen<Stencil>) -> Work {
+  claim result.design == design and identical(result.name, name)
+
   Work { design, name, sheet: Frozen.of(design.sheet(name.value)) }
 }
 
 pub fn Work.with_step(self, step: Step) -> Work {
   claim step.respects_other_seat(@sheet.value, result.sheet.value)
+  claim identical(result.name, @name)
   claim result.design == Design { ..@design, steps: @design.steps + [Frozen.of(step)] }
 
-  var next = self
-  next.design.steps.push(Frozen.of(step))
-  next.sheet.edit_value(sheet => step.apply(edit sheet, @name.value))
-  next
+  var design = @design, sheet = @sheet
+  design.steps.push(Frozen.of(step))
+  sheet.edit_value(paper => step.apply(edit paper, @name.value))
+  Work { design, name: @name, sheet }
 }
 
 pub fn Work.with_design(self, design: Design) -> Work {
+  claim result.design == design and identical(result.name, @name)
+
   if design.setup == @design.setup and design.steps == @design.steps {
     return Work { ..self, design }
   }
@@ -34,7 +41,18 @@ pub fn Work.with_design(self, design: Design) -> Work {
 }
 
 pub fn Work.with_name(self, name: Frozen<Stencil>) -> Work {
-  if name == @name or not @design.has_name() { Work { ..self, name } } else { Work(@design, name) }
+  claim result.design == @design and (result.name == name or identical(result.name, name))
+
+  if name == @name { return self }
+  if @design.has_name() { return Work(@design, name) }
+  prove every at: Address {
+    spot_after(@design.steps, @design.setup, name.value, at)
+      == spot_after(@design.steps, @design.setup, @name.value, at)
+  } by {
+    name_is_unused(@design.steps, @design.setup, name.value, @name.value, at)
+  }
+
+  Work { ..self, name }
 }
 
 // A mark that's still being made. `base` is the work without it, and `sheet` is how it looks so
@@ -42,6 +60,13 @@ pub fn Work.with_name(self, name: Frozen<Stencil>) -> Work {
 pub type Gesture { pub readonly mark: Mark, base: Work, pub readonly sheet: Frozen<Sheet> }
   // However the pointer moves, the other seat's picture is as it was.
   claim @sheet.value.keeps_picture_of(@mark.seat.other(), @base.sheet.value)
+  // Drawing it a piece at a time gives what drawing it all at once does.
+  claim every at: Address {
+    if is_on_paper(@base.design.setup, at) {
+      @sheet.value.spot(at) == Step.mark(@mark)
+        .after(@base.sheet.value.spot(at), @base.design.setup, @base.name.value, at)
+    }
+  }
 
 // A picture has one name, so placing it again moves it.
 pub fn Gesture.new(work: Work, mark: Mark) -> Gesture {
@@ -64,7 +89,10 @@ pub fn Gesture.move_to(edit self, place: Place) {
 
   if @mark.brush.tool.leaves_trail {
     mark = Mark { ..@mark, trail: @mark.trail + [place] }
-    @sheet.edit_value(sheet => mark.draw_on(edit sheet, Stencil {}, drawn: mark.trail.size - 1))
+    proof trail_grows(@mark, mark, place, @base.design.setup, @base.name.value)
+    @sheet.edit_value(
+      sheet => mark.draw_on(edit sheet, @base.name.value, drawn: mark.trail.size - 1)
+    )
     @mark = mark
   } else {
     @mark = Mark { ..@mark, trail: [place] }
@@ -77,7 +105,7 @@ pub fn Gesture.finish(self) -> Work {
   claim result.design
     == Design { ..@base.design, steps: @base.design.steps + [Frozen.of(:mark(@mark))] }
 
-  var work = Work { ..@base, sheet: @sheet }
-  work.design.steps.push(Frozen.of(:mark(@mark)))
-  work
+  var design = @base.design
+  design.steps.push(Frozen.of(:mark(@mark)))
+  Work { design, name: @base.name, sheet: @sheet }
 }
