@@ -100,7 +100,7 @@ pub proof fn name_is_unused(
   other: Stencil,
   at: Address,
 ) {
-  require not steps.any(step => step.value.is_name())
+  require is_on_paper(setup, at) and not steps.any(step => step.value.is_name())
   claim spot_after(steps, setup, one, at) == spot_after(steps, setup, other, at)
 
   if steps.size > 0 {
@@ -151,6 +151,55 @@ pub fn Design.clear(edit self, seat: Seat) {
   @backdrops.set(seat, :white)
 }
 
+// The steps that `clear` leaves put down none of the seat's ink, and lose none of the other's.
+pub proof fn clearing_is_harmless(
+  steps: [Frozen<Step>],
+  seat: Seat,
+  setup: Setup,
+  name: Stencil,
+  at: Address,
+) {
+  require is_on_paper(setup, at)
+
+  spec was = spot_after(steps, setup, name, at)
+  spec now = spot_after(steps.filter(step => step.value.seat() == seat.other()), setup, name, at)
+  claim now.keeps_picture_of(seat.other(), was) and not now.has_ink_of(seat)
+
+  if steps.size > 0 {
+    clearing_is_harmless(steps[..steps.size - 1], seat, setup, name, at)
+  }
+}
+
 pub fn Design.remove_name(edit self, seat: Seat) {
+  claim @setup == old @setup and @backdrops == old @backdrops
+  claim @steps == without_name(old @steps, seat)
+
   @steps.retain(step => step.value.seat() != seat or not step.value.is_name())
+}
+
+pub spec fn without_name(steps: [Frozen<Step>], seat: Seat) -> [Frozen<Step>] {
+  steps.filter(
+    step => not (step.value is :mark(mark) and mark.seat == seat and mark.brush.tool == :name)
+  )
+}
+
+// The steps that are left are carried again, and never cover ink of the other seat's that showed.
+pub proof fn removing_name_is_harmless(
+  steps: [Frozen<Step>],
+  seat: Seat,
+  setup: Setup,
+  name: Stencil,
+  at: Address,
+) {
+  require is_on_paper(setup, at)
+
+  spec was = spot_after(steps, setup, name, at)
+  spec now = spot_after(without_name(steps, seat), setup, name, at)
+  claim now.keeps_picture_of(seat.other(), was)
+  claim now.is_seen_from(seat) == was.is_seen_from(seat)
+    and (was.has_ink_of(seat) or not now.has_ink_of(seat))
+
+  if steps.size > 0 {
+    removing_name_is_harmless(steps[..steps.size - 1], seat, setup, name, at)
+  }
 }

@@ -82,6 +82,10 @@ fn Brush.keeps_to_own_faces(self) -> Bool { @own_faces_only and @tool != :eraser
 // What the mark does to a spot, if anything.
 pub spec fn Mark.touch_at(self, setup: Setup, name: Stencil, drawn: Size, at: Address) -> Touch? {
   opaque
+
+  claim result != :bring_forward
+  claim if result == :erase { @brush.tool == :eraser }
+
   match @brush.tool {
     :brush => if @trail_reaches(setup, drawn, at) { :paint(@brush.ink) } else { none }
     :eraser => if @trail_reaches(setup, drawn, at) { :erase } else { none }

@@ -59,6 +59,9 @@ pub spec fn is_on_paper(setup: Setup, at: Address) -> Bool {
 // Before anything is drawn, a spot has a bare layer for each seat that sees it.
 pub spec fn blank_spot(setup: Setup, at: Address) -> Spot {
   opaque
+
+  claim not result.has_ink_of(:left) and not result.has_ink_of(:right)
+
   Spot { left: blank_layer(setup, :left, at), right: blank_layer(setup, :right, at) }
 }
 
@@ -81,10 +84,8 @@ pub spec fn Sheet.keeps_ink_of(self, seat: Seat, before: Sheet) -> Bool {
 
 // As well, every spot that was printed in that ink still is.
 pub spec fn Sheet.keeps_picture_of(self, seat: Seat, before: Sheet) -> Bool {
-  @keeps_ink_of(seat, before) and every at: Address {
-    if is_on_paper(@setup, at) and before.spot(at).shows_ink_of(seat) {
-      @spot(at).shows_ink_of(seat) and @spot(at).printed_ink() == before.spot(at).printed_ink()
-    }
+  @setup == before.setup and every at: Address {
+    if is_on_paper(@setup, at) { @spot(at).keeps_picture_of(seat, before.spot(at)) }
   }
 }
 

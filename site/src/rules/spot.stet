@@ -41,6 +41,13 @@ pub fn Spot.printed_ink(self) -> Ink? {
   if @layer(@front.other()) is :inked(ink) { ink } else { none }
 }
 
+// The seat's ink is as it was, and if it was printed, it still is.
+pub spec fn Spot.keeps_picture_of(self, seat: Seat, was: Spot) -> Bool {
+  @layer(seat) == was.layer(seat)
+    and (not was.shows_ink_of(seat)
+      or (@shows_ink_of(seat) and @printed_ink() == was.printed_ink()))
+}
+
 pub fn Spot.with_layer(self, seat: Seat, layer: Layer) -> Spot {
   if seat == :left { Spot { ..self, left: layer } } else { Spot { ..self, right: layer } }
 }

@@ -1,6 +1,8 @@
 // A design together with the sheet that it makes for one guest. Carrying a whole design takes a
 // while, so each new step is added to the sheet that's already there.
-import ./design { Design, Step, name_is_unused, spot_after }
+import ./design {
+  Design, Step, name_is_unused, removing_name_is_harmless, spot_after, without_name,
+}
 import ./lettering { Stencil }
 import ./mark { Mark, Place, point_of, trail_grows }
 import ./sheet { Address, Sheet, is_on_paper }
@@ -46,8 +48,9 @@ pub fn Work.with_name(self, name: Frozen<Stencil>) -> Work {
   if name == @name { return self }
   if @design.has_name() { return Work(@design, name) }
   prove every at: Address {
-    spot_after(@design.steps, @design.setup, name.value, at)
-      == spot_after(@design.steps, @design.setup, @name.value, at)
+    if is_on_paper(@design.setup, at) {
+      @sheet.value.spot(at) == spot_after(@design.steps, @design.setup, name.value, at)
+    }
   } by {
     name_is_unused(@design.steps, @design.setup, name.value, @name.value, at)
   }
@@ -70,9 +73,30 @@ pub type Gesture { pub readonly mark: Mark, base: Work, pub readonly sheet: Froz
 
 // A picture has one name, so placing it again moves it.
 pub fn Gesture.new(work: Work, mark: Mark) -> Gesture {
+  claim result.mark == mark and identical(result.base.name, work.name)
+  claim result.base.design == Design {
+    ..work.design,
+    steps: if mark.brush.tool == :name {
+      without_name(work.design.steps, mark.seat)
+    } else {
+      work.design.steps
+    },
+  }
+
+  // Taking the old name away leaves the other seat's picture as it was too.
+  claim result.base.sheet.value.keeps_picture_of(mark.seat.other(), work.sheet.value)
+
   var design = work.design
   if mark.brush.tool == :name { design.remove_name(mark.seat) }
   base = work.with_design(design)
+  prove every at: Address {
+    if is_on_paper(design.setup, at) {
+      base.sheet.value.spot(at).keeps_picture_of(mark.seat.other(), work.sheet.value.spot(at))
+    }
+  } by {
+    removing_name_is_harmless(work.design.steps, mark.seat, design.setup, work.name.value, at)
+  }
+
   Gesture { mark, base, sheet: base.with_step(:mark(mark)).sheet }
 }
 
@@ -83,6 +107,17 @@ pub fn Gesture.move_to(edit self, place: Place) {
   claim @mark.seat == old @mark.seat
     and @mark.brush == old @mark.brush
     and identical(@base, old @base)
+
+  // Only a tremor is ignored.
+  spec moved = point_of(place) - point_of((old @mark).trail[(old @mark).trail.size - 1])
+  claim @mark.trail
+    == if moved.length() < shortest_move {
+      old @mark.trail
+    } else if @mark.brush.tool.leaves_trail {
+      old @mark.trail + [place]
+    } else {
+      [place]
+    }
 
   last = @mark.trail[@mark.trail.size - 1]
   if (point_of(place) - point_of(last)).length() < shortest_move { return }
@@ -108,4 +143,14 @@ pub fn Gesture.finish(self) -> Work {
   var design = @base.design
   design.steps.push(Frozen.of(:mark(@mark)))
   Work { design, name: @base.name, sheet: @sheet }
+}
+
+// The rule from the press to the release, for any path that the pointer takes.
+pub fn gesture_keeps_other_picture(work: Work, mark: Mark, path: [Place]) -> ProofOnly<Bool> {
+  claim result
+
+  var gesture = Gesture(work, mark)
+  for place in path { gesture.move_to(place) }
+  done = gesture.finish()
+  proof_only(done.sheet.value.keeps_picture_of(mark.seat.other(), work.sheet.value))
 }
