@@ -1,5 +1,6 @@
 // Page tests aim at points of the fan, and read colors back, with their own arithmetic.
-import test_tabs { BrowserTab, TestColor, css, open_tab, wait }
+import test_tabs { BrowserTab, TestColor, becomes_true, css, open_tab, wait }
+import ./draw/png { Picture }
 import ./rules/ink { Ink }
 
 pub const left = css(".seat-left canvas")
@@ -86,4 +87,27 @@ pub fn draw_overlap(tab: BrowserTab) {
 pub fn add_guest(tab: BrowserTab, name: Str) {
   tab.type("Add a guest", name)
   tab.press("enter")
+}
+
+pub fn set_up(tab: BrowserTab, pleats: Int, spread: Int, seat_angle: Int) {
+  for (slider, value) in [("Pleats", pleats), ("Spread", spread), ("Seats", seat_angle)] {
+    tab.type(slider, "{value}")
+  }
+
+  tab.focus("Size")
+}
+
+pub fn open_printing(tab: BrowserTab) {
+  tab.set_frame_rate(5)
+  tab.click("Print…")
+  expect becomes_true(20s, () => tab.is_enabled("Print now"))
+}
+
+// The Print dialog's pictures, in its own order.
+pub fn download_pages(tab: BrowserTab) -> List<Picture> {
+  open_printing(tab)
+  for title in tab.texts(css("figcaption strong")) { tab.click("Download {title}") }
+  wait(1s)
+  tab.click("Close")
+  tab.downloads().map(file => png.decode(file.body))
 }

@@ -1,15 +1,11 @@
-import test_tabs { BrowserTab, TestColor, becomes_true, css, wait }
-import ../helpers { draw_overlap, ink_name, left, open_blank_page, open_page, right, stroke }
+import test_tabs { BrowserTab, TestColor, css, wait }
+import ../helpers {
+  draw_overlap, ink_name, left, open_blank_page, open_page, open_printing, right, stroke,
+}
 
 with test_tabs
 
 const paper = css(".paper-only")
-
-fn open_printing(tab: BrowserTab) {
-  tab.set_frame_rate(5)
-  tab.click("Print…")
-  expect becomes_true(20s, () => tab.is_enabled("Print now"))
-}
 
 // The color at a distance from the hub, and `faces` of the way round from the sheet's left edge.
 fn color_on_paper(tab: BrowserTab, distance: F64, faces: F64) -> TestColor {

@@ -1,0 +1,85 @@
+// Measures a printed page, as someone with a protractor would. It uses none of the page's own
+// geometry. Lengths are in pixels, and angles in degrees clockwise from straight up.
+import ./png { Color, Picture }
+
+const sheet_hub = (950.0, 950.0)
+const stand_hub = (410.0, 2215.0)
+
+fn color_from(page: Picture, hub: (F64, F64), distance: F64, degrees: F64) -> Color {
+  angle = degrees.to_radians()
+  (x, y) = (hub.0 + distance * angle.sin(), hub.1 - distance * angle.cos())
+  page.at(x.floor().to_int_clamped(), y.floor().to_int_clamped())
+}
+
+pub fn color_on_sheet(page: Picture, distance: F64, degrees: F64) -> Color {
+  color_from(page, sheet_hub, distance, degrees)
+}
+
+// Lines are dark gray. No ink is mistaken for one but midnight and teal.
+fn is_dark(color: Color) -> Bool { max(color.0, max(color.1, color.2)) < 150 }
+
+data Arc { from: F64, to: F64 }
+
+fn Arc.middle(self) -> F64 { (@from + @to) / 2.0 }
+
+// The stretches of a circle where something holds, to a twentieth of a degree.
+fn arcs_where(holds: fn(F64) -> Bool) -> List<Arc> {
+  var arcs = List<Arc>(), last = -9999
+  for step in -3600..3600 {
+    degrees = F64(step) / 20.0
+    if not holds(degrees) { continue }
+    if last == step - 1 {
+      arcs[arcs.size - 1].to = degrees
+    } else {
+      arcs.push(Arc { from: degrees, to: degrees })
+    }
+
+    last = step
+  }
+
+  arcs
+}
+
+pub type Kind = cut | ridge | valley | unknown
+pub data Line { degrees: F64, kind: Kind }
+
+// The share of 240 pixels along a line that are dark.
+fn darkness(color_at: fn(F64) -> Color) -> F64 {
+  F64(List.filled_by(240, i => color_at(F64(i) + 0.5)).count(is_dark)) / 240.0
+}
+
+// Every line that runs out from the sheet's hub, from left to right. Each is told by the page's own
+// key, whose first sample is a ridge and whose second is a valley.
+pub fn lines_on(page: Picture) -> List<Line> {
+  key = [2075, 2130].map(y => darkness(along => page.at(900 + along.to_int_clamped() % 160, y)))
+  kinds = [(Kind.cut, 1.0), (Kind.ridge, key[0]), (Kind.valley, key[1])]
+  arcs_where(degrees => any i in 0..24 { is_dark(color_on_sheet(page, 700.0 + 2.0 * F64(i), degrees)) })
+    .map(arc => {
+      share = darkness(along => color_on_sheet(page, 500.0 + along, arc.middle()))
+      matches = kinds.filter(((_, sample)) => (share - sample).abs() < 0.15)
+      Line { degrees: arc.middle(), kind: if matches is [(kind, _)] { kind } else { :unknown } }
+    })
+}
+
+// Where the valleys are to be glued, from left to right. The outermost lines are white on white
+// paper, so those two are taken from the ends of the stand's green.
+pub fn glue_lines_on(page: Picture) -> List<F64> {
+  greens = arcs_where(degrees => {
+    degrees.abs() < 100.0
+      and List.filled_by(60, i => color_from(page, stand_hub, 325.0 + F64(i), degrees)).count(is_dark) > 30
+  })
+
+  half_line = 0.25
+  between = List.filled_by(greens.size - 1, i => (greens[i].to + greens[i + 1].from) / 2.0)
+  [greens[0].from - half_line] + between + [greens[greens.size - 1].to + half_line]
+}
+
+// How far from the hub the first line is, looking outward from `start`.
+pub fn cut_beyond(page: Picture, start: F64, degrees: F64) -> F64 {
+  for step in 0..400 {
+    distance = start + F64(step) / 2.0
+    if is_dark(color_on_sheet(page, distance, degrees)) { return distance + 1.0 }
+  }
+
+  panic("there's no line to cut along at {degrees}°")
+}
