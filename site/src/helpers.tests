@@ -15,10 +15,11 @@ pub fn open_page() -> BrowserTab {
 }
 
 // A point of a seat's canvas, from tenths of a millimeter to the right of the hub and above it.
-// This holds while the seats are at 45 degrees or more.
-pub fn on_canvas(tab: BrowserTab, canvas: Str, x: F64, y: F64) -> (F64, F64) {
+// A view takes in more of the room when the seats are closer together.
+pub fn on_canvas(tab: BrowserTab, canvas: Str, x: F64, y: F64, seat_angle: Int = 45) -> (F64, F64) {
   width = tab.bounding_box(canvas).width
-  (width / 2.0 + x * width / 1562.5, (1000.0 - y) * width / 1562.5)
+  room = max(1562.5, 1840.0 * F64(seat_angle).to_radians().cos() + 180.0)
+  (width / 2.0 + x * width / room, (0.8 * room - 250.0 - y) * width / room)
 }
 
 pub fn ink_at(tab: BrowserTab, canvas: Str, x: F64, y: F64) -> Text {
@@ -54,21 +55,21 @@ pub fn open_blank_page() -> BrowserTab {
   tab
 }
 
-pub fn aim(tab: BrowserTab, canvas: Str, x: F64, y: F64) {
-  (column, row) = on_canvas(tab, canvas, x, y)
+pub fn aim(tab: BrowserTab, canvas: Str, x: F64, y: F64, seat_angle: Int = 45) {
+  (column, row) = on_canvas(tab, canvas, x, y, seat_angle)
   tab.point_at(canvas, column, row)
 }
 
 // Presses at the first point and drags through the rest, without letting go.
-pub fn start_stroke(tab: BrowserTab, canvas: Str, points: [(F64, F64)]) {
+pub fn start_stroke(tab: BrowserTab, canvas: Str, points: [(F64, F64)], seat_angle: Int = 45) {
   for i, (x, y) in points {
-    aim(tab, canvas, x, y)
+    aim(tab, canvas, x, y, seat_angle)
     if i == 0 { tab.pointer_down() }
   }
 }
 
-pub fn stroke(tab: BrowserTab, canvas: Str, points: [(F64, F64)]) {
-  start_stroke(tab, canvas, points)
+pub fn stroke(tab: BrowserTab, canvas: Str, points: [(F64, F64)], seat_angle: Int = 45) {
+  start_stroke(tab, canvas, points, seat_angle)
   tab.pointer_up()
 }
 

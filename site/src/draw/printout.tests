@@ -1,6 +1,9 @@
-import test_tabs { BrowserTab }
-import ../helpers { download_pages, open_blank_page, set_up }
-import ./reading { cut_beyond, glue_lines_on, lines_on }
+import random
+import test_tabs
+import ../helpers { download_pages, left, open_blank_page, right, set_up, stroke }
+import ./folding { Peacock, Speck, fold }
+import ./png { Color }
+import ./reading { glue_lines_on, lines_on }
 
 with test_tabs
 
@@ -26,4 +29,125 @@ test "on any fan, the printed folds take turns, and the stand has a line for eac
   for i, degrees in glue_lines {
     expect degrees.is_near(F64(spread) * (F64(i) / F64(pleats) - 0.5), 0.2)
   }
+}
+
+const white: Color = (255, 255, 255)
+const blush: Color = (251, 220, 208)
+const copper: Color = (185, 101, 44)
+const gold: Color = (233, 180, 58)
+const berry: Color = (168, 31, 77)
+
+// Neither is like itself or the other in a mirror, and they cross at both ends of the fan. Each x
+// is in the fan's plane, which a seat sees narrowed.
+const left_path = [
+  (-780.0, 150.0), (-480.0, 460.0), (-100.0, 860.0), (150.0, 400.0), (700.0, 380.0), (560.0, 90.0),
+]
+
+const right_path = [
+  (-560.0, 80.0), (-640.0, 480.0), (-150.0, 330.0), (330.0, 760.0), (720.0, 140.0),
+]
+
+// At size 7, the brush is 8.1 mm wide.
+const brush_radius = 40.5
+
+fn as_seen(path: [(F64, F64)], seat_angle: Int) -> List<(F64, F64)> {
+  path.map(((x, y)) => (x * F64(seat_angle).to_radians().cos(), y))
+}
+
+fn distance_to(path: [(F64, F64)], point: Point) -> F64 {
+  corners = path.map(((x, y)) => Point { x, y })
+  List
+      .filled_by(corners.size - 1, i => {
+        (from, line) = (corners[i], corners[i + 1] - corners[i])
+        share = ((point - from).dot(line) / line.dot(line)).clamp(0.0, 1.0)
+        (from + line * share - point).length()
+      })
+      .min()
+    else panic("a path has a line")
+}
+
+// What the rules call for on a speck, once gold has been drawn on blush from the left, and then
+// berry on copper from the right. `doubt` is -1 or 1, for the two ends of the error in measuring.
+fn wanted_on(peacock: Peacock, speck: Speck, seat_angle: Int, doubt: F64) -> Color {
+  degrees = F64(seat_angle) + 0.1 * doubt
+  (from_left, from_right) =
+    (sighting(peacock, speck, -degrees, doubt), sighting(peacock, speck, degrees, doubt))
+  reach = brush_radius + 2.0 * doubt
+  if from_left is some(point) and distance_to(as_seen(left_path, seat_angle), point) < reach {
+    return gold
+  }
+
+  if from_right is some(point) and distance_to(as_seen(right_path, seat_angle), point) < reach {
+    return berry
+  }
+
+  leans_left = peacock.lines[speck.face + 1].kind == :ridge
+  if from_left is not none and (leans_left or from_right is none) { return blush }
+  if from_right is not none { copper } else { white }
+}
+
+// Where a speck is in a seat's picture, if it's the first paper that the seat sees there.
+fn sighting(peacock: Peacock, speck: Speck, degrees: F64, doubt: F64) -> Point? {
+  point = peacock.seen_at(speck, degrees)
+  if peacock.look(point, degrees, slack: 3.0 * doubt)?.face == speck.face { point } else { none }
+}
+
+// The speck, and those that are `step` pixels from it each way.
+fn around(peacock: Peacock, speck: Speck, step: F64) -> List<Speck> {
+  across = step / (speck.distance * peacock.face_degrees.to_radians())
+  [(0.0, 0.0), (-1.0, -1.0), (-1.0, 1.0), (1.0, -1.0), (1.0, 1.0)].map(((sideways, outward)) => {
+    Speck {
+      ..speck,
+      share: speck.share + sideways * across,
+      distance: speck.distance + outward * step,
+    }
+  })
+}
+
+// The page as it opens, and then fans that share none, some and all of their faces.
+const setups = [
+  (18, 150, 45), (8, 180, 60), (9, 110, 25), (13, 135, 35), (24, 110, 55), (23, 180, 25),
+]
+
+test "a printed page folds back into what each seat drew, and is blank where neither sees it" {
+  set_time_limit(180s)
+  (pleats, spread, seat_angle) = setups[each(0..setups.size)]
+  tab = open_blank_page()
+  set_up(tab, pleats, spread, seat_angle)
+  tab.type("Background of the left picture", "On blush")
+  tab.type("Background of the right picture", "On copper")
+  tab.type("Size", "7")
+  tab.click("Gold ink")
+  stroke(tab, left, as_seen(left_path, seat_angle), seat_angle)
+  tab.click("Berry ink")
+  stroke(tab, right, as_seen(right_path, seat_angle), seat_angle)
+  peacock = fold(download_pages(tab)[0])
+
+  var rng = random.new(1), compared = Map<Color, Int>(), skipped = 0
+  for _ in 0..5000 {
+    speck = Speck {
+      face: rng.below(2 * pleats),
+      share: rng.float(),
+      distance: 270.0 + 660.0 * rng.float(),
+    }
+
+    // The lines, with their white edging, are 6 pixels wide.
+    if not around(peacock, speck, 5.0).all(near => peacock.is_paper(near, 0.0)) { continue }
+
+    // A pixel at the edge of a stroke or a shadow is a blend.
+    wanted = around(peacock, speck, 1.5)
+      .flat_map(near => [-1.0, 1.0].map(doubt => wanted_on(peacock, near, seat_angle, doubt)))
+    if wanted.any(color => color != wanted[0]) {
+      skipped += 1
+      continue
+    }
+
+    expect (speck, peacock.color(speck)) == (speck, wanted[0])
+    compared.get_or_insert(wanted[0], 0) += 1
+  }
+
+  // Every color was met, including bare paper if the seats are too far round to see into a valley.
+  expect [gold, berry, blush, copper].all(color => (compared.get(color) else 0) > 100)
+  expect seat_angle < 45 or (compared.get(white) else 0) > 100
+  expect 8 * skipped < compared.values().sum()
 }

@@ -15,7 +15,8 @@ pub fn color_on_sheet(page: Picture, distance: F64, degrees: F64) -> Color {
   color_from(page, sheet_hub, distance, degrees)
 }
 
-// Lines are dark gray. No ink is mistaken for one but midnight and teal.
+// Lines are dark gray. A blend of two inks can be as dark, so a page that's to be measured keeps to
+// those with plenty of red in them: white, blush, gold, copper and berry.
 fn is_dark(color: Color) -> Bool { max(color.0, max(color.1, color.2)) < 150 }
 
 data Arc { from: F64, to: F64 }
