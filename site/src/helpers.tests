@@ -106,9 +106,10 @@ pub fn open_printing(tab: BrowserTab) {
 
 // The Print dialog's pictures, in its own order.
 pub fn download_pages(tab: BrowserTab) -> List<Picture> {
+  earlier = tab.downloads().size
   open_printing(tab)
   for title in tab.texts(css("figcaption strong")) { tab.click("Download {title}") }
   wait(1s)
   tab.click("Close")
-  tab.downloads().map(file => png.decode(file.body))
+  tab.downloads()[earlier..].map(file => png.decode(file.body))
 }

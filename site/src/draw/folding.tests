@@ -62,6 +62,9 @@ pub fn fold(take page: Picture) -> Peacock {
   Peacock { page, lines, face_degrees, panels }
 }
 
+// Another page for the same fan, whose lines may be too hard to measure on dark ink.
+pub fn Peacock.with_page(self, take page: Picture) -> Peacock { Peacock { ..self, page } }
+
 fn cut_at(cuts: [F64], share: F64) -> F64 {
   position = share * F64(cut_samples + 1) - 1.0
   i = position.floor().to_int_clamped(0, cut_samples - 2)
@@ -116,4 +119,18 @@ pub fn Peacock.look(self, point: Point, degrees: F64, slack: F64 = 0.0) -> Speck
   }
 
   nearest
+}
+
+// The color that an eye sees at a point of its picture. It's none if there's an edge within 0.3 mm,
+// either of a color or of a face, since a pixel on the screen is a blend there.
+pub fn Peacock.plain_color_at(self, point: Point, degrees: F64) -> Color? {
+  middle = try @look(point, degrees)
+  for dx in -2..=2 {
+    for dy in -2..=2 {
+      near = try @look(point + Point { x: F64(dx), y: F64(dy) } * 1.5, degrees)
+      if near.face != middle.face or @color(near) != @color(middle) { return none }
+    }
+  }
+
+  @color(middle)
 }

@@ -1,6 +1,11 @@
+import random
 import test_tabs { BrowserTab, TestColor, css, wait }
+import ../draw/folding { Peacock, fold }
+import ../draw/png { Color, Picture }
+import ../rules/geometry { Point }
 import ../helpers {
-  draw_overlap, ink_name, left, open_blank_page, open_page, open_printing, right, stroke,
+  download_pages, ink_at, set_up, draw_overlap, ink_name, left, open_blank_page, open_page,
+  open_printing, right, stroke,
 }
 
 with test_tabs
@@ -119,4 +124,102 @@ test "the stand has a white line for each valley, at the angle that the fan was 
     (x, y) = (410.0 + 350.0 * angle.sin(), 2215.0 - 350.0 * angle.cos())
     expect (tab.color_at(paper, x * scale, y * scale).r > 128) == (crease % 2 == 0)
   }
+}
+
+const berry: Color = (168, 31, 77)
+
+// In any font, the block is at the start, in the middle and at the end of these names.
+const block_names = ["█____", "__█__", "____█"]
+
+// Which part of its picture a seat sees most of the berry ink in.
+fn part_with_block(peacock: Peacock, degrees: F64) -> Text {
+  var inked = List<Int>()
+  for x in -300..=300 by 12 {
+    for y in 450..=750 by 12 {
+      speck = peacock.look(Point { x: F64(x), y: F64(y) }, degrees) else continue
+      if peacock.color(speck) == berry { inked.push(x) }
+    }
+  }
+
+  median = inked.get(inked.size / 2) else return "none"
+  if median < -100 { "start" } else if median > 100 { "end" } else { "middle" }
+}
+
+// Where the first solid dark patch is in the page's title.
+fn block_in_title(page: Picture) -> Int? {
+  List.filled_by(900, i => 900 + i).first_where(start => {
+    every x in start..start + 20, y in 1975..2000 { page.at(x, y).0 < 100 }
+  })
+}
+
+test "each guest's picture folds into their own name, which only its seat sees" {
+  set_time_limit(180s)
+  (canvas, degrees) = [(left, -45.0), (right, 45.0)][each(0..2)]
+  tab = open_blank_page()
+  tab.store(:local, "guests", `{"names":["█____","__█__","____█"]}`)
+  tab.reload()
+  tab.click("Show __█__’s peacock")
+  tab.click("Berry ink")
+  tab.click("Name")
+  stroke(tab, canvas, [(0.0, 600.0)])
+
+  pages = download_pages(tab)
+  expect tab.downloads().map(file => file.name) == block_names.map(name => "{name}’s peacock.png")
+  peacocks = pages.map(page => fold(page))
+  expect peacocks.map(peacock => part_with_block(peacock, degrees)) == ["start", "middle", "end"]
+  expect peacocks.all(peacock => part_with_block(peacock, -degrees) == "none")
+
+  blocks = pages.filter_map(block_in_title)
+  expect blocks.size == 3 and blocks[0] < blocks[1] < blocks[2]
+}
+
+// The points keep to the top of the fan, which isn't hatched on the screen.
+test "a guest's page of the sample folds into the two pictures that the screen shows for them" {
+  set_time_limit(180s)
+  tab = open_blank_page()
+  blank = fold(download_pages(tab)[0])
+  for _ in 0..2 { tab.click("Undo") }
+  peacock = blank.with_page(download_pages(tab)[1])
+  tab.click("Show Theo’s peacock")
+
+  for (canvas, degrees, inks) in [
+    (left, -45.0, "berry blush"),
+    (right, 45.0, "copper emerald gold midnight sapphire sky teal"),
+  ] {
+    // Reading the screen is slow, so each ink gets at most 40 points.
+    var rng = random.new(1), met = Map<Text, Int>()
+    for _ in 0..2000 {
+      point = Point { x: 500.0 * rng.float() - 250.0, y: 490.0 + 250.0 * rng.float() }
+      (r, g, b) = peacock.plain_color_at(point, degrees) else continue
+      printed = ink_name(TestColor { r, g, b, a: 255 })
+      met.get_or_insert(printed, 0) += 1
+      if met.get(printed) is some(1..=40) {
+        expect (point, ink_at(tab, canvas, point.x, point.y)) == (point, printed)
+      }
+    }
+
+    expect met.keys().sorted().join(" ") == inks
+  }
+}
+
+test "the browser's own Print gives the page of the guest who's shown" {
+  set_time_limit(120s)
+  tab = open_page()
+  pages = download_pages(tab)
+  tab.click("Show Noor’s peacock")
+  tab.set_printing(true)
+  scale = tab.bounding_box(paper).width / 1900.0
+
+  // These are where Noor's page differs from Amelia's, who is shown at first.
+  var differences = 0
+  for x in 200..1700 by 30 {
+    for y in 200..1000 by 30 {
+      if pages[2].at(x, y) == pages[0].at(x, y) { continue }
+      color = tab.color_at(paper, (F64(x) + 0.5) * scale, (F64(y) + 0.5) * scale)
+      expect (color.r, color.g, color.b) == pages[2].at(x, y)
+      differences += 1
+    }
+  }
+
+  expect differences > 10
 }
