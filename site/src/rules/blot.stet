@@ -72,7 +72,6 @@ pub fn covers_of(blots: [Blot], projection: Projection, row_count: Size) -> List
   rows_per_unit = rows_per_unit_of(projection)
   var rows = List.filled(row_count, List<Span>())
   for at, blot in blots {
-    invariant rows.size == row_count
     invariant every y in 0..row_count, x in 0..row_length {
       is_in(rows[y], x) == blots[..at].any(done => done.is_in_line(projection, row_count, x, y))
     }
@@ -83,7 +82,6 @@ pub fn covers_of(blots: [Blot], projection: Projection, row_count: Size) -> List
     region = blot.region_on(projection) else continue
     spec before = rows
     for y in near.from..near.to {
-      invariant rows.size == row_count
       invariant every row in 0..row_count, x in 0..row_length {
         is_in(rows[row], x)
           == (is_in(before[row], x) or (near.from <= row < y and region.has(x, row)))

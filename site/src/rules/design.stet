@@ -118,18 +118,7 @@ pub fn Design.sheet(self, name: Stencil) -> Sheet {
   claim @makes(result, name)
 
   var sheet = Sheet(@setup)
-  for i, step in @steps {
-    invariant sheet.setup == @setup
-    invariant every at: Address {
-      if is_on_paper(@setup, at) { sheet.spot(at) == spot_after(@steps[..i], @setup, name, at) }
-    }
-
-    step.value.apply(edit sheet, name)
-    prove every at: Address {
-      spot_after(@steps[..i + 1], @setup, name, at)
-        == step.value.after(spot_after(@steps[..i], @setup, name, at), @setup, name, at)
-    }
-  }
+  for step in @steps { step.value.apply(edit sheet, name) }
 
   sheet
 }

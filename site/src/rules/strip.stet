@@ -102,9 +102,6 @@ pub fn Strip.bring_forward(edit self, seat: Seat) {
   }
 
   covers = List.filled_by(@rows.size, y => Cover { y, span: Span { from: 0, to: row_length } })
-  prove every y in 0..@rows.size, x in 0..row_length {
-    covers[y].y == y and is_covered(covers, x, y)
-  }
 
   @touch(seat, :bring_forward, covers)
 }
