@@ -54,7 +54,9 @@ fn darkness(color_at: fn(F64) -> Color) -> F64 {
 pub fn lines_on(page: Picture) -> List<Line> {
   key = [2075, 2130].map(y => darkness(along => page.at(900 + along.to_int_clamped() % 160, y)))
   kinds = [(Kind.cut, 1.0), (Kind.ridge, key[0]), (Kind.valley, key[1])]
-  arcs_where(degrees => any i in 0..24 { is_dark(color_on_sheet(page, 700.0 + 2.0 * F64(i), degrees)) })
+  arcs_where(degrees => any i in 0..24 {
+    is_dark(color_on_sheet(page, 700.0 + 2.0 * F64(i), degrees))
+  })
     .map(arc => {
       share = darkness(along => color_on_sheet(page, 500.0 + along, arc.middle()))
       matches = kinds.filter(((_, sample)) => (share - sample).abs() < 0.15)
@@ -67,7 +69,10 @@ pub fn lines_on(page: Picture) -> List<Line> {
 pub fn glue_lines_on(page: Picture) -> List<F64> {
   greens = arcs_where(degrees => {
     degrees.abs() < 100.0
-      and List.filled_by(60, i => color_from(page, stand_hub, 325.0 + F64(i), degrees)).count(is_dark) > 30
+      and List
+          .filled_by(60, i => color_from(page, stand_hub, 325.0 + F64(i), degrees))
+          .count(is_dark)
+        > 30
   })
 
   half_line = 0.25

@@ -8,6 +8,8 @@ import ./setup { Setup }
 import ./sheet { Address, Sheet, blank_spot, is_on_paper }
 import ./spot { Spot }
 
+part proofs/design
+
 pub type Step = mark(Mark) | bring_forward(Seat)
 
 pub fn Step.seat(self) -> Seat {
@@ -93,21 +95,7 @@ pub spec fn spot_after(steps: [Frozen<Step>], setup: Setup, name: Stencil, at: A
   last.value.after(spot_after(steps[..steps.size - 1], setup, name, at), setup, name, at)
 }
 
-pub proof fn name_is_unused(
-  steps: [Frozen<Step>],
-  setup: Setup,
-  one: Stencil,
-  other: Stencil,
-  at: Address,
-) {
-  require is_on_paper(setup, at) and not steps.any(step => step.value.is_name())
-  claim spot_after(steps, setup, one, at) == spot_after(steps, setup, other, at)
-
-  if steps.size > 0 {
-    name_is_unused(steps[..steps.size - 1], setup, one, other, at)
-  }
-}
-
+// Whether every spot of the sheet is as the design means it to be, with this name.
 pub spec fn Design.makes(self, sheet: Sheet, name: Stencil) -> Bool {
   sheet.setup == @setup and every at: Address {
     if is_on_paper(@setup, at) { sheet.spot(at) == spot_after(@steps, @setup, name, at) }
@@ -119,7 +107,6 @@ pub fn Design.sheet(self, name: Stencil) -> Sheet {
 
   var sheet = Sheet(@setup)
   for step in @steps { step.value.apply(edit sheet, name) }
-
   sheet
 }
 
@@ -170,25 +157,4 @@ pub spec fn without_name(steps: [Frozen<Step>], seat: Seat) -> [Frozen<Step>] {
   steps.filter(
     step => not (step.value is :mark(mark) and mark.seat == seat and mark.brush.tool == :name)
   )
-}
-
-// The steps that are left are carried again, and never cover ink of the other seat's that showed.
-pub proof fn removing_name_is_harmless(
-  steps: [Frozen<Step>],
-  seat: Seat,
-  setup: Setup,
-  name: Stencil,
-  at: Address,
-) {
-  require is_on_paper(setup, at)
-
-  spec was = spot_after(steps, setup, name, at)
-  spec now = spot_after(without_name(steps, seat), setup, name, at)
-  claim now.keeps_picture_of(seat.other(), was)
-  claim now.is_seen_from(seat) == was.is_seen_from(seat)
-    and (was.has_ink_of(seat) or not now.has_ink_of(seat))
-
-  if steps.size > 0 {
-    removing_name_is_harmless(steps[..steps.size - 1], seat, setup, name, at)
-  }
 }

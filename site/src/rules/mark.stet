@@ -12,6 +12,8 @@ import ./sheet { Address, Sheet, is_on_paper, reaches }
 import ./spot { Spot, Touch }
 import ./viewpoint { Viewpoint }
 
+part proofs/mark
+
 // A tool that leaves no trail is a stamp, which goes where the gesture ends.
 pub table Tool | label: Str | leaves_trail: Bool {
   brush        | "Brush"    | true
@@ -56,6 +58,8 @@ pub fn Brush.line_width(self) -> F64 { 4.0 + 4.0 * F64(@scale) + F64(@scale * @s
 // `drawn` is how many places of the trail are on the sheet already.
 pub fn Mark.draw_on(self, edit sheet: Sheet, name: Stencil, drawn: Size = 0) {
   claim sheet.keeps_picture_of(@seat.other(), old sheet)
+
+  // Each spot gets the touch that the mark has for it, and nothing else.
   claim every at: Address {
     if is_on_paper(sheet.setup, at) {
       sheet.spot(at)
@@ -102,6 +106,7 @@ spec fn Mark.trail_reaches(self, setup: Setup, drawn: Size, at: Address) -> Bool
   any turn in @brush.turns(), i in drawn..@trail.size { @line_reaches(setup, turn, i, at) }
 }
 
+// Whether a spot is behind the line that ends at place `i` of the trail, in one of its copies.
 spec fn Mark.line_reaches(self, setup: Setup, turn: F64, i: Int, at: Address) -> Bool {
   0 <= i < @trail.size
     and @reaches(
@@ -111,29 +116,7 @@ spec fn Mark.line_reaches(self, setup: Setup, turn: F64, i: Int, at: Address) ->
     )
 }
 
-// A longer trail touches what the shorter one did, and what its last line does.
-pub proof fn trail_grows(short: Mark, long: Mark, place: Place, setup: Setup, name: Stencil) {
-  require short.brush.tool.leaves_trail
-  require long.seat == short.seat
-    and long.brush == short.brush
-    and long.trail == short.trail + [place]
-  claim every at: Address, was: Spot {
-    was.after_any(long.seat, long.touch_at(setup, name, 0, at))
-      == was
-        .after_any(short.seat, short.touch_at(setup, name, 0, at))
-        .after_any(long.seat, long.touch_at(setup, name, short.trail.size, at))
-  }
-
-  prove every turn in short.brush.turns(), i in 0..short.trail.size, at: Address {
-    long.line_reaches(setup, turn, i, at) == short.line_reaches(setup, turn, i, at)
-  }
-
-  prove every at: Address {
-    long.trail_reaches(setup, 0, at)
-      == (short.trail_reaches(setup, 0, at) or long.trail_reaches(setup, short.trail.size, at))
-  }
-}
-
+// The touch of the last coat that reaches a spot.
 spec fn Mark.top_touch(self, coats: [Coat], setup: Setup, at: Address) -> Touch? {
   claim if result is some(touch) {
     any coat in coats { coat.touch == touch }

@@ -52,6 +52,7 @@ pub fn Spot.with_layer(self, seat: Seat, layer: Layer) -> Spot {
   if seat == :left { Spot { ..self, left: layer } } else { Spot { ..self, right: layer } }
 }
 
+// With no touch, the spot stays as it is.
 pub spec fn Spot.after_any(self, seat: Seat, touch: Touch?) -> Spot {
   if touch is some(made) { @after(seat, made) } else { self }
 }

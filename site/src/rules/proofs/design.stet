@@ -1,0 +1,38 @@
+part of design
+
+// A design with no name in it is the same for every guest.
+pub proof fn name_is_unused(
+  steps: [Frozen<Step>],
+  setup: Setup,
+  one: Stencil,
+  other: Stencil,
+  at: Address,
+) {
+  require is_on_paper(setup, at) and not steps.any(step => step.value.is_name())
+  claim spot_after(steps, setup, one, at) == spot_after(steps, setup, other, at)
+
+  if steps.size > 0 {
+    name_is_unused(steps[..steps.size - 1], setup, one, other, at)
+  }
+}
+
+// Once a name is taken out, the other steps never cover ink of the other seat's that showed.
+pub proof fn removing_name_is_harmless(
+  steps: [Frozen<Step>],
+  seat: Seat,
+  setup: Setup,
+  name: Stencil,
+  at: Address,
+) {
+  require is_on_paper(setup, at)
+
+  spec was = spot_after(steps, setup, name, at)
+  spec now = spot_after(without_name(steps, seat), setup, name, at)
+  claim now.keeps_picture_of(seat.other(), was)
+  claim now.is_seen_from(seat) == was.is_seen_from(seat)
+    and (was.has_ink_of(seat) or not now.has_ink_of(seat))
+
+  if steps.size > 0 {
+    removing_name_is_harmless(steps[..steps.size - 1], seat, setup, name, at)
+  }
+}
