@@ -3,7 +3,7 @@ import test_tabs
 import ../helpers { download_pages, left, open_blank_page, right, set_up, stroke }
 import ./folding { Peacock, Speck, fold }
 import ./png { Color }
-import ./reading { glue_lines_on, lines_on }
+import ./reading { cut_beyond, end_of_line, glue_lines_on, lines_on }
 
 with test_tabs
 
@@ -22,6 +22,10 @@ test "on any fan, the printed folds take turns, and the stand has a line for eac
     == "cut {"ridge valley ".repeat(pleats - 1)}ridge cut"
   for i, line in lines {
     expect line.degrees.is_near(160.0 * F64(i - pleats) / F64(pleats), 0.1)
+
+    // Each line runs to the rim, which is looked for just beside it. It may end on a gap.
+    rim = cut_beyond(page, 740.0, line.degrees + if i == 0 { 0.4 } else { -0.4 })
+    expect end_of_line(page, line).is_near(rim, 25.0)
   }
 
   glue_lines = glue_lines_on(page)

@@ -89,3 +89,13 @@ pub fn cut_beyond(page: Picture, start: F64, degrees: F64) -> F64 {
 
   panic("there's no line to cut along at {degrees}°")
 }
+
+// How far out a line goes from the hole before there's a longer gap than any between its dashes.
+pub fn end_of_line(page: Picture, line: Line) -> F64 {
+  var end = 280
+  for distance in 280..930 {
+    if distance < end + 25 and is_dark(color_on_sheet(page, F64(distance), line.degrees)) { end = distance }
+  }
+
+  F64(end)
+}
