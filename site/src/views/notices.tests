@@ -1,5 +1,10 @@
-import test_tabs { BrowserTab, TestColor, css }
-import ../helpers { draw_overlap, left, on_canvas, on_last_face, open_blank_page, right }
+import random
+import test_tabs { BrowserTab, TestColor, css, wait }
+import ../draw/folding { Peacock, Speck, fold }
+import ../helpers {
+  download_pages, set_up, draw_overlap, left, on_canvas, on_last_face, open_blank_page, right,
+}
+import ../rules/geometry { Point }
 
 with test_tabs
 
@@ -21,6 +26,77 @@ test "the faces that both seats see are named and hatched, and the others aren't
   expect pixels_near(tab, right, on_last_face).any(is_orange)
   expect pixels_near(tab, left, (-405.0, 176.0)).any(is_orange)
   expect not pixels_near(tab, right, (20.0, 600.0)).any(is_orange)
+}
+
+// Whether an eye sees a speck, or none if that changes within 0.3 mm of it in the picture.
+fn is_seen(peacock: Peacock, speck: Speck, degrees: F64) -> Bool? {
+  middle = peacock.seen_at(speck, degrees)
+  sightings = [(-3.0, -3.0), (-3.0, 3.0), (0.0, 0.0), (3.0, -3.0), (3.0, 3.0)].count(((x, y)) => {
+    peacock.look(middle + Point { x, y }, degrees)?.face == speck.face
+  })
+
+  match sightings {
+    0 => false
+    5 => true
+    else => none
+  }
+}
+
+// The first two keep the pleats that the page opens with, so that old hatching has to be redone.
+const setups = [(18, 150, 30), (18, 180, 55), (9, 165, 40)]
+
+test "on any fan, the paper that both seats see is hatched, and no other paper is" {
+  set_time_limit(180s)
+  (pleats, spread, seat_angle) = setups[each(0..setups.size)]
+  tab = open_blank_page()
+  set_up(tab, pleats, spread, seat_angle)
+  peacock = fold(download_pages(tab)[0])
+
+  // A pixel is now less than 0.09 mm, and a stripe that's seen square on is 0.35.
+  tab.resize(1450, 1200, pixel_ratio: 4.0)
+  wait(1s)
+
+  var rng = random.new(1)
+  for (canvas, degrees) in [(left, -F64(seat_angle)), (right, F64(seat_angle))] {
+    // Reading the screen is slow, so it's done for 20 shared patches and 20 others.
+    var tried = [0, 0]
+    for _ in 0..20_000 {
+      // The stripes are 3 mm apart, so a patch of this length crosses one.
+      start = Speck {
+        face: rng.below(2 * pleats),
+        share: rng.float(),
+        distance: 300.0 + 550.0 * rng.float(),
+      }
+
+      patch = List.filled_by(14, i => Speck { ..start, distance: start.distance + 2.5 * F64(i) })
+      is_shared = is_seen(peacock, start, -degrees) else continue
+      if tried[Int(is_shared)] == 20 { continue }
+
+      // On a face that's nearly edge on, a stripe is thinner than a pixel and may fall between two.
+      if is_shared and peacock.foreshortening(start, degrees) < 0.25 { continue }
+      if not patch.all(
+        speck => is_seen(peacock, speck, degrees) == true
+          and is_seen(peacock, speck, -degrees) == is_shared
+      ) {
+        continue
+      }
+
+      is_hatched = patch.any(speck => {
+        point = peacock.seen_at(speck, degrees)
+        (x, y) = on_canvas(tab, canvas, point.x, point.y, seat_angle)
+        color = tab.color_at(canvas, x, y)
+
+        // Blank paper is a cool gray, so even the edge of an orange stripe tells.
+        color.r > color.b + 10
+      })
+
+      expect (start, is_hatched) == (start, is_shared)
+      tried[Int(is_shared)] += 1
+      if tried == [20, 20] { break }
+    }
+
+    expect tried == [20, 20]
+  }
 }
 
 // The dot is 3.6 mm across, so it looks like 10 mm², on a face that's foreshortened to 0.52.
