@@ -34,10 +34,14 @@ hidden, bare or inked. Every view, and the printed page, is drawn from those spo
 
 **Ink lands only on the first face that's seen.**
 - Proved: a spot can hold a seat's ink only if it's on a face's printed side and outside every
-  shadow that the other faces cast on it from that seat. A stroke inks exactly the visible spots
-  among those that it's given, and a background is never printed on paper that no seat sees.
-- Only tested: working out the shadows, and which spots a stroke is in line with. Both use floating
-  point, and are compared with a separate ray caster on generated fans.
+  shadow that the other faces cast on it. Those shadows are always the ones worked out for that
+  face, on the sheet's own fan and from its own seats.
+- Proved: a mark inks or erases every such spot that's in line with it, and changes no other. With
+  *Own faces only*, it inks just those on the faces that lean toward its seat. A background is never
+  printed on paper that no seat sees.
+- Only tested: working out the shadows, the shape of a line, a feather or a name, and which spots
+  are in line with a shape. These use floating point, and the proofs take their answers as given.
+  Shadows and lines are compared with a separate ray caster on generated fans.
 
 **Folds alternate strictly between ridge and valley.**
 - Proved: the list of folds alternates, for every number of pleats.
@@ -45,23 +49,44 @@ hidden, bare or inked. Every view, and the printed page, is drawn from those spo
   printed lines follow the list.
 
 **Faces that both seats see are pointed out.**
-- Proved: a face is in the list of shared faces just when it has a spot that both seats see.
-- Only tested: the sentence that names them, and the hatching.
+- Proved: a face is in the list of shared faces just when each seat sees some spot of it, by the
+  shadows above. The two needn't see the same spot.
+- Only tested: on all 2,040 settings of the sliders, the list is the one that the ray caster finds,
+  and each face in it has spots that both seats see. The hatching is read from the screen on four
+  fans, and the sentence that names the faces is read back for generated lists.
 
 **A stroke in one view never silently replaces the other's.** Where both seats ink a spot, the first
 ink stays in front and the other is kept under it. The overlap is hatched in pink, and a notice gives
 its size and its faces until it's gone. *Bring to front* swaps the two.
-- Proved: drawing or erasing never changes the other seat's layer, and every spot that was printed in
-  the other seat's ink still is. A face is in the list for the notice whenever a seat's ink on it
-  isn't what's printed. A background never hides a stroke. Clearing one picture keeps all the other's
-  marks and its background.
-- Only tested: the notice itself and its area, and that it also appears when a change of fan or of
-  guest makes two marks meet.
+- Proved: from the press to the release, with any tool and along any path, a gesture never changes
+  the other seat's ink, and every spot that was printed in that ink still is. That includes moving a
+  name, which carries the other marks again.
+- Proved: *Bring to front* loses neither seat's ink, and leaves none of its own seat's underneath.
+  Clearing a picture takes off all of that seat's ink, and keeps the other's marks, background and
+  printed ink. A background never hides a stroke.
+- Proved: the list for the notice has just the faces where a seat's ink is under the other's, and
+  its size is the exact number of those spots.
+- Only tested: the notice itself, with its rounding to mm², and that it also appears when a change
+  of fan or of guest makes two marks meet.
 
 A background isn't a stroke, so on shared paper either seat's ink covers it without a notice.
 
-The proofs are about calls that return. Undo, saving, gestures, lettering and printing are only
-tested, by page tests that read pixels back.
+**What's printed is what was drawn.**
+- Proved: the sheet that's built up a move at a time has the same spots as the one that's made
+  afresh from its design and the same lettering, as it is for printing and after a reload.
+- Only tested: painting those spots, on the screen and on the page. The tests download the Print
+  dialog's PNGs and measure their fold lines, cut lines and stand. They fold each page by those
+  measurements alone, and look at it from both seats:
+  - On six fans, thousands of points have the color that was drawn, or are blank if hidden. Points
+    at the very edge of a stroke, a shadow or a line are left out.
+  - On six fans, the lines take turns as the page's key says, and the stand has one for each valley.
+  - On the default fan, each guest's page has their own name, and the sample's matches the screen.
+
+The proofs are about calls that return, and they stop at site/src/rules. How the page calls the rules
+is only tested, by page tests that read pixels back. That covers turning a pointer's position into a
+place on the fan, choosing the guest, lettering, Undo and saving. The limits on the pleats, the spread
+and the seats are checked when a saved design is read. Nothing checks the words or the face numbers
+on the printed page.
 
 ## What it assumes
 
@@ -74,7 +99,8 @@ will see a little of the other picture and of the white valleys. Nobody has yet 
 | In site/src | |
 |-|-|
 | rules/ | The fan, what each seat sees, and the ink. It has no vars or views. Start at spot.stet, strip.stet and sheet.stet. |
-| draw/ | Painting on a canvas: the faces, the folded fan, its stand and the printed page |
+| rules/proofs/ | Lemmas that the proofs use |
+| draw/ | Painting on a canvas: the faces, the folded fan, its stand and the printed page. For the tests, png.tests, reading.tests and folding.tests decode a printed page, measure it and fold it. |
 | studio.stet, guests.stet | The state, with its history and saving |
 | views/, app.stet | The page |
 
