@@ -94,7 +94,9 @@ pub fn cut_beyond(page: Picture, start: F64, degrees: F64) -> F64 {
 pub fn end_of_line(page: Picture, line: Line) -> F64 {
   var end = 280
   for distance in 280..930 {
-    if distance < end + 25 and is_dark(color_on_sheet(page, F64(distance), line.degrees)) { end = distance }
+    if distance < end + 25 and is_dark(color_on_sheet(page, F64(distance), line.degrees)) {
+      end = distance
+    }
   }
 
   F64(end)
