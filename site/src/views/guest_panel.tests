@@ -60,3 +60,14 @@ test "a name that's typed twice, or is blank, adds nobody" {
   add_guest(tab, "   ")
   expect tab.count(css(".chip")) == 3
 }
+
+test "erasing counts for every guest, even where the name that's shown has no ink" {
+  tab = open_page()
+  add_guest(tab, block)
+  add_guest(tab, gap)
+  tab.click("Eraser")
+  stroke(tab, left, [(20.0, 590.0)])
+
+  tab.click("Show {block}’s peacock")
+  expect [20.0, -60.0].map(x => ink_at(tab, left, x, 590.0)) == ["blush", "berry"]
+}
