@@ -77,8 +77,8 @@ pub fn cancel_mark() { @gesture = none }
 
 // A mark that left the paper as it was isn't kept, so that Undo always has something to show.
 pub fn finish_mark() {
-  next = @gesture?.finish() else return
-  if next.sheet == @work.sheet { cancel_mark() } else { commit(next) }
+  if @gesture is some(gesture) and not gesture.is_idle() { commit(gesture.finish()) }
+  @gesture = none
 }
 
 pub fn set_backdrop(seat: Seat, ink: Ink) { redesign(next => next.backdrops.set(seat, ink)) }

@@ -135,6 +135,21 @@ pub fn Gesture.move_to(edit self, place: Place) {
   }
 }
 
+// Whether the mark can be thrown away.
+pub fn Gesture.is_idle(self) -> Bool {
+  // No guest's sheet would miss it, whoever is shown. A name is never idle, since it replaces one.
+  spec design = @base.design
+  claim if result { @mark.brush.tool != :name }
+  claim every name: Stencil, at: Address {
+    if result and is_on_paper(design.setup, at) {
+      was = spot_after(design.steps, design.setup, name, at)
+      Step.mark(@mark).after(was, design.setup, name, at) == was
+    }
+  }
+
+  @mark.brush.tool != :name and @sheet == @base.sheet
+}
+
 pub fn Gesture.finish(self) -> Work {
   claim result.sheet.value.keeps_picture_of(@mark.seat.other(), @base.sheet.value)
   claim result.design
