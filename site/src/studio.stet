@@ -75,7 +75,7 @@ pub fn move_mark(place: Place) {
 
 pub fn cancel_mark() { @gesture = none }
 
-// A mark that left the paper as it was isn't kept, so that Undo always has something to show.
+// A mark that missed the fan isn't a step to undo.
 pub fn finish_mark() {
   if @gesture is some(gesture) and not gesture.is_idle() { commit(gesture.finish()) }
   @gesture = none

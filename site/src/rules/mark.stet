@@ -8,7 +8,7 @@ import ./ink { Ink }
 import ./lettering { Stencil }
 import ./seat { Seat }
 import ./setup { Setup }
-import ./sheet { Address, Sheet, is_on_paper, reaches }
+import ./sheet { Address, Sheet, blank_spot, is_on_paper, reaches }
 import ./spot { Spot, Touch }
 import ./viewpoint { Viewpoint }
 
@@ -79,6 +79,35 @@ pub fn Mark.draw_on(self, edit sheet: Sheet, name: Stencil, drawn: Size = 0) {
 
     sheet.draw(@seat, coat.touch, coat.blots, own_faces_only: @brush.keeps_to_own_faces())
   }
+}
+
+// Whether the mark would do nothing, whatever ink the paper had. A name is made to fit the fan.
+pub fn Mark.misses_paper(self, setup: Setup) -> Bool {
+  claim if result { @brush.tool != :name }
+  claim every name: Stencil, at: Address {
+    if result and is_on_paper(setup, at) and blank_spot(setup, at).is_seen_from(@seat) {
+      @touch_at(setup, name, 0, at) is none
+    }
+  }
+
+  if @brush.tool == :name { return false }
+
+  // Every coat is tried as ink on a blank sheet, even an eraser's.
+  var sheet = Sheet(setup)
+  coats = @coats(setup, Stencil {}, 0)
+  for i, coat in coats {
+    invariant sheet.setup == setup
+    invariant every at: Address {
+      if is_on_paper(setup, at) and blank_spot(setup, at).is_seen_from(@seat) {
+        sheet.spot(at).is_seen_from(@seat)
+          and (sheet.spot(at).has_ink_of(@seat) or @top_touch(coats[..i], setup, at) is none)
+      }
+    }
+
+    sheet.draw(@seat, :paint(@brush.ink), coat.blots, own_faces_only: @brush.keeps_to_own_faces())
+  }
+
+  not sheet.strips.any(strip => strip.has_any(spot => spot.has_ink_of(@seat)))
 }
 
 fn Brush.keeps_to_own_faces(self) -> Bool { @own_faces_only and @tool != :eraser }

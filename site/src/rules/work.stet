@@ -1,11 +1,12 @@
 // A design together with the sheet that it makes for one guest. Carrying a whole design takes a
 // while, so each new step is added to the sheet that's already there.
 import ./design {
-  Design, Step, name_is_unused, removing_name_is_harmless, spot_after, without_name,
+  Design, Step, name_is_unused, removing_name_is_harmless, spot_after, steps_keep_sight,
+  without_name,
 }
 import ./lettering { Stencil }
 import ./mark { Mark, Place, point_of, trail_grows }
-import ./sheet { Address, Sheet, is_on_paper }
+import ./sheet { Address, Sheet, blank_spot, is_on_paper }
 
 pub type Work {
   pub readonly design: Design,
@@ -147,7 +148,15 @@ pub fn Gesture.is_idle(self) -> Bool {
     }
   }
 
-  @mark.brush.tool != :name and @sheet == @base.sheet
+  prove every name: Stencil, at: Address {
+    spot_after(design.steps, design.setup, name, at).is_seen_from(@mark.seat)
+      == blank_spot(design.setup, at).is_seen_from(@mark.seat)
+  } by {
+    steps_keep_sight(design.steps, @mark.seat, design.setup, name, at)
+  }
+
+  // Most marks show at once, which saves trying them on a blank sheet.
+  @sheet == @base.sheet and @mark.misses_paper(@base.design.setup)
 }
 
 pub fn Gesture.finish(self) -> Work {

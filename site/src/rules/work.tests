@@ -42,3 +42,11 @@ test "placing the name again moves it, and leaves the other seat's" {
 
   expect work.design.steps.map(step => step.value.seat()) == [Seat.right, Seat.left]
 }
+
+test "a mark is idle beside the fan, and not on it, even where there's nothing to erase" (
+  seat: Seat,
+) {
+  brush = Brush { tool: each(Tool.brush, Tool.eraser) }
+  expect Gesture(blank(), Mark { seat, brush, trail: [(-900, 900), (-800, 950)] }).is_idle()
+  expect not Gesture(blank(), Mark { seat, brush, trail: [(-900, 900), (0, 600)] }).is_idle()
+}

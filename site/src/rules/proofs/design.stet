@@ -36,3 +36,19 @@ pub proof fn removing_name_is_harmless(
     removing_name_is_harmless(steps[..steps.size - 1], seat, setup, name, at)
   }
 }
+
+// No step changes which spots a seat sees.
+pub proof fn steps_keep_sight(
+  steps: [Frozen<Step>],
+  seat: Seat,
+  setup: Setup,
+  name: Stencil,
+  at: Address,
+) {
+  claim spot_after(steps, setup, name, at).is_seen_from(seat)
+    == blank_spot(setup, at).is_seen_from(seat)
+
+  if steps.size > 0 {
+    steps_keep_sight(steps[..steps.size - 1], seat, setup, name, at)
+  }
+}
