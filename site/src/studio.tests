@@ -1,4 +1,4 @@
-import test_tabs { open_tab, wait }
+import test_tabs { BrowserTab, css, open_tab, wait }
 import ./helpers {
   aim, ink_at, ink_name, left, on_canvas, open_blank_page, open_page, right, start_stroke, stroke,
 }
@@ -90,11 +90,16 @@ test "Escape or Undo in the middle of a stroke drops just that stroke" {
   }
 }
 
-test "a second finger doesn't draw, and a touch that's interrupted leaves nothing" {
+fn open_tablet() -> BrowserTab {
   tab = test_tabs.open_blank_tab()
   tab.add_touch_screen()
   tab.resize(1440, 1200)
   tab.visit("/")
+  tab
+}
+
+test "a second finger doesn't draw, and a touch that's interrupted leaves nothing" {
+  tab = open_tablet()
   (x, y) = on_canvas(tab, left, 20.0, 740.0)
   tab.finger_down(left, x, y)
   tab.finger_down(right, x, y, finger: 2)
@@ -104,6 +109,16 @@ test "a second finger doesn't draw, and a touch that's interrupted leaves nothin
 
   tab.cancel_touch()
   expect ink_at(tab, left, 20.0, 740.0) == "blush" and tab.is_disabled("Undo")
+}
+
+test "a hand that brushes the fan's settings doesn't take the stroke away" {
+  tab = open_tablet()
+  (x, y) = on_canvas(tab, left, 20.0, 740.0)
+  tab.finger_down(left, x, y)
+  tab.finger_down(css(".setup .sliders"), 4.0, 4.0, finger: 2)
+  tab.finger_up(finger: 2)
+  tab.finger_up()
+  expect ink_at(tab, left, 20.0, 740.0) == "sapphire"
 }
 
 test "the design outlasts a reload, and follows another tab" {
