@@ -1,6 +1,7 @@
 import test_tabs { BrowserTab, css, open_tab, wait }
 import ./helpers {
-  aim, ink_at, ink_name, left, on_canvas, open_blank_page, open_page, right, start_stroke, stroke,
+  aim, draw_overlap, ink_at, ink_name, left, on_canvas, open_blank_page, open_page, right,
+  start_stroke, stroke,
 }
 
 with test_tabs
@@ -119,6 +120,41 @@ test "a hand that brushes the fan's settings doesn't take the stroke away" {
   tab.finger_up(finger: 2)
   tab.finger_up()
   expect ink_at(tab, left, 20.0, 740.0) == "sapphire"
+}
+
+// Every way to change the work but Undo, which is meant to drop the stroke.
+type Interruption = background | clear | bring_to_front | pleats | redo | guest | other_tab
+
+test "whatever else changes during a stroke, both the change and the whole stroke are kept" {
+  set_time_limit(120s)
+  interruption = Interruption.all[each(0..Interruption.all.size)]
+  tab = open_blank_page()
+  draw_overlap(tab)
+  tab.type("Background of the right picture", "On berry")
+  tab.click("Undo")
+
+  start_stroke(tab, left, [(-200.0, 600.0), (0.0, 600.0)])
+  match interruption {
+    :background => tab.type("Background of the right picture", "On berry")
+    :clear => tab.press_in("Clear the right picture", "enter")
+    :bring_to_front => tab.press_in("Bring the left picture to the front", "enter")
+    :pleats => tab.press_in("Pleats", "right")
+    :redo => tab.press("ctrl+y")
+    :guest => tab.press_in("Show Theo’s peacock", "enter")
+    :other_tab => tab.store(:local, "design", `{"backdrops":{"right":"berry"}}`)
+  }
+
+  aim(tab, left, 200.0, 600.0)
+  tab.pointer_up()
+  expect (interruption, [-150.0, 150.0].map(x => ink_at(tab, left, x, 600.0)))
+    == (interruption, ["teal", "teal"])
+  expect match interruption {
+    :background | :redo | :other_tab => ink_at(tab, right, 20.0, 600.0) == "berry"
+    :clear => tab.is_disabled("Clear the right picture")
+    :bring_to_front => tab.is_visible("Bring the right picture to the front")
+    :pleats => tab.value("Pleats") == "19"
+    :guest => tab.attribute("Show Theo’s peacock", "aria-pressed") == "true"
+  }
 }
 
 test "the design outlasts a reload, and follows another tab" {
