@@ -35,23 +35,26 @@ pub live can_redo = @history.can_redo()
 task follow_guest {
   restart on guests.shown
 
-  @gesture = none
   @name = Frozen.of(stencil_of(guests.shown))
-  @work = @work.with_name(@name)
+  set_work(@work.with_name(@name))
+}
+
+// A stroke that's under way goes on, over whatever has changed.
+fn set_work(next: Work) {
+  if @gesture is some(gesture) { @gesture = Gesture(next, gesture.mark) }
+  @work = next
 }
 
 // Another tab has changed the design. Undo would now erase that tab's work.
 fn reopen() {
-  @gesture = none
   @history.clear()
-  @work = @work.with_design(@saved.value)
+  set_work(@work.with_design(@saved.value))
 }
 
 fn commit(next: Work) {
-  @gesture = none
   if next.design == @work.design { return }
   @history.record(@work)
-  @work = next
+  set_work(next)
   @saved.set(next.design)
 }
 
@@ -77,8 +80,8 @@ pub fn cancel_mark() { @gesture = none }
 
 // A mark that missed the fan isn't a step to undo.
 pub fn finish_mark() {
-  if @gesture is some(gesture) and not gesture.is_idle() { commit(gesture.finish()) }
-  @gesture = none
+  ended = @gesture.take() else return
+  if not ended.is_idle() { commit(ended.finish()) }
 }
 
 pub fn set_backdrop(seat: Seat, ink: Ink) { redesign(next => next.backdrops.set(seat, ink)) }
@@ -96,12 +99,11 @@ pub fn step_back() {
 }
 
 pub fn step_forward() {
-  cancel_mark()
   if @history.redo(edit @work) { resume() }
 }
 
 // A step from the history may have been made while another guest was shown.
 fn resume() {
-  @work = @work.with_name(@name)
+  set_work(@work.with_name(@name))
   @saved.set(@work.design)
 }
