@@ -1,7 +1,7 @@
 import test_tabs { BrowserTab, css, open_tab, wait }
 import ./helpers {
-  aim, draw_overlap, ink_at, ink_name, left, on_canvas, open_blank_page, open_page, right,
-  start_stroke, stroke,
+  add_guest, aim, draw_overlap, ink_at, ink_name, left, on_canvas, open_blank_page, open_page,
+  right, start_stroke, stroke,
 }
 
 with test_tabs
@@ -172,6 +172,14 @@ test "the design outlasts a reload, and follows another tab" {
   other.reload()
   expect ink_at(other, left, 50.0, 600.0) == "sapphire"
     and ink_at(other, right, 50.0, 600.0) == "white"
+}
+
+// A test can't kill the browser, so this looks at where things are kept.
+test "all that the page saves is in the area that outlasts a crash" {
+  tab = open_blank_page()
+  add_guest(tab, "Zoë")
+  expect tab.stored_keys(:local).is_empty()
+  expect tab.stored_keys(:unsent).sorted() == ["design", "guests"]
 }
 
 test "a saved design that breaks the limits gives way to the sample" {
