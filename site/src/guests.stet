@@ -5,7 +5,9 @@ import storage
 data GuestList { names: List<Text> }
 GuestList is Json
 
-live saved = storage.slot("guests", GuestList { names: ["Amelia", "Theo", "Noor"] })
+// Unlike plain local storage, `:unsent` outlasts a crash. Earlier versions saved in the plain kind.
+live saved_earlier = storage.slot("guests", GuestList { names: ["Amelia", "Theo", "Noor"] })
+live saved = storage.slot("guests", @saved_earlier.value, area: :unsent)
 
 var chosen = ""
 

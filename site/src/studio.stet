@@ -16,7 +16,11 @@ import ./rules/work { Gesture, Work }
 // can take a few megabytes.
 const undo_steps = 50
 
-live saved = storage.slot("design", sample(), on.outside_change: reopen())
+// Unlike plain local storage, `:unsent` outlasts a crash. Earlier versions saved in the plain kind.
+live saved_earlier = storage.slot("design", sample())
+
+live saved =
+  storage.slot("design", @saved_earlier.value, area: :unsent, on.outside_change: reopen())
 
 var name = Frozen.of(stencil_of(guests.shown))
 var work = Work(@saved.value, @name)

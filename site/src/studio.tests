@@ -141,7 +141,7 @@ test "whatever else changes during a stroke, both the change and the whole strok
     :pleats => tab.press_in("Pleats", "right")
     :redo => tab.press("ctrl+y")
     :guest => tab.press_in("Show Theo’s peacock", "enter")
-    :other_tab => tab.store(:local, "design", `{"backdrops":{"right":"berry"}}`)
+    :other_tab => tab.store(:unsent, "design", `{"backdrops":{"right":"berry"}}`)
   }
 
   aim(tab, left, 200.0, 600.0)
@@ -182,9 +182,23 @@ test "all that the page saves is in the area that outlasts a crash" {
   expect tab.stored_keys(:unsent).sorted() == ["design", "guests"]
 }
 
+test "what an earlier version saved is opened, and then gives way to newer work" {
+  tab = open_page()
+  tab.store(:local, "design", `{"backdrops":{"left":"teal"}}`)
+  tab.store(:local, "guests", `{"names":["Ada"]}`)
+  tab.reload()
+  expect ink_at(tab, left, 50.0, 600.0) == "teal" and tab.count(css(".chip")) == 1
+
+  stroke(tab, left, across_the_top)
+  add_guest(tab, "Zoë")
+  tab.reload()
+  expect [600.0, 500.0].map(y => ink_at(tab, left, 20.0, y)) == ["sapphire", "teal"]
+  expect tab.count(css(".chip")) == 2 and tab.is_visible("Show Ada’s peacock")
+}
+
 test "a saved design that breaks the limits gives way to the sample" {
   tab = open_page()
-  tab.store(:local, "design", `{"setup":{"pleats":100000}}`)
+  tab.store(:unsent, "design", `{"setup":{"pleats":100000}}`)
   tab.reload()
   expect ink_at(tab, right, 84.0, 770.0) == "sky"
 }

@@ -88,7 +88,7 @@ test "a design with no name is one sheet, which says if some of its ink is cover
 test "closing the dialog before it's ready, and opening it again, repeats no sheet" {
   set_time_limit(120s)
   tab = open_page()
-  tab.store(:local, "guests", `{"names":["A","B","C","D","E","F","G","H"]}`)
+  tab.store(:unsent, "guests", `{"names":["A","B","C","D","E","F","G","H"]}`)
   tab.reload()
   tab.press("ctrl+p")
   expect tab.is_disabled("Print now")
@@ -101,7 +101,7 @@ test "closing the dialog before it's ready, and opening it again, repeats no she
 test "a warning is given for just the guest whose name runs into the other picture" {
   set_time_limit(120s)
   tab = open_blank_page()
-  tab.store(:local, "guests", `{"names":["[     ]","███"]}`)
+  tab.store(:unsent, "guests", `{"names":["[     ]","███"]}`)
   tab.reload()
   stroke(tab, right, [(0.0, 600.0)])
   tab.click("Name")
@@ -156,7 +156,7 @@ test "each guest's picture folds into their own name, which only its seat sees" 
   set_time_limit(180s)
   (canvas, degrees) = [(left, -45.0), (right, 45.0)][each(0..2)]
   tab = open_blank_page()
-  tab.store(:local, "guests", `{"names":["█____","__█__","____█"]}`)
+  tab.store(:unsent, "guests", `{"names":["█____","__█__","____█"]}`)
   tab.reload()
   tab.click("Show __█__’s peacock")
   tab.click("Berry ink")

@@ -34,11 +34,11 @@ test "the ink that was there first stays in front until the other is brought for
 
 test "closing the fan folds it upright, and leaves the design alone" {
   tab = open_blank_page()
-  saved = tab.stored(:local, "design")
+  saved = tab.stored(:unsent, "design")
   expect folded_ink_at(tab, 500.0, 500.0) == "white"
   tab.type("Open", "0")
   expect folded_ink_at(tab, 500.0, 500.0) == "nothing" and folded_ink_at(tab, 0.0, 700.0) == "white"
-  expect tab.stored(:local, "design") == saved
+  expect tab.stored(:unsent, "design") == saved
 }
 
 test "a drag turns the fan, takes over from a glide, and stops when it's let go" {
