@@ -28,6 +28,22 @@ test "the faces that both seats see are named and hatched, and the others aren't
   expect not pixels_near(tab, right, (20.0, 600.0)).any(is_orange)
 }
 
+// How much lighter the lightest pixel is than the darkest, out of 255.
+fn contrast_of(pixels: [TestColor]) -> Int {
+  lightness = pixels.map(color => (30 * color.r + 59 * color.g + 11 * color.b) / 100).sorted()
+  lightness[lightness.size - 1] - lightness[0]
+}
+
+// Paper with no hatching has a contrast of under 20, from its shading.
+const plain_to_see = 40
+
+test "the hatching shows on a gold background" {
+  tab = open_blank_page()
+  tab.type("Background of the right picture", "On gold")
+  expect contrast_of(pixels_near(tab, right, (40.0, 600.0))) < 20
+  expect contrast_of(pixels_near(tab, right, on_last_face)) >= plain_to_see
+}
+
 // Whether an eye sees a speck, or none if that changes within 0.3 mm of it in the picture.
 fn is_seen(peacock: Peacock, speck: Speck, degrees: F64) -> Bool? {
   middle = peacock.seen_at(speck, degrees)
