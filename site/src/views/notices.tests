@@ -3,8 +3,10 @@ import test_tabs { BrowserTab, TestColor, css, wait }
 import ../draw/folding { Peacock, Speck, fold }
 import ../helpers {
   download_pages, set_up, draw_overlap, left, on_canvas, on_last_face, open_blank_page, right,
+  stroke,
 }
 import ../rules/geometry { Point }
+import ../rules/ink { Ink }
 
 with test_tabs
 
@@ -42,6 +44,28 @@ test "the hatching shows on a gold background" {
   tab.type("Background of the right picture", "On gold")
   expect contrast_of(pixels_near(tab, right, (40.0, 600.0))) < 20
   expect contrast_of(pixels_near(tab, right, on_last_face)) >= plain_to_see
+}
+
+// The backgrounds and both strokes are in one ink, so any contrast is the hatching's.
+test "both kinds of hatching show on every ink" {
+  set_time_limit(180s)
+  tab = open_blank_page()
+  tab.type("Size", "10")
+  for ink in Ink.all {
+    for seat in ["left", "right"] {
+      tab.type("Background of the {seat} picture", "On {ink.name}")
+    }
+
+    shared = contrast_of(pixels_near(tab, right, on_last_face))
+
+    tab.click("{ink.label} ink")
+    stroke(tab, right, [on_last_face])
+    stroke(tab, left, [(330.0, 150.0), (500.0, 220.0)])
+    overlap = contrast_of(pixels_near(tab, right, on_last_face))
+    expect (ink, min(shared, plain_to_see), min(overlap, plain_to_see))
+      == (ink, plain_to_see, plain_to_see)
+    for _ in 0..2 { tab.click("Undo") }
+  }
 }
 
 // Whether an eye sees a speck, or none if that changes within 0.3 mm of it in the picture.
