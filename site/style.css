@@ -103,8 +103,12 @@ label.inline input[type="range"] { width: 120px }
 }
 .legend strong { font-weight: 600 }
 .key { flex: none; width: 26px; height: 20px; border-radius: 4px }
-.key.shared { background: repeating-linear-gradient(135deg, #ff9d2e 0 2px, #fff 2px 7px) }
-.key.overlap { background: repeating-linear-gradient(135deg, #ff1fb4 0 4px, #fff 4px 7px) }
+.key.shared {
+  background: repeating-linear-gradient(135deg, #ff9d2e 0 2px, #3d1a00 2px 3px, #fff 3px 7px);
+}
+.key.overlap {
+  background: repeating-linear-gradient(135deg, #ff1fb4 0 4px, #3d1a00 4px 5px, #fff 5px 7px);
+}
 .covered { display: flex; align-items: center; gap: 10px }
 .covered:has(p) { padding: 8px 10px 8px 14px; background: #4a1738 }
 .covered p { flex: 1; margin: 0 }

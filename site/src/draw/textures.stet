@@ -2,7 +2,7 @@
 // are drawn from these, so they can't disagree.
 import browser
 import ../rules/design { Backdrops }
-import ../rules/row { Row, row_length }
+import ../rules/row { Row, Run, row_length }
 import ../rules/seat { Seat }
 import ../rules/sheet { Sheet }
 import ../rules/strip { Strip }
@@ -67,19 +67,28 @@ fn paint_row(
 
 const stripe_spacing = 30
 
-// Each row's stripes are one spot along from the last row's, which makes them slant.
+// Each stripe has a dark edge, so that it shows on an ink that's like its own color.
+const edge_color = "#3d1a00"
+const edge_width = 4
+
 fn hatch_row(pen: CanvasRenderingContext2D, row: Row, y: Int) {
   pen.clear_rect(0, y, row_length, 1)
   for run in row.runs {
     if not run.spot.is_shared() { continue }
     has_both_inks = run.spot.has_ink_of(:left) and run.spot.has_ink_of(:right)
     (color, width) = if has_both_inks { ("#ff1fb4", 18) } else { ("#ff9d2e", 5) }
+    pen.fill_style = edge_color
+    fill_stripes(pen, run, y, width + edge_width)
     pen.fill_style = color
+    fill_stripes(pen, run, y, width)
+  }
+}
 
-    first_stripe = run.from - (run.from + y) % stripe_spacing
-    for start in first_stripe..run.to by stripe_spacing {
-      (from, to) = (max(start, run.from), min(start + width, run.to))
-      if from < to { pen.fill_rect(from, y, to - from, 1) }
-    }
+// Each row's stripes are one spot along from the last row's, which makes them slant.
+fn fill_stripes(pen: CanvasRenderingContext2D, run: Run, y: Int, width: Int) {
+  first_stripe = run.from - (run.from + y) % stripe_spacing
+  for start in first_stripe..run.to by stripe_spacing {
+    (from, to) = (max(start, run.from), min(start + width, run.to))
+    if from < to { pen.fill_rect(from, y, to - from, 1) }
   }
 }
