@@ -103,11 +103,6 @@ pub fn Peacock.seen_at(self, speck: Speck, degrees: F64) -> Point {
   Point { x: place.dot(rightward(degrees)), y: place.y }
 }
 
-// How large the paper at a speck looks, as a share of its real area.
-pub fn Peacock.foreshortening(self, speck: Speck, degrees: F64) -> F64 {
-  @panels[speck.face].normal.dot(to_eye(degrees))
-}
-
 // The nearest paper in line with a point of the picture, unless that has its back to the eye.
 pub fn Peacock.look(self, point: Point, degrees: F64, slack: F64 = 0.0) -> Speck? {
   (eye, start) = (to_eye(degrees), rightward(degrees) * point.x + Vector { y: point.y })

@@ -112,8 +112,6 @@ test "on any fan, the paper that both seats see is hatched, and no other paper i
       is_shared = is_seen(peacock, start, -degrees) else continue
       if tried[Int(is_shared)] == 20 { continue }
 
-      // On a face that's nearly edge on, a stripe is thinner than a pixel and may fall between two.
-      if is_shared and peacock.foreshortening(start, degrees) < 0.25 { continue }
       if not patch.all(
         speck => is_seen(peacock, speck, degrees) == true
           and is_seen(peacock, speck, -degrees) == is_shared
