@@ -230,3 +230,15 @@ test "a stroke that leaves the canvas, or is cut short by printing, is kept" {
   tab.reload()
   expect ink_at(tab, left, 50.0, 600.0) == "sapphire"
 }
+
+// That's all that the page hears if the button is let go over a menu.
+test "a stroke ends where the browser takes the pointer away" {
+  tab = open_blank_page()
+  start_stroke(tab, left, across_the_top)
+  tab.fire_event(left, "lostpointercapture")
+  aim(tab, left, 200.0, 400.0)
+  expect [(20.0, 600.0), (200.0, 450.0)].map(((x, y)) => ink_at(tab, left, x, y))
+    == ["sapphire", "white"]
+  tab.reload()
+  expect ink_at(tab, left, 20.0, 600.0) == "sapphire"
+}
