@@ -53,3 +53,18 @@ test "a drag turns the fan, takes over from a glide, and stops when it's let go"
   wait(1s)
   expect tab.texts(css("output[for=turn]")) == ["80° left"]
 }
+
+test "on every canvas, however a drag ends, moving on changes nothing" {
+  set_time_limit(120s)
+  tab = open_blank_page()
+  canvas = [left, right, folded][each(0..3)]
+  for ending in ["pointerup", "pointercancel", "lostpointercapture"] {
+    tab.point_at(canvas, 200.0, 150.0)
+    tab.pointer_down()
+    tab.fire_event(canvas, ending)
+    before = (tab.value("Turn"), tab.color_at(canvas, 240.0, 150.0))
+    tab.point_at(canvas, 280.0, 150.0)
+    expect (ending, (tab.value("Turn"), tab.color_at(canvas, 240.0, 150.0))) == (ending, before)
+    tab.pointer_up()
+  }
+}
