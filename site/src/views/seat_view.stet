@@ -96,6 +96,7 @@ view Easel(seat: Seat) {
       on.pointermove={move(event)}
       on.pointerup={release(event, false)}
       on.pointercancel={release(event, true)}
+      on.lostpointercapture={release(event, false)}
       on.pointerleave={@cursor = none}
     />
     if toolbar.brush.tool.leaves_trail and @cursor is some(cursor) {

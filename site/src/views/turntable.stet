@@ -79,6 +79,7 @@ pub view Turntable() {
       on.pointermove={drag(event)}
       on.pointerup={@dragging_pointer = none}
       on.pointercancel={@dragging_pointer = none}
+      on.lostpointercapture={@dragging_pointer = none}
     />
     <div class="sliders">
       <label for="turn">"Turn"</label>
