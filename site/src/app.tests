@@ -1,4 +1,4 @@
-import test_tabs { css }
+import test_tabs { css, role, wait }
 import ./helpers { add_guest, ink_at, left, open_page, right }
 
 with test_tabs
@@ -20,4 +20,14 @@ test "the page fits a phone" {
 test "clicking about at random breaks nothing" {
   set_time_limit(180s)
   open_page().run_random_steps(30)
+}
+
+test "every tip that a pointer can get is on a control, where the focus shows it too" {
+  tab = open_page()
+  expect tab.count(css("[data-tip]:not(button, input, select, :has([data-tip]))")) == 0
+
+  tab.focus("Size")
+  tab.press("tab")
+  wait(1s)
+  expect tab.texts(role(:tooltip)) == ["Makes each mark again every 18° round the fan."]
 }

@@ -1,5 +1,6 @@
 import test_tabs { BrowserTab }
-import ../helpers { ink_at, left, open_blank_page }
+import ../helpers { ink_at, left, open_blank_page, open_page, right, stroke }
+import ../rules/mark { Tool }
 
 with test_tabs
 
@@ -14,4 +15,22 @@ test "a line can be drawn with the keyboard alone" {
   press_keys(tab, "tab shift+left space shift+right shift+right space shift+right")
   expect [-120.0, -60.0, 60.0, 150.0].map(x => ink_at(tab, left, x, 594.0))
     == ["white", "sapphire", "sapphire", "white"]
+}
+
+test "each tool does the same from the keyboard as from a pointer, in both views" {
+  set_time_limit(180s)
+  (seat, canvas) = [("left", left), ("right", right)][each(0..2)]
+  tab = open_page()
+  for tool in Tool.all {
+    tab.click(tool.label)
+    stroke(tab, canvas, [(0.0, 593.75), (78.125, 593.75), (78.125, 609.375)])
+    by_pointer = tab.stored(:unsent, "design")
+    tab.click("Undo")
+    expect tab.stored(:unsent, "design") != by_pointer
+
+    tab.focus("Draw from the {seat} seat")
+    press_keys(tab, "enter shift+right up enter down shift+left")
+    expect tab.stored(:unsent, "design") == by_pointer
+    tab.click("Undo")
+  }
 }
