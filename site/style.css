@@ -79,7 +79,7 @@ label.inline input[type="range"] { width: 120px }
 
 /* The two views to draw on */
 .seat select { width: auto }
-.easel { position: relative; overflow: hidden }
+.easel { position: relative; overflow: clip }
 .easel canvas { aspect-ratio: 5 / 4; cursor: crosshair; touch-action: none }
 .brush-ring {
   position: absolute;
@@ -90,6 +90,18 @@ label.inline input[type="range"] { width: 120px }
   pointer-events: none;
   translate: -50% -50%;
 }
+.nib, .nib-help { position: absolute; opacity: 0; pointer-events: none }
+.nib:focus, .nib:focus + .nib-help { opacity: 1 }
+.nib {
+  width: 14px;
+  height: 14px;
+  border: 2px solid #fff;
+  border-radius: 50%;
+  box-shadow: 0 0 0 2px #000;
+  translate: -50% -50%;
+}
+.nib[aria-pressed="true"] { background: #000 }
+.nib-help { inset: auto 0 0; max-width: none; margin: 0; padding: 4px 14px; background: #000b }
 
 /* Notices about shared paper */
 .legend {

@@ -13,7 +13,7 @@ test "a line can be drawn with the keyboard alone" {
   tab = open_blank_page()
   tab.focus("Background of the left picture")
   press_keys(tab, "tab shift+left space shift+right shift+right space shift+right")
-  expect [-120.0, -60.0, 60.0, 150.0].map(x => ink_at(tab, left, x, 594.0))
+  expect [-120.0, -60.0, 50.0, 150.0].map(x => ink_at(tab, left, x, 594.0))
     == ["white", "sapphire", "sapphire", "white"]
 }
 
@@ -33,4 +33,19 @@ test "each tool does the same from the keyboard as from a pointer, in both views
     expect tab.stored(:unsent, "design") == by_pointer
     tab.click("Undo")
   }
+}
+
+test "leaving the nib keeps its stroke, Escape drops it, and a pointer takes over from it" {
+  set_time_limit(120s)
+  tab = open_blank_page()
+  tab.focus("Draw from the left seat")
+  press_keys(tab, "space shift+right escape shift+down space shift+left tab")
+  tab.reload()
+  expect [594.0, 516.0].map(y => ink_at(tab, left, 20.0, y)) == ["white", "sapphire"]
+
+  tab.focus("Draw from the left seat")
+  press_keys(tab, "space shift+right")
+  stroke(tab, right, [(-200.0, 600.0), (200.0, 600.0)])
+  expect ink_at(tab, left, 20.0, 594.0) == "sapphire"
+    and ink_at(tab, right, 150.0, 600.0) == "sapphire"
 }

@@ -20,6 +20,10 @@ table tip_for(tool: Tool) -> Str {
   :eraser  => "Takes off this seat’s ink (E)"
 }
 
+// A switch's tip is on its label for a pointer, and on the switch itself for the focus.
+const repeat_tip = "Makes each mark again every 18° round the fan."
+const own_faces_tip = "Keeps ink to the faces that lean toward your seat, so that it can't meet the other picture."
+
 pub view Toolbar() {
   <section class="panel toolbar" aria-label="Tools">
     <div class="segmented" role="group" aria-label="Tool">
@@ -49,22 +53,21 @@ pub view Toolbar() {
     <label class="inline">
       "Size" <input type="range" min="1" max="10" value={edit @brush.scale}/>
     </label>
-    <label class="inline" data-tip="Makes each mark again every 18° round the fan.">
+    <label class="inline" data-tip={repeat_tip}>
       <input
         type="checkbox"
         role="switch"
+        data-tip={repeat_tip}
         disabled={@brush.tool == :name}
         checked={edit @brush.repeats}
       />
       "Repeat"
     </label>
-    <label
-      class="inline"
-      data-tip="Keeps ink to the faces that lean toward your seat, so that it can't meet the other picture."
-    >
+    <label class="inline" data-tip={own_faces_tip}>
       <input
         type="checkbox"
         role="switch"
+        data-tip={own_faces_tip}
         disabled={@brush.tool == :eraser}
         checked={edit @brush.own_faces_only}
       />
