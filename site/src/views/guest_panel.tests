@@ -59,6 +59,7 @@ test "a name that's typed twice, or is blank, adds nobody" {
   add_guest(tab, "Theo")
   add_guest(tab, "   ")
   expect tab.count(css(".chip")) == 3
+  expect tab.has_text(css(".guests .hint"), "If two guests share a name, print it twice.")
 }
 
 test "erasing counts for every guest, even where the name that's shown has no ink" {

@@ -163,3 +163,13 @@ test "a brush that keeps to its own faces stays clear of the other picture" {
   draw_overlap(tab)
   expect tab.texts(css(".covered p")).is_empty()
 }
+
+test "keeping just one picture to its own faces isn't enough, and the tip says so" {
+  tab = open_blank_page()
+  stroke(tab, left, [(330.0, 150.0), (500.0, 220.0)])
+  tab.click("Own faces only")
+  stroke(tab, right, [on_last_face])
+  expect tab.count(css(".seat-right .covered p")) == 1
+  expect tab.attribute(css("label[data-tip]", text: "Own faces only"), "data-tip")
+    == "Keeps ink to the faces that lean toward your seat. If both seats do, their inks never meet."
+}
