@@ -9,7 +9,8 @@ pub view GuestPanel() {
   } else if not studio.design.has_name() {
     "Neither picture has a name in it. Pick the Name tool, and click where it should go."
   } else {
-    "Each guest gets a sheet of their own. You’re looking at {guests.shown}’s."
+    "Each name gets a sheet. You’re looking at {guests.shown}’s. "
+      + "If two guests share a name, print it twice."
   }
 
   <section class="panel guests" aria-label="Guests">
