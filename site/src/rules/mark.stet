@@ -96,7 +96,6 @@ pub fn Mark.misses_paper(self, setup: Setup) -> Bool {
   var sheet = Sheet(setup)
   coats = @coats(setup, Stencil {}, 0)
   for i, coat in coats {
-    invariant sheet.setup == setup
     invariant every at: Address {
       if is_on_paper(setup, at) and blank_spot(setup, at).is_seen_from(@seat) {
         sheet.spot(at).is_seen_from(@seat)
