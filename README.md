@@ -10,22 +10,37 @@ It's written in Stet, whose pages are experimental. It has only been tried in Ch
     stet test           # the page tests need Chromium
     stet prove
 
+## Questions for the owner
+
+The brief doesn't settle these.
+
+1. **Should each picture be drawn for an eye above the table?** It's drawn for one that's level with
+   the fan. From 30° above, about an eighth of the default fan is the other picture or blank paper.
+   The alternative is a slider for the eye's height.
+2. **Should two guests with one name get two sheets?** They get one, and the page says to print it
+   twice. The alternative is a number of copies for each name.
+3. **Should a stroke that covers the other seat's background get a notice?** It gets none, though
+   that paper is hatched. A notice would come with nearly every stroke on shared paper.
+4. **Should Undo bring back a guest who was removed?** It covers just the design, so the name has to
+   be typed again.
+
 ## Using it
 
-- **Draw** on either view with the Brush, Feather, Name or Eraser (B, F, N, E). Drawing needs a
-  mouse, a pen or a finger. *Repeat* makes each mark all round the fan. Escape drops a stroke that's
-  under way, and Undo goes back 50 steps.
+- **Draw** on either view with the Brush, Feather, Name or Eraser (B, F, N, E). *Repeat* makes each
+  mark all round the fan. Escape or Undo drops a stroke that's under way, and Undo goes back 50 steps.
+- **With a keyboard,** Tab to a view. The arrows move its nib, faster with Shift, and Space or Enter
+  puts the tool down and lifts it.
 - **Hatched paper** is seen from both seats, so ink there shows in both pictures. *Own faces only*
-  keeps a mark to the faces that lean toward its seat.
+  keeps a mark to the faces that lean toward its seat. If both seats use it, their inks never meet.
 - **Turn and close** the fan in the third view. That never changes the design.
 - **Change** the pleats, the spread or the seats, and both pictures are carried onto the new fan.
 - **Add guests,** and each gets the same design with their own name in it. A picture has one name,
   so placing it again moves it. Two guests with the same name share a sheet, so print that twice.
 - **Print** a page for each guest, with the sheet, its fold lines, a stand and instructions.
 
-The design and the guests are saved in the browser, and nothing is sent anywhere. Opening the page,
-or changing the fan or the guest, carries every mark again, which takes about two seconds for 200
-long strokes.
+The design and the guests are saved in the browser, where they outlast a crash, and nothing is sent
+anywhere. Opening the page, or changing the fan or the guest, carries every mark again, which takes
+about two seconds for 200 long strokes, or for 50 with *Repeat*.
 
 ## The rules, and how they're checked
 
@@ -39,9 +54,9 @@ hidden, bare or inked. Every view, and the printed page, is drawn from those spo
 - Proved: a mark inks or erases every such spot that's in line with it, and changes no other. With
   *Own faces only*, it inks just those on the faces that lean toward its seat. A background is never
   printed on paper that no seat sees.
-- Only tested: working out the shadows, the shape of a line, a feather or a name, and which spots
-  are in line with a shape. These use floating point, and the proofs take their answers as given.
-  Shadows and lines are compared with a separate ray caster on generated fans.
+- Only tested: working out the shadows, which way a face leans, the shape of a line, a feather or a
+  name, and which spots are in line with a shape. The proofs take those answers as given. Shadows
+  and lines are compared with a separate ray caster on generated fans.
 
 **Folds alternate strictly between ridge and valley.**
 - Proved: the list of folds alternates, for every number of pleats.
@@ -53,7 +68,7 @@ hidden, bare or inked. Every view, and the printed page, is drawn from those spo
   shadows above. The two needn't see the same spot.
 - Only tested: on all 2,040 settings of the sliders, the list is the one that the ray caster finds,
   and each face in it has spots that both seats see. The hatching is read from the screen on four
-  fans, and the sentence that names the faces is read back for generated lists.
+  fans and over every ink, and the sentence that names the faces is read back for generated lists.
 
 **A stroke in one view never silently replaces the other's.** Where both seats ink a spot, the first
 ink stays in front and the other is kept under it. The overlap is hatched in pink, and a notice gives
@@ -71,6 +86,11 @@ its size and its faces until it's gone. *Bring to front* swaps the two.
 
 A background isn't a stroke, so on shared paper either seat's ink covers it without a notice.
 
+**A finished stroke is kept, unless it missed the fan.**
+- Proved: the rule that drops a mark only drops one that would change no guest's sheet on this fan.
+- Only tested: that a mark beside the fan is dropped, and that a stroke goes on through any other
+  change to the design or the guest. A touch that the browser cancels leaves nothing.
+
 **What's printed is what was drawn.**
 - Proved: the sheet that's built up a move at a time has the same spots as the one that's made
   afresh from its design and the same lettering, as it is for printing and after a reload.
@@ -83,16 +103,18 @@ A background isn't a stroke, so on shared paper either seat's ink covers it with
   - On the default fan, each guest's page has their own name, and the sample's matches the screen.
 
 The proofs are about calls that return, and they stop at site/src/rules. How the page calls the rules
-is only tested, by page tests that read pixels back. That covers turning a pointer's position into a
-place on the fan, choosing the guest, lettering, Undo and saving. The limits on the pleats, the spread
-and the seats are checked when a saved design is read. Nothing checks the words or the face numbers
-on the printed page.
+is only tested, by page tests that read pixels back. That covers turning a pointer's or the nib's
+position into a place on the fan, choosing the guest, lettering, Undo and saving. The limits on the
+pleats, the spread and the seats are checked when a saved design is read. No test kills the browser,
+or reads the words or the face numbers on the printed page.
 
 ## What it assumes
 
 Each eye is level with the fan, and far enough away for its lines of sight to be parallel. The paper
 has no thickness, and its faces stay flat. Someone who sits very close, or looks down on the fan,
-will see a little of the other picture and of the white valleys. Nobody has yet folded a printout.
+will see some of the other picture and of the white valleys. The valleys lean back a little, so
+gluing them flat to the stand tips the fan forward by about 4° at 18 pleats, and leaves about 1% of
+a picture blank. Nobody has yet folded a printout.
 
 ## The code
 
