@@ -22,7 +22,9 @@ table tip_for(tool: Tool) -> Str {
 
 // A switch's tip is on its label for a pointer, and on the switch itself for the focus.
 const repeat_tip = "Makes each mark again every 18° round the fan."
-const own_faces_tip = "Keeps ink to the faces that lean toward your seat. If both seats do, their inks never meet."
+
+const own_faces_tip =
+  "Keeps ink to the faces that lean toward your seat. If both seats do, their inks never meet."
 
 pub view Toolbar() {
   <section class="panel toolbar" aria-label="Tools">
