@@ -10,20 +10,6 @@ It's written in Stet, whose pages are experimental. It has only been tried in Ch
     stet test           # the page tests need Chromium
     stet prove
 
-## Questions for the owner
-
-The brief doesn't settle these.
-
-1. **Should each picture be drawn for an eye above the table?** It's drawn for one that's level with
-   the fan. From 30° above, about an eighth of the default fan is the other picture or blank paper.
-   The alternative is a slider for the eye's height.
-2. **Should two guests with one name get two sheets?** They get one, and the page says to print it
-   twice. The alternative is a number of copies for each name.
-3. **Should a stroke that covers the other seat's background get a notice?** It gets none, though
-   that paper is hatched. A notice would come with nearly every stroke on shared paper.
-4. **Should Undo bring back a guest who was removed?** It covers just the design, so the name has to
-   be typed again.
-
 ## Using it
 
 - **Draw** on either view with the Brush, Feather, Name or Eraser (B, F, N, E). *Repeat* makes each
@@ -32,11 +18,22 @@ The brief doesn't settle these.
   puts the tool down and lifts it.
 - **Hatched paper** is seen from both seats, so ink there shows in both pictures. *Own faces only*
   keeps a mark to the faces that lean toward its seat. If both seats use it, their inks never meet.
-- **Turn and close** the fan in the third view. That never changes the design.
-- **Change** the pleats, the spread or the seats, and both pictures are carried onto the new fan.
+- **Turn and close** the fan in the third view. That never changes the design. Between the seats,
+  the eye's height passes evenly from one seat's to the other's, and beyond them it's the nearer's.
+- **Set each seat's height,** which is its eye's angle above the table, from 0° to 45°. *Seats* is the
+  angle round from the front, measured on the table. *Lean* tips the stand and fan back by up to 40°.
+- **Change** any setting, and both pictures are carried onto the new fan, with each mark in its place.
+  That's one step to undo, and going back to the earlier settings gives the earlier sheet exactly.
 - **Add guests,** and each gets the same design with their own name in it. A picture has one name,
   so placing it again moves it. Two guests with the same name share a sheet, so print that twice.
-- **Print** a page for each guest, with the sheet, its fold lines, a stand and instructions.
+  Undo covers just the design, so it doesn't bring back a guest who was removed.
+- **Print** a page for each guest, with the sheet, its fold lines, a stand and instructions. If the
+  peacock leans, the page also has a prop, which holds the stand at that lean and reaches back along
+  the table at least as far as under the point 80 mm up the leaning stand.
+
+A first visit opens the sample with Seats at 55°, both heights at 25° and Lean at 30°. A design that
+was saved before there were heights opens with them and Lean at 0°, and keeps its sheet. A saved
+design with any setting beyond its limits isn't opened.
 
 The design and the guests are saved in the browser, where they outlast a crash, and nothing is sent
 anywhere. Opening the page, or changing the fan or the guest, carries every mark again, which takes
@@ -110,11 +107,11 @@ or reads the words or the face numbers on the printed page.
 
 ## What it assumes
 
-Each eye is level with the fan, and far enough away for its lines of sight to be parallel. The paper
-has no thickness, and its faces stay flat. Someone who sits very close, or looks down on the fan,
-will see some of the other picture and of the white valleys. The valleys lean back a little, so
-gluing them flat to the stand tips the fan forward by about 4° at 18 pleats, and leaves about 1% of
-a picture blank. Nobody has yet folded a printout.
+Each eye is far enough away for its lines of sight to be parallel. A face which is all but edge on
+counts as unseen. The paper has no thickness, and its faces stay flat. Someone who sits very close,
+or whose eye isn't at the height that was set, will see some of the other picture and of the white
+valleys. The valleys lean back a little, so gluing them flat to the stand tips the fan forward by
+about 4° at 18 pleats, and leaves about 1% of a picture blank. Nobody has yet folded a printout.
 
 ## The code
 
