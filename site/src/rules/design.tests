@@ -1,6 +1,8 @@
 import json
+import ./lettering { trace }
 import ./sample { sample }
 import ./sheet { Extent }
+import ./spot { Layer }
 
 test "a design reads back as it was saved" (design: Design) {
   expect json.try_decode<Design>(json.encode(design)) == design
@@ -22,4 +24,54 @@ test "removing one seat's name leaves every other mark" {
   expect design == sample()
   design.remove_name(:left)
   expect design.steps == sample().steps[..7] and not design.has_name()
+}
+
+// Every tool from both seats, with marks that cross each other and run off the rim.
+const old_steps: List<Text> = [
+  `{"mark":{"seat":"left","brush":{"ink":"teal","scale":7},"trail":[[-950,90],[10,640],[930,210]]}}`,
+  `{"mark":{"seat":"right","brush":{"tool":"feather","scale":6,"repeats":true},"trail":[[90,720]]}}`,
+  `{"mark":{"seat":"left","brush":{"tool":"name","ink":"berry","scale":9},"trail":[[40,590]]}}`,
+  `{"mark":{"seat":"right","brush":{"tool":"name","ink":"sky","scale":3},"trail":[[0,300]]}}`,
+  `{"bring_forward":"right"}`,
+  `{"mark":{"seat":"right","brush":{"tool":"eraser"},"trail":[[0,900],[0,0],[-700,300]]}}`,
+  `{"mark":{"seat":"left","brush":{"repeats":true,"own_faces_only":true},"trail":[[0,400]]}}`,
+]
+
+// A number that changes if any spot of the sheet does.
+fn fingerprint(sheet: Sheet) -> Int {
+  var sum = 0
+  for strip in sheet.strips {
+    for row in strip.rows {
+      for run in row.value.runs {
+        (left, right) = (number_of(run.spot.left), number_of(run.spot.right))
+        sum = (sum * 31 + ((run.to * 12 + left) * 12 + right) * 2 + Int(run.spot.front))
+          % 999_999_937
+      }
+    }
+  }
+
+  sum
+}
+
+fn number_of(layer: Layer) -> Int {
+  match layer {
+    :hidden => 0
+    :bare => 1
+    :inked(ink) => 2 + Int(ink)
+  }
+}
+
+// The numbers are from the last version that had no heights and no lean.
+test "a design that was saved before there were heights keeps its sheet, spot for spot" {
+  set_time_limit(120s)
+  name = trace(40, 8, 10.0, (column, row) => (column + row) % 3 > 0)
+  fans = [(18, 150, 45), (8, 110, 60), (8, 180, 25), (13, 135, 35), (24, 110, 55), (23, 180, 60)]
+  fingerprints = fans.map(((pleats, spread, seat_angle)) => {
+    setup = "\{\"pleats\":{pleats},\"spread\":{spread},\"seat_angle\":{seat_angle}}"
+    design = json.try_decode<Design>("\{\"setup\":{setup},\"steps\":[{old_steps.join(",")}]}")
+      else panic("an old design can be read")
+    fingerprint(design.sheet(name))
+  })
+
+  expect fingerprints == [868004725, 626435141, 5687279, 9956008, 814895156, 673138002]
 }
