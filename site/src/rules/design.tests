@@ -75,3 +75,11 @@ test "a design that was saved before there were heights keeps its sheet, spot fo
 
   expect fingerprints == [868004725, 626435141, 5687279, 9956008, 814895156, 673138002]
 }
+
+test "a saved height or lean beyond its limits is refused, as too many pleats are" {
+  for (field, most) in [("left_height", 45), ("right_height", 45), ("lean", 40), ("pleats", 24)] {
+    expect [-1, most, most + 1].map(value => {
+      json.try_decode<Design>("\{\"setup\":\{\"{field}\":{value}}}") is not none
+    }) == [false, true, false]
+  }
+}

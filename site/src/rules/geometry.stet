@@ -15,7 +15,8 @@ pub fn Point.angle(self) -> F64 { @x.atan2(@y) }
 pub fn Point.dot(self, other: Point) -> F64 { @x * other.x + @y * other.y }
 pub fn Point.cross(self, other: Point) -> F64 { @x * other.y - @y * other.x }
 
-// A point in the room. The fan's hub is the origin, and z points out of the fan's front.
+// A point in space. The fan's hub is the origin, y runs up the middle of the fan, and z points out
+// of its front. So when the fan leans, these axes lean with it.
 pub data Vector { x: F64 = 0.0, y: F64 = 0.0, z: F64 = 0.0 }
 pub Vector is vector
 
@@ -27,5 +28,15 @@ pub fn Vector.cross(self, other: Vector) -> Vector {
     x: @y * other.z - @z * other.y,
     y: @z * other.x - @x * other.z,
     z: @x * other.y - @y * other.x,
+  }
+}
+
+// A direction in the room, where y is straight up, in the axes of a fan that leans back.
+pub fn from_room(direction: Vector, lean_degrees: F64) -> Vector {
+  (sin, cos) = (lean_degrees.to_radians().sin(), lean_degrees.to_radians().cos())
+  Vector {
+    x: direction.x,
+    y: direction.y * cos - direction.z * sin,
+    z: direction.y * sin + direction.z * cos,
   }
 }

@@ -3,7 +3,10 @@ import ./blot { Blot }
 import ./fan { hole_radius, valley_length }
 import ./geometry { Point, polar }
 import ./mark { Scale }
+import ./seat { Seat }
 import ./setup { Setup }
+import ./silhouette { Silhouette }
+import ./viewpoint { Viewpoint }
 
 // An upright sliver of a letter.
 pub data Bar { left: F64, right: F64, bottom: F64, top: F64 }
@@ -14,7 +17,11 @@ pub data Stencil { width: F64 = 0.0, height: F64 = 0.0, bars: List<Bar> = [] }
 // The arch's radius, as a multiple of its height above the hub.
 const flatness = 1.15
 
-// Where a stencil goes in a picture. `height` is its middle's, and `size` is the font's.
+// Every seat sees the printed side this far above the hub, however steeply it looks.
+const safe_height = 460.0
+
+// Where a stencil goes in a level eye's picture of the upright fan. `height` is its middle's, and
+// `size` is the font's.
 data Arch { height: F64, size: F64 }
 
 fn Arch.place(self, x: F64, y: F64) -> Point {
@@ -22,20 +29,38 @@ fn Arch.place(self, x: F64, y: F64) -> Point {
   polar(bend + y * @size, x * @size / bend) + Point { y: @height - bend }
 }
 
+// A bar's corners in the picture from `viewpoint`, at the places on the fan where `level` sees
+// them.
+fn Arch.corners(self, bar: Bar, level: Viewpoint, viewpoint: Viewpoint) -> List<Point> {
+  [(bar.left, bar.bottom), (bar.right, bar.bottom), (bar.right, bar.top), (bar.left, bar.top)].map(
+    ((x, y)) => viewpoint.from_plane(level.to_plane(@place(x, y)))
+  )
+}
+
 // The name, centered on the top of the fan and as near to `height` above the hub as there's room
-// for. It looks the same from either seat. A long name is made smaller until it fits.
-pub fn Stencil.arched(self, height: F64, scale: Scale, setup: Setup) -> List<Blot> {
+// for. It's shaped for a level eye, and keeps that place on the fan at any height and lean. A name
+// is made smaller until it fits.
+pub fn Stencil.arched(self, height: F64, scale: Scale, setup: Setup, seat: Seat) -> List<Blot> {
   if @bars.is_empty() { return [] }
   size = 100.0 + 22.0 * F64(scale)
   var arch = Arch { height: height.clamp(400.0 + size / 4.0, 740.0 - size / 2.0), size }
   while not @fits(arch, setup) { arch.size *= 0.98 }
 
-  @bars.map(bar => Blot([
-    arch.place(bar.left, bar.bottom),
-    arch.place(bar.right, bar.bottom),
-    arch.place(bar.right, bar.top),
-    arch.place(bar.left, bar.top),
-  ]))
+  // An eye that looks down or up the pleats can see past the rim, or through the hole.
+  (level, viewpoint) = (Viewpoint(F64(setup.seat_angle)), setup.viewpoint(seat))
+  if setup.height(seat) > 0 or setup.lean > 0 {
+    silhouette = Silhouette(setup.fan(), viewpoint)
+    while not @bars.all(
+      bar => arch.corners(bar, level, viewpoint).all(corner => silhouette.takes_ink_at(corner))
+    ) {
+      arch = Arch {
+        height: arch.height + 0.04 * (safe_height - arch.height),
+        size: 0.98 * arch.size,
+      }
+    }
+  }
+
+  @bars.map(bar => Blot(arch.corners(bar, level, viewpoint)))
 }
 
 // The name keeps clear of the fan's outer pleats, since both seats usually see those.
@@ -43,7 +68,7 @@ fn Stencil.fits(self, arch: Arch, setup: Setup) -> Bool {
   (x, y) = (@width / 2.0, @height / 2.0)
   extremes = [arch.place(0.0, -y), arch.place(0.0, y), arch.place(x, -y), arch.place(x, y)]
   x * arch.size < arch.height and extremes.all(corner => {
-    point = setup.viewpoint(:left).to_plane(corner)
+    point = Viewpoint(F64(setup.seat_angle)).to_plane(corner)
     hole_radius + 30.0 < point.length() < 0.93 * valley_length(setup.pleats)
       and point.angle().to_degrees() < 0.33 * F64(setup.spread)
   })

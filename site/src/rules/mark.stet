@@ -182,7 +182,7 @@ fn Mark.coats(self, setup: Setup, name: Stencil, drawn: Size) -> List<Coat> {
 fn Mark.end(self) -> Point { point_of(@trail[@trail.size - 1]) }
 
 fn Mark.lettering(self, setup: Setup, name: Stencil) -> List<Blot> {
-  name.arched(@end().y, @brush.scale, setup)
+  name.arched(@end().y, @brush.scale, setup, @seat)
 }
 
 fn Mark.feather_coats(self, setup: Setup) -> List<Coat> {

@@ -1,4 +1,4 @@
-import ./helpers { first_hit }
+import ./helpers { Eye, first_hit }
 
 fn sheet_with(mark: Mark) -> Sheet {
   var sheet = Sheet(Setup {})
@@ -9,7 +9,11 @@ fn sheet_with(mark: Mark) -> Sheet {
 // The ink that a seat at 45 degrees sees in line with a point of the fan's plane.
 fn seen(sheet: Sheet, seat: Seat, distance: F64, degrees: F64) -> Ink? {
   point = polar(distance, degrees.to_radians())
-  hit = try first_hit(sheet.fan, seat.side * 45.0, Point { x: point.x / 2.0.sqrt(), y: point.y })
+  hit = try first_hit(
+    sheet.fan,
+    Eye { degrees: seat.side * 45.0 },
+    Point { x: point.x / 2.0.sqrt(), y: point.y },
+  )
   sheet.strips[hit.face].at(hit.point.x.to_int_clamped(), hit.point.y.to_int_clamped())
     .printed_ink()
 }

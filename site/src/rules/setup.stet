@@ -10,10 +10,31 @@ pub type Spread = Int where 110 <= it <= 180
 // How far round from the front each seat is, in degrees.
 pub type SeatAngle = Int where 25 <= it <= 60
 
-// The fan as it stands on the table, and where the guests sit.
-pub data Setup { pleats: Pleats = 18, spread: Spread = 150, seat_angle: SeatAngle = 45 }
+// How far above the table an eye is, in degrees.
+pub type Height = Int where 0 <= it <= 45
+
+// How far the stand and the fan are tipped back from upright, in degrees.
+pub type Lean = Int where 0 <= it <= 40
+
+// The fan as it stands on the table, and where the guests sit. A design that was saved before there
+// were heights and a lean gets their defaults, and so keeps its sheet.
+pub data Setup {
+  pleats: Pleats = 18,
+  spread: Spread = 150,
+  seat_angle: SeatAngle = 45,
+  left_height: Height = 0,
+  right_height: Height = 0,
+  lean: Lean = 0,
+}
+
 Setup is Json
 
 pub fn Setup.fan(self) -> Fan { Fan(@pleats, F64(@spread)) }
 
-pub fn Setup.viewpoint(self, seat: Seat) -> Viewpoint { Viewpoint(seat.side * F64(@seat_angle)) }
+pub fn Setup.height(self, seat: Seat) -> Height {
+  if seat == :left { @left_height } else { @right_height }
+}
+
+pub fn Setup.viewpoint(self, seat: Seat) -> Viewpoint {
+  Viewpoint(seat.side * F64(@seat_angle), height: F64(@height(seat)), lean: F64(@lean))
+}

@@ -1,6 +1,6 @@
 import random
 import ./geometry { Point, polar }
-import ./helpers { first_hit, is_first_seen, margin, picture_of }
+import ./helpers { Eye, eye_of, facing, is_first_seen }
 
 const gold = Touch.paint(:gold)
 const teal = Touch.paint(:teal)
@@ -22,12 +22,12 @@ test "a stroke lands on the first face behind it, and nowhere else" (
   (from, to) = (polar(900.0 * rng.float(), -rng.float()), polar(900.0 * rng.float(), rng.float()))
   sheet.draw(seat, gold, [Blot.line(from, to, 200.0)])
 
-  degrees = seat.side * F64(setup.seat_angle)
+  eye = eye_of(setup, seat)
   for _ in 0..200 {
     face = rng.below(sheet.strips.size)
     (x, y) = (rng.below(920), rng.below(sheet.strips[face].rows.size))
     middle = Point { x: F64(x) + 0.5, y: F64(y) + 0.5 }
-    distance = distance_to_line(picture_of(sheet.fan, degrees, face, middle), from, to)
+    distance = distance_to_line(eye.picture_of(sheet.fan.faces[face].at(middle)), from, to)
 
     // The brush is a polygon, which is up to 0.5 narrower than a circle, and the edges of shadows
     // are rounded by less than 0.02.
@@ -35,7 +35,7 @@ test "a stroke lands on the first face behind it, and nowhere else" (
     spot = sheet.strips[face].at(x, y)
     expect not spot.has_ink_of(seat.other())
     expect [0.0, -0.02, 0.02].any(nudge => {
-      is_seen = is_first_seen(sheet.fan, degrees, face, middle + Point { y: nudge })
+      is_seen = is_first_seen(sheet.fan, eye, face, middle + Point { y: nudge })
       spot.has_ink_of(seat) == (distance < 100.0 and is_seen)
     })
   }
@@ -58,35 +58,39 @@ test "the shared faces are those whose ridge both seats can see" (setup: Setup) 
   set_time_limit(120s)
   sheet = Sheet(setup)
   shared = sheet.shared().faces
-  for i, face in sheet.fan.faces {
-    seats = [-F64(setup.seat_angle), F64(setup.seat_angle)]
-    if seats.all(degrees => is_first_seen(sheet.fan, degrees, i, Point { x: 600.5, y: 0.5 })) {
+  eyes = Seat.all.map(seat => eye_of(setup, seat))
+  mirrored = Sheet(Setup {
+    ..setup,
+    left_height: setup.right_height,
+    right_height: setup.left_height,
+  }).shared().faces
+
+  for i in 0..sheet.fan.faces.size {
+    if eyes.all(eye => is_first_seen(sheet.fan, eye, i, Point { x: 600.5, y: 0.5 })) {
       expect shared.has(i + 1)
     }
 
-    if face.normal.x.abs() * seats[1].to_radians().tan() > face.normal.z {
-      expect not shared.has(i + 1)
-    }
+    if eyes.any(eye => facing(sheet.fan, eye, i) < 0.0) { expect not shared.has(i + 1) }
 
-    expect shared.has(i + 1) == shared.has(2 * setup.pleats - i)
+    expect shared.has(i + 1) == mirrored.has(2 * setup.pleats - i)
   }
 }
 
 // Looks along the ridge, and just inside each corner, since that's where a face first shows.
-fn ray_finds(fan: Fan, degrees: F64, face: Int) -> Bool {
+fn ray_finds(fan: Fan, eye: Eye, face: Int) -> Bool {
   along_ridge = [919.5, 850.5, 750.5, 600.5, 450.5, 280.5].map(x => Point { x, y: 0.5 })
   corners = fan.outline.map(corner => corner + (Point { x: 600.0, y: 20.0 } - corner) * 0.002)
-  (along_ridge + corners).any(point => is_first_seen(fan, degrees, face, point))
+  (along_ridge + corners).any(point => is_first_seen(fan, eye, face, point))
 }
 
-test "on every setting of the sliders, the listed faces are hatched, and rays from both seats find them" {
+test "for level eyes on every upright fan, the listed faces are hatched, and rays from both seats find them" {
   set_time_limit(120s)
   pleats = each(8..=24)
   for spread in 110..=180 by 5 {
     for seat_angle in 25..=60 by 5 {
       sheet = Sheet(Setup { pleats, spread, seat_angle })
       found = List.filled_by(2 * pleats, i => i + 1).filter(number => {
-        [-seat_angle, seat_angle].all(degrees => ray_finds(sheet.fan, F64(degrees), number - 1))
+        Seat.all.all(seat => ray_finds(sheet.fan, eye_of(sheet.setup, seat), number - 1))
       })
 
       expect (spread, seat_angle, sheet.shared().faces) == (spread, seat_angle, found)
@@ -121,4 +125,35 @@ test "two pictures that keep to their own faces never meet" (setup: Setup) {
   expect sheet.extent_of(spot => spot.has_ink_of(:left)).faces.all(number => number % 2 == 1)
   expect sheet.extent_of(spot => spot.has_ink_of(:right)).faces.all(number => number % 2 == 0)
   expect sheet.strips[setup.pleats].at(600, 1).printed_ink() is not none
+}
+
+test "the shared faces follow the heights and the lean" {
+  raised = Setup { left_height: 30, right_height: 30 }
+  steep = Setup { pleats: 8, spread: 180, seat_angle: 25, left_height: 45, right_height: 45 }
+  cases: List<(Setup, List<Int>)> = [
+    (Setup {}, [1, 2, 3, 4, 33, 34, 35, 36]),
+    (raised, [2, 4, 6, 8, 10, 12, 25, 27, 29, 31, 33, 35]),
+    (Setup { ..raised, lean: 30 }, [1, 2, 3, 4, 6, 8, 29, 31, 33, 34, 35, 36]),
+    (Setup { left_height: 35, right_height: 15 }, [2, 4, 6, 8, 10, 12, 29, 31, 33, 35]),
+    (Setup { seat_angle: 55, left_height: 25, right_height: 25, lean: 30 }, [1, 2, 4, 33, 35, 36]),
+    (steep, [2, 4, 6, 8, 9, 11, 13, 15]),
+    (Setup { pleats: 24, spread: 110, seat_angle: 60, left_height: 45, lean: 40 }, [2, 4, 6]),
+  ]
+
+  for (setup, faces) in cases {
+    expect (setup, Sheet(setup).shared().faces) == (setup, faces)
+  }
+}
+
+test "at any heights and lean, the listed faces are those that rays from both seats find" (
+  setup: Setup,
+) {
+  set_time_limit(120s)
+  sheet = Sheet(setup)
+  found = List.filled_by(2 * setup.pleats, i => i + 1).filter(number => {
+    Seat.all.all(seat => ray_finds(sheet.fan, eye_of(setup, seat), number - 1))
+  })
+
+  expect sheet.shared().faces == found
+  expect sheet.shared() == sheet.extent_of(spot => spot.is_shared())
 }

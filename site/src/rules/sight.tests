@@ -1,5 +1,5 @@
 import random
-import ./helpers { first_hit, is_first_seen }
+import ./helpers { Eye, eye_of, first_hit, is_first_seen }
 import ./seat { Seat }
 import ./setup { Setup }
 
@@ -30,7 +30,7 @@ test "a spot is seen just when a ray from the seat reaches it before any other p
       y = rng.below(x * 3 / setup.pleats)
       expect nudges.any(((dx, dy)) => {
         point = Point { x: F64(x) + dx, y: F64(y) + dy }
-        is_first_seen(fan, viewpoint.degrees, face, point) == is_seen(sight, x, y)
+        is_first_seen(fan, eye_of(setup, seat), face, point) == is_seen(sight, x, y)
       })
     }
   }
@@ -55,15 +55,16 @@ test "drawing from back to front leaves the first face on top" (
   seed: u32,
 ) {
   fan = Fan(setup.pleats, F64(opening))
-  viewpoint = Viewpoint(F64(turn))
+  eye = Eye { ..eye_of(setup, :left), degrees: F64(turn) }
+  viewpoint = Viewpoint(eye.degrees, height: eye.height, lean: eye.lean)
   var rng = random.new(seed)
   for _ in 0..20 {
     inside = Point { x: 300.0 + 450.0 * rng.float(), y: 1.0 + 30.0 * rng.float() }
     seen_at = viewpoint.project(fan.faces[rng.below(fan.faces.size)].at(inside))
     last_drawn = viewpoint.back_to_front(fan).last_where(i => {
-      first_hit(Fan { ..fan, faces: [fan.faces[i]] }, F64(turn), seen_at) is not none
+      first_hit(Fan { ..fan, faces: [fan.faces[i]] }, eye, seen_at) is not none
     })
 
-    expect last_drawn == first_hit(fan, F64(turn), seen_at)?.face
+    expect last_drawn == first_hit(fan, eye, seen_at)?.face
   }
 }
