@@ -49,7 +49,7 @@
 /* The canvases are clear, and this is the lit room and the table behind them. */
 .seat canvas, .turntable canvas {
   background:
-    linear-gradient(transparent 88%, #4a3a30 88%, #2b211c),
+    linear-gradient(transparent var(--table-edge), #4a3a30 var(--table-edge), #2b211c),
     radial-gradient(ellipse at 50% 50%, #8fb0ab, #4a6d70 60%, #2f4c53);
 }
 

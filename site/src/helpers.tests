@@ -1,7 +1,12 @@
 // Page tests aim at points of the fan, and read colors back, with their own arithmetic.
 import test_tabs { BrowserTab, TestColor, becomes_true, css, open_tab, wait }
 import ./draw/png { Picture }
+import ./rules/frame { Frame }
+import ./rules/geometry { Point }
+import ./rules/helpers { Eye, eye_of }
 import ./rules/ink { Ink }
+import ./rules/seat { Seat }
+import ./rules/setup { Setup }
 
 pub const left = css(".seat-left canvas")
 pub const right = css(".seat-right canvas")
@@ -15,10 +20,10 @@ pub fn open_page() -> BrowserTab {
 }
 
 // A point of a seat's canvas, from tenths of a millimeter to the right of the hub and above it.
-// A view takes in more of the room when the seats are closer together.
-pub fn on_canvas(tab: BrowserTab, canvas: Str, x: F64, y: F64, seat_angle: Int = 45) -> (F64, F64) {
+// This is for a level eye, a fan that's upright, and Seats at 45.
+pub fn on_canvas(tab: BrowserTab, canvas: Str, x: F64, y: F64) -> (F64, F64) {
   width = tab.bounding_box(canvas).width
-  room = max(1562.5, 1840.0 * F64(seat_angle).to_radians().cos() + 180.0)
+  room = 1562.5
   (width / 2.0 + x * width / room, (0.8 * room - 250.0 - y) * width / room)
 }
 
@@ -55,21 +60,21 @@ pub fn open_blank_page() -> BrowserTab {
   tab
 }
 
-pub fn aim(tab: BrowserTab, canvas: Str, x: F64, y: F64, seat_angle: Int = 45) {
-  (column, row) = on_canvas(tab, canvas, x, y, seat_angle)
+pub fn aim(tab: BrowserTab, canvas: Str, x: F64, y: F64) {
+  (column, row) = on_canvas(tab, canvas, x, y)
   tab.point_at(canvas, column, row)
 }
 
 // Presses at the first point and drags through the rest, without letting go.
-pub fn start_stroke(tab: BrowserTab, canvas: Str, points: [(F64, F64)], seat_angle: Int = 45) {
+pub fn start_stroke(tab: BrowserTab, canvas: Str, points: [(F64, F64)]) {
   for i, (x, y) in points {
-    aim(tab, canvas, x, y, seat_angle)
+    aim(tab, canvas, x, y)
     if i == 0 { tab.pointer_down() }
   }
 }
 
-pub fn stroke(tab: BrowserTab, canvas: Str, points: [(F64, F64)], seat_angle: Int = 45) {
-  start_stroke(tab, canvas, points, seat_angle)
+pub fn stroke(tab: BrowserTab, canvas: Str, points: [(F64, F64)]) {
+  start_stroke(tab, canvas, points)
   tab.pointer_up()
 }
 
@@ -90,9 +95,50 @@ pub fn add_guest(tab: BrowserTab, name: Str) {
   tab.press("enter")
 }
 
-pub fn set_up(tab: BrowserTab, pleats: Int, spread: Int, seat_angle: Int) {
-  for (slider, value) in [("Pleats", pleats), ("Spread", spread), ("Seats", seat_angle)] {
-    tab.type(slider, "{value}")
+// A seat's canvas at any settings. All that's taken from the page's own code is where on the canvas
+// the hub is, and the scale.
+pub data View { canvas: Text, eye: Eye, frame: Frame }
+
+pub fn view_of(setup: Setup, seat: Seat) -> View {
+  canvas = if seat == :left { left } else { right }
+  View { canvas, eye: eye_of(setup, seat), frame: frame.for_seat(setup, seat) }
+}
+
+pub fn View.on_canvas(self, tab: BrowserTab, point: Point) -> Point {
+  width = tab.bounding_box(@canvas).width
+  @frame.hub(width) + Point { x: point.x, y: -point.y } * (width / @frame.width)
+}
+
+pub fn View.color_at(self, tab: BrowserTab, point: Point) -> TestColor {
+  pixel = @on_canvas(tab, point)
+  tab.color_at(@canvas, pixel.x, pixel.y)
+}
+
+pub fn View.stroke(self, tab: BrowserTab, points: [Point]) {
+  for i, point in points {
+    pixel = @on_canvas(tab, point)
+    tab.point_at(@canvas, pixel.x, pixel.y)
+    if i == 0 { tab.pointer_down() }
+  }
+
+  tab.pointer_up()
+}
+
+fn sliders_for(setup: Setup) -> List<(Text, Text)> {
+  [
+    ("Pleats", "{setup.pleats}"), ("Spread", "{setup.spread}"), ("Seats", "{setup.seat_angle}"),
+    ("Left height", "{setup.left_height}"), ("Right height", "{setup.right_height}"),
+    ("Lean", "{setup.lean}"),
+  ]
+}
+
+pub fn shows_setup(tab: BrowserTab, setup: Setup) -> Bool {
+  sliders_for(setup).all(((slider, value)) => tab.value(slider) == value)
+}
+
+pub fn set_up(tab: BrowserTab, setup: Setup) {
+  for (slider, value) in sliders_for(setup) {
+    if tab.value(slider) != value { tab.type(slider, value) }
   }
 
   tab.focus("Size")

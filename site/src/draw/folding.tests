@@ -1,6 +1,7 @@
 // Folds a printed page as its lines say, and glues it to its stand. All that it knows of the fan
 // is measured from the page.
 import ../rules/geometry { Point, Vector }
+import ../rules/helpers { Eye }
 import ./png { Color, Picture }
 import ./reading { Line, color_on_sheet, cut_beyond, glue_lines_on, lines_on }
 
@@ -90,31 +91,21 @@ fn Peacock.place_of(self, speck: Speck) -> Vector {
     * (speck.distance / angle.sin())
 }
 
-// The eye is `degrees` to the right of straight in front.
-fn to_eye(degrees: F64) -> Vector {
-  Vector { x: degrees.to_radians().sin(), z: degrees.to_radians().cos() }
-}
-
-fn rightward(degrees: F64) -> Vector { to_eye(degrees + 90.0) }
-
 // Where the eye sees a speck, or would if nothing were in the way.
-pub fn Peacock.seen_at(self, speck: Speck, degrees: F64) -> Point {
-  place = @place_of(speck)
-  Point { x: place.dot(rightward(degrees)), y: place.y }
-}
+pub fn Peacock.seen_at(self, speck: Speck, eye: Eye) -> Point { eye.picture_of(@place_of(speck)) }
 
 // The nearest paper in line with a point of the picture, unless that has its back to the eye.
-pub fn Peacock.look(self, point: Point, degrees: F64, slack: F64 = 0.0) -> Speck? {
-  (eye, start) = (to_eye(degrees), rightward(degrees) * point.x + Vector { y: point.y })
+pub fn Peacock.look(self, point: Point, eye: Eye, slack: F64 = 0.0) -> Speck? {
+  (start, to_eye) = eye.ray(point)
   var nearest: Speck? = none, best = -1e9
   for face, panel in @panels {
-    nearness = -start.dot(panel.normal) / eye.dot(panel.normal)
-    place = start + eye * nearness
+    nearness = -start.dot(panel.normal) / to_eye.dot(panel.normal)
+    place = start + to_eye * nearness
     turn = place.cross(panel.left).dot(panel.normal).atan2(place.dot(panel.left))
     speck = Speck { face, share: turn.to_degrees() / @face_degrees, distance: place.length() }
     if nearness > best and @is_paper(speck, slack) {
       best = nearness
-      nearest = if eye.dot(panel.normal) > 0.0 { speck } else { none }
+      nearest = if to_eye.dot(panel.normal) > 0.0 { speck } else { none }
     }
   }
 
@@ -123,11 +114,11 @@ pub fn Peacock.look(self, point: Point, degrees: F64, slack: F64 = 0.0) -> Speck
 
 // The color that an eye sees at a point of its picture. It's none if there's an edge within 0.3 mm,
 // either of a color or of a face, since a pixel on the screen is a blend there.
-pub fn Peacock.plain_color_at(self, point: Point, degrees: F64) -> Color? {
-  middle = try @look(point, degrees)
+pub fn Peacock.plain_color_at(self, point: Point, eye: Eye) -> Color? {
+  middle = try @look(point, eye)
   for dx in -2..=2 {
     for dy in -2..=2 {
-      near = try @look(point + Point { x: F64(dx), y: F64(dy) } * 1.5, degrees)
+      near = try @look(point + Point { x: F64(dx), y: F64(dy) } * 1.5, eye)
       if near.face != middle.face or @color(near) != @color(middle) { return none }
     }
   }

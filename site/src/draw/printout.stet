@@ -5,6 +5,7 @@ import ../rules/fan { Fan, flat_degrees, hole_radius, radius, valley_length }
 import ../rules/folds { Fold }
 import ../rules/geometry { Point, polar }
 import ../rules/setup { Setup }
+import ../rules/support { backing_radius, base_depth, base_half_width, foot_length }
 import ../rules/viewpoint { Viewpoint }
 import ./pen { on_face, paper, pen_of, stroke_line }
 import ./stand
@@ -16,7 +17,6 @@ const page_height = 2560
 
 const sheet_hub = Point { x: 950.0, y: 950.0 }
 const stand_hub = Point { x: 410.0, y: 2215.0 }
-const foot_depth = 330.0
 const line_color = "#3c3c46"
 
 // This sizes the canvas to a pixel for each spot, which is 254 to the inch.
@@ -107,9 +107,9 @@ fn paint_stand(pen: CanvasRenderingContext2D, setup: Setup) {
   pen.translate(stand_hub.x, stand_hub.y)
   stand.paint(pen, setup.spread)
 
-  (half_width, base) = (stand.base_half_width, stand.base_depth)
+  (half_width, base) = (base_half_width, base_depth)
   pen.fill_style = "#cfe3dd"
-  pen.fill_rect(-half_width, base, 2.0 * half_width, foot_depth - base)
+  pen.fill_rect(-half_width, base, 2.0 * half_width, foot_length)
   paint_line(
     pen,
     Point { x: -half_width, y: base },
@@ -123,7 +123,7 @@ fn paint_stand(pen: CanvasRenderingContext2D, setup: Setup) {
   for crease in setup.fan().creases {
     if crease.fold == :ridge { continue }
     direction = Point { x: crease.direction.x, y: crease.direction.y }
-    stroke_line(pen, direction * (hole_radius + 10.0), direction * stand.backing_radius)
+    stroke_line(pen, direction * (hole_radius + 10.0), direction * backing_radius)
   }
 
   pen.restore()

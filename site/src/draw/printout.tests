@@ -1,6 +1,8 @@
 import random
 import test_tabs
-import ../helpers { download_pages, left, open_blank_page, right, set_up, stroke }
+import ../helpers { download_pages, open_blank_page, set_up, view_of }
+import ../rules/geometry { Vector }
+import ../rules/helpers as rays { Eye, eye_of }
 import ./folding { Peacock, Speck, fold }
 import ./png { Color }
 import ./reading { cut_beyond, end_of_line, glue_lines_on, lines_on }
@@ -14,7 +16,7 @@ test "on any fan, the printed folds take turns, and the stand has a line for eac
   set_time_limit(120s)
   (pleats, spread) = fans[each(0..fans.size)]
   tab = open_blank_page()
-  set_up(tab, pleats, spread, 45)
+  set_up(tab, Setup { pleats, spread })
   page = download_pages(tab)[0]
 
   lines = lines_on(page)
@@ -41,8 +43,8 @@ const copper: Color = (185, 101, 44)
 const gold: Color = (233, 180, 58)
 const berry: Color = (168, 31, 77)
 
-// Neither is like itself or the other in a mirror, and they cross at both ends of the fan. Each x
-// is in the fan's plane, which a seat sees narrowed.
+// Neither is like itself or the other in a mirror, and they cross at both ends of the fan. They're
+// in the fan's middle plane.
 const left_path = [
   (-780.0, 150.0), (-480.0, 460.0), (-100.0, 860.0), (150.0, 400.0), (700.0, 380.0), (560.0, 90.0),
 ]
@@ -54,12 +56,11 @@ const right_path = [
 // At size 7, the brush is 8.1 mm wide.
 const brush_radius = 40.5
 
-fn as_seen(path: [(F64, F64)], seat_angle: Int) -> List<(F64, F64)> {
-  path.map(((x, y)) => (x * F64(seat_angle).to_radians().cos(), y))
+fn as_seen(path: [(F64, F64)], eye: Eye) -> List<Point> {
+  path.map(((x, y)) => eye.picture_of(Vector { x, y }))
 }
 
-fn distance_to(path: [(F64, F64)], point: Point) -> F64 {
-  corners = path.map(((x, y)) => Point { x, y })
+fn distance_to(corners: [Point], point: Point) -> F64 {
   List
       .filled_by(corners.size - 1, i => {
         (from, line) = (corners[i], corners[i + 1] - corners[i])
@@ -72,16 +73,16 @@ fn distance_to(path: [(F64, F64)], point: Point) -> F64 {
 
 // What the rules call for on a speck, once gold has been drawn on blush from the left, and then
 // berry on copper from the right. `doubt` is -1 or 1, for the two ends of the error in measuring.
-fn wanted_on(peacock: Peacock, speck: Speck, seat_angle: Int, doubt: F64) -> Color {
-  degrees = F64(seat_angle) + 0.1 * doubt
+fn wanted_on(peacock: Peacock, speck: Speck, setup: Setup, doubt: F64) -> Color {
+  (left, right) = (eye_of(setup, :left), eye_of(setup, :right))
   (from_left, from_right) =
-    (sighting(peacock, speck, -degrees, doubt), sighting(peacock, speck, degrees, doubt))
+    (sighting(peacock, speck, left, doubt), sighting(peacock, speck, right, doubt))
   reach = brush_radius + 2.0 * doubt
-  if from_left is some(point) and distance_to(as_seen(left_path, seat_angle), point) < reach {
+  if from_left is some(point) and distance_to(as_seen(left_path, left), point) < reach {
     return gold
   }
 
-  if from_right is some(point) and distance_to(as_seen(right_path, seat_angle), point) < reach {
+  if from_right is some(point) and distance_to(as_seen(right_path, right), point) < reach {
     return berry
   }
 
@@ -91,9 +92,10 @@ fn wanted_on(peacock: Peacock, speck: Speck, seat_angle: Int, doubt: F64) -> Col
 }
 
 // Where a speck is in a seat's picture, if it's the first paper that the seat sees there.
-fn sighting(peacock: Peacock, speck: Speck, degrees: F64, doubt: F64) -> Point? {
-  point = peacock.seen_at(speck, degrees)
-  if peacock.look(point, degrees, slack: 3.0 * doubt)?.face == speck.face { point } else { none }
+fn sighting(peacock: Peacock, speck: Speck, seated: Eye, doubt: F64) -> Point? {
+  eye = Eye { ..seated, degrees: seated.degrees + 0.1 * doubt * seated.degrees.sign() }
+  point = peacock.seen_at(speck, eye)
+  if peacock.look(point, eye, slack: 3.0 * doubt)?.face == speck.face { point } else { none }
 }
 
 // The speck, and those that are `step` pixels from it each way.
@@ -108,29 +110,38 @@ fn around(peacock: Peacock, speck: Speck, step: F64) -> List<Speck> {
   })
 }
 
-// The page as it opens, and then fans that share none, some and all of their faces.
-const setups = [
-  (18, 150, 45), (8, 180, 60), (9, 110, 25), (13, 135, 35), (24, 110, 55), (23, 180, 25),
+// For level eyes, fans that share none, some and all of their faces. Then eyes that look down on
+// the fan, square on to it, and up from below it as it leans away.
+const setups: List<Setup> = [
+  Setup {},
+  Setup { pleats: 8, spread: 180, seat_angle: 60 },
+  Setup { pleats: 9, spread: 110, seat_angle: 25 },
+  Setup { pleats: 13, spread: 135, seat_angle: 35 },
+  Setup { pleats: 24, spread: 110, seat_angle: 55 },
+  Setup { pleats: 23, spread: 180, seat_angle: 25 },
+  Setup { pleats: 8, spread: 180, seat_angle: 25, left_height: 45, right_height: 45 },
+  Setup { seat_angle: 55, left_height: 25, right_height: 25, lean: 30 },
+  Setup { pleats: 21, spread: 165, seat_angle: 60, left_height: 45, lean: 40 },
 ]
 
 test "a printed page folds back into what each seat drew, and is blank where neither sees it" {
   set_time_limit(180s)
-  (pleats, spread, seat_angle) = setups[each(0..setups.size)]
+  setup = setups[each(0..setups.size)]
   tab = open_blank_page()
-  set_up(tab, pleats, spread, seat_angle)
+  set_up(tab, setup)
   tab.type("Background of the left picture", "On blush")
   tab.type("Background of the right picture", "On copper")
   tab.type("Size", "7")
   tab.click("Gold ink")
-  stroke(tab, left, as_seen(left_path, seat_angle), seat_angle)
+  view_of(setup, :left).stroke(tab, as_seen(left_path, eye_of(setup, :left)))
   tab.click("Berry ink")
-  stroke(tab, right, as_seen(right_path, seat_angle), seat_angle)
+  view_of(setup, :right).stroke(tab, as_seen(right_path, eye_of(setup, :right)))
   peacock = fold(download_pages(tab)[0])
 
   var rng = random.new(1), compared = Map<Color, Int>(), skipped = 0
   for _ in 0..5000 {
     speck = Speck {
-      face: rng.below(2 * pleats),
+      face: rng.below(2 * setup.pleats),
       share: rng.float(),
       distance: 270.0 + 660.0 * rng.float(),
     }
@@ -140,7 +151,7 @@ test "a printed page folds back into what each seat drew, and is blank where nei
 
     // A pixel at the edge of a stroke or a shadow is a blend.
     wanted = around(peacock, speck, 1.5)
-      .flat_map(near => [-1.0, 1.0].map(doubt => wanted_on(peacock, near, seat_angle, doubt)))
+      .flat_map(near => [-1.0, 1.0].map(doubt => wanted_on(peacock, near, setup, doubt)))
     if wanted.any(color => color != wanted[0]) {
       skipped += 1
       continue
@@ -152,6 +163,6 @@ test "a printed page folds back into what each seat drew, and is blank where nei
 
   // Every color was met, including bare paper if the seats are too far round to see into a valley.
   expect [gold, berry, blush, copper].all(color => (compared.get(color) else 0) > 100)
-  expect seat_angle < 45 or (compared.get(white) else 0) > 100
+  expect setup.seat_angle < 45 or (compared.get(white) else 0) > 100
   expect 8 * skipped < compared.values().sum()
 }

@@ -4,10 +4,7 @@ import browser
 import math { pi, tau }
 import ../rules/fan { hole_radius }
 import ../rules/geometry { polar }
-
-pub const backing_radius = 390.0
-pub const base_depth = 200.0
-pub const base_half_width = 250.0
+import ../rules/support { backing_radius }
 
 const mound = "M-250 200C-250 30 -160 -70 0 -70C160 -70 250 30 250 200Z"
 

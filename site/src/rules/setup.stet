@@ -35,6 +35,14 @@ pub fn Setup.height(self, seat: Seat) -> Height {
   if seat == :left { @left_height } else { @right_height }
 }
 
+pub fn Setup.with_height(self, seat: Seat, height: Height) -> Setup {
+  if seat == :left {
+    Setup { ..self, left_height: height }
+  } else {
+    Setup { ..self, right_height: height }
+  }
+}
+
 pub fn Setup.viewpoint(self, seat: Seat) -> Viewpoint {
   Viewpoint(seat.side * F64(@seat_angle), height: F64(@height(seat)), lean: F64(@lean))
 }

@@ -26,7 +26,12 @@ pub view FanCanvas(subject: Subject, ...canvas) {
     paint(@target else return, @width, subject)
   }
 
-  <canvas role="img" on.mount={watch(element)} ...></canvas>
+  <canvas
+    role="img"
+    style.--table-edge="{if subject is :folded(scene) { scene.table_edge() } else { 100.0 }}%"
+    on.mount={watch(element)}
+    ...
+  ></canvas>
 }
 
 fn paint(canvas: HTMLCanvasElement, width: Int, subject: Subject) {

@@ -3,10 +3,12 @@ import test_tabs { BrowserTab, TestColor, css, wait }
 import ../draw/folding { Peacock, Speck, fold }
 import ../helpers {
   download_pages, set_up, draw_overlap, left, on_canvas, on_last_face, open_blank_page, right,
-  stroke,
+  stroke, view_of,
 }
 import ../rules/geometry { Point }
+import ../rules/helpers as rays { Eye, eye_of }
 import ../rules/ink { Ink }
+import ../rules/setup { Setup }
 
 with test_tabs
 
@@ -69,10 +71,10 @@ test "both kinds of hatching show on every ink" {
 }
 
 // Whether an eye sees a speck, or none if that changes within 0.3 mm of it in the picture.
-fn is_seen(peacock: Peacock, speck: Speck, degrees: F64) -> Bool? {
-  middle = peacock.seen_at(speck, degrees)
+fn is_seen(peacock: Peacock, speck: Speck, eye: Eye) -> Bool? {
+  middle = peacock.seen_at(speck, eye)
   sightings = [(-3.0, -3.0), (-3.0, 3.0), (0.0, 0.0), (3.0, -3.0), (3.0, 3.0)].count(((x, y)) => {
-    peacock.look(middle + Point { x, y }, degrees)?.face == speck.face
+    peacock.look(middle + Point { x, y }, eye)?.face == speck.face
   })
 
   match sightings {
@@ -82,14 +84,19 @@ fn is_seen(peacock: Peacock, speck: Speck, degrees: F64) -> Bool? {
   }
 }
 
-// The first two keep the pleats that the page opens with, so that old hatching has to be redone.
-const setups = [(18, 150, 30), (18, 180, 55), (9, 165, 40)]
+// Most keep the pleats that the page opens with, so that old hatching has to be redone.
+const setups: List<Setup> = [
+  Setup { seat_angle: 30 },
+  Setup { spread: 180, seat_angle: 55 },
+  Setup { pleats: 9, spread: 165, seat_angle: 40 },
+  Setup { left_height: 40, right_height: 20, lean: 10 },
+]
 
 test "on any fan, the paper that both seats see is hatched, and no other paper is" {
   set_time_limit(180s)
-  (pleats, spread, seat_angle) = setups[each(0..setups.size)]
+  setup = setups[each(0..setups.size)]
   tab = open_blank_page()
-  set_up(tab, pleats, spread, seat_angle)
+  set_up(tab, setup)
   peacock = fold(download_pages(tab)[0])
 
   // A pixel is now less than 0.09 mm, and a stripe that's seen square on is 0.35.
@@ -97,32 +104,32 @@ test "on any fan, the paper that both seats see is hatched, and no other paper i
   wait(1s)
 
   var rng = random.new(1)
-  for (canvas, degrees) in [(left, -F64(seat_angle)), (right, F64(seat_angle))] {
+  for seat in Seat.all {
+    (seen, other) = (view_of(setup, seat), eye_of(setup, seat.other()))
+
     // Reading the screen is slow, so it's done for 20 shared patches and 20 others.
     var tried = [0, 0]
     for _ in 0..20_000 {
       // The stripes are 3 mm apart, so a patch of this length crosses one.
       start = Speck {
-        face: rng.below(2 * pleats),
+        face: rng.below(2 * setup.pleats),
         share: rng.float(),
         distance: 300.0 + 550.0 * rng.float(),
       }
 
       patch = List.filled_by(14, i => Speck { ..start, distance: start.distance + 2.5 * F64(i) })
-      is_shared = is_seen(peacock, start, -degrees) else continue
+      is_shared = is_seen(peacock, start, other) else continue
       if tried[Int(is_shared)] == 20 { continue }
 
       if not patch.all(
-        speck => is_seen(peacock, speck, degrees) == true
-          and is_seen(peacock, speck, -degrees) == is_shared
+        speck => is_seen(peacock, speck, seen.eye) == true
+          and is_seen(peacock, speck, other) == is_shared
       ) {
         continue
       }
 
       is_hatched = patch.any(speck => {
-        point = peacock.seen_at(speck, degrees)
-        (x, y) = on_canvas(tab, canvas, point.x, point.y, seat_angle)
-        color = tab.color_at(canvas, x, y)
+        color = seen.color_at(tab, peacock.seen_at(speck, seen.eye))
 
         // Blank paper is a cool gray, so even the edge of an orange stripe tells.
         color.r > color.b + 10

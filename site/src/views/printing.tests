@@ -3,6 +3,7 @@ import test_tabs { BrowserTab, TestColor, css, wait }
 import ../draw/folding { Peacock, fold }
 import ../draw/png { Color, Picture }
 import ../rules/geometry { Point }
+import ../rules/helpers as rays { Eye }
 import ../helpers {
   download_pages, ink_at, set_up, draw_overlap, ink_name, left, open_blank_page, open_page,
   open_printing, right, stroke,
@@ -136,7 +137,7 @@ fn part_with_block(peacock: Peacock, degrees: F64) -> Text {
   var inked = List<Int>()
   for x in -300..=300 by 12 {
     for y in 450..=750 by 12 {
-      speck = peacock.look(Point { x: F64(x), y: F64(y) }, degrees) else continue
+      speck = peacock.look(Point { x: F64(x), y: F64(y) }, Eye { degrees }) else continue
       if peacock.color(speck) == berry { inked.push(x) }
     }
   }
@@ -190,7 +191,7 @@ test "a guest's page of the sample folds into the two pictures that the screen s
     var rng = random.new(1), met = Map<Text, Int>()
     for _ in 0..2000 {
       point = Point { x: 500.0 * rng.float() - 250.0, y: 490.0 + 250.0 * rng.float() }
-      (r, g, b) = peacock.plain_color_at(point, degrees) else continue
+      (r, g, b) = peacock.plain_color_at(point, Eye { degrees }) else continue
       printed = ink_name(TestColor { r, g, b, a: 255 })
       met.get_or_insert(printed, 0) += 1
       if met.get(printed) is some(1..=40) {

@@ -70,7 +70,7 @@ view Easel(seat: Seat) {
 
   live setup = studio.design.setup
   live viewpoint = @setup.viewpoint(seat)
-  live shown = frame.for_seat(@viewpoint)
+  live shown = frame.for_seat(@setup, seat)
 
   fn place_under(event: PointerEvent) -> Place {
     place_of(@viewpoint.to_plane(@shown.to_picture(Point { x: event.x, y: event.y }, event.width)))
@@ -97,7 +97,7 @@ view Easel(seat: Seat) {
     <FanCanvas
       subject={:folded(Scene {
         fan: @setup.fan(),
-        spread: @setup.spread,
+        setup: @setup,
         viewpoint: @viewpoint,
         frame: @shown,
         is_hatched: true,

@@ -1,5 +1,11 @@
-import test_tabs { BrowserTab }
-import ../helpers { ink_at, left, open_blank_page, open_page, right, stroke }
+import test_tabs { BrowserTab, TestColor }
+import ../draw/folding { fold }
+import ../helpers {
+  download_pages, ink_at, ink_name, left, open_blank_page, open_page, right, set_up, stroke,
+  view_of,
+}
+import ../rules/geometry { Vector }
+import ../rules/setup { Setup }
 import ../rules/mark { Tool }
 
 with test_tabs
@@ -48,4 +54,106 @@ test "leaving the nib keeps its stroke, Escape drops it, and a pointer takes ove
   stroke(tab, right, [(-200.0, 600.0), (200.0, 600.0)])
   expect ink_at(tab, left, 20.0, 594.0) == "sapphire"
     and ink_at(tab, right, 150.0, 600.0) == "sapphire"
+}
+
+const seated = Setup { seat_angle: 50, left_height: 40, right_height: 10, lean: 25 }
+
+test "every tool marks where it's pointed from a raised eye, with a pointer or the nib" {
+  set_time_limit(180s)
+  seat = Seat.all[each(0..2)]
+  seen = view_of(seated, seat)
+  tab = open_blank_page()
+  tab.store(:unsent, "guests", `{"names":["███"]}`)
+  set_up(tab, seated)
+
+  // The nib is taken to the middle of the fan, where a name goes.
+  width = tab.bounding_box(seen.canvas).width
+  middle = seen.on_canvas(tab, seen.eye.picture_of(Vector { y: 560.0 })) * (100.0 / width)
+  (across, down) = ((middle.x - 50.0).round(), (middle.y - 26.0).round())
+  tab.focus("Draw from the {seat.name} seat")
+  for _ in 0..across.abs().to_int_clamped() {
+    tab.press(if across < 0.0 { "left" } else { "right" })
+  }
+
+  for _ in 0..down.abs().to_int_clamped() {
+    tab.press(if down < 0.0 { "up" } else { "down" })
+  }
+
+  (x, y) = ((50.0 + across) * width / 100.0, (26.0 + down) * width / 100.0)
+
+  // A feather's dark middle is a little below where it's stamped.
+  for (tool, ink) in [
+    ("Brush", "sapphire"), ("Eraser", "white"), ("Name", "sapphire"), ("Feather", "midnight"),
+  ] {
+    tab.click(tool)
+    tab.point_at(seen.canvas, x, y)
+    tab.pointer_down()
+    tab.pointer_up()
+    expect (tool, ink_name(tab.color_at(seen.canvas, x, y + 1.0))) == (tool, ink)
+    by_pointer = tab.stored(:unsent, "design")
+    tab.click("Undo")
+    tab.focus("Draw from the {seat.name} seat")
+    press_keys(tab, "space space")
+    expect tab.stored(:unsent, "design") == by_pointer
+  }
+}
+
+test "from the steepest eye, a straight line is under the pointer, and folds back straight" {
+  set_time_limit(180s)
+  steep = Setup { pleats: 8, spread: 180, seat_angle: 25, left_height: 45, right_height: 45 }
+  seen = view_of(steep, :left)
+  tab = open_blank_page()
+  set_up(tab, steep)
+  tab.click("Berry ink")
+  seen.stroke(tab, [Point { x: -900.0, y: 330.0 }, Point { x: 900.0, y: 330.0 }])
+  peacock = fold(download_pages(tab)[0])
+
+  // The brush reaches 1.8 mm to each side. On the screen, stripes cover up to 30% of shared paper.
+  var on_paper = 0, on_screen = List<Text>()
+  for x in -900..900 by 10 {
+    for (y, ink) in [
+      (305.0, "white"), (318.0, "berry"), (330.0, "berry"), (342.0, "berry"), (355.0, "white"),
+    ] {
+      point = Point { x: F64(x), y }
+      speck = peacock.look(point, seen.eye, slack: -6.0) else continue
+      if not 0.03 < speck.share < 0.97 { continue }
+      (r, g, b) = peacock.color(speck)
+      expect (point, ink_name(TestColor { r, g, b, a: 255 })) == (point, ink)
+      on_paper += 1
+      if y == 330.0 {
+        shown = ink_name(seen.color_at(tab, point))
+        expect shown == ink or [2, 4, 6, 8, 9, 11, 13, 15].has(speck.face + 1)
+        on_screen.push(shown)
+      }
+    }
+  }
+
+  expect on_paper > 400 and on_screen.size > 80
+  expect not on_screen.has("white")
+    and 10 * on_screen.count(ink => ink == "berry") > 7 * on_screen.size
+}
+
+test "each view shows the whole leaning peacock, with its stand on the table" {
+  set_time_limit(120s)
+  setup = Setup { pleats: 24, spread: 110, seat_angle: 60, left_height: 45, lean: 40 }
+  tab = open_blank_page()
+  set_up(tab, setup)
+  fan = setup.fan()
+  for seat in Seat.all {
+    seen = view_of(setup, seat)
+    for face in [0, 12, 24, 36, 47] {
+      tip = seen.eye.picture_of(fan.faces[face].at(Point { x: 850.0, y: 20.0 }))
+      expect ink_name(seen.color_at(tab, tip)) == "white"
+    }
+
+    // The stand's bottom corners are green, and are nearer than the table's far edge.
+    style = tab.attribute(seen.canvas, "style") else ""
+    table_edge = style.cut(':').1?.cut('%').0.trim().to_float() else panic("the table has an edge")
+    for x in [-225.0, 225.0] {
+      corner = seen.eye.picture_of(Vector { x, y: -180.0, z: 390.0 * fan.creases[0].direction.z })
+      expect seen.color_at(tab, corner) == TestColor { r: 11, g: 79, b: 77, a: 255 }
+      expect seen.on_canvas(tab, corner).y
+        > tab.bounding_box(seen.canvas).height * table_edge / 100.0
+    }
+  }
 }

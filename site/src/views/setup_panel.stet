@@ -1,4 +1,4 @@
-// The fan's shape, and where the guests sit.
+// The fan's shape and lean, and where the guests sit.
 import ../rules/fan { flat_degrees }
 import ../rules/geometry { Point, polar }
 import ../rules/seat { Seat }
@@ -52,9 +52,40 @@ pub view SetupPanel() {
           on.input={@trial = Setup { ..@shown, seat_angle: value }}
         />
         <output for="seats">"±{@shown.seat_angle}°"</output>
+        for seat in Seat.all {
+          <label for="height-{seat.name}">
+            if seat == :left { "Left height" } else { "Right height" }
+          </label>
+          <input
+            id="height-{seat.name}"
+            type="range"
+            min="0"
+            max="45"
+            step="5"
+            aria-describedby="height-hint"
+            value={@shown.height(seat)}
+            on.input={@trial = @shown.with_height(seat, value)}
+          />
+          <output for="height-{seat.name}">"{@shown.height(seat)}°"</output>
+        }
+        <label for="lean">"Lean"</label>
+        <input
+          id="lean"
+          type="range"
+          min="0"
+          max="40"
+          step="5"
+          value={@shown.lean}
+          on.input={@trial = Setup { ..@shown, lean: value }}
+        />
+        <output for="lean">"{@shown.lean}°"</output>
       </div>
       <Plan setup={@shown}/>
     </div>
+    <p id="height-hint" class="hint">
+      "A height is the eye’s angle above the table. "
+      "A seated adult is about 35° from 60 cm away, and 20° from 110 cm."
+    </p>
     <p class="hint">
       "A narrower spread, or seats that are farther apart, leaves less paper shared."
     </p>

@@ -1,5 +1,9 @@
 import test_tabs { BrowserTab, css }
-import ../helpers { ink_at, left, open_blank_page, right, stroke }
+import ../helpers {
+  download_pages, ink_at, left, open_blank_page, open_page, right, set_up, shows_setup, stroke,
+  view_of,
+}
+import ../rules/geometry { Vector }
 
 with test_tabs
 
@@ -39,4 +43,72 @@ test "moving the seats until two strokes meet is reported, and the earlier strok
   expect tab.has_text(css(".legend"), "faces 1–36.")
   expect tab.count(css(".seat-right .covered p")) == 1
     and tab.count(css(".seat-left .covered p")) == 0
+}
+
+fn shared_faces(tab: BrowserTab) -> Text {
+  sentence = tab.texts(css(".legend strong")).join("")
+  sentence.strip_prefix("Both seats see the hatched paper, on faces ") else sentence
+}
+
+test "the heights and the lean go by fives, and a hint says what height to choose" {
+  tab = open_page()
+  for (slider, most) in [("Left height", "45"), ("Right height", "45"), ("Lean", "40")] {
+    expect ["min", "max", "step"].map(name => tab.attribute(slider, name) else "")
+      == ["0", most, "5"]
+  }
+
+  expect tab.has_text(css(".setup"), "about 35° from 60 cm away, and 20° from 110 cm.")
+}
+
+test "each change of a height or the lean changes the shared faces, as one step to undo" {
+  set_time_limit(120s)
+  tab = open_blank_page()
+  slide(tab, "Left height", "30")
+  slide(tab, "Right height", "30")
+  upright = "2, 4, 6, 8, 10, 12, 25, 27, 29, 31, 33 and 35."
+  expect shared_faces(tab) == upright
+  slide(tab, "Lean", "30")
+  expect shared_faces(tab) == "1–4, 6, 8, 29, 31 and 33–36."
+
+  tab.click("Undo")
+  expect shared_faces(tab) == upright
+    and shows_setup(tab, Setup { left_height: 30, right_height: 30 })
+  tab.click("Undo")
+  expect shows_setup(tab, Setup { left_height: 30 })
+  set_up(tab, Setup { left_height: 35, right_height: 15 })
+  expect shared_faces(tab) == "2, 4, 6, 8, 10, 12, 29, 31, 33 and 35."
+}
+
+// The ticket says about 75 mm², and work.tests has the exact size.
+test "raising the eyes until two dots meet is reported, and lowering them gives the earlier page" {
+  set_time_limit(120s)
+  tab = open_blank_page()
+  tab.type("Size", "10")
+  for seat in Seat.all {
+    seen = view_of(Setup {}, seat)
+    seen.stroke(tab, [seen.eye.picture_of(Vector { x: -350.0, y: 490.0 })])
+    tab.click("Gold ink")
+  }
+
+  expect tab.texts(css(".covered p")).is_empty()
+  before = download_pages(tab)
+  set_up(tab, Setup { left_height: 30, right_height: 30 })
+  expect tab.texts(css(".covered p"))
+    == ["73 mm² of this picture is under the left one’s ink, on face 10."]
+  expect tab.count(css(".seat-right .covered p")) == 1
+
+  set_up(tab, Setup {})
+  expect tab.texts(css(".covered p")).is_empty() and download_pages(tab) == before
+}
+
+test "the heights, the lean and the page are the same after a reload" {
+  set_time_limit(120s)
+  tab = open_page()
+  tab.store(:unsent, "guests", `{"names":["Amelia"]}`)
+  setup = Setup { pleats: 24, spread: 110, seat_angle: 60, left_height: 45, lean: 40 }
+  set_up(tab, setup)
+  before = download_pages(tab)
+  tab.reload()
+  expect shows_setup(tab, setup) and shared_faces(tab) == "2, 4 and 6."
+  expect download_pages(tab) == before
 }

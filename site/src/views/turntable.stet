@@ -70,9 +70,9 @@ pub view Turntable() {
     <FanCanvas
       subject={:folded(Scene {
         fan: Fan(@setup.pleats, @degrees_open),
-        spread: @setup.spread,
+        setup: @setup,
         viewpoint: Viewpoint(@turn),
-        frame: frame.for_turning,
+        frame: frame.for_turning(@setup, [Viewpoint(0.0)]),
       })}
       aria-label="The folded peacock"
       on.pointerdown={if event.button == 0 { @dragging_pointer = event.id }}
