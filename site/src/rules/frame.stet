@@ -6,6 +6,9 @@ import ./setup { Setup }
 import ./support { Support }
 import ./viewpoint { Viewpoint }
 
+// How far the peacock can be turned each way, in degrees.
+pub const farthest_turn = 80.0
+
 const least_height = 1250.0
 
 // The room that's left round the peacock.
@@ -30,9 +33,10 @@ pub fn for_seat(setup: Setup, seat: Seat) -> Frame {
   Frame { width, height: width / 1.25, middle: (left + right) / 2.0, bottom: bottom - room_below }
 }
 
-// Room for the peacock from all of the viewpoints, however far its fan is closed.
-pub fn for_turning(setup: Setup, viewpoints: [Viewpoint]) -> Frame {
-  (bottom, _) = span_of(viewpoints.flat_map(viewpoint => levels_of(setup, viewpoint)))
+// Room for the peacock however it's turned or closed, so that it holds still meanwhile.
+pub fn for_turning(setup: Setup) -> Frame {
+  turns = List.filled_by(17, i => farthest_turn * F64(i - 8) / 8.0)
+  (bottom, _) = span_of(turns.flat_map(turn => levels_of(setup, setup.viewpoint_at(turn))))
   height = height_for(bottom, radius)
   Frame { width: 1.6 * height, height, bottom: bottom - room_below }
 }

@@ -39,3 +39,16 @@ test "the deepest fans are whole at every setting of the seats, the height and t
     }
   }
 }
+
+type Turn = Int where -80 <= it <= 80
+type Percent = Int where 3 <= it <= 100
+
+test "the whole peacock is inside the turning frame, however far it's closed" (
+  setup: Setup,
+  turn: Turn,
+  percent_open: Percent,
+) {
+  eye = Eye { degrees: F64(turn), height: setup.height_at(F64(turn)), lean: F64(setup.lean) }
+  fan = Fan(setup.pleats, F64(setup.spread * percent_open) / 100.0)
+  expect for_turning(setup).holds(corners_of(fan, eye))
+}

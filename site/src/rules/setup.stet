@@ -46,3 +46,14 @@ pub fn Setup.with_height(self, seat: Seat, height: Height) -> Setup {
 pub fn Setup.viewpoint(self, seat: Seat) -> Viewpoint {
   Viewpoint(seat.side * F64(@seat_angle), height: F64(@height(seat)), lean: F64(@lean))
 }
+
+// The height of an eye that's `turn` degrees round to the right. It passes evenly from one seat's
+// to the other's, and beyond them it's the nearer one's.
+pub fn Setup.height_at(self, turn: F64) -> F64 {
+  share = (turn / F64(@seat_angle)).clamp(-1.0, 1.0) / 2.0 + 0.5
+  F64(@left_height) + F64(@right_height - @left_height) * share
+}
+
+pub fn Setup.viewpoint_at(self, turn: F64) -> Viewpoint {
+  Viewpoint(turn, height: @height_at(turn), lean: F64(@lean))
+}

@@ -1,12 +1,9 @@
 // The finished peacock, to turn and close. Nothing here changes the design.
 import ../draw/scene { Scene }
 import ../rules/fan { Fan }
-import ../rules/frame
-import ../rules/viewpoint { Viewpoint }
+import ../rules/frame { farthest_turn }
 import ../studio
 import ./canvases { FanCanvas }
-
-const farthest_turn = 80.0
 
 // Paper has some thickness, so a shut fan is still this many degrees wide.
 const shut_degrees = 4.0
@@ -20,6 +17,7 @@ var dragging_pointer: Int? = none
 
 live setup = studio.design.setup
 live degrees_open = shut_degrees + (F64(@setup.spread) - shut_degrees) * F64(@percent_open) / 100.0
+live shown = frame.for_turning(@setup)
 live whole_turn = @turn.round().to_int_clamped()
 
 live stops = [("Left seat", -@setup.seat_angle), ("Front", 0), ("Right seat", @setup.seat_angle)]
@@ -71,8 +69,8 @@ pub view Turntable() {
       subject={:folded(Scene {
         fan: Fan(@setup.pleats, @degrees_open),
         setup: @setup,
-        viewpoint: Viewpoint(@turn),
-        frame: frame.for_turning(@setup, [Viewpoint(0.0)]),
+        viewpoint: @setup.viewpoint_at(@turn),
+        frame: @shown,
       })}
       aria-label="The folded peacock"
       on.pointerdown={if event.button == 0 { @dragging_pointer = event.id }}
@@ -96,5 +94,6 @@ pub view Turntable() {
       <input id="open" type="range" min="0" max="100" value={edit @percent_open}/>
       <output for="open">"{@percent_open}%"</output>
     </div>
+    <p class="hint">"Seen from {@setup.height_at(@turn).to_fixed(0)}° above the table."</p>
   </section>
 }

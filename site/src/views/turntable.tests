@@ -1,7 +1,11 @@
 import test_tabs { css, wait }
 import ../helpers {
-  draw_overlap, folded, folded_ink_at, left, on_last_face, open_blank_page, right, stroke,
+  draw_overlap, folded, folded_ink_at, left, on_last_face, open_blank_page, right, stroke, ink_name,
+  set_up, view_of, View,
 }
+import ../rules/geometry { Point, Vector }
+import ../rules/seat { Seat }
+import ../rules/setup { Setup }
 
 with test_tabs
 
@@ -66,5 +70,44 @@ test "on every canvas, however a drag ends, moving on changes nothing" {
     tab.point_at(canvas, 280.0, 150.0)
     expect (ending, (tab.value("Turn"), tab.color_at(canvas, 240.0, 150.0))) == (ending, before)
     tab.pointer_up()
+  }
+}
+
+test "the eye's height follows the turn, from one seat's to the other's" {
+  tab = open_blank_page()
+  set_up(tab, Setup { left_height: 35, right_height: 15 })
+  tab.set_frame_rate(5)
+  for (stop, height) in [("Left seat", 35), ("Front", 25), ("Right seat", 15)] {
+    tab.click(stop)
+    wait(2s)
+    expect tab.texts(css(".turntable .hint")) == ["Seen from {height}° above the table."]
+  }
+
+  tab.type("Turn", "80")
+  expect tab.texts(css(".turntable .hint")) == ["Seen from 15° above the table."]
+}
+
+// From any other eye, the dots would be elsewhere, or in pieces.
+test "turning to a seat shows the leaning peacock from that seat's own eye" {
+  set_time_limit(120s)
+  seated = Setup { seat_angle: 50, left_height: 40, right_height: 10, lean: 25 }
+  tab = open_blank_page()
+  set_up(tab, seated)
+  tab.type("Size", "6")
+  tab.set_frame_rate(5)
+  for (seat, stop) in [(Seat.left, "Left seat"), (Seat.right, "Right seat")] {
+    seen = view_of(seated, seat)
+    dots = [-200.0, 250.0].map(x => seen.eye.picture_of(Vector { x, y: 620.0 }))
+    for dot in dots { seen.stroke(tab, [dot]) }
+
+    tab.click(stop)
+    wait(2s)
+    turned = View { ..seen, canvas: folded, frame: frame.for_turning(seated) }
+    for dot in dots {
+      expect [-48.0, -18.0, 18.0, 48.0].map(y => ink_name(turned.color_at(tab, Point {
+        x: dot.x,
+        y: dot.y + y,
+      }))) == ["white", "sapphire", "sapphire", "white"]
+    }
   }
 }
