@@ -152,6 +152,9 @@ label.inline input[type="range"] { width: 120px }
   padding: 0 14px 8px 0;
 }
 .setup .sliders { grid-template-columns: auto 1fr 2.6em; padding-block: 0 }
+.sketches { display: grid; gap: 4px }
+.plan .table { color: #7a6252 }
+.plan .stand { color: #2aa66b; stroke-width: 4 }
 .plan-left { color: #fbdcd0 }
 .plan-right { color: #3fbfe0 }
 .plan line { stroke: currentColor; stroke-linecap: round; stroke-width: 2.5 }
@@ -234,5 +237,7 @@ label.inline input[type="range"] { width: 120px }
   .swatches { gap: 2px }
   .toolbar .segmented button { padding-inline: 8px }
   .panel h2 { font-size: 1rem }
-  .setup-body { grid-template-columns: 1fr 96px }
+  .setup-body { grid-template-columns: 1fr }
+  .setup .sliders { padding-inline-end: 0 }
+  .sketches { grid-template-columns: 130px 130px; justify-content: space-evenly; padding-top: 8px }
 }

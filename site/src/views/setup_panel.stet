@@ -80,7 +80,7 @@ pub view SetupPanel() {
         />
         <output for="lean">"{@shown.lean}°"</output>
       </div>
-      <Plan setup={@shown}/>
+      <div class="sketches"><Plan setup={@shown}/><Profile setup={@shown}/></div>
     </div>
     <p id="height-hint" class="hint">
       "A height is the eye’s angle above the table. "
@@ -114,11 +114,42 @@ view Plan(setup: Setup) {
           <line x1={ridge} y1="0" x2={ridge + seat.side * step} y2={-depth}/>
         }
         <line class="sight" x1={chair.x * 0.15} y1={chair.y * 0.15} x2={chair.x} y2={chair.y}/>
-        <circle cx={chair.x} cy={chair.y} r="10"/>
-        <text x={chair.x} y={chair.y + 4.0}>
-          if seat == :left { "L" } else { "R" }
-        </text>
+        <Guest seat={seat} at={chair}/>
       </g>
     }
   </svg>
+}
+
+// A sketch from the side of the leaning peacock, and each eye's height above the table.
+view Profile(setup: Setup) {
+  // In a sketch, y points down.
+  top = polar(48.0, F64(180 + setup.lean).to_radians())
+  middle = top / 2.0
+
+  <svg
+    class="plan profile"
+    viewBox="-42 -94 140 100"
+    role="img"
+    aria-label="From the side: the fan leans {setup.lean}°, and the eyes are {setup.left_height}° and {setup.right_height}° up"
+  >
+    <line class="table" x1="-38" y1="1" x2="94" y2="1"/>
+    <line class="stand" x1="0" y1="0" x2={top.x} y2={top.y}/>
+    for seat in Seat.all {
+      // One is drawn nearer, so that both show when their heights are the same.
+      distance = if seat == :left { 82.0 } else { 58.0 }
+      eye = middle + polar(distance, F64(90 + setup.height(seat)).to_radians())
+
+      <g class="plan-{seat.name}">
+        <line class="sight" x1={middle.x} y1={middle.y} x2={eye.x} y2={eye.y}/>
+        <Guest seat={seat} at={eye}/>
+      </g>
+    }
+  </svg>
+}
+
+view Guest(seat: Seat, at: Point) {
+  <circle cx={at.x} cy={at.y} r="10"/>
+  <text x={at.x} y={at.y + 4.0}>
+    if seat == :left { "L" } else { "R" }
+  </text>
 }

@@ -112,3 +112,19 @@ test "the heights, the lean and the page are the same after a reload" {
   expect shows_setup(tab, setup) and shared_faces(tab) == "2, 4 and 6."
   expect download_pages(tab) == before
 }
+
+// The angle of one of the sketch's lines above the table, which is over 90 if it leans back.
+fn slope_of(tab: BrowserTab, line: Str) -> F64 {
+  [x1, y1, x2, y2] = ["x1", "y1", "x2", "y2"].map(name => {
+    tab.attribute(css(".profile {line}"), name)?.to_float() else panic("a line has two ends")
+  }) else panic("there are four")
+
+  (y1 - y2).atan2(x2 - x1).to_degrees().round()
+}
+
+test "the sketch shows the lean and each seat's height" {
+  tab = open_blank_page()
+  set_up(tab, Setup { left_height: 35, right_height: 15, lean: 20 })
+  expect [".stand", ".plan-left .sight", ".plan-right .sight"].map(line => slope_of(tab, line))
+    == [110.0, 35.0, 15.0]
+}
