@@ -1,13 +1,15 @@
-// The page to print: the flat sheet with its fold lines, the stand, and how to put them together.
-// It's drawn in tenths of a millimeter, with y pointing down.
+// The page to print: the flat sheet with its fold lines, the stand, any prop, and how to put them
+// together. It's drawn in tenths of a millimeter, with y pointing down.
 import browser
 import ../rules/fan { Fan, flat_degrees, hole_radius, radius, valley_length }
 import ../rules/folds { Fold }
 import ../rules/geometry { Point, polar }
-import ../rules/setup { Setup }
-import ../rules/support { backing_radius, base_depth, base_half_width, foot_length }
+import ../rules/setup { Lean, Setup }
+import ../rules/support {
+  backing_radius, base_depth, base_half_width, foot_length, prop_height, prop_reach, tab_along,
+}
 import ../rules/viewpoint { Viewpoint }
-import ./pen { on_face, paper, pen_of, stroke_line }
+import ./pen { on_face, paper, pen_of, stroke_line, trace_polygon }
 import ./stand
 import ./textures { Textures }
 
@@ -18,6 +20,7 @@ const page_height = 2560
 const sheet_hub = Point { x: 950.0, y: 950.0 }
 const stand_hub = Point { x: 410.0, y: 2215.0 }
 const line_color = "#3c3c46"
+const mint = "#cfe3dd"
 
 // This sizes the canvas to a pixel for each spot, which is 254 to the inch.
 pub fn paint_page(canvas: HTMLCanvasElement, setup: Setup, textures: Textures, title: Str) {
@@ -25,6 +28,7 @@ pub fn paint_page(canvas: HTMLCanvasElement, setup: Setup, textures: Textures, t
   canvas.height = page_height
   paint_top(canvas, setup, textures)
   paint_stand(pen_of(canvas), setup)
+  if setup.lean > 0 { paint_prop(pen_of(canvas), setup.lean) }
   paint_instructions(pen_of(canvas), setup, title)
 }
 
@@ -108,7 +112,7 @@ fn paint_stand(pen: CanvasRenderingContext2D, setup: Setup) {
   stand.paint(pen, setup.spread)
 
   (half_width, base) = (base_half_width, base_depth)
-  pen.fill_style = "#cfe3dd"
+  pen.fill_style = mint
   pen.fill_rect(-half_width, base, 2.0 * half_width, foot_length)
   paint_line(
     pen,
@@ -129,6 +133,33 @@ fn paint_stand(pen: CanvasRenderingContext2D, setup: Setup) {
   pen.restore()
 }
 
+// The prop goes in the ring's gap. Its corners are the one at the stand's base, the far end on the
+// table, and the top.
+fn prop_corners(lean: Lean) -> (Point, Point, Point) {
+  reach = prop_reach(lean)
+  base = sheet_hub + Point { x: 75.0 - 0.6 * reach, y: radius }
+  up = polar(prop_height, F64(lean).to_radians())
+  (base, base + Point { x: reach }, base + Point { x: up.x, y: -up.y })
+}
+
+fn paint_prop(pen: CanvasRenderingContext2D, lean: Lean) {
+  (base, end, top) = prop_corners(lean)
+  trace_polygon(pen, [base, end, top])
+  pen.fill_style = mint
+  pen.fill()
+  paint_line(pen, end, top, [])
+
+  pen.font = "34px sans-serif"
+  pen.fill_style = line_color
+  for (label, from, to) in [("A", top, base), ("B", base, end)] {
+    tab = tab_along(from, to)
+    paint_line(pen, from, to, dashes(:ridge))
+    for i in 1..tab.size { paint_line(pen, tab[i - 1], tab[i], []) }
+    middle = (tab[0] + tab[1] + tab[2] + tab[3]) / 4.0
+    pen.fill_text(label, middle.x, middle.y + 2.0)
+  }
+}
+
 fn paint_instructions(pen: CanvasRenderingContext2D, setup: Setup, title: Str) {
   left = 900.0
   pen.text_align = :left
@@ -147,15 +178,36 @@ fn paint_instructions(pen: CanvasRenderingContext2D, setup: Setup, title: Str) {
     pen.fill_text(label, left + 190.0, y)
   }
 
-  steps = [
-    "1. Cut out the ring, its middle and the stand.",
+  for i, line in steps_for(setup) {
+    pen.fill_text(line, left, 2195 + 43 * i, F64(page_width) - left)
+  }
+}
+
+fn steps_for(setup: Setup) -> List<Text> {
+  has_prop = setup.lean > 0
+  pieces = if has_prop { ", the stand and the prop" } else { " and the stand" }
+  standing: List<Text> = if has_prop {
+    [
+      "4. Fold back the stand’s foot and the prop’s tabs. Glue B on the",
+      "    foot and A up the middle of the stand’s back, to meet at the",
+      "    fold. The stand then leans back {setup.lean}°, at {90 - setup.lean}° to the table.",
+    ]
+  } else {
+    [
+      "4. Fold the stand’s foot back, and put a coin on it.",
+      "    The stand is upright, with a lean of 0°.",
+    ]
+  }
+
+  folding: List<Text> = [
+    "1. Cut out the ring, its middle{pieces}.",
     "2. Fold the {setup.pleats} ridges and the {setup.pleats - 1} valleys in turn.",
     "3. Glue the backs of the valleys to the stand’s white lines,",
     "    with face 1 on the left. The tail then spreads {setup.spread}°.",
-    "4. Fold the stand’s foot back, and put a coin on it.",
-    "5. Look from {setup.seat_angle}° to either side, level with the fan.",
   ]
-  for i, step in steps {
-    pen.fill_text(step, left, 2220 + 58 * i, F64(page_width) - left)
-  }
+
+  folding + standing + [
+    "5. Look from {setup.seat_angle}° to either side, and from above the table:",
+    "    {setup.left_height}° for the left seat, and {setup.right_height}° for the right.",
+  ]
 }

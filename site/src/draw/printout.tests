@@ -5,7 +5,7 @@ import ../rules/geometry { Vector }
 import ../rules/helpers as rays { Eye, eye_of }
 import ./folding { Peacock, Speck, fold }
 import ./png { Color }
-import ./reading { cut_beyond, end_of_line, glue_lines_on, lines_on }
+import ./reading { cut_beyond, end_of_line, glue_lines_on, lines_on, prop_on }
 
 with test_tabs
 
@@ -34,6 +34,34 @@ test "on any fan, the printed folds take turns, and the stand has a line for eac
   expect glue_lines.size == pleats + 1
   for i, degrees in glue_lines {
     expect degrees.is_near(F64(spread) * (F64(i) / F64(pleats) - 0.5), 0.2)
+  }
+}
+
+test "the printed prop holds the stand at the lean, and reaches under the point 80 mm up it" {
+  set_time_limit(120s)
+  (lean, least_reach) = [(5, 69.8), (20, 273.7), (30, 400.0), (40, 514.3)][each(0..4)]
+  tab = open_blank_page()
+  set_up(tab, Setup { lean })
+  prop = prop_on(download_pages(tab)[0]) else panic("a leaning peacock has a prop")
+  expect prop.degrees.is_near(90.0 - F64(lean), 0.5) and prop.reach >= least_reach
+}
+
+// The ring's gap is 40 degrees wide, the stand is a disc of 39 mm, and the title is below 1,945.
+test "at any lean, the prop is cut to that lean, and is clear of all else on the page" {
+  lean = each(1..=40)
+  (base, end, top) = prop_corners(lean)
+  expect end.y == base.y and (top - base).length().is_near(500.0, 1e-9)
+  expect (base.y - top.y).atan2(top.x - base.x).to_degrees().is_near(90.0 - F64(lean), 1e-9)
+  expect end.x - base.x >= 0.8 * (top.x - base.x) / 0.5
+
+  outline = tab_along(top, base) + tab_along(base, end) + [top]
+  for i in 1..outline.size {
+    for step in 0..=20 {
+      point = outline[i - 1] + (outline[i] - outline[i - 1]) * (F64(step) / 20.0)
+      down = Point { x: (point.x - 950.0).abs(), y: point.y - 950.0 }
+      expect down.cross(polar(1.0, 20.0.to_radians())) < -20.0
+      expect (point - Point { x: 410.0, y: 2215.0 }).length() > 410.0 and point.y < 1945.0 - 10.0
+    }
   }
 }
 
@@ -136,7 +164,9 @@ test "a printed page folds back into what each seat drew, and is blank where nei
   view_of(setup, :left).stroke(tab, as_seen(left_path, eye_of(setup, :left)))
   tab.click("Berry ink")
   view_of(setup, :right).stroke(tab, as_seen(right_path, eye_of(setup, :right)))
-  peacock = fold(download_pages(tab)[0])
+  page = download_pages(tab)[0]
+  expect (prop_on(page) is none) == (setup.lean == 0)
+  peacock = fold(page)
 
   var rng = random.new(1), compared = Map<Color, Int>(), skipped = 0
   for _ in 0..5000 {

@@ -5,6 +5,9 @@ import ./png { Color, Picture }
 const sheet_hub = (950.0, 950.0)
 const stand_hub = (410.0, 2215.0)
 
+// The ring goes this far round each way. Beyond that is its gap, where a prop may be.
+const ring_degrees = 160.0
+
 fn color_from(page: Picture, hub: (F64, F64), distance: F64, degrees: F64) -> Color {
   angle = degrees.to_radians()
   (x, y) = (hub.0 + distance * angle.sin(), hub.1 - distance * angle.cos())
@@ -54,7 +57,7 @@ fn darkness(color_at: fn(F64) -> Color) -> F64 {
 pub fn lines_on(page: Picture) -> List<Line> {
   key = [2075, 2130].map(y => darkness(along => page.at(900 + along.to_int_clamped() % 160, y)))
   kinds = [(Kind.cut, 1.0), (Kind.ridge, key[0]), (Kind.valley, key[1])]
-  arcs_where(degrees => any i in 0..24 {
+  arcs_where(degrees => degrees.abs() < ring_degrees + 1.0 and any i in 0..24 {
     is_dark(color_on_sheet(page, 700.0 + 2.0 * F64(i), degrees))
   })
     .map(arc => {
@@ -100,4 +103,33 @@ pub fn end_of_line(page: Picture, line: Line) -> F64 {
   }
 
   F64(end)
+}
+
+// Every pixel of the ring's gap that isn't white, down to the title and clear of the ring and the stand.
+fn marks_in_gap(page: Picture) -> List<(Int, Int)> {
+  var marks = List<(Int, Int)>()
+  for y in 1100..1945 {
+    half_width = ((F64(y) - sheet_hub.1) * (180.0 - ring_degrees).to_radians().tan()).to_int_clamped() - 8
+    for x in 950 - half_width..950 + half_width {
+      is_stand = (x - 410).pow(2) + (y - 2215).pow(2) < 395 * 395
+      if page.at(x, y) != (255, 255, 255) and not is_stand { marks.push((x, y)) }
+    }
+  }
+
+  marks
+}
+
+// `degrees` is the angle between the prop's two folds, and `reach` is the length of the level one.
+pub data Prop { degrees: F64, reach: F64 }
+
+// The prop is the pale green triangle in the gap. Its lines cover a little of it, so this is short.
+pub fn prop_on(page: Picture) -> Prop? {
+  marks = marks_in_gap(page)
+  if marks.is_empty() { return none }
+  green = marks.filter(((x, y)) => page.at(x, y) == (207, 227, 221))
+  top = green.first() else panic("something in the gap isn't a prop")
+  base = green.min_by(((x, y)) => x - 3 * y) else panic("it has a corner")
+  end = green.max_by(((x, y)) => x + y) else panic("it has a corner")
+  expect (end.1 - base.1).abs() <= 3
+  Prop { degrees: F64(base.1 - top.1).atan2(F64(top.0 - base.0)).to_degrees(), reach: F64(end.0 - base.0) }
 }

@@ -25,8 +25,10 @@ const light = Vector { x: 0.0, y: 0.6, z: 0.8 }
 // How far the table goes on behind the stand.
 const table_depth = 900.0
 
-// The back of the paper, in the stand's shade.
-const shaded_paper = "#c9cdd2"
+// The foot and the prop are in the stand's shade, and what's upright there gets the least light.
+const shaded_paper = "#aeb0b6"
+const dim_paper = "#8f9199"
+const dim_mint = "#7f948f"
 
 // This also sets the canvas's height, to suit its width.
 pub fn Scene.paint(self, canvas: HTMLCanvasElement, textures: Textures) {
@@ -38,6 +40,7 @@ pub fn Scene.paint(self, canvas: HTMLCanvasElement, textures: Textures) {
 
   @paint_shadow(pen)
   @paint_card(pen, @support().foot(), shaded_paper)
+  if @setup.lean > 0 { @paint_prop(pen) }
   @paint_stand(pen)
   for i in @viewpoint.back_to_front(@fan) {
     face = @fan.faces[i]
@@ -63,6 +66,12 @@ fn Scene.paint_card(self, pen: CanvasRenderingContext2D, corners: [Vector], colo
   trace_polygon(pen, corners.map(corner => @viewpoint.project(corner)))
   pen.fill_style = color
   pen.fill()
+}
+
+// The prop's printed side faces right. Its other tab is hidden by the stand.
+fn Scene.paint_prop(self, pen: CanvasRenderingContext2D) {
+  @paint_card(pen, @support().prop_tab(), shaded_paper)
+  @paint_card(pen, @support().prop(), if @viewpoint.to_eye.x > 0.0 { dim_mint } else { dim_paper })
 }
 
 fn Scene.paint_stand(self, pen: CanvasRenderingContext2D) {

@@ -2,12 +2,16 @@ import ./fan { Fan }
 import ./geometry { Vector }
 import ./helpers { Eye, eye_of }
 
-// The fan's corners, the stand's, and those of the foot that's folded back from it.
+// The fan's corners, the stand's, and those of its foot and its prop.
 fn corners_of(fan: Fan, eye: Eye) -> List<Point> {
   stand = [-250.0, 250.0].map(x => Vector { x, y: -200.0, z: 390.0 * fan.creases[0].direction.z })
   behind = Eye { ..eye, lean: -eye.lean }.tipped(Vector { z: -130.0 })
   paper = fan.faces.flat_map(face => fan.outline.map(corner => face.at(corner)))
-  (paper + stand + stand.map(corner => corner + behind)).map(corner => eye.picture_of(corner))
+  prop = Vector { ..stand[0], x: 0.0 }
+    + behind * (max(800.0 * eye.lean.to_radians().sin() + 20.0, 250.0) / 130.0)
+  (paper + stand + stand.map(corner => corner + behind) + [prop]).map(
+    corner => eye.picture_of(corner)
+  )
 }
 
 fn Frame.holds(self, points: [Point]) -> Bool {

@@ -5,6 +5,7 @@ import ../helpers {
   view_of,
 }
 import ../rules/geometry { Vector }
+import ../rules/helpers as rays { Eye }
 import ../rules/setup { Setup }
 import ../rules/mark { Tool }
 
@@ -154,6 +155,23 @@ test "each view shows the whole leaning peacock, with its stand on the table" {
       expect seen.color_at(tab, corner) == TestColor { r: 11, g: 79, b: 77, a: 255 }
       expect seen.on_canvas(tab, corner).y
         > tab.bounding_box(seen.canvas).height * table_edge / 100.0
+    }
+  }
+}
+
+// The point is on the prop, 3 mm above the table and 33 mm back, where the stand doesn't hide it.
+test "both seats see the prop behind a leaning stand, and an upright one has none" {
+  set_time_limit(120s)
+  tab = open_blank_page()
+  for lean in [30, 0] {
+    setup = Setup { seat_angle: 55, left_height: 10, right_height: 10, lean }
+    set_up(tab, setup)
+    for seat in Seat.all {
+      seen = view_of(setup, seat)
+      base =
+        seen.eye.picture_of(Vector { y: -200.0, z: 390.0 * setup.fan().creases[0].direction.z })
+      behind = Eye { ..seen.eye, lean: 0.0 }.picture_of(Vector { y: 30.0, z: -330.0 })
+      expect (lean, seen.color_at(tab, base + behind).a == 255) == (lean, lean > 0)
     }
   }
 }
