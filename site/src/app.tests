@@ -1,17 +1,52 @@
 import test_tabs { css, role, wait }
-import ./helpers { add_guest, ink_at, left, open_page, right }
+import ./draw/reading { prop_on }
+import ./helpers {
+  add_guest, download_pages, ink_at, ink_name, left, old_sample, open_first_visit, open_page, right,
+  shows_setup, view_of,
+}
+import ./rules/geometry { Vector }
+import ./rules/setup { Setup }
 
 with test_tabs
 
-test "the page opens with a different picture from each seat" {
-  tab = open_page()
+test "a first visit opens a leaning peacock, with a different picture from each seat" {
+  set_time_limit(120s)
+  tab = open_first_visit()
+  setup = Setup { seat_angle: 55, left_height: 25, right_height: 25, lean: 30 }
+  expect shows_setup(tab, setup)
+  expect tab.texts(css(".legend strong"))
+    == ["Both seats see the hatched paper, on faces 1–2, 4, 33 and 35–36."]
+  expect tab.texts(css(".covered p")).is_empty()
+
+  // These are places on the fan, which are where the level sample has the same inks.
+  for (seat, x, y, ink) in [
+    (Seat.left, 28.0, 789.0, "copper"), (Seat.left, 28.0, 750.0, "blush"),
+    (Seat.right, 119.0, 770.0, "sky"), (Seat.right, -17.0, 880.0, "midnight"),
+  ] {
+    seen = view_of(setup, seat)
+    expect ink_name(seen.color_at(tab, seen.eye.picture_of(Vector { x, y }))) == ink
+  }
+
+  props = download_pages(tab).filter_map(page => prop_on(page))
+  expect props.size == 3
+    and props.all(prop => prop.degrees.is_near(60.0, 0.5) and prop.reach >= 400.0)
+}
+
+test "a design that was saved before there were heights opens level and upright, as it was" {
+  set_time_limit(120s)
+  tab = open_first_visit()
+  tab.store(:unsent, "design", old_sample())
+  tab.reload()
+  expect shows_setup(tab, Setup { left_height: 0, right_height: 0, lean: 0 })
+  expect tab.has_text(css(".legend"), "faces 1–4 and 33–36.")
+  expect prop_on(download_pages(tab)[0]) is none
   expect ink_at(tab, left, 20.0, 789.0) == "copper" and ink_at(tab, left, 20.0, 750.0) == "blush"
   expect ink_at(tab, right, 84.0, 770.0) == "sky" and ink_at(tab, right, -12.0, 880.0) == "midnight"
   expect ink_at(tab, left, 700.0, 900.0) == "nothing"
 }
 
 test "the page fits a phone" {
-  tab = open_page()
+  tab = open_first_visit()
   tab.resize(360, 740)
   add_guest(tab, "Wolfeschlegelsteinhausenbergerdorff the Elder of Wolfeschlegelstein")
   expect not tab.overflows_horizontally(css("html"))
@@ -19,7 +54,7 @@ test "the page fits a phone" {
 
 test "clicking about at random breaks nothing" {
   set_time_limit(180s)
-  open_page().run_random_steps(30)
+  open_first_visit().run_random_steps(30)
 }
 
 test "every tip that a pointer can get is on a control, where the focus shows it too" {

@@ -1,10 +1,12 @@
 // Page tests aim at points of the fan, and read colors back, with their own arithmetic.
-import test_tabs { BrowserTab, TestColor, becomes_true, css, open_tab, wait }
+import json
+import test_tabs { BrowserTab, TestColor, becomes_true, css, open_blank_tab, wait }
 import ./draw/png { Picture }
 import ./rules/frame { Frame }
 import ./rules/geometry { Point }
 import ./rules/helpers { Eye, eye_of }
 import ./rules/ink { Ink }
+import ./rules/sample { sample }
 import ./rules/seat { Seat }
 import ./rules/setup { Setup }
 
@@ -12,8 +14,25 @@ pub const left = css(".seat-left canvas")
 pub const right = css(".seat-right canvas")
 pub const folded = css(".turntable canvas")
 
+// The sample as it was saved before there were heights and a lean.
+pub fn old_sample() -> Text {
+  setup = `{"pleats":18,"spread":150,"seat_angle":45}`
+  (backdrops, steps) = (json.encode(sample().backdrops), json.encode(sample().steps))
+  "\{\"setup\":{setup},\"backdrops\":{backdrops},\"steps\":{steps}}"
+}
+
+// Most tests start from that old design, where a point of a level eye's picture is easy to work
+// out.
 pub fn open_page() -> BrowserTab {
-  tab = open_tab("/")
+  tab = open_blank_tab()
+  tab.store(:local, "design", old_sample())
+  visit(tab)
+}
+
+pub fn open_first_visit() -> BrowserTab { visit(open_blank_tab()) }
+
+fn visit(tab: BrowserTab) -> BrowserTab {
+  tab.visit("/")
   tab.resize(1440, 1200)
   wait(100ms)
   tab

@@ -1,8 +1,9 @@
 import test_tabs { BrowserTab, css, open_tab, wait }
 import ./helpers {
   add_guest, aim, draw_overlap, ink_at, ink_name, left, on_canvas, open_blank_page, open_page,
-  right, start_stroke, stroke,
+  right, start_stroke, stroke, old_sample, open_first_visit, shows_setup, view_of,
 }
+import ./rules/geometry { Vector }
 
 with test_tabs
 
@@ -95,6 +96,7 @@ fn open_tablet() -> BrowserTab {
   tab = test_tabs.open_blank_tab()
   tab.add_touch_screen()
   tab.resize(1440, 1200)
+  tab.store(:local, "design", old_sample())
   tab.visit("/")
   tab
 }
@@ -176,14 +178,15 @@ test "the design outlasts a reload, and follows another tab" {
 
 // A test can't kill the browser, so this looks at where things are kept.
 test "all that the page saves is in the area that outlasts a crash" {
-  tab = open_blank_page()
+  tab = open_first_visit()
+  tab.click("Clear the left picture")
   add_guest(tab, "Zoë")
   expect tab.stored_keys(:local).is_empty()
   expect tab.stored_keys(:unsent).sorted() == ["design", "guests"]
 }
 
 test "what an earlier version saved is opened, and then gives way to newer work" {
-  tab = open_page()
+  tab = open_first_visit()
   tab.store(:local, "design", `{"backdrops":{"left":"teal"}}`)
   tab.store(:local, "guests", `{"names":["Ada"]}`)
   tab.reload()
@@ -197,10 +200,15 @@ test "what an earlier version saved is opened, and then gives way to newer work"
 }
 
 test "a saved design that breaks the limits gives way to the sample" {
-  tab = open_page()
-  tab.store(:unsent, "design", `{"setup":{"pleats":100000}}`)
-  tab.reload()
-  expect ink_at(tab, right, 84.0, 770.0) == "sky"
+  set_time_limit(120s)
+  tab = open_first_visit()
+  for setting in [`"pleats":100000`, `"left_height":50`, `"right_height":-5`, `"lean":45`] {
+    tab.store(:unsent, "design", "\{\"setup\":\{{setting}}}")
+    tab.reload()
+    expect shows_setup(tab, Setup { seat_angle: 55, left_height: 25, right_height: 25, lean: 30 })
+    seen = view_of(sample().setup, :right)
+    expect ink_name(seen.color_at(tab, seen.eye.picture_of(Vector { x: 119.0, y: 770.0 }))) == "sky"
+  }
 }
 
 test "ink lands under the pointer when the seats are close together" {

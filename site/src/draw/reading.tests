@@ -57,9 +57,10 @@ fn darkness(color_at: fn(F64) -> Color) -> F64 {
 pub fn lines_on(page: Picture) -> List<Line> {
   key = [2075, 2130].map(y => darkness(along => page.at(900 + along.to_int_clamped() % 160, y)))
   kinds = [(Kind.cut, 1.0), (Kind.ridge, key[0]), (Kind.valley, key[1])]
-  arcs_where(degrees => degrees.abs() < ring_degrees + 1.0 and any i in 0..24 {
-    is_dark(color_on_sheet(page, 700.0 + 2.0 * F64(i), degrees))
-  })
+  arcs_where(
+    degrees => degrees.abs() < ring_degrees + 1.0
+      and any i in 0..24 { is_dark(color_on_sheet(page, 700.0 + 2.0 * F64(i), degrees)) }
+  )
     .map(arc => {
       share = darkness(along => color_on_sheet(page, 500.0 + along, arc.middle()))
       matches = kinds.filter(((_, sample)) => (share - sample).abs() < 0.15)
@@ -105,11 +106,13 @@ pub fn end_of_line(page: Picture, line: Line) -> F64 {
   F64(end)
 }
 
-// Every pixel of the ring's gap that isn't white, down to the title and clear of the ring and the stand.
+// Every pixel of the ring's gap that isn't white, down to the title and clear of the ring and the
+// stand.
 fn marks_in_gap(page: Picture) -> List<(Int, Int)> {
   var marks = List<(Int, Int)>()
   for y in 1100..1945 {
-    half_width = ((F64(y) - sheet_hub.1) * (180.0 - ring_degrees).to_radians().tan()).to_int_clamped() - 8
+    half_width =
+      ((F64(y) - sheet_hub.1) * (180.0 - ring_degrees).to_radians().tan()).to_int_clamped() - 8
     for x in 950 - half_width..950 + half_width {
       is_stand = (x - 410).pow(2) + (y - 2215).pow(2) < 395 * 395
       if page.at(x, y) != (255, 255, 255) and not is_stand { marks.push((x, y)) }
@@ -131,5 +134,8 @@ pub fn prop_on(page: Picture) -> Prop? {
   base = green.min_by(((x, y)) => x - 3 * y) else panic("it has a corner")
   end = green.max_by(((x, y)) => x + y) else panic("it has a corner")
   expect (end.1 - base.1).abs() <= 3
-  Prop { degrees: F64(base.1 - top.1).atan2(F64(top.0 - base.0)).to_degrees(), reach: F64(end.0 - base.0) }
+  Prop {
+    degrees: F64(base.1 - top.1).atan2(F64(top.0 - base.0)).to_degrees(),
+    reach: F64(end.0 - base.0),
+  }
 }

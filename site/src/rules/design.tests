@@ -1,4 +1,5 @@
 import json
+import ./helpers { eye_of, first_hit }
 import ./lettering { trace }
 import ./sample { sample }
 import ./sheet { Extent }
@@ -16,6 +17,18 @@ test "on shared paper, the backdrop is that of the seat that the face leans towa
 test "the sample's two pictures don't get in each other's way" {
   sheet = sample().sheet(Stencil {})
   expect sheet.covered(:left) == Extent {} and sheet.covered(:right) == Extent {}
+}
+
+// The sample's name keeps to its own faces, so it would have gaps if its seat saw any others there.
+test "the left seat sees the sample's name whole, however long it is" {
+  setup = sample().setup
+  name = trace(each(15, 35, 90), 9, 10.0, (_, _) => true)
+  for blot in name.arched(590.0, 8, setup, :left) {
+    for corner in blot.corners {
+      hit = first_hit(setup.fan(), eye_of(setup, :left), corner) else panic("it's on the fan")
+      expect setup.fan().faces[hit.face].leans_toward == :left
+    }
+  }
 }
 
 test "removing one seat's name leaves every other mark" {

@@ -3,6 +3,7 @@ import ./design { Backdrops, Design, Step }
 import ./geometry { polar }
 import ./mark { Brush, Mark, Place, place_of }
 import ./seat { Seat }
+import ./setup { Setup }
 
 pub fn sample() -> Design {
   marks = [
@@ -17,6 +18,7 @@ pub fn sample() -> Design {
   ]
 
   Design {
+    setup: Setup { seat_angle: 55, left_height: 25, right_height: 25, lean: 30 },
     backdrops: Backdrops { left: :blush, right: :midnight },
     steps: marks.map(each => Frozen.of(Step.mark(each))),
   }
