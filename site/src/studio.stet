@@ -90,7 +90,7 @@ pub fn finish_mark() {
 
 pub fn set_backdrop(seat: Seat, ink: Ink) { redesign(next => next.backdrops.set(seat, ink)) }
 
-pub fn set_setup(setup: Setup) { redesign(next => next.setup = setup) }
+pub fn set_setup(setup: Setup) { commit(@work.with_setup(setup)) }
 
 pub fn bring_forward(seat: Seat) { commit(@work.with_step(:bring_forward(seat))) }
 

@@ -6,6 +6,7 @@ import ./design {
 }
 import ./lettering { Stencil }
 import ./mark { Mark, Place, point_of, trail_grows }
+import ./setup { Setup }
 import ./sheet { Address, Sheet, blank_spot, is_on_paper }
 
 pub type Work {
@@ -41,6 +42,29 @@ pub fn Work.with_design(self, design: Design) -> Work {
   }
 
   Work(design, @name)
+}
+
+pub fn Work.with_setup(self, setup: Setup) -> Work {
+  // No mark is lost or moved, whatever the new seats can see of it.
+  claim result.design == Design { ..@design, setup } and identical(result.name, @name)
+
+  @with_design(Design { ..copy @design, setup })
+}
+
+// After any changes of the settings, going back to the earlier ones gives the earlier sheet.
+pub fn going_back_restores_sheet(work: Work, setups: [Setup]) -> ProofOnly<Bool> {
+  claim result
+
+  var changed = work
+  for setup in setups { changed = changed.with_setup(setup) }
+  back = changed.with_setup(work.design.setup)
+  proof_only(
+    every at: Address {
+      if is_on_paper(work.design.setup, at) {
+        back.sheet.value.spot(at) == work.sheet.value.spot(at)
+      }
+    }
+  )
 }
 
 pub fn Work.with_name(self, name: Frozen<Stencil>) -> Work {

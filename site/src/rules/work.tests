@@ -1,7 +1,6 @@
 import ./lettering { trace }
 import ./mark { Brush, Tool }
 import ./seat { Seat }
-import ./setup { Setup }
 
 // Few places, all over the fan, so that the marks run into each other.
 type Column = Int where -3 <= it <= 3
@@ -59,11 +58,10 @@ test "raising the eyes until two dots meet is reported, and lowering them undoes
   })
 
   level = Work(Design { steps: dots }, name())
-  raised =
-    level.with_design(Design { steps: dots, setup: Setup { left_height: 30, right_height: 30 } })
+  raised = level.with_setup(Setup { left_height: 30, right_height: 30 })
   expect Seat.all.all(seat => level.sheet.value.covered(seat).faces.is_empty())
   covered = raised.sheet.value.covered(:right)
   expect covered.faces == [10] and 7335 <= covered.spot_count <= 7410
   expect raised.sheet.value.covered(:left).faces.is_empty()
-  expect raised.with_design(level.design) == level
+  expect raised.with_setup(Setup {}) == level
 }
