@@ -7,29 +7,37 @@ and print one striped sheet that folds into both.
 It's written in Stet, whose pages are experimental. It has only been tried in Chromium.
 
     stet run --watch    # serves it at http://127.0.0.1:8080, and needs Node 22.15 or later
-    stet test           # the page tests need Chromium
+    stet test --scripts # the page tests and the script need Chromium
     stet prove
 
 ## Using it
 
 - **Draw** on either view with the Brush, Feather, Name or Eraser (B, F, N, E). *Repeat* makes each
-  mark all round the fan. Escape or Undo drops a stroke that's under way, and Undo goes back 50 steps.
+  mark all round the fan. Escape or Undo drops a stroke that's under way, and Undo goes back 50
+  steps.
 - **With a keyboard,** Tab to a view. The arrows move its nib, faster with Shift, and Space or Enter
   puts the tool down and lifts it.
 - **Hatched paper** is seen from both seats, so ink there shows in both pictures. *Own faces only*
   keeps a mark to the faces that lean toward its seat. If both seats use it, their inks never meet.
 - **Turn and close** the fan in the third view. That never changes the design. Between the seats,
   the eye's height passes evenly from one seat's to the other's, and beyond them it's the nearer's.
-- **Set each seat's height,** which is its eye's angle above the table, from 0° to 45°. *Seats* is the
-  angle round from the front, measured on the table. *Lean* tips the stand and fan back by up to 40°.
-- **Change** any setting, and both pictures are carried onto the new fan, with each mark in its place.
-  That's one step to undo, and going back to the earlier settings gives the earlier sheet exactly.
+- **Set each seat's height,** which is its eye's angle above the table, from 0° to 45°. *Seats* is
+  the angle round from the front, measured on the table. *Lean* tips the stand and fan back by up to
+  40°.
+- **Change** any setting, and both pictures are carried onto the new fan, with each mark in its
+  place. That's one step to undo, and going back to the earlier settings gives the earlier sheet
+  exactly.
 - **Add guests,** and each gets the same design with their own name in it. A picture has one name,
   so placing it again moves it. Two guests with the same name share a sheet, so print that twice.
   Undo covers just the design, so it doesn't bring back a guest who was removed.
 - **Print** a page for each guest, with the sheet, its fold lines, a stand and instructions. If the
   peacock leans, the page also has a prop, which holds the stand at that lean and reaches back along
   the table at least as far as under the point 80 mm up the leaning stand.
+
+A name keeps its place on the fan as the heights and the lean change, so it tilts with the fan. It's
+made smaller, and moved toward the middle, only if a steep look would lose some of it past the rim
+or through the hole. With a level eye and no lean it's never adjusted, so that old sheets stay as
+they were, and on a few wide fans with few pleats a corner of it can miss the paper.
 
 A first visit opens the sample with Seats at 55°, both heights at 25° and Lean at 30°. A design that
 was saved before there were heights opens with them and Lean at 0°, and keeps its sheet. A saved
@@ -53,7 +61,8 @@ hidden, bare or inked. Every view, and the printed page, is drawn from those spo
   printed on paper that no seat sees.
 - Only tested: working out the shadows, which way a face leans, the shape of a line, a feather or a
   name, and which spots are in line with a shape. The proofs take those answers as given. Shadows
-  and lines are compared with a separate ray caster on generated fans.
+  and lines are compared with a separate ray caster on generated fans, heights and leans. So are
+  the order in which faces are painted, and that a name stays on the printed side.
 
 **Folds alternate strictly between ridge and valley.**
 - Proved: the list of folds alternates, for every number of pleats.
@@ -63,13 +72,14 @@ hidden, bare or inked. Every view, and the printed page, is drawn from those spo
 **Faces that both seats see are pointed out.**
 - Proved: a face is in the list of shared faces just when each seat sees some spot of it, by the
   shadows above. The two needn't see the same spot.
-- Only tested: on all 2,040 settings of the sliders, the list is the one that the ray caster finds,
-  and each face in it has spots that both seats see. The hatching is read from the screen on four
-  fans and over every ink, and the sentence that names the faces is read back for generated lists.
+- Only tested: the list is the one that the ray caster finds, and each face in it has spots that
+  both seats see. That's tried on all 2,040 settings with level eyes and no lean, and on generated
+  ones with heights and a lean. The hatching is read from the screen on five setups and over every
+  ink, and the sentence that names the faces is read back for generated lists.
 
 **A stroke in one view never silently replaces the other's.** Where both seats ink a spot, the first
-ink stays in front and the other is kept under it. The overlap is hatched in pink, and a notice gives
-its size and its faces until it's gone. *Bring to front* swaps the two.
+ink stays in front and the other is kept under it. The overlap is hatched in pink, and a notice
+gives its size and its faces until it's gone. *Bring to front* swaps the two.
 - Proved: from the press to the release, with any tool and along any path, a gesture never changes
   the other seat's ink, and every spot that was printed in that ink still is. That includes moving a
   name, which carries the other marks again.
@@ -79,7 +89,7 @@ its size and its faces until it's gone. *Bring to front* swaps the two.
 - Proved: the list for the notice has just the faces where a seat's ink is under the other's, and
   its size is the exact number of those spots.
 - Only tested: the notice itself, with its rounding to mm², and that it also appears when a change
-  of fan or of guest makes two marks meet.
+  of fan, of height or of guest makes two marks meet.
 
 A background isn't a stroke, so on shared paper either seat's ink covers it without a notice.
 
@@ -88,22 +98,35 @@ A background isn't a stroke, so on shared paper either seat's ink covers it with
 - Only tested: that a mark beside the fan is dropped, and that a stroke goes on through any other
   change to the design or the guest. A touch that the browser cancels leaves nothing.
 
+**Changing the settings loses nothing.**
+- Proved: after a change of any setting, the design has just the marks that it had, and going back
+  to the earlier settings gives the earlier sheet, spot for spot. Meanwhile, a part of a mark that
+  its seat can no longer see on the paper isn't printed.
+- Only tested: that a mark stays in its place on the fan, and that a design from before there were
+  heights gives the sheet that it did then. That's compared spot for spot on six fans.
+
 **What's printed is what was drawn.**
 - Proved: the sheet that's built up a move at a time has the same spots as the one that's made
   afresh from its design and the same lettering, as it is for printing and after a reload.
 - Only tested: painting those spots, on the screen and on the page. The tests download the Print
   dialog's PNGs and measure their fold lines, cut lines and stand. They fold each page by those
-  measurements alone, and look at it from both seats:
-  - On six fans, thousands of points have the color that was drawn, or are blank if hidden. Points
-    at the very edge of a stroke, a shadow or a line are left out.
+  measurements alone, tip it by the lean that was set, and look at it from both seats:
+  - On nine setups, three of them with raised eyes, thousands of points have the color that was
+    drawn, or are blank if hidden. Points at the very edge of a stroke, a shadow or a line are left
+    out.
   - On six fans, the lines take turns as the page's key says, and the stand has one for each valley.
   - On the default fan, each guest's page has their own name, and the sample's matches the screen.
+- Only tested: the prop. Its angle and reach are measured on the PNG at four leans, and its shape
+  and its room on the page are worked out for every lean.
+- Only tested: the printed words and face numbers. On three setups, test/printed_words.mjs finds
+  each one in the PNG, with nothing running into the words, and checks that three guests take three
+  pages of A4 or Letter.
 
-The proofs are about calls that return, and they stop at site/src/rules. How the page calls the rules
-is only tested, by page tests that read pixels back. That covers turning a pointer's or the nib's
-position into a place on the fan, choosing the guest, lettering, Undo and saving. The limits on the
-pleats, the spread and the seats are checked when a saved design is read. No test kills the browser,
-or reads the words or the face numbers on the printed page.
+The proofs are about calls that return, and they stop at site/src/rules. How the page calls the
+rules is only tested, by page tests that read pixels back. That covers turning a pointer's or the
+nib's position into a place on the fan, choosing the guest, lettering, Undo and saving. It also
+covers fitting the whole peacock in a view, and the turning eye's height. The limits on the settings
+are checked when a saved design is read. No test kills the browser.
 
 ## What it assumes
 
@@ -111,7 +134,8 @@ Each eye is far enough away for its lines of sight to be parallel. A face which 
 counts as unseen. The paper has no thickness, and its faces stay flat. Someone who sits very close,
 or whose eye isn't at the height that was set, will see some of the other picture and of the white
 valleys. The valleys lean back a little, so gluing them flat to the stand tips the fan forward by
-about 4° at 18 pleats, and leaves about 1% of a picture blank. Nobody has yet folded a printout.
+about 4° at 18 pleats, and leaves about 1% of a picture blank. The prop sets the stand's lean, and
+doesn't make up for that. Nobody has yet folded a printout.
 
 ## The code
 
@@ -119,7 +143,7 @@ about 4° at 18 pleats, and leaves about 1% of a picture blank. Nobody has yet f
 |-|-|
 | rules/ | The fan, what each seat sees, and the ink. It has no vars or views. Start at spot.stet, strip.stet and sheet.stet. |
 | rules/proofs/ | Lemmas that the proofs use |
-| draw/ | Painting on a canvas: the faces, the folded fan, its stand and the printed page. For the tests, png.tests, reading.tests and folding.tests decode a printed page, measure it and fold it. |
+| draw/ | Painting on a canvas: the faces, the folded fan, its stand and prop, and the printed page. For the tests, png.tests, reading.tests and folding.tests decode a printed page, measure it and fold it. |
 | studio.stet, guests.stet | The state, with its history and saving |
 | views/, app.stet | The page |
 

@@ -83,7 +83,7 @@ fn ray_finds(fan: Fan, eye: Eye, face: Int) -> Bool {
   (along_ridge + corners).any(point => is_first_seen(fan, eye, face, point))
 }
 
-test "for level eyes on every upright fan, the listed faces are hatched, and rays from both seats find them" {
+test "on every level setup, the listed faces are hatched, and rays from both seats find them" {
   set_time_limit(120s)
   pleats = each(8..=24)
   for spread in 110..=180 by 5 {

@@ -130,7 +130,7 @@ view Profile(setup: Setup) {
     class="plan profile"
     viewBox="-42 -94 140 100"
     role="img"
-    aria-label="From the side: the fan leans {setup.lean}°, and the eyes are {setup.left_height}° and {setup.right_height}° up"
+    aria-label="The fan’s lean and both eyes’ heights from the side"
   >
     <line class="table" x1="-38" y1="1" x2="94" y2="1"/>
     <line class="stand" x1="0" y1="0" x2={top.x} y2={top.y}/>
