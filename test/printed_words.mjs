@@ -163,7 +163,7 @@ function serveSite() {
       response.writeHead(error ? 404 : 200, { "content-type": types[extname(file)] ?? "text/plain" })
       response.end(body)
     })
-  }).listen(process.env.PORT, "127.0.0.1")
+  }).listen(0, "127.0.0.1")
 }
 
 // Chromium takes commands on one pipe and answers on another, with a zero byte after each.
@@ -207,7 +207,7 @@ async function checkCases() {
   const tab = (method, params) => send(method, params, sessionId)
   await tab("Page.enable")
   await tab("Page.addScriptToEvaluateOnNewDocument", { source: `(${noteTexts})()` })
-  await tab("Page.navigate", { url: `http://127.0.0.1:${process.env.PORT}/` })
+  await tab("Page.navigate", { url: `http://127.0.0.1:${server.address().port}/` })
 
   for (const each of cases) {
     const expression = `(${readPages})(${JSON.stringify(each.sliders)})`
