@@ -10,6 +10,16 @@ It's written in Stet, whose pages are experimental. It has only been tried in Ch
     stet test --scripts # the page tests and the script need Chromium
     stet prove
 
+## Questions for the owner
+
+1. **Should Copy add to a picture that already has marks, or replace them?** Every case clears it
+   first. Copy adds, since a stroke in one view must never silently replace the other's. For the
+   same reason, copied erasing only takes off copied ink. To replace, press Clear and then Copy.
+2. **Should a copied name shrink if the other eye can't see all of it?** It doesn't, since a copy
+   must be at the same place as its original. So with few pleats and very different heights, its
+   edge can miss the paper. The most found was 9% of a name, at 8 pleats with heights of 0° and 45°,
+   and none was found at 15 pleats or more.
+
 ## Using it
 
 - **Draw** on either view with the Brush, Feather, Name or Eraser (B, F, N, E). *Repeat* makes each
@@ -17,6 +27,15 @@ It's written in Stet, whose pages are experimental. It has only been tried in Ch
   steps.
 - **With a keyboard,** Tab to a view. The arrows move its nib, faster with Shift, and Space or Enter
   puts the tool down and lifts it.
+- **Copy** gives the other picture a copy of this one's strokes, feathers, name and erasing, in
+  their order. Each is at the same place on the fan, isn't mirrored, and is drawn for the other
+  seat's eye, on that seat's own faces if the original kept to its own. The backgrounds stay as they
+  are, and it's one step to undo. From then on the copies belong to the other picture, and don't
+  follow the originals.
+- **If the other picture has marks already,** the copy goes on top of them, and a message says so.
+  They show through the gaps that were erased in the copy. If both pictures have a name, the copied
+  name takes the place of the other, and the message says that too. *Bring to front* isn't a mark,
+  and isn't copied.
 - **Hatched paper** is seen from both seats, so ink there shows in both pictures. *Own faces only*
   keeps a mark to the faces that lean toward its seat. If both seats use it, their inks never meet.
 - **Turn and close** the fan in the third view. That never changes the design. Between the seats,
@@ -37,7 +56,8 @@ It's written in Stet, whose pages are experimental. It has only been tried in Ch
 A name keeps its place on the fan as the heights and the lean change, so it tilts with the fan. It's
 made smaller, and moved toward the middle, only if a steep look would lose some of it past the rim
 or through the hole. With a level eye and no lean it's never adjusted, so that old sheets stay as
-they were, and on a few wide fans with few pleats a corner of it can miss the paper.
+they were, and on a few wide fans with few pleats a corner of it can miss the paper. A copied
+name is fitted for the eye that it was first placed for, so that the two always match.
 
 A first visit opens the sample with Seats at 55°, both heights at 25° and Lean at 30°. A design that
 was saved before there were heights opens with them and Lean at 0°, and keeps its sheet. A saved
@@ -104,6 +124,12 @@ A background isn't a stroke, so on shared paper either seat's ink covers it with
   its seat can no longer see on the paper isn't printed.
 - Only tested: that a mark stays in its place on the fan, and that a design from before there were
   heights gives the sheet that it did then. That's compared spot for spot on six fans.
+
+**A copied mark is at the same place on the fan as its original,** at any settings, on the screen
+and in print.
+
+**Copying loses nothing.** The picture that's copied keeps all its marks, copied erasing never takes
+off the other picture's own ink, and one Undo puts both back exactly as they were.
 
 **What's printed is what was drawn.**
 - Proved: the sheet that's built up a move at a time has the same spots as the one that's made
