@@ -39,16 +39,24 @@ fn Arch.corners(self, bar: Bar, level: Viewpoint, viewpoint: Viewpoint) -> List<
 
 // The name, centered on the top of the fan and as near to `height` above the hub as there's room
 // for. It's shaped for a level eye, and keeps that place on the fan at any height and lean. A name
-// is made smaller until it fits.
-pub fn Stencil.arched(self, height: F64, scale: Scale, setup: Setup, seat: Seat) -> List<Blot> {
+// is made smaller until it fits. A copy is fitted as its original is, for the eye at `first_seat`.
+pub fn Stencil.arched(
+  self,
+  height: F64,
+  scale: Scale,
+  setup: Setup,
+  seat: Seat,
+  first_seat: Seat? = none,
+) -> List<Blot> {
   if @bars.is_empty() { return [] }
   size = 100.0 + 22.0 * F64(scale)
   var arch = Arch { height: height.clamp(400.0 + size / 4.0, 740.0 - size / 2.0), size }
   while not @fits(arch, setup) { arch.size *= 0.98 }
 
   // An eye that looks down or up the pleats can see past the rim, or through the hole.
-  (level, viewpoint) = (Viewpoint(F64(setup.seat_angle)), setup.viewpoint(seat))
-  if setup.height(seat) > 0 or setup.lean > 0 {
+  fitted_for = first_seat else seat
+  (level, viewpoint) = (Viewpoint(F64(setup.seat_angle)), setup.viewpoint(fitted_for))
+  if setup.height(fitted_for) > 0 or setup.lean > 0 {
     silhouette = Silhouette(setup.fan(), viewpoint)
     while not @bars.all(
       bar => arch.corners(bar, level, viewpoint).all(corner => silhouette.takes_ink_at(corner))
@@ -60,7 +68,8 @@ pub fn Stencil.arched(self, height: F64, scale: Scale, setup: Setup, seat: Seat)
     }
   }
 
-  @bars.map(bar => Blot(arch.corners(bar, level, viewpoint)))
+  drawn_for = setup.viewpoint(seat)
+  @bars.map(bar => Blot(arch.corners(bar, level, drawn_for)))
 }
 
 // The name keeps clear of the fan's outer pleats, since both seats usually see those.

@@ -45,7 +45,9 @@ pub data Brush {
   own_faces_only: Bool = false,
 }
 
-pub data Mark { seat: Seat, brush: Brush, trail: Trail }
+// Only a copy has a `first_seat`, which is the one that its original was drawn from. A steep eye
+// can make a name smaller, so a copied name has to go by that seat's eye to stay in its place.
+pub data Mark { seat: Seat, brush: Brush, trail: Trail, first_seat: Seat? = none }
 
 Tool is Json
 Brush is Json
@@ -54,6 +56,13 @@ Mark is Json
 const repeat_degrees = 18.0
 
 pub fn Brush.line_width(self) -> F64 { 4.0 + 4.0 * F64(@scale) + F64(@scale * @scale) }
+
+pub fn Mark.copied_to(self, seat: Seat) -> Mark {
+  claim result.seat == seat and result.brush == @brush and result.trail == @trail
+  claim result.first_seat == (@first_seat else @seat)
+
+  Mark { ..self, seat, first_seat: @first_seat else @seat }
+}
 
 // `drawn` is how many places of the trail are on the sheet already.
 pub fn Mark.draw_on(self, edit sheet: Sheet, name: Stencil, drawn: Size = 0) {
@@ -182,7 +191,7 @@ fn Mark.coats(self, setup: Setup, name: Stencil, drawn: Size) -> List<Coat> {
 fn Mark.end(self) -> Point { point_of(@trail[@trail.size - 1]) }
 
 fn Mark.lettering(self, setup: Setup, name: Stencil) -> List<Blot> {
-  name.arched(@end().y, @brush.scale, setup, @seat)
+  name.arched(@end().y, @brush.scale, setup, @seat, first_seat: @first_seat)
 }
 
 fn Mark.feather_coats(self, setup: Setup) -> List<Coat> {
