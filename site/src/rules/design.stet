@@ -3,6 +3,7 @@ import json { Json }
 import ./ink { Ink }
 import ./lettering { Stencil }
 import ./mark { Mark }
+import ./overlay { Overlay, ink_left_by }
 import ./seat { Seat }
 import ./setup { Setup }
 import ./sheet { Address, Sheet, blank_spot, is_on_paper }
@@ -10,16 +11,23 @@ import ./spot { Spot }
 
 part proofs/design
 
-pub type Step = mark(Mark) | bring_forward(Seat)
+pub type Step = mark(Mark) | bring_forward(Seat) | overlay(Overlay)
 
 pub fn Step.seat(self) -> Seat {
   match self {
     :mark(mark) => mark.seat
     :bring_forward(seat) => seat
+    :overlay(overlay) => overlay.seat
   }
 }
 
-pub fn Step.is_name(self) -> Bool { self is :mark(mark) and mark.brush.tool == :name }
+pub fn Step.has_name(self) -> Bool {
+  match self {
+    :mark(mark) => mark.brush.tool == :name
+    :bring_forward(_) => false
+    :overlay(overlay) => overlay.has_name()
+  }
+}
 
 // No step changes the other seat's ink, and no mark covers it.
 pub spec fn Step.respects_other_seat(self, before: Sheet, after: Sheet) -> Bool {
@@ -27,6 +35,7 @@ pub spec fn Step.respects_other_seat(self, before: Sheet, after: Sheet) -> Bool 
     :mark(mark) => after.keeps_picture_of(mark.seat.other(), before)
     :bring_forward(seat) =>
       after.keeps_picture_of(seat, before) and after.keeps_ink_of(seat.other(), before)
+    :overlay(overlay) => after.keeps_picture_of(overlay.seat.other(), before)
   }
 }
 
@@ -36,6 +45,7 @@ pub spec fn Step.after(self, was: Spot, setup: Setup, name: Stencil, at: Address
   match self {
     :mark(mark) => was.after_any(mark.seat, mark.touch_at(setup, name, 0, at))
     :bring_forward(seat) => was.after(seat, :bring_forward)
+    :overlay(overlay) => was.after_ink(overlay.seat, ink_left_by(overlay.marks, setup, name, at))
   }
 }
 
@@ -50,6 +60,7 @@ pub fn Step.apply(self, edit sheet: Sheet, name: Stencil) {
   match self {
     :mark(mark) => mark.draw_on(edit sheet, name)
     :bring_forward(seat) => sheet.bring_forward(seat)
+    :overlay(overlay) => overlay.draw_on(edit sheet, name)
   }
 }
 
@@ -110,7 +121,7 @@ pub fn Design.sheet(self, name: Stencil) -> Sheet {
   sheet
 }
 
-pub fn Design.has_name(self) -> Bool { @steps.any(step => step.value.is_name()) }
+pub fn Design.has_name(self) -> Bool { @steps.any(step => step.value.has_name()) }
 
 pub fn Design.is_blank(self, seat: Seat) -> Bool {
   @backdrops.of(seat) == :white and not @steps.any(step => step.value.seat() == seat)
@@ -150,11 +161,22 @@ pub fn Design.remove_name(edit self, seat: Seat) {
   claim @setup == old @setup and @backdrops == old @backdrops
   claim @steps == without_name(old @steps, seat)
 
-  @steps.retain(step => step.value.seat() != seat or not step.value.is_name())
+  @steps = @steps.filter_map(step => {
+    if step.value.seat() != seat or not step.value.has_name() {
+      step
+    } else if step.value is :overlay(overlay) {
+      Frozen.of(Step.overlay(overlay.without_name()))
+    } else {
+      none
+    }
+  })
 }
 
 pub spec fn without_name(steps: [Frozen<Step>], seat: Seat) -> [Frozen<Step>] {
-  steps.filter(
-    step => not (step.value is :mark(mark) and mark.seat == seat and mark.brush.tool == :name)
-  )
+  steps.filter_map(step => match step.value {
+    :mark(mark) if mark.seat == seat and mark.brush.tool == :name => none
+    :overlay(overlay) if overlay.seat == seat and overlay.has_name() =>
+      Frozen.of(Step.overlay(overlay.without_name()))
+    else => step
+  })
 }

@@ -1,6 +1,7 @@
 import json
 import ./helpers { eye_of, first_hit }
 import ./lettering { trace }
+import ./mark { Brush }
 import ./sample { sample }
 import ./sheet { Extent }
 import ./spot { Layer }
@@ -37,6 +38,29 @@ test "removing one seat's name leaves every other mark" {
   expect design == sample()
   design.remove_name(:left)
   expect design.steps == sample().steps[..7] and not design.has_name()
+}
+
+test "a name is found inside an overlay, and removed from it alone" {
+  (dot, name) = (
+    Mark { seat: :right, brush: Brush {}, trail: [(0, 600)] },
+    Mark { seat: :right, brush: Brush { tool: :name }, trail: [(0, 500)] },
+  )
+  var design = Design {
+    steps: [Frozen.of(:overlay(Overlay { seat: :right, marks: [dot, name, dot] }))],
+  }
+
+  design.remove_name(:left)
+  expect design.has_name()
+  design.remove_name(:right)
+  expect design.steps == [Frozen.of(:overlay(Overlay { seat: :right, marks: [dot, dot] }))]
+  expect not design.has_name()
+}
+
+test "a saved overlay with a mark of the other seat's is refused" {
+  expect Seat.all.map(seat => {
+    mark = "\{\"seat\":\"{seat.name}\",\"brush\":\{},\"trail\":[[0,600]]}"
+    json.try_decode<Overlay>("\{\"seat\":\"left\",\"marks\":[{mark}]}") is not none
+  }) == [true, false]
 }
 
 // Every tool from both seats, with marks that cross each other and run off the rim.

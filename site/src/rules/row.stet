@@ -70,6 +70,18 @@ pub fn Row.changed(self, span: Span, change: pure fn(Spot) -> Spot) -> Row {
   Row { runs }
 }
 
+// The row with each spot changed by the one that's at the same place in another row.
+pub fn Row.combined(self, other: Row, change: pure fn(Spot, Spot) -> Spot) -> Row {
+  claim every x in 0..row_length { result.at(x) == change(@at(x), other.at(x)) }
+
+  var row = self
+  for run in other.runs {
+    row = row.changed(Span { from: run.from, to: run.to }, spot => change(spot, run.spot))
+  }
+
+  row
+}
+
 // Adds copies of a spot until the runs reach `to`.
 fn extend(edit runs: List<Run>, to: Int, spot: Spot) {
   proved require is_unbroken(runs)

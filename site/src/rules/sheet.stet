@@ -166,6 +166,19 @@ pub fn Sheet.bring_forward(edit self, seat: Seat) {
   for edit strip in @strips { strip.bring_forward(seat) }
 }
 
+// Paints the sheet wherever the seat has ink on `top`, in that ink.
+pub fn Sheet.lay_over(edit self, seat: Seat, top: Sheet) {
+  require top.setup == @setup
+  claim @keeps_picture_of(seat.other(), old self)
+  claim every at: Address {
+    if is_on_paper(@setup, at) {
+      @spot(at) == (old self).spot(at).after_ink(seat, top.spot(at).ink_of(seat))
+    }
+  }
+
+  for i in 0..@strips.size { @strips[i].lay_over(seat, top.strips[i]) }
+}
+
 // Some of the paper. Its faces are numbered from 1 at the left, as they are on the printed sheet.
 pub data Extent { spot_count: Int = 0, faces: List<Int> = [] }
 

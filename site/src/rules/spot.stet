@@ -22,6 +22,8 @@ pub fn Spot.is_seen_from(self, seat: Seat) -> Bool { @layer(seat) != :hidden }
 pub fn Spot.is_shared(self) -> Bool { @left != :hidden and @right != :hidden }
 pub fn Spot.has_ink_of(self, seat: Seat) -> Bool { @layer(seat) is :inked(_) }
 
+pub fn Spot.ink_of(self, seat: Seat) -> Ink? { if @layer(seat) is :inked(ink) { ink } else { none } }
+
 pub fn Spot.shows_ink_of(self, seat: Seat) -> Bool {
   @has_ink_of(seat) and (@front == seat or not @has_ink_of(seat.other()))
 }
@@ -55,6 +57,11 @@ pub fn Spot.with_layer(self, seat: Seat, layer: Layer) -> Spot {
 // With no touch, the spot stays as it is.
 pub spec fn Spot.after_any(self, seat: Seat, touch: Touch?) -> Spot {
   if touch is some(made) { @after(seat, made) } else { self }
+}
+
+// With no ink, the spot stays as it is.
+pub fn Spot.after_ink(self, seat: Seat, ink: Ink?) -> Spot {
+  if ink is some(color) { @after(seat, :paint(color)) } else { self }
 }
 
 pub fn Spot.after(self, seat: Seat, touch: Touch) -> Spot {

@@ -1,4 +1,4 @@
-// The paper of one face. Ink only ever reaches paper through `Strip.touch`.
+// The paper of one face. Ink only ever reaches paper through `Spot.after`.
 import ./region { Region }
 import ./row { Row, Span, row_length }
 import ./seat { Seat }
@@ -104,6 +104,20 @@ pub fn Strip.bring_forward(edit self, seat: Seat) {
   covers = List.filled_by(@rows.size, y => Cover { y, span: Span { from: 0, to: row_length } })
 
   @touch(seat, :bring_forward, covers)
+}
+
+pub fn Strip.lay_over(edit self, seat: Seat, top: Strip) {
+  require top.rows.size == @rows.size
+  claim @rows.size == old @rows.size and @left == old @left and @right == old @right
+  claim every y in 0..@rows.size, x in 0..row_length {
+    @at(x, y) == (old self).at(x, y).after_ink(seat, top.at(x, y).ink_of(seat))
+  }
+
+  for y, row in top.rows {
+    // A row that doesn't change stays shared with the history.
+    if not row.value.has_any(spot => spot.has_ink_of(seat)) { continue }
+    @rows[y] = Frozen.of(@rows[y].value.combined(row.value, (spot, above) => spot.after_ink(seat, above.ink_of(seat))))
+  }
 }
 
 // Counts the spots one at a time.

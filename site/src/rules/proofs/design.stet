@@ -8,7 +8,7 @@ pub proof fn name_is_unused(
   other: Stencil,
   at: Address,
 ) {
-  require is_on_paper(setup, at) and not steps.any(step => step.value.is_name())
+  require is_on_paper(setup, at) and not steps.any(step => step.value.has_name())
   claim spot_after(steps, setup, one, at) == spot_after(steps, setup, other, at)
 
   if steps.size > 0 {
