@@ -123,6 +123,10 @@ pub fn Design.sheet(self, name: Stencil) -> Sheet {
 
 pub fn Design.has_name(self) -> Bool { @steps.any(step => step.value.has_name()) }
 
+pub fn Design.has_name_in(self, seat: Seat) -> Bool {
+  @steps.any(step => step.value.seat() == seat and step.value.has_name())
+}
+
 pub fn Design.is_blank(self, seat: Seat) -> Bool {
   @backdrops.of(seat) == :white and not @steps.any(step => step.value.seat() == seat)
 }

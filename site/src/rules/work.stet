@@ -1,11 +1,13 @@
 // A design together with the sheet that it makes for one guest. Carrying a whole design takes a
 // while, so each new step is added to the sheet that's already there.
+import ./copying { copies_of }
 import ./design {
   Design, Step, name_is_unused, removing_name_is_harmless, spot_after, steps_keep_sight,
   without_name,
 }
 import ./lettering { Stencil }
 import ./mark { Mark, Place, point_of, trail_grows }
+import ./seat { Seat }
 import ./setup { Setup }
 import ./sheet { Address, Sheet, blank_spot, is_on_paper }
 
@@ -81,6 +83,15 @@ pub fn Work.with_name(self, name: Frozen<Stencil>) -> Work {
   }
 
   Work { ..self, name }
+}
+
+// Lays a copy of a seat's marks over the other picture. That has one name, so a copied name moves it.
+pub fn Work.with_copy(self, from: Seat) -> Work {
+  var design = @design
+  if design.has_name_in(from) { design.remove_name(from.other()) }
+  var work = @with_design(design)
+  for overlay in copies_of(@design.steps, from) { work = work.with_step(:overlay(overlay)) }
+  work
 }
 
 // A mark that's still being made. `base` is the work without it, and `sheet` is how it looks so

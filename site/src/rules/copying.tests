@@ -1,0 +1,161 @@
+import ./design { Design }
+import ./lettering { trace }
+import ./mark { Brush, Place, Tool }
+import ./row { row_length }
+import ./sample { sample }
+import ./sheet { Sheet }
+import ./spot { Layer }
+import ./work { Gesture, Work }
+
+fn name() -> Frozen<Stencil> { Frozen.of(trace(20, 7, 10.0, (column, row) => column > row)) }
+
+fn blank() -> Work {
+  Work(
+    Design {
+      setup: Setup { pleats: 8, seat_angle: 35, left_height: 30, right_height: 10, lean: 20 },
+    },
+    name(),
+  )
+}
+
+fn drawn(work: Work, seat: Seat, brush: Brush, trail: [Place]) -> Work {
+  Gesture(work, Mark { seat, brush, trail }).finish()
+}
+
+// A seat's layer, on every fifth row.
+fn layers_of(sheet: Sheet, seat: Seat) -> List<Layer> {
+  var layers = List<Layer>()
+  for strip in sheet.strips {
+    for y in 0..strip.rows.size by 5 {
+      for x in 0..row_length by 3 { layers.push(strip.at(x, y).layer(seat)) }
+    }
+  }
+
+  layers
+}
+
+// A slow model, in which a picture is a tree with each copy whole inside it, and has no overlays.
+type Drawing = mark(Mark) | pasted(List<Drawing>)
+
+fn moved(picture: [Drawing], seat: Seat) -> List<Drawing> {
+  picture.map(drawing => match drawing {
+    :mark(mark) => Drawing.mark(Mark { ..mark, seat, first_seat: mark.first_seat else mark.seat })
+    :pasted(inner) => Drawing.pasted(moved(inner, seat))
+  })
+}
+
+fn nameless(picture: [Drawing]) -> List<Drawing> {
+  picture.filter_map(drawing => match drawing {
+    :mark(mark) => if mark.brush.tool == :name { none } else { some(drawing) }
+    :pasted(inner) => some(Drawing.pasted(nameless(inner)))
+  })
+}
+
+fn model_layers(picture: [Drawing], seat: Seat, bare: Sheet) -> List<Layer> {
+  var layers = layers_of(bare, seat)
+  for drawing in picture {
+    (top, is_eraser) = match drawing {
+      :mark(mark) => {
+        var alone = bare, inked = mark
+        if mark.brush.tool == :eraser {
+          inked.brush = Brush { ..mark.brush, tool: :brush, own_faces_only: false }
+        }
+
+        inked.draw_on(edit alone, name().value)
+        (layers_of(alone, seat), mark.brush.tool == :eraser)
+      }
+      :pasted(inner) => (model_layers(inner, seat, bare), false)
+    }
+
+    for i, layer in top {
+      if layer is :inked(_) {
+        layers[i] = if is_eraser { :bare } else { layer }
+      }
+    }
+  }
+
+  layers
+}
+
+// Every stroke ends at the top of the fan, so that they all run into each other.
+type Column = Int where -3 <= it <= 3
+type Move = draw(Brush, Column) | draw_and_copy(Brush, Column) | copy_only | bring_forward
+
+test "any drawing and copying leaves each picture as the model does, and as a reload would" (
+  moves: [(Seat, Move); 6],
+) {
+  set_time_limit(180s)
+  var work = blank(), pictures: List<List<Drawing>> = [[], []]
+  for (seat, move) in moves {
+    (own, other) = (Int(seat), Int(seat.other()))
+    if move is :draw(brush, column) | :draw_and_copy(brush, column) {
+      mark = Mark { seat, brush, trail: [(i16(column * 230), 300), (0, 600)] }
+      work = Gesture(work, mark).finish()
+      if brush.tool == :name { pictures[own] = nameless(pictures[own]) }
+      pictures[own].push(:mark(mark))
+    }
+
+    if move is :draw_and_copy(_, _) | :copy_only {
+      work = work.with_copy(seat)
+      if nameless(pictures[own]) != pictures[own] { pictures[other] = nameless(pictures[other]) }
+      pictures[other].push(:pasted(moved(pictures[own], seat.other())))
+    }
+
+    if move == :bring_forward { work = work.with_step(:bring_forward(seat)) }
+  }
+
+  for seat in Seat.all {
+    is_right = layers_of(work.sheet.value, seat)
+      == model_layers(pictures[Int(seat)], seat, blank().sheet.value)
+    expect is_right
+  }
+
+  expect work == Work(work.design, name())
+}
+
+test "a copy into a blank picture is just what drawing each mark again there gives" (from: Seat) {
+  set_time_limit(120s)
+  var original = blank()
+  marks: List<(Brush, List<Place>)> = [
+    (Brush { tool: :feather, ink: :emerald, repeats: true }, [(100, 700)]),
+    (Brush { tool: :name, ink: :berry, scale: 6 }, [(0, 560)]),
+    (Brush { tool: :eraser, scale: 7 }, [(-80, 900), (-80, 300)]),
+    (Brush { ink: :sky, scale: 2, own_faces_only: true }, [(-800, 250), (0, 650), (800, 250)]),
+  ]
+
+  for (brush, trail) in marks { original = drawn(original, from, brush, trail) }
+  var twice = original
+  for (brush, trail) in marks { twice = drawn(twice, from.other(), brush, trail) }
+  copied = original.with_copy(from)
+  for seat in Seat.all {
+    is_same = layers_of(copied.sheet.value, seat) == layers_of(twice.sheet.value, seat)
+    expect is_same
+  }
+}
+
+test "erasing that was copied keeps to its own ink when it's copied again" {
+  var work = drawn(blank(), :right, Brush { ink: :teal }, [(-300, 600), (300, 600)])
+  work = drawn(work, :left, Brush { tool: :eraser, scale: 10 }, [(0, 600)]).with_copy(:left)
+  var design = copy work.design
+  design.clear(:left)
+  line = drawn(blank(), :left, Brush { ink: :teal }, [(-300, 600), (300, 600)])
+  is_whole = layers_of(work.with_design(design).with_copy(:right).sheet.value, :left)
+    == layers_of(line.sheet.value, :left)
+  expect is_whole
+}
+
+fn mark_count(design: Design) -> Int {
+  design.steps.sum(step => if step.value is :overlay(overlay) { overlay.marks.size } else { 1 })
+}
+
+test "copying there and back many times adds no more each time than it did at first" {
+  set_time_limit(120s)
+  var work = blank().with_design(Design { ..sample(), setup: blank().design.setup })
+  for _ in 0..6 {
+    for seat in Seat.all {
+      before = mark_count(work.design)
+      work = work.with_copy(seat)
+      expect mark_count(work.design) - before <= 2 * sample().steps.size
+    }
+  }
+}
