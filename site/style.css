@@ -78,7 +78,16 @@ label.inline input[type="range"] { width: 120px }
 .swatch[aria-pressed="true"] { box-shadow: 0 0 0 2px var(--panel), 0 0 0 4px #f3d48b }
 
 /* The two views to draw on */
+.seat { container-type: inline-size }
 .seat select { width: auto }
+.seat > header button { padding-inline: 8px }
+
+/* Both headings take a row of their own at the same width, so that the two views stay level. */
+@container (width < 30rem) {
+  .seat > header { flex-wrap: wrap; padding-block: 8px }
+  .seat > header h2 { flex-basis: 100% }
+  .seat select { margin-inline-end: auto }
+}
 .easel { position: relative; overflow: clip }
 .easel canvas { aspect-ratio: 5 / 4; cursor: crosshair; touch-action: none }
 .brush-ring {

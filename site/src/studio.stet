@@ -96,6 +96,25 @@ pub fn bring_forward(seat: Seat) { commit(@work.with_step(:bring_forward(seat)))
 
 pub fn clear(seat: Seat) { redesign(next => next.clear(seat)) }
 
+// A copy can cover the other picture's marks, or replace its name, and that's never done silently.
+pub fn copy_picture(from: Seat) {
+  (was, to) = (@work.design, from.other())
+  if was.has_marks(to) {
+    replaced = if was.has_name_in(from) and was.has_name_in(to) {
+      ", and its name replaces the one there"
+    } else {
+      ""
+    }
+
+    toasts.show(
+      "The copy is on top of the {to.name} picture’s marks{replaced}. Undo takes it back.",
+      duration: 10s,
+    )
+  }
+
+  commit(@work.with_copy(from))
+}
+
 // In the middle of a gesture, the gesture is the thing to undo.
 pub fn step_back() {
   if @is_marking { return cancel_mark() }

@@ -125,7 +125,15 @@ test "a hand that brushes the fan's settings doesn't take the stroke away" {
 }
 
 // Every way to change the work but Undo, which is meant to drop the stroke.
-type Interruption = background | clear | bring_to_front | pleats | redo | guest | other_tab
+type Interruption =
+  | background
+  | clear
+  | copying
+  | bring_to_front
+  | pleats
+  | redo
+  | guest
+  | other_tab
 
 test "whatever else changes during a stroke, both the change and the whole stroke are kept" {
   set_time_limit(120s)
@@ -139,6 +147,7 @@ test "whatever else changes during a stroke, both the change and the whole strok
   match interruption {
     :background => tab.type("Background of the right picture", "On berry")
     :clear => tab.press_in("Clear the right picture", "enter")
+    :copying => tab.press_in("Copy the right picture to the left", "enter")
     :bring_to_front => tab.press_in("Bring the left picture to the front", "enter")
     :pleats => tab.press_in("Pleats", "right")
     :redo => tab.press("ctrl+y")
@@ -153,6 +162,7 @@ test "whatever else changes during a stroke, both the change and the whole strok
   expect match interruption {
     :background | :redo | :other_tab => ink_at(tab, right, 20.0, 600.0) == "berry"
     :clear => tab.is_disabled("Clear the right picture")
+    :copying => tab.has_text(css("body"), "The copy is on top of the left picture’s marks.")
     :bring_to_front => tab.is_visible("Bring the right picture to the front")
     :pleats => tab.value("Pleats") == "19"
     :guest => tab.attribute("Show Theo’s peacock", "aria-pressed") == "true"

@@ -127,6 +127,10 @@ pub fn Design.has_name_in(self, seat: Seat) -> Bool {
   @steps.any(step => step.value.seat() == seat and step.value.has_name())
 }
 
+pub fn Design.has_marks(self, seat: Seat) -> Bool {
+  @steps.any(step => step.value.seat() == seat and step.value is not :bring_forward(_))
+}
+
 pub fn Design.is_blank(self, seat: Seat) -> Bool {
   @backdrops.of(seat) == :white and not @steps.any(step => step.value.seat() == seat)
 }

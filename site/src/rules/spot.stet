@@ -22,7 +22,9 @@ pub fn Spot.is_seen_from(self, seat: Seat) -> Bool { @layer(seat) != :hidden }
 pub fn Spot.is_shared(self) -> Bool { @left != :hidden and @right != :hidden }
 pub fn Spot.has_ink_of(self, seat: Seat) -> Bool { @layer(seat) is :inked(_) }
 
-pub fn Spot.ink_of(self, seat: Seat) -> Ink? { if @layer(seat) is :inked(ink) { ink } else { none } }
+pub fn Spot.ink_of(self, seat: Seat) -> Ink? {
+  if @layer(seat) is :inked(ink) { ink } else { none }
+}
 
 pub fn Spot.shows_ink_of(self, seat: Seat) -> Bool {
   @has_ink_of(seat) and (@front == seat or not @has_ink_of(seat.other()))

@@ -116,7 +116,9 @@ pub fn Strip.lay_over(edit self, seat: Seat, top: Strip) {
   for y, row in top.rows {
     // A row that doesn't change stays shared with the history.
     if not row.value.has_any(spot => spot.has_ink_of(seat)) { continue }
-    @rows[y] = Frozen.of(@rows[y].value.combined(row.value, (spot, above) => spot.after_ink(seat, above.ink_of(seat))))
+    @rows[y] = Frozen.of(
+      @rows[y].value.combined(row.value, (spot, above) => spot.after_ink(seat, above.ink_of(seat)))
+    )
   }
 }
 

@@ -85,7 +85,8 @@ pub fn Work.with_name(self, name: Frozen<Stencil>) -> Work {
   Work { ..self, name }
 }
 
-// Lays a copy of a seat's marks over the other picture. That has one name, so a copied name moves it.
+// Lays a copy of a seat's marks over the other picture. That has one name, so a copied name moves
+// it.
 pub fn Work.with_copy(self, from: Seat) -> Work {
   var design = @design
   if design.has_name_in(from) { design.remove_name(from.other()) }

@@ -51,6 +51,16 @@ pub view SeatView(seat: Seat) {
       </select>
       <button
         class="ghost"
+        aria-label="Copy the {seat.name} picture to the {seat.other().name}"
+        data-tip="Adds this picture’s marks to the {seat.other().name} one"
+        disabled={not studio.design.has_marks(seat)}
+        on.click={studio.copy_picture(seat)}
+      >
+        <Icon name={icons.copy_icon}/>
+        "Copy"
+      </button>
+      <button
+        class="ghost"
         aria-label="Clear the {seat.name} picture"
         disabled={studio.design.is_blank(seat)}
         on.click={studio.clear(seat)}
