@@ -1,6 +1,9 @@
-import test_tabs { BrowserTab, css }
-import ../helpers { ink_name, open_first_visit, view_of }
-import ../rules/geometry { Point, Vector }
+import test_tabs { BrowserTab, TestColor, css }
+import ../draw/folding { Peacock, Speck, fold }
+import ../draw/png { Color }
+import ../helpers { download_pages, ink_name, open_first_visit, set_up, view_of }
+import ../rules/geometry { Point, Vector, polar }
+import ../rules/helpers as rays { eye_of }
 import ../rules/seat { Seat }
 import ../rules/setup { Setup }
 
@@ -158,5 +161,132 @@ test "each view's heading and controls are whole and apart, from a phone up" {
     tab.click("Copy the {seat.name} picture to the {seat.other().name}")
     tab.click("Clear the {seat.name} picture")
     expect tab.is_disabled("Clear the {seat.name} picture")
+  }
+}
+
+// The numbers of the faces that a page has an ink on.
+fn faces_with(peacock: Peacock, ink: Color) -> List<Int> {
+  List.filled_by(36, i => i + 1).filter(number => {
+    any step in 1..20, distance in 300..850 {
+      peacock.color(Speck { face: number - 1, share: F64(step) / 20.0, distance: F64(distance) })
+        == ink
+    }
+  })
+}
+
+// What a seat sees of a folded page at a point of its picture, unless that's at an edge.
+fn printed_at(peacock: Peacock, seat: Seat, point: Point, setup: Setup = seated) -> Text? {
+  (r, g, b) = try peacock.plain_color_at(point, eye_of(setup, seat))
+  ink_name(TestColor { r, g, b, a: 255 })
+}
+
+const gold: Color = (233, 180, 58)
+const berry: Color = (168, 31, 77)
+
+test "a copied dot is round and in its place, for the other seat's own eye" {
+  set_time_limit(180s)
+  (from, setup, faces) = [
+    (Seat.left, seated, [13, 15, 17]),
+    (Seat.right, Setup { ..seated, left_height: 35, right_height: 15 }, [14, 16, 18]),
+  ][each(0..2)]
+
+  tab = open_cleared()
+  set_up(tab, setup)
+  if from == :left { tab.type("Background of the left picture", "On sky") }
+  tab.click("Gold ink")
+  tab.type("Size", "10")
+  place = (-150.0, 600.0)
+  draw(tab, from, [place], setup: setup)
+  expect faces_with(fold(download_pages(tab)[0]), gold) == faces
+
+  tab.focus("Background of the {from.name} picture")
+  tab.press("tab")
+  expect tab.is_focused(if from == :left { to_right } else { to_left })
+  tab.press(if from == :left { "space" } else { "enter" })
+  peacock = fold(download_pages(tab)[0])
+  expect faces_with(peacock, gold) == [13, 14, 15, 16, 17, 18]
+
+  // The dot's radius is 7.2 mm.
+  center = in_picture(from.other(), place, setup: setup)
+  for (distance, ink) in [(64.0, "gold"), (80.0, "white")] {
+    ring = List.filled_by(24, i => center + polar(distance, (15.0 * F64(i)).to_radians()))
+    plain = ring.filter(point => printed_at(peacock, from.other(), point, setup: setup) is not none)
+    expect plain.size >= 16
+    for point in plain {
+      expect printed_at(peacock, from.other(), point, setup: setup) == ink
+      expect ink_name(view_of(setup, from.other()).color_at(tab, point)) == ink
+    }
+  }
+}
+
+// On the sample's two arcs, on a dot of each color, and on its background.
+const on_sample = [(28.0, 789.0), (14.0, 375.0), (0.0, 835.0), (131.0, 825.0), (28.0, 750.0)]
+
+fn sample_on(background: Str) -> List<Text> { ["copper", "copper", "teal", "berry", background] }
+
+test "each guest's name is in the same place from both seats, on the screen and on their page" {
+  set_time_limit(240s)
+  tab = open_first_visit()
+  tab.click("Clear the right picture")
+  tab.click(to_right)
+  expect inks_at(tab, :left, on_sample) == sample_on("blush")
+  expect inks_at(tab, :right, on_sample) == sample_on("white")
+
+  pages = download_pages(tab)
+  expect pages.size == 3
+  var names = Set<List<Bool>>()
+  for i, guest in ["Amelia", "Theo", "Noor"] {
+    tab.click("Show {guest}’s peacock")
+    peacock = fold(pages[i])
+    var is_inked = List<Bool>()
+    for x in -420..=420 by 17 {
+      for y in 480..=660 by 23 {
+        place = (F64(x), F64(y))
+        original = printed_at(peacock, :left, in_picture(:left, place)) else continue
+        copied = printed_at(peacock, :right, in_picture(:right, place)) else continue
+        if original == "copper" { continue }
+        expect (place, copied) == (place, if original == "blush" { "white" } else { original })
+        is_inked.push(original == "berry")
+
+        // Reading the screen is slow, so it's only done for the letters.
+        if original == "berry" {
+          expect Seat.all.flat_map(seat => inks_at(tab, seat, [place])) == ["berry", "berry"]
+        }
+      }
+    }
+
+    expect is_inked.count(it => it) >= 10
+    names.add(is_inked)
+  }
+
+  expect names.size == 3
+}
+
+test "a copy is one step to undo, is saved, and outlasts its original" {
+  set_time_limit(240s)
+  tab = open_first_visit()
+  tab.click("Clear the right picture")
+  (saved_before, page_before) = (tab.stored(:unsent, "design"), download_pages(tab)[0])
+  tab.click(to_right)
+  page = download_pages(tab)[0]
+  expect page != page_before
+
+  tab.click("Undo")
+  expect tab.is_disabled("Clear the right picture")
+    and tab.stored(:unsent, "design") == saved_before
+  expect download_pages(tab)[0] == page_before
+  tab.click("Redo")
+  tab.reload()
+  expect download_pages(tab)[0] == page
+
+  // What's left is the copy alone, which keeps to the right seat's own faces.
+  tab.click("Clear the left picture")
+  expect inks_at(tab, :right, on_sample) == sample_on("white")
+  pages = download_pages(tab)
+  peacock = fold(pages[0])
+  expect pages.size == 3 and faces_with(peacock, berry).size > 8
+  for ink in [berry, (185, 101, 44), (11, 107, 104)] {
+    faces = faces_with(peacock, ink)
+    expect not faces.is_empty() and faces.all(number => number % 2 == 0)
   }
 }
