@@ -8,6 +8,8 @@ import ./seat { Seat }
 import ./setup { Setup }
 import ./sheet { Address }
 
+part proofs/copying
+
 // The plain meaning of a copy: the ink that a seat's steps would leave on a bare spot, if they were
 // made in the same order from the other seat.
 pub spec fn copied_ink(
@@ -27,18 +29,22 @@ pub spec fn copied_ink(
       none => under
     }
     :bring_forward(_) => under
-    :overlay(overlay) => {
-      marks = overlay.marks.map(mark => mark.copied_to(from.other()))
-      if ink_left_by(marks, setup, name, at) is some(ink) { ink } else { under }
-    }
+    :overlay(overlay) =>
+      on_top(ink_left_by(overlay.copied_to(from.other()).marks, setup, name, at), under)
   }
 }
 
 // The ink of the top overlay that has any for a spot.
 pub spec fn top_ink(overlays: [Overlay], setup: Setup, name: Stencil, at: Address) -> Ink? {
   top = overlays.last() else return none
-  if ink_left_by(top.marks, setup, name, at) is some(ink) { return ink }
-  top_ink(overlays[..overlays.size - 1], setup, name, at)
+  on_top(
+    ink_left_by(top.marks, setup, name, at),
+    top_ink(overlays[..overlays.size - 1], setup, name, at),
+  )
+}
+
+spec fn on_top(ink: Ink?, under: Ink?) -> Ink? {
+  if ink is none { under } else { ink }
 }
 
 // A seat's marks as overlays for the other seat, from the bottom up. There's just one, unless the
@@ -51,24 +57,25 @@ pub fn copies_of(steps: [Frozen<Step>], from: Seat) -> List<Overlay> {
 
   seat = from.other()
   var overlays = List<Overlay>(), latest = List<Mark>()
-  for step in steps {
+  for i, step in steps {
+    invariant overlays.all(overlay => overlay.seat == seat)
+      and latest.all(mark => mark.seat == seat)
+    invariant every setup: Setup, name: Stencil, at: Address {
+      on_top(ink_left_by(latest, setup, name, at), top_ink(overlays, setup, name, at))
+        == copied_ink(steps[..i], from, setup, name, at)
+    }
+
     if step.value.seat() != from { continue }
     match step.value {
       :mark(mark) => {
         copied = mark.copied_to(seat)
-        if mark.brush.tool == :eraser {
-          overlays = overlays.map(overlay => Overlay { seat, marks: overlay.marks + [copied] })
-        }
-
+        if mark.brush.tool == :eraser { erase_in_each(edit overlays, copied) }
         latest.push(copied)
       }
       :bring_forward(_) => continue
       :overlay(overlay) => {
         put_on_top(edit overlays, Overlay { seat, marks: replace(edit latest, []) })
-        put_on_top(edit overlays, Overlay {
-          seat,
-          marks: overlay.marks.map(mark => mark.copied_to(seat)),
-        })
+        put_on_top(edit overlays, overlay.copied_to(seat))
       }
     }
   }
@@ -77,10 +84,50 @@ pub fn copies_of(steps: [Frozen<Step>], from: Seat) -> List<Overlay> {
   overlays
 }
 
+fn erase_in_each(edit overlays: List<Overlay>, eraser: Mark) {
+  require eraser.brush.tool == :eraser and overlays.all(overlay => overlay.seat == eraser.seat)
+  claim overlays.all(overlay => overlay.seat == eraser.seat)
+  claim every setup: Setup, name: Stencil, at: Address {
+    top_ink(overlays, setup, name, at)
+      == if eraser.touch_at(setup, name, 0, at) is none {
+        top_ink(old overlays, setup, name, at)
+      } else {
+        none
+      }
+  }
+
+  spec before = overlays
+  overlays = overlays.map(overlay => Overlay { seat: eraser.seat, marks: overlay.marks + [eraser] })
+  prove every setup: Setup, name: Stencil, at: Address {
+    top_ink(overlays, setup, name, at)
+      == if eraser.touch_at(setup, name, 0, at) is none {
+        top_ink(before, setup, name, at)
+      } else {
+        none
+      }
+  } by {
+    erasing_each_erases_all(before, overlays, eraser, setup, name, at)
+  }
+}
+
 // An overlay hides an equal one completely. If those were kept, the design would more than double
 // each time that it was copied there and back.
-fn put_on_top(edit overlays: List<Overlay>, take top: Overlay) {
+fn put_on_top(edit overlays: List<Overlay>, top: Overlay) {
+  claim every overlay in overlays { overlay == top or (old overlays).has(overlay) }
+  claim every setup: Setup, name: Stencil, at: Address {
+    top_ink(overlays, setup, name, at)
+      == on_top(ink_left_by(top.marks, setup, name, at), top_ink(old overlays, setup, name, at))
+  }
+
   if top.marks.is_empty() { return }
+  prove every setup: Setup, name: Stencil, at: Address {
+    ink_left_by(top.marks, setup, name, at) is not none
+      or top_ink(overlays.filter(overlay => overlay != top), setup, name, at)
+        == top_ink(overlays, setup, name, at)
+  } by {
+    equal_overlays_are_hidden(overlays, top, setup, name, at)
+  }
+
   overlays.retain(overlay => overlay != top)
   overlays.push(top)
 }

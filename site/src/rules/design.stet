@@ -3,7 +3,7 @@ import json { Json }
 import ./ink { Ink }
 import ./lettering { Stencil }
 import ./mark { Mark }
-import ./overlay { Overlay, ink_left_by }
+import ./overlay { Overlay, ink_left_by, nameless_ink_is_fixed, removing_name_adds_no_ink }
 import ./seat { Seat }
 import ./setup { Setup }
 import ./sheet { Address, Sheet, blank_spot, is_on_paper }
@@ -187,4 +187,8 @@ pub spec fn without_name(steps: [Frozen<Step>], seat: Seat) -> [Frozen<Step>] {
       Frozen.of(Step.overlay(overlay.without_name()))
     else => step
   })
+}
+
+pub spec fn steps_of(steps: [Frozen<Step>], seat: Seat) -> [Frozen<Step>] {
+  steps.filter(step => step.value.seat() == seat)
 }

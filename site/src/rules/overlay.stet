@@ -6,7 +6,9 @@ import ./lettering { Stencil }
 import ./mark { Mark }
 import ./seat { Seat }
 import ./setup { Setup }
-import ./sheet { Address, Sheet, blank_spot, is_on_paper }
+import ./sheet { Address, Sheet, is_on_paper }
+
+part proofs/overlay
 
 pub data Overlay { seat: Seat, marks: List<Mark> } where marks.all(mark => mark.seat == seat)
 
@@ -30,8 +32,26 @@ pub fn Overlay.draw_on(self, edit sheet: Sheet, name: Stencil) {
   }
 
   var alone = Sheet(sheet.setup)
-  for mark in @marks { mark.draw_on(edit alone, name) }
+  for i, mark in @marks {
+    invariant alone.setup == sheet.setup
+    invariant every at: Address {
+      if is_on_paper(sheet.setup, at) {
+        alone.spot(at).is_seen_from(@seat) == sheet.spot(at).is_seen_from(@seat)
+          and (not alone.spot(at).is_seen_from(@seat)
+            or alone.spot(at).ink_of(@seat) == ink_left_by(@marks[..i], sheet.setup, name, at))
+      }
+    }
+
+    mark.draw_on(edit alone, name)
+  }
+
   sheet.lay_over(@seat, alone)
+}
+
+pub fn Overlay.copied_to(self, seat: Seat) -> Overlay {
+  claim result.seat == seat and result.marks == @marks.map(mark => mark.copied_to(seat))
+
+  Overlay { seat, marks: @marks.map(mark => mark.copied_to(seat)) }
 }
 
 pub fn Overlay.has_name(self) -> Bool { @marks.any(mark => mark.brush.tool == :name) }

@@ -75,7 +75,12 @@ pub fn Row.combined(self, other: Row, change: pure fn(Spot, Spot) -> Spot) -> Ro
   claim every x in 0..row_length { result.at(x) == change(@at(x), other.at(x)) }
 
   var row = self
-  for run in other.runs {
+  for i, run in other.runs {
+    invariant every x in 0..row_length {
+      row.at(x) == if x < end_of(other.runs[..i]) { change(@at(x), other.at(x)) } else { @at(x) }
+    }
+
+    prove every x in run.from..run.to { other.at(x) == run.spot }
     row = row.changed(Span { from: run.from, to: run.to }, spot => change(spot, run.spot))
   }
 

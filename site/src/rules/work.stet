@@ -1,9 +1,9 @@
 // A design together with the sheet that it makes for one guest. Carrying a whole design takes a
 // while, so each new step is added to the sheet that's already there.
-import ./copying { copies_of }
+import ./copying { copied_ink, copies_of, top_ink }
 import ./design {
-  Design, Step, name_is_unused, removing_name_is_harmless, spot_after, steps_keep_sight,
-  without_name,
+  Design, Step, name_is_unused, only_name_is_removed, steps_of, removing_name_is_harmless,
+  spot_after, steps_keep_sight, without_name,
 }
 import ./lettering { Stencil }
 import ./mark { Mark, Place, point_of, trail_grows }
@@ -85,13 +85,70 @@ pub fn Work.with_name(self, name: Frozen<Stencil>) -> Work {
   Work { ..self, name }
 }
 
-// Lays a copy of a seat's marks over the other picture. That has one name, so a copied name moves
-// it.
+// Lays a copy of a seat's marks over the other picture. A copied name replaces that picture's own.
 pub fn Work.with_copy(self, from: Seat) -> Work {
+  spec to = from.other()
+  spec setup = @design.setup
+  spec kept = if @design.has_name_in(from) {
+    without_name(@design.steps, to)
+  } else {
+    @design.steps
+  }
+
+  claim result.design.setup == setup and result.design.backdrops == @design.backdrops
+  claim identical(result.name, @name)
+
+  // Each spot gets the ink that the marks would leave there if they were made from the other seat.
+  claim every at: Address {
+    if is_on_paper(setup, at) {
+      result.sheet.value.spot(at).layer(to)
+        == spot_after(kept, setup, @name.value, at)
+          .after_ink(to, copied_ink(@design.steps, from, setup, @name.value, at))
+          .layer(to)
+    }
+  }
+
+  // The picture that's copied keeps its marks, and all that was printed of them.
+  claim steps_of(result.design.steps, from) == steps_of(@design.steps, from)
+  claim result.sheet.value.keeps_picture_of(from, @sheet.value)
+
+  // Whatever was erased, no ink is taken off the other picture, unless its name is replaced.
+  claim (@design.has_name_in(from) and @design.has_name_in(to)) or every at: Address {
+    if is_on_paper(setup, at) and @sheet.value.spot(at).has_ink_of(to) {
+      result.sheet.value.spot(at).has_ink_of(to)
+    }
+  }
+
   var design = @design
   if design.has_name_in(from) { design.remove_name(from.other()) }
   var work = @with_design(design)
-  for overlay in copies_of(@design.steps, from) { work = work.with_step(:overlay(overlay)) }
+  prove every at: Address {
+    if is_on_paper(setup, at) {
+      work.sheet.value.spot(at).keeps_picture_of(from, @sheet.value.spot(at))
+    }
+  } by {
+    removing_name_is_harmless(@design.steps, to, setup, @name.value, at)
+  }
+
+  proof only_name_is_removed(@design.steps, to)
+  spec base = work.sheet.value
+  overlays = copies_of(@design.steps, from)
+  for i, overlay in overlays {
+    invariant work.design.setup == setup
+      and work.design.backdrops == @design.backdrops
+      and identical(work.name, @name)
+    invariant steps_of(work.design.steps, from) == steps_of(design.steps, from)
+    invariant work.sheet.value.keeps_picture_of(from, base)
+    invariant every at: Address {
+      if is_on_paper(setup, at) {
+        work.sheet.value.spot(at).layer(to)
+          == base.spot(at).after_ink(to, top_ink(overlays[..i], setup, @name.value, at)).layer(to)
+      }
+    }
+
+    work = work.with_step(:overlay(overlay))
+  }
+
   work
 }
 

@@ -13,6 +13,9 @@ pub proof fn name_is_unused(
 
   if steps.size > 0 {
     name_is_unused(steps[..steps.size - 1], setup, one, other, at)
+    if steps[steps.size - 1].value is :overlay(overlay) {
+      nameless_ink_is_fixed(overlay.marks, setup, one, other, at)
+    }
   }
 }
 
@@ -34,7 +37,19 @@ pub proof fn removing_name_is_harmless(
 
   if steps.size > 0 {
     removing_name_is_harmless(steps[..steps.size - 1], seat, setup, name, at)
+    if steps[steps.size - 1].value is :overlay(overlay) {
+      removing_name_adds_no_ink(overlay.marks, setup, name, at)
+    }
   }
+}
+
+// Taking a seat's name out leaves the other seat's steps, and does nothing if it has no name.
+pub proof fn only_name_is_removed(steps: [Frozen<Step>], seat: Seat) {
+  claim steps_of(without_name(steps, seat), seat.other()) == steps_of(steps, seat.other())
+  claim steps.any(step => step.value.seat() == seat and step.value.has_name())
+    or identical(without_name(steps, seat), steps)
+
+  if steps.size > 0 { only_name_is_removed(steps[..steps.size - 1], seat) }
 }
 
 // No step changes which spots a seat sees.
