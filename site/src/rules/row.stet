@@ -80,7 +80,6 @@ pub fn Row.combined(self, other: Row, change: pure fn(Spot, Spot) -> Spot) -> Ro
       row.at(x) == if x < end_of(other.runs[..i]) { change(@at(x), other.at(x)) } else { @at(x) }
     }
 
-    prove every x in run.from..run.to { other.at(x) == run.spot }
     row = row.changed(Span { from: run.from, to: run.to }, spot => change(spot, run.spot))
   }
 

@@ -13,10 +13,6 @@ pub proof fn trail_grows(short: Mark, long: Mark, place: Place, setup: Setup, na
         .after_any(long.seat, long.touch_at(setup, name, short.trail.size, at))
   }
 
-  prove every turn in short.brush.turns(), i in 0..short.trail.size, at: Address {
-    long.line_reaches(setup, turn, i, at) == short.line_reaches(setup, turn, i, at)
-  }
-
   prove every at: Address {
     long.trail_reaches(setup, 0, at)
       == (short.trail_reaches(setup, 0, at) or long.trail_reaches(setup, short.trail.size, at))
