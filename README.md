@@ -17,8 +17,8 @@ It's written in Stet, whose pages are experimental. It has only been tried in Ch
    same reason, copied erasing only takes off copied ink. To replace, press Clear and then Copy.
 2. **Should a copied name shrink if the other eye can't see all of it?** It doesn't, since a copy
    must be at the same place as its original. So with few pleats and very different heights, its
-   edge can miss the paper. The most found was 9% of a name, at 8 pleats with heights of 0° and 45°,
-   and none was found at 15 pleats or more.
+   edge can miss the paper. In 1,512 tries the most was 9% of a name, at 8 pleats with heights of 0°
+   and 45°, and none missed at 15, 18 or 24 pleats.
 
 ## Using it
 
@@ -65,7 +65,8 @@ design with any setting beyond its limits isn't opened.
 
 The design and the guests are saved in the browser, where they outlast a crash, and nothing is sent
 anywhere. Opening the page, or changing the fan or the guest, carries every mark again, which takes
-about two seconds for 200 long strokes, or for 50 with *Repeat*.
+about two seconds for 200 long strokes, or for 50 with *Repeat*. Copies count too, so clear a
+picture before copying a newer version of the same drawing into it.
 
 ## The rules, and how they're checked
 
@@ -127,9 +128,20 @@ A background isn't a stroke, so on shared paper either seat's ink covers it with
 
 **A copied mark is at the same place on the fan as its original,** at any settings, on the screen
 and in print.
+- Proved: each spot of the other picture gets the ink that the same brushes, along the same places
+  and in the same order, would leave on bare paper from that seat. Where they'd leave none, it keeps
+  its own, apart from a name that's replaced.
+- Only tested: that those places look the same from both seats. A name's corners are compared on
+  generated settings, and two dots, a line and three guests' names are read from the screen. The
+  dots and the names are also read from folded pages.
 
-**Copying loses nothing.** The picture that's copied keeps all its marks, copied erasing never takes
-off the other picture's own ink, and one Undo puts both back exactly as they were.
+**Copying takes nothing away silently.**
+- Proved: the picture that's copied keeps all its marks and all its printed ink, and the backgrounds
+  and settings stay as they are. Unless both pictures have a name, every spot that had the other
+  picture's ink still has some, whatever was erased in the copy.
+- Only tested: finding a picture's name, and taking it out of an earlier copy. So are the message,
+  when the button is disabled, and that one Undo puts both pictures back exactly. Generated runs of
+  drawing and copying are compared with a slow model.
 
 **What's printed is what was drawn.**
 - Proved: the sheet that's built up a move at a time has the same spots as the one that's made
@@ -167,7 +179,7 @@ doesn't make up for that. Nobody has yet folded a printout.
 
 | In site/src | |
 |-|-|
-| rules/ | The fan, what each seat sees, and the ink. It has no vars or views. Start at spot.stet, strip.stet and sheet.stet. |
+| rules/ | The fan, what each seat sees, and the ink. It has no vars or views. Start at spot.stet, strip.stet and sheet.stet. Copy is in copying.stet and overlay.stet. |
 | rules/proofs/ | Lemmas that the proofs use |
 | draw/ | Painting on a canvas: the faces, the folded fan, its stand and prop, and the printed page. For the tests, png.tests, reading.tests and folding.tests decode a printed page, measure it and fold it. |
 | studio.stet, guests.stet | The state, with its history and saving |
