@@ -16,9 +16,9 @@ It's written in Stet, whose pages are experimental. It has only been tried in Ch
    first. Copy adds, since a stroke in one view must never silently replace the other's. For the
    same reason, copied erasing only takes off copied ink. To replace, press Clear and then Copy.
 2. **Should a copied name shrink if the other eye can't see all of it?** It doesn't, since a copy
-   must be at the same place as its original. So with few pleats and very different heights, its
-   edge can miss the paper. In 1,512 tries the most was 9% of a name, at 8 pleats with heights of 0°
-   and 45°, and none missed at 15, 18 or 24 pleats.
+   must be at the same place as its original. So with few pleats and very different heights, part of
+   it can miss the paper, with no warning. At 8 pleats with heights of 0° and 45°, a small "Jo" lost
+   most of its "J".
 
 ## Using it
 
@@ -66,7 +66,8 @@ design with any setting beyond its limits isn't opened.
 The design and the guests are saved in the browser, where they outlast a crash, and nothing is sent
 anywhere. Opening the page, or changing the fan or the guest, carries every mark again, which takes
 about two seconds for 200 long strokes, or for 50 with *Repeat*. Copies count too, so clear a
-picture before copying a newer version of the same drawing into it.
+picture before copying a newer version of the same drawing into it. Otherwise, erasing and copying
+back and forth a dozen times can freeze the page and make the design too large to save (REVIEWS.md).
 
 ## The rules, and how they're checked
 
@@ -80,10 +81,11 @@ hidden, bare or inked. Every view, and the printed page, is drawn from those spo
 - Proved: a mark inks or erases every such spot that's in line with it, and changes no other. With
   *Own faces only*, it inks just those on the faces that lean toward its seat. A background is never
   printed on paper that no seat sees.
-- Only tested: working out the shadows, which way a face leans, the shape of a line, a feather or a
-  name, and which spots are in line with a shape. The proofs take those answers as given. Shadows
-  and lines are compared with a separate ray caster on generated fans, heights and leans. So are
-  the order in which faces are painted, and that a name stays on the printed side.
+- Only tested: the geometry, which all the proofs here take as given. That's the shadows, which way
+  a face leans, which side of it a seat sees, the shape of a line, a feather or a name, and which
+  spots are in line with a shape. A separate ray caster checks the shadows, the lines and the order
+  in which faces are painted, on generated fans, heights and leans. It also checks that a name
+  that isn't a copy stays on the printed side.
 
 **Folds alternate strictly between ridge and valley.**
 - Proved: the list of folds alternates, for every number of pleats.
@@ -121,31 +123,37 @@ A background isn't a stroke, so on shared paper either seat's ink covers it with
 
 **Changing the settings loses nothing.**
 - Proved: after a change of any setting, the design has just the marks that it had, and going back
-  to the earlier settings gives the earlier sheet, spot for spot. Meanwhile, a part of a mark that
-  its seat can no longer see on the paper isn't printed.
+  to the earlier settings gives the earlier sheet, spot for spot.
 - Only tested: that a mark stays in its place on the fan, and that a design from before there were
   heights gives the sheet that it did then. That's compared spot for spot on six fans.
 
 **A copied mark is at the same place on the fan as its original,** at any settings, on the screen
 and in print.
-- Proved: each spot of the other picture gets the ink that the same brushes, along the same places
-  and in the same order, would leave on bare paper from that seat. Where they'd leave none, it keeps
-  its own, apart from a name that's replaced.
+- Proved: the other picture gets the ink that you'd get by making the same marks from its seat, in
+  the same order, on bare paper. Everywhere else it keeps its own ink, apart from a name that's
+  replaced. On hatched paper, a copy goes under any printed ink of the picture that it came from.
 - Only tested: that those places look the same from both seats. A name's corners are compared on
   generated settings, and two dots, a line and three guests' names are read from the screen. The
   dots and the names are also read from folded pages.
 
 **Copying takes nothing away silently.**
 - Proved: the picture that's copied keeps all its marks and all its printed ink, and the backgrounds
-  and settings stay as they are. Unless both pictures have a name, every spot that had the other
-  picture's ink still has some, whatever was erased in the copy.
+  and settings stay as they are. Copied ink can cover the other picture's, but that picture loses
+  no ink in any other way, whatever was erased in the copy. The exception is a name that's replaced.
 - Only tested: finding a picture's name, and taking it out of an earlier copy. So are the message,
   when the button is disabled, and that one Undo puts both pictures back exactly. Generated runs of
   drawing and copying are compared with a slow model.
 
+The rules for the settings and for Copy have two gaps:
+- The proofs keep the marks, and not how they look from a new angle. After a copy or a change of
+  settings, a mark near the rim can miss the paper, and erased ink can come back between the
+  eraser's passes. Nothing warns of either (REVIEWS.md).
+- What Copy does to the ink is proved for the guest and the settings at the moment of copying. The
+  other guests' pages are only tested, and no test changes the settings after a copy.
+
 **What's printed is what was drawn.**
-- Proved: the sheet that's built up a move at a time has the same spots as the one that's made
-  afresh from its design and the same lettering, as it is for printing and after a reload.
+- Proved: a sheet that's made afresh from the same marks and letter shapes has the same spots as the
+  one that was built up as you drew. Print and a reload both make the sheet afresh.
 - Only tested: painting those spots, on the screen and on the page. The tests download the Print
   dialog's PNGs and measure their fold lines, cut lines and stand. They fold each page by those
   measurements alone, tip it by the lean that was set, and look at it from both seats:
@@ -160,9 +168,9 @@ and in print.
   each one in the PNG, with nothing running into the words, and checks that three guests take three
   pages of A4 or Letter.
 
-The proofs are about calls that return, and they stop at site/src/rules. How the page calls the
-rules is only tested, by page tests that read pixels back. That covers turning a pointer's or the
-nib's position into a place on the fan, choosing the guest, lettering, Undo and saving. It also
+The proofs cover only site/src/rules, and say nothing of how long a step takes. How the page calls
+the rules is only tested, by page tests that read pixels back. That covers turning a pointer's or
+the nib's position into a place on the fan, choosing the guest, lettering, Undo and saving. It also
 covers fitting the whole peacock in a view, and the turning eye's height. The limits on the settings
 are checked when a saved design is read. No test kills the browser.
 
