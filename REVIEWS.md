@@ -59,3 +59,55 @@ browser's own Print, and a screen 390 pixels wide. I didn't kill the browser, or
   Raising the left height to 45° cuts the ink of the right's "Amelia" from 46 mm² to 32. README.md
   says that it's fitted for the first eye, but the ticket says that copies belong to their picture.
 - **Should a comma split a name?** "King, Jr." becomes two guests, and two pages.
+
+## 2027-01-09, at a0426c6
+
+I looked where the review above didn't, again on the built site in Chromium, and measured areas in
+the same way. Its two bugs are still open, since the code hasn't changed.
+
+Tried, with nothing wrong:
+- Killing the browser 0 to 2 s after a stroke, a copy and a new guest. Drawing in a tab that was
+  frozen, or reached by Back, after another tab had changed the design.
+- Drawing, Copy, Undo and Print by emulated touch on a phone's screen, and a second finger.
+- Undo's keys after Clear and from the sliders and backgrounds. Correcting, pasting and removing
+  guests, and Print while a name is half typed. 153 guests took 39 s, and gave 153 pages.
+- The browser's own Print with a message showing, a stroke of 1,200 points with Repeat, and a dozen
+  copies back and forth with no erasing.
+- README.md's gaps, in a separate model of the geometry and not on the page. A name has room on all
+  183,600 settings, and at a level eye loses a corner at most. On a first visit's settings, an eye
+  60 cm away finds under 2% of the picture wrong.
+
+I didn't try a real phone, other browsers or paper.
+
+### Bugs
+
+**1. A name that was rubbed out still takes the other picture's name away, on Copy.**
+- Input: on a first visit, rub the name out of the left view with the Eraser at size 10, scrubbing
+  over the whole fan. Place a berry name of size 4 at the top of the right view. Make a gold Brush
+  dot in the left view, and copy the left picture. That's a host who moves the name to the other
+  seat, and then copies a border.
+- Right: the right picture keeps its name, and gains the dot. README.md replaces a name only "if
+  both pictures have a name", and says that "copied erasing only takes off copied ink". The left
+  picture shows no name, and prints none for any guest.
+- Seen: neither picture has a name. Amelia's, Theo's and Noor's pages go from 321, 208 and 191 mm²
+  of berry to none. The message says that the copy's "name replaces the one there", though no name
+  arrives. The Guests panel still says "Each name gets a sheet", and Print gives three nameless
+  pages with no warning. Undo brings the name back.
+
+### For the owner to decide
+
+- **Should there be a way to remove just the name?** Short of Clear or Undo there's only the Eraser,
+  which leaves the ends of longer names. Clear both pictures, show Theo, place a berry name of size
+  4 in the left view, and dab it out with the Eraser at size 10. Theo's page is blank, but Amelia's
+  has 52 mm² of broken letters, with no warning.
+- **Should scrolling past a slider change the fan?** On a phone's screen, an upward swipe that
+  starts near the left end of Pleats scrolls the page, and also changes 18 pleats to 10 and saves
+  that. Seats and Lean do the same. Chromium's slider reports the change, and Undo takes it back,
+  but only until a reload.
+- **Should a pen win over a resting hand?** If a touch lands on a view first, a whole pen stroke is
+  ignored, and the touch leaves a dot.
+- **Should the name go where she clicks?** The hint says "click where it should go", but the name is
+  always centered, and only moves up and down. A click on the fan's lowest left pleats puts it over
+  the bird's head. README.md doesn't say so.
+- **Is a minute too long to wait for Print?** With 50 Feather stamps with Repeat and 30 guests, the
+  dialog took 70 s to get ready, though the pages differ only in the name.
