@@ -290,3 +290,12 @@ test "a copy is one step to undo, is saved, and outlasts its original" {
     expect not faces.is_empty() and faces.all(number => number % 2 == 0)
   }
 }
+
+test "Copy's message goes when the copy is undone" {
+  set_time_limit(120s)
+  tab = open_first_visit()
+  tab.click(to_right)
+  expect tab.is_visible(on_top)
+  tab.click("Undo")
+  expect not tab.is_visible(on_top)
+}
