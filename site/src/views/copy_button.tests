@@ -299,3 +299,51 @@ test "Copy's message goes when the copy is undone" {
   tab.click("Undo")
   expect not tab.is_visible(on_top)
 }
+
+type Deed = copying | drawing | undo | undo_by_key | undo_in_stroke | other_tab
+
+// Neither picture is ever blank here, so every copy has a message.
+test "whatever follows a copy, its message is up just until Undo can't take the copy back" (
+  deeds: [Deed; 3],
+) {
+  set_time_limit(240s)
+  tab = open_cleared()
+  for seat in Seat.all { draw(tab, seat, [middle]) }
+  tab.click(to_right)
+
+  // This is how many steps there are to undo after the latest copy, until that's gone.
+  var later_steps: Int? = 0
+  for i, deed in deeds {
+    match deed {
+      :copying => tab.click(to_right)
+      :drawing => draw(tab, :left, [(0.0, 500.0)])
+      :undo => if tab.is_enabled("Undo") { tab.click("Undo") }
+      :undo_by_key => tab.press("ctrl+z")
+      :undo_in_stroke => {
+        tab.press_in("Draw from the left seat", "space")
+        tab.press("ctrl+z")
+      }
+      :other_tab => {
+        dots = Seat.all.map(seat => {
+          "\{\"mark\":\{\"seat\":\"{seat.name}\",\"brush\":\{},\"trail\":[[{i},600]]}}"
+        })
+
+        tab.store(:unsent, "design", "\{\"steps\":[{dots.join(",")}]}")
+      }
+    }
+
+    later_steps = match deed {
+      :copying => 0
+      :drawing => later_steps.map(count => count + 1)
+      :undo | :undo_by_key => if later_steps == 0 {
+        none
+      } else {
+        later_steps.map(count => count - 1)
+      }
+      :undo_in_stroke => later_steps
+      :other_tab => none
+    }
+
+    expect (deed, tab.is_visible(on_top)) == (deed, later_steps is not none)
+  }
+}
