@@ -34,8 +34,8 @@ It's written in Stet, whose pages are experimental. It has only been tried in Ch
   follow the originals.
 - **If the other picture has marks already,** the copy goes on top of them, and a message says so.
   They show through the gaps that were erased in the copy. If both pictures have a name, the copied
-  name takes the place of the other, and the message says that too. *Bring to front* isn't a mark,
-  and isn't copied.
+  name takes the place of the other, and the message says that too. It goes early if the copy is
+  undone, or another tab changes the design. *Bring to front* isn't a mark, and isn't copied.
 - **Hatched paper** is seen from both seats, so ink there shows in both pictures. *Own faces only*
   keeps a mark to the faces that lean toward its seat. If both seats use it, their inks never meet.
 - **Turn and close** the fan in the third view. That never changes the design. Between the seats,

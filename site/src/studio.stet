@@ -27,6 +27,9 @@ var work = Work(@saved.value, @name)
 var history = undo.History<Work>.new(max_steps: undo_steps)
 var gesture: Gesture? = none
 
+// The design just after the copy that the latest message is about.
+var announced: Design? = none
+
 pub live design = @work.design
 pub live sheet = if @gesture is some(gesture) { gesture.sheet } else { @work.sheet }
 
@@ -52,6 +55,7 @@ fn set_work(next: Work) {
 // Another tab has changed the design. Undo would now erase that tab's work.
 fn reopen() {
   @history.clear()
+  announce_copy.stop()
   set_work(@work.with_design(@saved.value))
 }
 
@@ -99,6 +103,7 @@ pub fn clear(seat: Seat) { redesign(next => next.clear(seat)) }
 // A copy can cover the other picture's marks, or replace its name, and that's never done silently.
 pub fn copy_picture(from: Seat) {
   (was, to) = (@work.design, from.other())
+  commit(@work.with_copy(from))
   if was.has_marks(to) {
     replaced = if was.has_name_in(from) and was.has_name_in(to) {
       ", and its name replaces the one there"
@@ -106,18 +111,24 @@ pub fn copy_picture(from: Seat) {
       ""
     }
 
-    toasts.show(
-      "The copy is on top of the {to.name} picture’s marks{replaced}. Undo takes it back.",
-      duration: 10s,
+    announce_copy(
+      "The copy is on top of the {to.name} picture’s marks{replaced}. Undo takes it back."
     )
   }
+}
 
-  commit(@work.with_copy(from))
+// Only a toast with a button can be taken down early, which is done by stopping this.
+action announce_copy(message: Text) {
+  restart if running
+
+  @announced = @work.design
+  _ = await toasts.show_with_button(message, "OK")
 }
 
 // In the middle of a gesture, the gesture is the thing to undo.
 pub fn step_back() {
   if @is_marking { return cancel_mark() }
+  if @announced == @work.design { announce_copy.stop() }
   if @history.undo(edit @work) { resume() }
 }
 

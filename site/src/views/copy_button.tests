@@ -302,13 +302,25 @@ test "Copy's message goes when the copy is undone" {
 
 type Deed = copying | drawing | undo | undo_by_key | undo_in_stroke | other_tab
 
-// Neither picture is ever blank here, so every copy has a message.
-test "whatever follows a copy, its message is up just until Undo can't take the copy back" (
-  deeds: [Deed; 3],
-) {
+// Another tab saves a design with a dot in each picture.
+fn save_dots(tab: BrowserTab, x: Int) {
+  dots = Seat.all.map(seat => {
+    "\{\"mark\":\{\"seat\":\"{seat.name}\",\"brush\":\{},\"trail\":[[{x},600]]}}"
+  })
+
+  tab.store(:unsent, "design", "\{\"setup\":\{\"pleats\":8},\"steps\":[{dots.join(",")}]}")
+}
+
+test "whatever follows a copy, its message is up just until Undo can't take the copy back" {
   set_time_limit(240s)
-  tab = open_cleared()
-  for seat in Seat.all { draw(tab, seat, [middle]) }
+  first = Deed.all[each(0..Deed.all.size)]
+  tab = open_first_visit()
+  for second in Deed.all { check_message_through(tab, [first, second, :undo]) }
+}
+
+// Neither picture is ever blank here, so every copy has a message.
+fn check_message_through(tab: BrowserTab, deeds: [Deed]) {
+  save_dots(tab, -1)
   tab.click(to_right)
 
   // This is how many steps there are to undo after the latest copy, until that's gone.
@@ -323,13 +335,7 @@ test "whatever follows a copy, its message is up just until Undo can't take the 
         tab.press_in("Draw from the left seat", "space")
         tab.press("ctrl+z")
       }
-      :other_tab => {
-        dots = Seat.all.map(seat => {
-          "\{\"mark\":\{\"seat\":\"{seat.name}\",\"brush\":\{},\"trail\":[[{i},600]]}}"
-        })
-
-        tab.store(:unsent, "design", "\{\"steps\":[{dots.join(",")}]}")
-      }
+      :other_tab => save_dots(tab, i)
     }
 
     later_steps = match deed {
@@ -344,6 +350,6 @@ test "whatever follows a copy, its message is up just until Undo can't take the 
       :other_tab => none
     }
 
-    expect (deed, tab.is_visible(on_top)) == (deed, later_steps is not none)
+    expect (deeds[..i + 1], tab.is_visible(on_top)) == (deeds[..i + 1], later_steps is not none)
   }
 }
