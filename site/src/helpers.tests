@@ -31,6 +31,22 @@ pub fn open_page() -> BrowserTab {
 
 pub fn open_first_visit() -> BrowserTab { visit(open_blank_tab()) }
 
+pub fn open_phone() -> BrowserTab {
+  tab = open_blank_tab()
+  tab.add_touch_screen()
+  tab.resize(390, 800)
+  tab.visit("/")
+  tab
+}
+
+// A finger goes between two shares of a slider's width, and `up` pixels up the screen.
+pub fn swipe(tab: BrowserTab, slider: Str, from: F64, to: F64, up: F64 = 0.0) {
+  box = tab.bounding_box(slider)
+  tab.finger_down(slider, from * box.width, box.height / 2.0)
+  tab.finger_move(slider, to * box.width, box.height / 2.0 - up)
+  tab.finger_up()
+}
+
 fn visit(tab: BrowserTab) -> BrowserTab {
   tab.visit("/")
   tab.resize(1440, 1200)

@@ -1,7 +1,7 @@
 import test_tabs { BrowserTab, css }
 import ../helpers {
-  download_pages, ink_at, left, open_blank_page, open_page, right, set_up, shows_setup, stroke,
-  view_of,
+  download_pages, ink_at, left, open_blank_page, open_page, open_phone, swipe, right, set_up,
+  shows_setup, stroke, view_of,
 }
 import ../rules/geometry { Vector }
 
@@ -127,4 +127,18 @@ test "the sketch shows the lean and each seat's height" {
   set_up(tab, Setup { left_height: 35, right_height: 15, lean: 20 })
   expect [".stand", ".plan-left .sight", ".plan-right .sight"].map(line => slope_of(tab, line))
     == [110.0, 35.0, 15.0]
+}
+
+test "a swipe up from Pleats leaves the fan alone, and a sideways drag is one step to undo" {
+  set_time_limit(120s)
+  tab = open_phone()
+  swipe(tab, "Pleats", from: 0.05, to: 0.05, up: 160.0)
+  expect tab.value("Pleats") == "18" and tab.is_disabled("Undo")
+  tab.reload()
+  expect tab.value("Pleats") == "18"
+
+  swipe(tab, "Pleats", from: 0.6, to: 0.0)
+  expect tab.value("Pleats") == "8"
+  tab.click("Undo")
+  expect tab.value("Pleats") == "18" and tab.is_disabled("Undo")
 }
