@@ -46,6 +46,8 @@ It's written in Stet, whose pages are experimental. It has only been tried in Ch
 - **Change** any setting, and both pictures are carried onto the new fan, with each mark in its
   place. That's one step to undo, and going back to the earlier settings gives the earlier sheet
   exactly.
+- **On a touch screen,** a tap or a sideways drag sets a slider. A touch that scrolls the page
+  leaves it as it was.
 - **Add guests,** and each gets the same design with their own name in it. A picture has one name,
   so placing it again moves it. Two guests with the same name share a sheet, so print that twice.
   Undo covers just the design, so it doesn't bring back a guest who was removed.

@@ -41,6 +41,8 @@ pub fn open_phone() -> BrowserTab {
 
 // A finger goes between two shares of a slider's width, and `up` pixels up the screen.
 pub fn swipe(tab: BrowserTab, slider: Str, from: F64, to: F64, up: F64 = 0.0) {
+  tab.hover(slider)
+  tab.scroll_by(slider, 0.0, tab.bounding_box(slider).y - 400.0)
   box = tab.bounding_box(slider)
   tab.finger_down(slider, from * box.width, box.height / 2.0)
   tab.finger_move(slider, to * box.width, box.height / 2.0 - up)

@@ -6,7 +6,8 @@ import ../rules/setup { SeatAngle, Setup, Spread }
 import ../studio
 
 pub view SetupPanel() {
-  // The setup while a slider is being dragged. The design is only carried again once it's let go.
+  // The setup while a slider is being dragged. The design is only carried again once it's let go,
+  // and not at all if the browser cancels the touch to scroll the page.
   var trial: Setup? = none
 
   live shown = @trial else studio.design.setup
@@ -19,7 +20,12 @@ pub view SetupPanel() {
   <section class="panel setup" aria-label="Fan and seats">
     <header><h2>"Fan and seats"</h2></header>
     <div class="setup-body">
-      <div class="sliders" on.change={settle()} on.pointerup={settle()} on.pointercancel={settle()}>
+      <div
+        class="sliders"
+        on.change={settle()}
+        on.pointerup={settle()}
+        on.pointercancel={@trial = none}
+      >
         <label for="pleats">"Pleats"</label>
         <input
           id="pleats"

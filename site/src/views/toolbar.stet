@@ -2,6 +2,7 @@
 import icons { Icon }
 import ../rules/ink { Ink }
 import ../rules/mark { Brush, Tool }
+import ./slider { Slider }
 
 pub var brush = Brush { ink: :sapphire }
 
@@ -53,7 +54,7 @@ pub view Toolbar() {
       }
     </div>
     <label class="inline">
-      "Size" <input type="range" min="1" max="10" value={edit @brush.scale}/>
+      "Size" <Slider min="1" max="10" position={@brush.scale} on.input={@brush.scale = value}/>
     </label>
     <label class="inline" data-tip={repeat_tip}>
       <input

@@ -4,6 +4,7 @@ import ../rules/fan { Fan }
 import ../rules/frame { farthest_turn }
 import ../studio
 import ./canvases { FanCanvas }
+import ./slider { Slider }
 
 // Paper has some thickness, so a shut fan is still this many degrees wide.
 const shut_degrees = 4.0
@@ -81,17 +82,16 @@ pub view Turntable() {
     />
     <div class="sliders">
       <label for="turn">"Turn"</label>
-      <input
+      <Slider
         id="turn"
-        type="range"
         min="-80"
         max="80"
-        value={@whole_turn}
+        position={@whole_turn}
         on.input={turn_to(F64(value))}
       />
       <output for="turn">{describe(@whole_turn)}</output>
       <label for="open">"Open"</label>
-      <input id="open" type="range" min="0" max="100" value={edit @percent_open}/>
+      <Slider id="open" min="0" max="100" position={@percent_open} on.input={@percent_open = value}/>
       <output for="open">"{@percent_open}%"</output>
     </div>
     <p class="hint">"Seen from {@setup.height_at(@turn).to_fixed(0)}° above the table."</p>
