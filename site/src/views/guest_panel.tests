@@ -1,5 +1,8 @@
-import test_tabs { css }
-import ../helpers { add_guest, ink_at, left, open_blank_page, open_page, right, stroke }
+import test_tabs { BrowserTab, css }
+import ../helpers {
+  add_guest, download_pages, open_first_visit, ink_at, left, open_blank_page, open_page, right,
+  stroke,
+}
 
 with test_tabs
 
@@ -71,4 +74,28 @@ test "erasing counts for every guest, even where the name that's shown has no in
 
   tab.click("Show {block}’s peacock")
   expect [20.0, -60.0].map(x => ink_at(tab, left, x, 590.0)) == ["blush", "berry"]
+}
+
+// The guests who were added to a first visit's three.
+fn added_guests(tab: BrowserTab) -> List<Text> {
+  tab.texts(css(".chip"))[3..].map(chip => chip.strip_suffix(" ×") else chip)
+}
+
+test "double quotes keep a name whole, and are neither shown nor printed" {
+  set_time_limit(120s)
+  tab = open_first_visit()
+  tab.paste("Add a guest", `Ann, "King, Jr.", Robert "Bob" Lee`)
+  expect added_guests(tab) == ["Ann", "King, Jr.", `Robert "Bob" Lee`]
+  expect tab.has_text(css(".guests"), "put it in double quotes")
+
+  tab.click("King, Jr.")
+  add_guest(tab, tab.value("Add a guest").replace("Jr.", "Sr."))
+  tab.reload()
+  expect added_guests(tab) == ["Ann", "King, Sr.", `Robert "Bob" Lee`]
+
+  // His page is that of a guest who never had any quotes.
+  page = download_pages(tab)[4]
+  tab.store(:unsent, "guests", `{"names":["King, Sr."]}`)
+  is_same = download_pages(tab) == [page]
+  expect is_same
 }
