@@ -99,3 +99,50 @@ test "double quotes keep a name whole, and are neither shown nor printed" {
   is_same = download_pages(tab) == [page]
   expect is_same
 }
+
+// What's entered, and the name that it means.
+const entries: List<(Text, Text)> = [
+  (`"King, Jr."`, "King, Jr."),
+  (`"Lee; Ann"`, "Lee; Ann"),
+  (` " Zoë " `, "Zoë"),
+  (`"Robert "Bob" Lee, Jr."`, `Robert "Bob" Lee, Jr.`),
+  (`""Doc" Ray, MD"`, `"Doc" Ray, MD`),
+  (`"Al" and "Bo"`, `"Al" and "Bo"`),
+  (`Jo "Yes, Chef" Wu`, `Jo "Yes, Chef" Wu`),
+  (`Di "Dee"`, `Di "Dee"`),
+]
+
+test "a name is the same however it's entered, and outlasts other changes and a correction" {
+  set_time_limit(180s)
+  is_pasted = each(false, true)
+  tab = open_first_visit()
+  if is_pasted {
+    tab.paste("Add a guest", entries.map(entry => entry.0).join(","))
+  } else {
+    for (entry, _) in entries { add_guest(tab, entry) }
+  }
+
+  // None of these is a new name.
+  for entry in [`"Theo"`, `""`, `" "`, `" King, Jr."`] { add_guest(tab, entry) }
+  tab.reload()
+  names = entries.map(entry => entry.1)
+  expect added_guests(tab) == names
+
+  for name in names {
+    tab.click(name)
+    add_guest(tab, tab.value("Add a guest"))
+    tab.click("Show {name}’s peacock")
+    expect added_guests(tab) == names
+    expect tab.has_text(css(".guests .hint"), "You’re looking at {name}’s.")
+  }
+}
+
+test "a name that an earlier version saved in quotes keeps its sheet until it's corrected" {
+  tab = open_first_visit()
+  tab.store(:unsent, "guests", `{"names":["Amelia","Theo","Noor","\"King, Jr.\""]}`)
+  add_guest(tab, "Ann")
+  expect added_guests(tab) == [`"King, Jr."`, "Ann"]
+  tab.click(`"King, Jr."`)
+  tab.press("enter")
+  expect added_guests(tab) == ["King, Jr.", "Ann"]
+}
