@@ -51,6 +51,10 @@ It's written in Stet, whose pages are experimental. It has only been tried in Ch
 - **Add guests,** and each gets the same design with their own name in it. A picture has one name,
   so placing it again moves it. Two guests with the same name share a sheet, so print that twice.
   Undo covers just the design, so it doesn't bring back a guest who was removed.
+- **Commas separate guests,** and so do semicolons. Straight double quotes round a whole name keep
+  it whole, as in `"King, Jr."`. They aren't part of the name, and only show in the field while it's
+  typed or corrected. Quotes inside a name stay. A name that an earlier version saved with quotes
+  round it keeps them until it's changed, or removed and added again.
 - **Print** a page for each guest, with the sheet, its fold lines, a stand and instructions. If the
   peacock leans, the page also has a prop, which holds the stand at that lean and reaches back along
   the table at least as far as under the point 80 mm up the leaning stand.

@@ -1,7 +1,11 @@
 import icons { Icon }
 import widgets/combobox { MultiSelect, Option }
 import ../guests
+import ../rules/quoting { entry_for, name_in, names_in }
 import ../studio
+
+// The field only lets a chip be corrected if its label is its value, so both are the name's entry.
+fn chip_for(name: Str) -> Option { Option { value: entry_for(name), label: entry_for(name) } }
 
 pub view GuestPanel() {
   live hint = if guests.names.is_empty() {
@@ -20,21 +24,27 @@ pub view GuestPanel() {
       placeholder="Add a name"
       allows_custom={true}
       options={[]}
-      chosen={guests.names.map(name => Option { value: name, label: name })}
-      on.change={guests.set_names(value.map(option => option.value))}
+      chosen={guests.names.map(name => chip_for(name))}
+      on.change={guests.set_names(names_in(value.map(chip => chip.value), guests.names))}
     >
+      view chip(guest) { {name_in(guest.value, guests.names)} }
       view buttons(guest) {
+        name = name_in(guest.value, guests.names)
+
         <button
           type="button"
           class="plain peek"
-          aria-label="Show {guest.value}’s peacock"
-          aria-pressed={guests.shown == guest.value}
-          on.click={guests.show(guest.value)}
+          aria-label="Show {name}’s peacock"
+          aria-pressed={guests.shown == name}
+          on.click={guests.show(name)}
         >
           <Icon name={icons.eye}/>
         </button>
       }
     </MultiSelect>
     <p class="hint">{@hint}</p>
+    <p class="hint">
+      "Commas separate guests. To keep a name whole, put it in double quotes, as in \"King, Jr.\""
+    </p>
   </section>
 }

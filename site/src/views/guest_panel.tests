@@ -143,6 +143,6 @@ test "a name that an earlier version saved in quotes keeps its sheet until it's 
   add_guest(tab, "Ann")
   expect added_guests(tab) == [`"King, Jr."`, "Ann"]
   tab.click(`"King, Jr."`)
-  tab.press("enter")
-  expect added_guests(tab) == ["King, Jr.", "Ann"]
+  add_guest(tab, tab.value("Add a guest").replace("Jr.", "Sr."))
+  expect added_guests(tab) == ["King, Sr.", "Ann"]
 }
