@@ -353,3 +353,23 @@ fn check_message_through(tab: BrowserTab, deeds: [Deed]) {
     expect (deeds[..i + 1], tab.is_visible(on_top)) == (deeds[..i + 1], later_steps is not none)
   }
 }
+
+test "fifteen dabs and copies, back and forth, save under 300 KB and give the same sheet again" {
+  set_time_limit(240s)
+  tab = open_first_visit()
+  tab.store(:unsent, "guests", `{"names":["Amelia"]}`)
+  tab.click("Clear the right picture")
+  tab.click("Eraser")
+  for i in 0..15 {
+    seat = Seat.all[i % 2]
+    draw(tab, seat, [(50.0 * F64(i - 7), 560.0 + 20.0 * F64(i % 3))])
+    tab.click(if seat == :left { to_right } else { to_left })
+    saved = tab.stored(:unsent, "design") else panic("the design is saved")
+    expect saved.size < 300_000
+  }
+
+  before = download_pages(tab)
+  tab.reload()
+  is_same = download_pages(tab) == before
+  expect is_same
+}
