@@ -1,3 +1,4 @@
+import json
 import ./design { Design }
 import ./lettering { trace }
 import ./mark { Brush, Place, Tool }
@@ -156,6 +157,27 @@ test "copying there and back many times adds no more each time than it did at fi
       before = mark_count(work.design)
       work = work.with_copy(seat)
       expect mark_count(work.design) - before <= 2 * sample().steps.size
+    }
+  }
+}
+
+// This leaves out the sheets, so that it can go on for many rounds.
+test "whatever is drawn or erased between copies, a copy is in proportion to the marks made" (
+  rounds: [(Brush, Bool); 24],
+) {
+  var design = sample(), made = json.encode(design).size
+  for i, (brush, copies_twice) in rounds {
+    seat = Seat.all[i % 2]
+    mark = Mark { seat, brush, trail: [(i16(10 * i), 600)] }
+    if brush.tool == :name { design.remove_name(seat) }
+    design.steps.push(Frozen.of(:mark(mark)))
+    made += json.encode(mark).size
+
+    for from in if copies_twice { [seat, seat.other()][..] } else { [seat][..] } {
+      if design.has_name_in(from) { design.remove_name(from.other()) }
+      copied = copies_of(design.steps, from)
+      expect json.encode(copied).size <= 4 * made
+      for overlay in copied { design.steps.push(Frozen.of(:overlay(overlay))) }
     }
   }
 }
