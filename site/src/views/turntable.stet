@@ -82,16 +82,16 @@ pub view Turntable() {
     />
     <div class="sliders">
       <label for="turn">"Turn"</label>
-      <Slider
-        id="turn"
-        min="-80"
-        max="80"
-        position={@whole_turn}
-        on.input={turn_to(F64(value))}
-      />
+      <Slider id="turn" min="-80" max="80" position={@whole_turn} on.input={turn_to(F64(value))}/>
       <output for="turn">{describe(@whole_turn)}</output>
       <label for="open">"Open"</label>
-      <Slider id="open" min="0" max="100" position={@percent_open} on.input={@percent_open = value}/>
+      <Slider
+        id="open"
+        min="0"
+        max="100"
+        position={@percent_open}
+        on.input={@percent_open = value}
+      />
       <output for="open">"{@percent_open}%"</output>
     </div>
     <p class="hint">"Seen from {@setup.height_at(@turn).to_fixed(0)}° above the table."</p>
