@@ -72,8 +72,8 @@ design with any setting beyond its limits isn't opened.
 The design and the guests are saved in the browser, where they outlast a crash, and nothing is sent
 anywhere. Opening the page, or changing the fan or the guest, carries every mark again, which takes
 about two seconds for 200 long strokes, or for 50 with *Repeat*. Copies count too, so clear a
-picture before copying a newer version of the same drawing into it. Otherwise, erasing and copying
-back and forth a dozen times can freeze the page and make the design too large to save (REVIEWS.md).
+picture before copying a newer version of the same drawing into it. Erasing between copies costs no
+more than drawing does.
 
 ## The rules, and how they're checked
 
@@ -193,7 +193,7 @@ doesn't make up for that. Nobody has yet folded a printout.
 
 | In site/src | |
 |-|-|
-| rules/ | The fan, what each seat sees, and the ink. It has no vars or views. Start at spot.stet, strip.stet and sheet.stet. Copy is in copying.stet and overlay.stet. |
+| rules/ | The fan, what each seat sees, and the ink. It has no vars or views. Start at spot.stet, strip.stet and sheet.stet. Copy is in copying.stet, overlay.stet and film.stet. |
 | rules/proofs/ | Lemmas that the proofs use |
 | draw/ | Painting on a canvas: the faces, the folded fan, its stand and prop, and the printed page. For the tests, png.tests, reading.tests and folding.tests decode a printed page, measure it and fold it. |
 | studio.stet, guests.stet | The state, with its history and saving |

@@ -1,9 +1,10 @@
 // Copying one seat's picture to the other.
 import ./design { Step }
+import ./film { Film, on_top }
 import ./ink { Ink }
 import ./lettering { Stencil }
 import ./mark { Mark }
-import ./overlay { Overlay, ink_left_by }
+import ./overlay { Overlay }
 import ./seat { Seat }
 import ./setup { Setup }
 import ./sheet { Address }
@@ -29,105 +30,58 @@ pub spec fn copied_ink(
       none => under
     }
     :bring_forward(_) => under
-    :overlay(overlay) =>
-      on_top(ink_left_by(overlay.copied_to(from.other()).marks, setup, name, at), under)
+    :overlay(overlay) => on_top(overlay.copied_to(from.other()).ink(setup, name, at), under)
   }
 }
 
-// The ink of the top overlay that has any for a spot.
-pub spec fn top_ink(overlays: [Overlay], setup: Setup, name: Stencil, at: Address) -> Ink? {
-  top = overlays.last() else return none
-  on_top(
-    ink_left_by(top.marks, setup, name, at),
-    top_ink(overlays[..overlays.size - 1], setup, name, at),
-  )
-}
-
-spec fn on_top(ink: Ink?, under: Ink?) -> Ink? {
-  if ink is none { under } else { ink }
-}
-
-// A seat's marks as overlays for the other seat, from the bottom up. There's just one, unless the
-// picture has copies in it already, whose erasers still have to keep to their own ink.
-pub fn copies_of(steps: [Frozen<Step>], from: Seat) -> List<Overlay> {
-  claim every overlay in result { overlay.seat == from.other() }
+// A seat's marks as an overlay for the other seat.
+pub fn copy_of(steps: [Frozen<Step>], from: Seat) -> Overlay {
+  claim result.seat == from.other()
   claim every setup: Setup, name: Stencil, at: Address {
-    top_ink(result, setup, name, at) == copied_ink(steps, from, setup, name, at)
+    result.ink(setup, name, at) == copied_ink(steps, from, setup, name, at)
   }
 
   seat = from.other()
-  var overlays = List<Overlay>(), latest = List<Mark>()
-  for i, step in steps {
-    invariant overlays.all(overlay => overlay.seat == seat)
-      and latest.all(mark => mark.seat == seat)
-    invariant every setup: Setup, name: Stencil, at: Address {
-      on_top(ink_left_by(latest, setup, name, at), top_ink(overlays, setup, name, at))
-        == copied_ink(steps[..i], from, setup, name, at)
-    }
-
+  var films = List<Film>(), latest = Film {}
+  for step in steps {
     if step.value.seat() != from { continue }
     match step.value {
-      :mark(mark) => {
-        copied = mark.copied_to(seat)
-        if mark.brush.tool == :eraser { erase_in_each(edit overlays, copied) }
-        latest.push(copied)
-      }
+      :mark(mark) => latest.marks.push(mark.copied_to(seat))
       :bring_forward(_) => continue
       :overlay(overlay) => {
-        put_on_top(edit overlays, Overlay { seat, marks: replace(edit latest, []) })
-        put_on_top(edit overlays, overlay.copied_to(seat))
+        var under = add(edit films, latest)
+        put_on_top(edit under, add_all(edit films, overlay.copied_to(seat)))
+        latest = Film { under }
       }
     }
   }
 
-  put_on_top(edit overlays, Overlay { seat, marks: latest })
-  overlays
+  Overlay { seat, films: films + [latest] }
 }
 
-fn erase_in_each(edit overlays: List<Overlay>, eraser: Mark) {
-  require eraser.brush.tool == :eraser and overlays.all(overlay => overlay.seat == eraser.seat)
-  claim overlays.all(overlay => overlay.seat == eraser.seat)
-  claim every setup: Setup, name: Stencil, at: Address {
-    top_ink(overlays, setup, name, at)
-      == if eraser.touch_at(setup, name, 0, at) is none {
-        top_ink(old overlays, setup, name, at)
-      } else {
-        none
-      }
+// Gives a pile of `films` that looks like the overlay, and adds those that were missing.
+fn add_all(edit films: List<Film>, overlay: Overlay) -> List<Size> {
+  var piles = List<List<Size>>()
+  for film in overlay.films {
+    var under = List<Size>()
+    for index in film.under { put_on_top(edit under, piles[index]) }
+    piles.push(add(edit films, Film { under, marks: film.marks }))
   }
 
-  spec before = overlays
-  overlays = overlays.map(overlay => Overlay { seat: eraser.seat, marks: overlay.marks + [eraser] })
-  prove every setup: Setup, name: Stencil, at: Address {
-    top_ink(overlays, setup, name, at)
-      == if eraser.touch_at(setup, name, 0, at) is none {
-        top_ink(before, setup, name, at)
-      } else {
-        none
-      }
-  } by {
-    erasing_each_erases_all(before, overlays, eraser, setup, name, at)
-  }
+  piles[piles.size - 1]
 }
 
-// An overlay hides an equal one completely. If those were kept, the design would more than double
-// each time that it was copied there and back.
-fn put_on_top(edit overlays: List<Overlay>, top: Overlay) {
-  claim every overlay in overlays { overlay == top or (old overlays).has(overlay) }
-  claim every setup: Setup, name: Stencil, at: Address {
-    top_ink(overlays, setup, name, at)
-      == on_top(ink_left_by(top.marks, setup, name, at), top_ink(old overlays, setup, name, at))
-  }
+// The same for one film. If equal films weren't shared, the design would grow by half or more each
+// time that it was copied.
+fn add(edit films: List<Film>, film: Film) -> List<Size> {
+  if film.marks.is_empty() { return film.under }
+  if films.find(film) is some(index) { return [index] }
+  films.push(film)
+  [films.size - 1]
+}
 
-  if top.marks.is_empty() { return }
-  prove every setup: Setup, name: Stencil, at: Address {
-    ink_left_by(top.marks, setup, name, at) is not none
-      or top_ink(overlays.filter(overlay => overlay != top), setup, name, at)
-        == top_ink(overlays, setup, name, at)
-  } by {
-    equal_overlays_are_hidden(overlays, top, setup, name, at)
-  }
-
-  overlays.retain(overlay => overlay != top)
-  overlays.push(top)
+// A film hides itself completely, so it's only needed once in a pile.
+fn put_on_top(edit pile: List<Size>, top: [Size]) {
+  pile.retain(index => not top.has(index))
+  pile.extend(top)
 }

@@ -146,7 +146,11 @@ test "erasing that was copied keeps to its own ink when it's copied again" {
 }
 
 fn mark_count(design: Design) -> Int {
-  design.steps.sum(step => if step.value is :overlay(overlay) { overlay.marks.size } else { 1 })
+  design.steps.sum(step => if step.value is :overlay(overlay) {
+    overlay.films.sum(film => film.marks.size)
+  } else {
+    1
+  })
 }
 
 test "copying there and back many times adds no more each time than it did at first" {
@@ -175,9 +179,9 @@ test "whatever is drawn or erased between copies, a copy is in proportion to the
 
     for from in if copies_twice { [seat, seat.other()][..] } else { [seat][..] } {
       if design.has_name_in(from) { design.remove_name(from.other()) }
-      copied = copies_of(design.steps, from)
+      copied = copy_of(design.steps, from)
       expect json.encode(copied).size <= 4 * made
-      for overlay in copied { design.steps.push(Frozen.of(:overlay(overlay))) }
+      design.steps.push(Frozen.of(:overlay(copied)))
     }
   }
 }

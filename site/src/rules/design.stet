@@ -3,7 +3,7 @@ import json { Json }
 import ./ink { Ink }
 import ./lettering { Stencil }
 import ./mark { Mark }
-import ./overlay { Overlay, ink_left_by, nameless_ink_is_fixed, removing_name_adds_no_ink }
+import ./overlay { Overlay, nameless_ink_is_fixed, removing_name_adds_no_ink }
 import ./seat { Seat }
 import ./setup { Setup }
 import ./sheet { Address, Sheet, blank_spot, is_on_paper }
@@ -45,7 +45,7 @@ pub spec fn Step.after(self, was: Spot, setup: Setup, name: Stencil, at: Address
   match self {
     :mark(mark) => was.after_any(mark.seat, mark.touch_at(setup, name, 0, at))
     :bring_forward(seat) => was.after(seat, :bring_forward)
-    :overlay(overlay) => was.after_ink(overlay.seat, ink_left_by(overlay.marks, setup, name, at))
+    :overlay(overlay) => was.after_ink(overlay.seat, overlay.ink(setup, name, at))
   }
 }
 
@@ -98,7 +98,7 @@ pub data Design {
 
 Step is Json
 Backdrops is Json
-Design is Json
+Design is Json { is_saved = true }
 
 // The plain meaning of a design: each spot starts blank, and goes through the steps in turn.
 pub spec fn spot_after(steps: [Frozen<Step>], setup: Setup, name: Stencil, at: Address) -> Spot {

@@ -1,4 +1,5 @@
 import json
+import ./film { Film }
 import ./helpers { eye_of, first_hit }
 import ./lettering { trace }
 import ./mark { Brush }
@@ -46,21 +47,34 @@ test "a name is found inside an overlay, and removed from it alone" {
     Mark { seat: :right, brush: Brush { tool: :name }, trail: [(0, 500)] },
   )
   var design = Design {
-    steps: [Frozen.of(:overlay(Overlay { seat: :right, marks: [dot, name, dot] }))],
+    steps: [
+      Frozen.of(:overlay(Overlay { seat: :right, films: [Film { marks: [dot, name, dot] }] })),
+    ],
   }
 
   design.remove_name(:left)
   expect design.has_name()
   design.remove_name(:right)
-  expect design.steps == [Frozen.of(:overlay(Overlay { seat: :right, marks: [dot, dot] }))]
+  expect design.steps
+    == [Frozen.of(:overlay(Overlay { seat: :right, films: [Film { marks: [dot, dot] }] }))]
   expect not design.has_name()
 }
 
-test "a saved overlay with a mark of the other seat's is refused" {
-  expect Seat.all.map(seat => {
-    mark = "\{\"seat\":\"{seat.name}\",\"brush\":\{},\"trail\":[[0,600]]}"
-    json.try_decode<Overlay>("\{\"seat\":\"left\",\"marks\":[{mark}]}") is not none
-  }) == [true, false]
+fn can_open(overlay: Str) -> Bool {
+  json.try_decode<Design>("\{\"steps\":[\{\"overlay\":\{\"seat\":\"left\",{overlay}}}]}")
+    is not none
+}
+
+test "a saved overlay with a mark of the other seat's is refused" (seat: Seat) {
+  marks = "\"marks\":[\{\"seat\":\"{seat.name}\",\"brush\":\{},\"trail\":[[0,600]]}]"
+  expect can_open(marks) == (seat == :left)
+  expect can_open("\"stet_version\":2,\"films\":[\{{marks}}]") == (seat == :left)
+}
+
+test "a saved overlay is refused if it has no film, or one that's over itself or a later one" {
+  expect [`{},{"under":[0]}`, "", `{},{"under":[1]}`, `{"under":[1]},{}`].map(films => {
+    can_open("\"stet_version\":2,\"films\":[{films}]")
+  }) == [true, false, false, false]
 }
 
 // Every tool from both seats, with marks that cross each other and run off the rim.
@@ -119,4 +133,24 @@ test "a saved height or lean beyond its limits is refused, as too many pleats ar
       json.try_decode<Design>("\{\"setup\":\{\"{field}\":{value}}}") is not none
     }) == [false, true, false]
   }
+}
+
+// The numbers are from the last version in which a copy was a plain list of marks.
+test "a design that was saved with a copy in it keeps its sheet, spot for spot" {
+  set_time_limit(120s)
+  name = trace(40, 8, 10.0, (column, row) => (column + row) % 3 > 0)
+  marks = [
+    `{"seat":"right","brush":{"ink":"gold"},"trail":[[-600,500],[600,500]],"first_seat":"left"}`,
+    `{"seat":"right","brush":{"tool":"name"},"trail":[[0,590]],"first_seat":"left"}`,
+    `{"seat":"right","brush":{"tool":"eraser"},"trail":[[90,900],[90,0]],"first_seat":"right"}`,
+  ]
+
+  overlay = "\{\"overlay\":\{\"seat\":\"right\",\"marks\":[{marks.join(",")}]}}"
+  fingerprints = [`{}`, `{"pleats":9,"seat_angle":30,"left_height":40,"lean":10}`].map(setup => {
+    steps = (old_steps + [overlay]).join(",")
+    design = json.decode<Design>("\{\"setup\":{setup},\"steps\":[{steps}]}")
+    fingerprint(design.sheet(name))
+  })
+
+  expect fingerprints == [997838014, 11635127]
 }

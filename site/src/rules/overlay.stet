@@ -1,6 +1,7 @@
 // Marks that were copied from the other picture. They're drawn on a blank sheet, and the ink that
 // they leave there is laid over the real one. So an eraser among them takes off only their own ink.
 import json { Json }
+import ./film { Film, ink_left_by, inks_of, top_ink }
 import ./ink { Ink }
 import ./lettering { Stencil }
 import ./mark { Mark }
@@ -10,52 +11,69 @@ import ./sheet { Address, Sheet, is_on_paper }
 
 part proofs/overlay
 
-pub data Overlay { seat: Seat, marks: List<Mark> } where marks.all(mark => mark.seat == seat)
+// The last film is the whole copy.
+pub data Overlay { seat: Seat, films: List<Film> }
+  where films.size > 0
+    and (every film in films, mark in film.marks { mark.seat == seat })
+    and every i, film in films {
+      every index in film.under { index < i }
+    }
 
-Overlay is Json
+pub Overlay is Json {
+  version = 2
+  fn upgrade(take old: OverlayV1) -> Overlay {
+    Overlay { seat: old.seat, films: [Film { marks: old.marks }] }
+  }
+}
 
-// The ink that some marks would leave on a bare spot.
-pub spec fn ink_left_by(marks: [Mark], setup: Setup, name: Stencil, at: Address) -> Ink? {
-  last = marks.last() else return none
-  touch = last.touch_at(setup, name, 0, at)
-    else return ink_left_by(marks[..marks.size - 1], setup, name, at)
-  if touch is :paint(ink) { ink } else { none }
+data OverlayV1 { seat: Seat, marks: List<Mark> } where marks.all(mark => mark.seat == seat)
+
+pub OverlayV1 is Json
+
+pub spec fn Overlay.ink(self, setup: Setup, name: Stencil, at: Address) -> Ink? {
+  inks_of(@films, setup, name, at)[@films.size - 1]
 }
 
 pub fn Overlay.draw_on(self, edit sheet: Sheet, name: Stencil) {
   claim sheet.keeps_picture_of(@seat.other(), old sheet)
   claim every at: Address {
     if is_on_paper(sheet.setup, at) {
-      sheet.spot(at)
-        == (old sheet).spot(at).after_ink(@seat, ink_left_by(@marks, sheet.setup, name, at))
+      sheet.spot(at) == (old sheet).spot(at).after_ink(@seat, @ink(sheet.setup, name, at))
     }
   }
 
-  var alone = Sheet(sheet.setup)
-  for i, mark in @marks {
-    invariant alone.setup == sheet.setup
-    invariant every at: Address {
-      if is_on_paper(sheet.setup, at) {
-        alone.spot(at).is_seen_from(@seat) == sheet.spot(at).is_seen_from(@seat)
-          and (not alone.spot(at).is_seen_from(@seat)
-            or alone.spot(at).ink_of(@seat) == ink_left_by(@marks[..i], sheet.setup, name, at))
-      }
+  blank = Sheet(sheet.setup)
+  var drawn = List<Sheet>()
+  for film in @films {
+    var alone = blank
+    for i, index in film.under {
+      if i == 0 { alone = drawn[index] } else { alone.lay_over(@seat, drawn[index]) }
     }
 
-    mark.draw_on(edit alone, name)
+    for mark in film.marks { mark.draw_on(edit alone, name) }
+    drawn.push(alone)
   }
 
-  sheet.lay_over(@seat, alone)
+  sheet.lay_over(@seat, drawn[drawn.size - 1])
 }
 
 pub fn Overlay.copied_to(self, seat: Seat) -> Overlay {
-  claim result.seat == seat and result.marks == @marks.map(mark => mark.copied_to(seat))
-
-  Overlay { seat, marks: @marks.map(mark => mark.copied_to(seat)) }
+  Overlay {
+    seat,
+    films: @films.map(film => Film { ..film, marks: film.marks.map(mark => mark.copied_to(seat)) }),
+  }
 }
 
-pub fn Overlay.has_name(self) -> Bool { @marks.any(mark => mark.brush.tool == :name) }
+pub fn Overlay.has_name(self) -> Bool {
+  @films.any(film => film.marks.any(mark => mark.brush.tool == :name))
+}
 
 pub fn Overlay.without_name(self) -> Overlay {
-  Overlay { seat: @seat, marks: @marks.filter(mark => mark.brush.tool != :name) }
+  Overlay {
+    seat: @seat,
+    films: @films.map(film => Film {
+      ..film,
+      marks: film.marks.filter(mark => mark.brush.tool != :name),
+    }),
+  }
 }

@@ -12,7 +12,7 @@ fn sheet_with(marks: [Mark]) -> Sheet {
 
 fn overlaid(under: [Mark], marks: [Mark]) -> Sheet {
   var sheet = sheet_with(under)
-  Overlay { seat: :right, marks }.draw_on(edit sheet, Stencil {})
+  Overlay { seat: :right, films: [Film { marks }] }.draw_on(edit sheet, Stencil {})
   sheet
 }
 

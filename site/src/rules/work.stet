@@ -1,6 +1,6 @@
 // A design together with the sheet that it makes for one guest. Carrying a whole design takes a
 // while, so each new step is added to the sheet that's already there.
-import ./copying { copied_ink, copies_of, top_ink }
+import ./copying { copied_ink, copy_of }
 import ./design {
   Design, Step, name_is_unused, only_name_is_removed, steps_of, removing_name_is_harmless,
   spot_after, steps_keep_sight, without_name,
@@ -121,7 +121,7 @@ pub fn Work.with_copy(self, from: Seat) -> Work {
 
   var design = @design
   if design.has_name_in(from) { design.remove_name(from.other()) }
-  var work = @with_design(design)
+  work = @with_design(design)
   prove every at: Address {
     if is_on_paper(setup, at) {
       work.sheet.value.spot(at).keeps_picture_of(from, @sheet.value.spot(at))
@@ -131,25 +131,7 @@ pub fn Work.with_copy(self, from: Seat) -> Work {
   }
 
   proof only_name_is_removed(@design.steps, to)
-  spec base = work.sheet.value
-  overlays = copies_of(@design.steps, from)
-  for i, overlay in overlays {
-    invariant work.design.setup == setup
-      and work.design.backdrops == @design.backdrops
-      and identical(work.name, @name)
-    invariant steps_of(work.design.steps, from) == steps_of(design.steps, from)
-    invariant work.sheet.value.keeps_picture_of(from, base)
-    invariant every at: Address {
-      if is_on_paper(setup, at) {
-        work.sheet.value.spot(at).layer(to)
-          == base.spot(at).after_ink(to, top_ink(overlays[..i], setup, @name.value, at)).layer(to)
-      }
-    }
-
-    work = work.with_step(:overlay(overlay))
-  }
-
-  work
+  work.with_step(:overlay(copy_of(@design.steps, from)))
 }
 
 // A mark that's still being made. `base` is the work without it, and `sheet` is how it looks so

@@ -14,7 +14,7 @@ pub proof fn name_is_unused(
   if steps.size > 0 {
     name_is_unused(steps[..steps.size - 1], setup, one, other, at)
     if steps[steps.size - 1].value is :overlay(overlay) {
-      nameless_ink_is_fixed(overlay.marks, setup, one, other, at)
+      nameless_ink_is_fixed(overlay, setup, one, other, at)
     }
   }
 }
@@ -38,7 +38,7 @@ pub proof fn removing_name_is_harmless(
   if steps.size > 0 {
     removing_name_is_harmless(steps[..steps.size - 1], seat, setup, name, at)
     if steps[steps.size - 1].value is :overlay(overlay) {
-      removing_name_adds_no_ink(overlay.marks, setup, name, at)
+      removing_name_adds_no_ink(overlay, setup, name, at)
     }
   }
 }

@@ -1,0 +1,51 @@
+// A copy is kept as clear films with ink on them. One film can be used in many others, so what two
+// pictures have in common is only kept and drawn once, however often it's copied to and fro.
+import json { Json }
+import ./ink { Ink }
+import ./lettering { Stencil }
+import ./mark { Mark }
+import ./setup { Setup }
+import ./sheet { Address }
+
+// A film starts with the ink of the earlier films that `under` lists, from the bottom up. Its marks
+// are made over that, and its erasers leave those earlier films as they are.
+pub data Film { under: List<Size> = [], marks: List<Mark> = [] }
+
+Film is Json
+
+pub spec fn on_top(ink: Ink?, under: Ink?) -> Ink? {
+  if ink is none { under } else { ink }
+}
+
+// The ink that some marks would leave on a spot that had `under`.
+pub spec fn ink_left_by(
+  marks: [Mark],
+  under: Ink?,
+  setup: Setup,
+  name: Stencil,
+  at: Address,
+) -> Ink? {
+  last = marks.last() else return under
+  touch = last.touch_at(setup, name, 0, at)
+    else return ink_left_by(marks[..marks.size - 1], under, setup, name, at)
+  if touch is :paint(ink) { ink } else { none }
+}
+
+// The ink of the top film in a pile that has any, given each film's ink.
+pub spec fn top_ink(pile: [Size], inks: [Ink?]) -> Ink? {
+  top = pile.last() else return none
+  on_top(if top < inks.size { inks[top] } else { none }, top_ink(pile[..pile.size - 1], inks))
+}
+
+pub spec fn Film.ink(self, inks: [Ink?], setup: Setup, name: Stencil, at: Address) -> Ink? {
+  ink_left_by(@marks, top_ink(@under, inks), setup, name, at)
+}
+
+// The ink that each film has on a spot.
+pub spec fn inks_of(films: [Film], setup: Setup, name: Stencil, at: Address) -> [Ink?] {
+  claim result.size == films.size
+
+  last = films.last() else return []
+  earlier = inks_of(films[..films.size - 1], setup, name, at)
+  earlier + [last.ink(earlier, setup, name, at)]
+}
