@@ -3,7 +3,7 @@ import json
 import test_tabs { BrowserTab, TestColor, becomes_true, css, open_blank_tab, wait }
 import ./draw/png { Picture }
 import ./rules/frame { Frame }
-import ./rules/geometry { Point }
+import ./rules/geometry { Point, Vector }
 import ./rules/helpers { Eye, eye_of }
 import ./rules/ink { Ink }
 import ./rules/sample { sample }
@@ -159,6 +159,30 @@ pub fn View.stroke(self, tab: BrowserTab, points: [Point]) {
   }
 
   tab.pointer_up()
+}
+
+pub const to_right = "Copy the left picture to the right"
+pub const to_left = "Copy the right picture to the left"
+pub const seated = Setup { seat_angle: 55, left_height: 25, right_height: 25, lean: 30 }
+
+// A place is in the fan's middle plane, in tenths of a millimeter from the hub.
+pub fn in_picture(seat: Seat, place: (F64, F64), setup: Setup = seated) -> Point {
+  view_of(setup, seat).eye.picture_of(Vector { x: place.0, y: place.1 })
+}
+
+pub fn inks_at(tab: BrowserTab, seat: Seat, places: [(F64, F64)]) -> List<Text> {
+  seen = view_of(seated, seat)
+  places.map(place => ink_name(seen.color_at(tab, in_picture(seat, place))))
+}
+
+pub fn draw(tab: BrowserTab, seat: Seat, places: [(F64, F64)], setup: Setup = seated) {
+  view_of(setup, seat).stroke(tab, places.map(place => in_picture(seat, place, setup: setup)))
+}
+
+pub fn open_cleared() -> BrowserTab {
+  tab = open_first_visit()
+  for seat in Seat.all { tab.click("Clear the {seat.name} picture") }
+  tab
 }
 
 fn sliders_for(setup: Setup) -> List<(Text, Text)> {

@@ -1,37 +1,13 @@
 import test_tabs { BrowserTab, TestColor, css }
 import ../draw/folding { Peacock, Speck, fold }
 import ../draw/png { Color }
-import ../helpers { download_pages, ink_name, open_first_visit, set_up, view_of }
+import ../helpers { download_pages, draw, in_picture, inks_at, open_cleared, seated, to_left, to_right, ink_name, open_first_visit, set_up, view_of }
 import ../rules/geometry { Point, Vector, polar }
 import ../rules/helpers as rays { eye_of }
 import ../rules/seat { Seat }
 import ../rules/setup { Setup }
 
 with test_tabs
-
-const to_right = "Copy the left picture to the right"
-const to_left = "Copy the right picture to the left"
-const seated = Setup { seat_angle: 55, left_height: 25, right_height: 25, lean: 30 }
-
-// A place is in the fan's middle plane, in tenths of a millimeter from the hub.
-fn in_picture(seat: Seat, place: (F64, F64), setup: Setup = seated) -> Point {
-  view_of(setup, seat).eye.picture_of(Vector { x: place.0, y: place.1 })
-}
-
-fn inks_at(tab: BrowserTab, seat: Seat, places: [(F64, F64)]) -> List<Text> {
-  seen = view_of(seated, seat)
-  places.map(place => ink_name(seen.color_at(tab, in_picture(seat, place))))
-}
-
-fn draw(tab: BrowserTab, seat: Seat, places: [(F64, F64)], setup: Setup = seated) {
-  view_of(setup, seat).stroke(tab, places.map(place => in_picture(seat, place, setup: setup)))
-}
-
-fn open_cleared() -> BrowserTab {
-  tab = open_first_visit()
-  for seat in Seat.all { tab.click("Clear the {seat.name} picture") }
-  tab
-}
 
 // A line across the top of the fan, clear of the hatching.
 const line = [(-260.0, 650.0), (260.0, 650.0)]
