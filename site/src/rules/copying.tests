@@ -45,10 +45,46 @@ fn moved(picture: [Drawing], seat: Seat) -> List<Drawing> {
   })
 }
 
-fn nameless(picture: [Drawing]) -> List<Drawing> {
+fn without(picture: [Drawing], gone: [Mark]) -> List<Drawing> {
   picture.filter_map(drawing => match drawing {
-    :mark(mark) => if mark.brush.tool == :name { none } else { some(drawing) }
-    :pasted(inner) => some(Drawing.pasted(nameless(inner)))
+    :mark(mark) => if gone.has(mark) { none } else { some(drawing) }
+    :pasted(inner) => some(Drawing.pasted(without(inner, gone)))
+  })
+}
+
+// Each mark that has ink, with the erasers that come after it and can reach it.
+fn inked_in(picture: [Drawing]) -> List<(Mark, List<Mark>)> {
+  var found = List<(Mark, List<Mark>)>()
+  for drawing in picture {
+    match drawing {
+      :mark(mark) if mark.brush.tool == :eraser => for edit earlier in found {
+        earlier.1.push(mark)
+      }
+      :mark(mark) => found.push((mark, []))
+      :pasted(inner) => found.append(inked_in(inner))
+    }
+  }
+
+  found
+}
+
+fn names_in(picture: [Drawing]) -> List<Mark> {
+  inked_in(picture).map(found => found.0).filter(mark => mark.brush.tool == :name)
+}
+
+fn spots_left(mark: Mark, erasers: [Mark], bare: Sheet) -> Int {
+  var alone = bare
+  for each in [mark] + erasers { each.draw_on(edit alone, name().value) }
+  alone.strips.sum(strip => strip.count(spot => spot.has_ink_of(mark.seat)))
+}
+
+// The marks that an eraser, which is the picture's last mark, went over and left nothing of.
+fn rubbed_out(picture: [Drawing], eraser: Mark, bare: Sheet) -> List<Mark> {
+  inked = inked_in(picture)
+  left =
+    inked.filter(((mark, erasers)) => spots_left(mark, erasers, bare) > 0).map(found => found.0)
+  inked.map(found => found.0).filter(mark => {
+    not left.has(mark) and spots_left(mark, [eraser], bare) < spots_left(mark, [], bare)
   })
 }
 
@@ -78,6 +114,62 @@ fn model_layers(picture: [Drawing], seat: Seat, bare: Sheet) -> List<Layer> {
   layers
 }
 
+type Deed = draw(Mark) | copy_from(Seat) | bring_forward(Seat)
+
+fn check_against_model(deeds: [Deed]) {
+  var work = blank(), pictures: List<List<Drawing>> = [[], []]
+  bare = blank().sheet.value
+  for deed in deeds {
+    match deed {
+      :draw(mark) => {
+        work = Gesture(work, mark).finish()
+        edit picture = pictures[Int(mark.seat)]
+        if mark.brush.tool == :name { picture = without(picture, names_in(picture)) }
+        picture.push(:mark(mark))
+        if mark.brush.tool == :eraser {
+          picture = without(picture, rubbed_out(picture, mark, bare))
+        }
+      }
+      :copy_from(seat) => {
+        work = work.with_copy(seat)
+        copied = moved(pictures[Int(seat)], seat.other())
+        edit picture = pictures[Int(seat.other())]
+        if not names_in(copied).is_empty() { picture = without(picture, names_in(picture)) }
+        picture.push(:pasted(copied))
+      }
+      :bring_forward(seat) => work = work.with_step(:bring_forward(seat))
+    }
+  }
+
+  expect work == Work(work.design, name())
+
+  // From a new angle, a mark that was only covered by erasing could show again.
+  elsewhere = Setup { pleats: 8, seat_angle: 60, right_height: 45 }
+  for (sheet, paper) in [
+    (work.sheet.value, bare),
+    (work.with_setup(elsewhere).sheet.value, Sheet(elsewhere)),
+  ] {
+    for seat in Seat.all {
+      is_right = layers_of(sheet, seat) == model_layers(pictures[Int(seat)], seat, paper)
+      expect is_right
+    }
+  }
+
+  for seat in Seat.all {
+    expect inked_marks(work.design, seat) == Set.of(inked_in(pictures[Int(seat)]).map(it => it.0))
+  }
+}
+
+fn inked_marks(design: Design, seat: Seat) -> Set<Mark> {
+  marks = design.steps.flat_map(step => match step.value {
+    :mark(mark) => [mark][..].list()
+    :bring_forward(_) => List<Mark>()
+    :overlay(overlay) => overlay.films.flat_map(film => film.marks)
+  })
+
+  Set.of(marks.filter(mark => mark.seat == seat and mark.brush.tool != :eraser))
+}
+
 // Every stroke ends at the top of the fan, so that they all run into each other.
 type Column = Int where -3 <= it <= 3
 type Move = draw(Brush, Column) | draw_and_copy(Brush, Column) | copy_only | bring_forward
@@ -86,32 +178,44 @@ test "any drawing and copying leaves each picture as the model does, and as a re
   moves: [(Seat, Move); 6],
 ) {
   set_time_limit(180s)
-  var work = blank(), pictures: List<List<Drawing>> = [[], []]
+  var deeds = List<Deed>()
   for (seat, move) in moves {
-    (own, other) = (Int(seat), Int(seat.other()))
     if move is :draw(brush, column) | :draw_and_copy(brush, column) {
-      mark = Mark { seat, brush, trail: [(i16(column * 230), 300), (0, 600)] }
-      work = Gesture(work, mark).finish()
-      if brush.tool == :name { pictures[own] = nameless(pictures[own]) }
-      pictures[own].push(:mark(mark))
+      deeds.push(:draw(Mark { seat, brush, trail: [(i16(column * 230), 300), (0, 600)] }))
     }
 
-    if move is :draw_and_copy(_, _) | :copy_only {
-      work = work.with_copy(seat)
-      if nameless(pictures[own]) != pictures[own] { pictures[other] = nameless(pictures[other]) }
-      pictures[other].push(:pasted(moved(pictures[own], seat.other())))
-    }
-
-    if move == :bring_forward { work = work.with_step(:bring_forward(seat)) }
+    if move is :draw_and_copy(_, _) | :copy_only { deeds.push(:copy_from(seat)) }
+    if move == :bring_forward { deeds.push(:bring_forward(seat)) }
   }
 
-  for seat in Seat.all {
-    is_right = layers_of(work.sheet.value, seat)
-      == model_layers(pictures[Int(seat)], seat, blank().sheet.value)
-    expect is_right
+  check_against_model(deeds)
+}
+
+// Each half takes off half of the dot, and a scrub takes off everything near the top of the fan.
+type Touchup = dot | feather | name | off_paper | upper_half | lower_half | scrub | copying
+
+fn deed_of(touchup: Touchup, seat: Seat) -> Deed {
+  eraser = Brush { tool: :eraser, scale: 10 }
+  (brush, trail): (Brush, List<Place>) = match touchup {
+    :dot => (Brush { ink: :teal, scale: 6 }, [(0, 600)])
+    :feather => (Brush { tool: :feather, scale: 1 }, [(0, 500)])
+    :name => (Brush { tool: :name, ink: :berry, scale: 1 }, [(0, 640)])
+    :off_paper => (Brush {}, [(0, 2000)])
+    :upper_half => (eraser, [(-400, 665), (400, 665)])
+    :lower_half => (eraser, [(-400, 535), (400, 535)])
+    :scrub => (eraser, [(-120, 900), (-120, 0), (0, 0), (0, 900), (120, 900), (120, 0)])
+    :copying => return :copy_from(seat)
   }
 
-  expect work == Work(work.design, name())
+  :draw(Mark { seat, brush, trail })
+}
+
+test "erasing drops just the marks that it leaves nothing of, from any drawing and copying" (
+  touchups: [(Seat, Touchup); 10],
+) {
+  set_time_limit(180s)
+  start = [Touchup.dot, :name, :copying].map(touchup => deed_of(touchup, :left))
+  check_against_model(start + touchups.map(((seat, touchup)) => deed_of(touchup, seat)))
 }
 
 test "a copy into a blank picture is just what drawing each mark again there gives" (from: Seat) {
