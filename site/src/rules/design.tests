@@ -88,15 +88,19 @@ const old_steps: List<Text> = [
   `{"mark":{"seat":"left","brush":{"repeats":true,"own_faces_only":true},"trail":[[0,400]]}}`,
 ]
 
-// A number that changes if any spot of the sheet does.
+// A number that changes if any spot of the sheet does. Who's in front only counts where both seats
+// have ink.
 fn fingerprint(sheet: Sheet) -> Int {
   var sum = 0
   for strip in sheet.strips {
     for row in strip.rows {
+      var before = -1
       for run in row.value.runs {
         (left, right) = (number_of(run.spot.left), number_of(run.spot.right))
-        sum = (sum * 31 + ((run.to * 12 + left) * 12 + right) * 2 + Int(run.spot.front))
-          % 999_999_937
+        number = (left * 12 + right) * 2
+          + if min(left, right) >= 2 { Int(run.spot.front) } else { 0 }
+        if number != before { sum = (sum * 31 + run.from * 288 + number) % 999_999_937 }
+        before = number
       }
     }
   }
@@ -112,7 +116,7 @@ fn number_of(layer: Layer) -> Int {
   }
 }
 
-// The numbers are from the last version that had no heights and no lean.
+// These are the sheets of the last version that had no heights and no lean.
 test "a design that was saved before there were heights keeps its sheet, spot for spot" {
   set_time_limit(120s)
   name = trace(40, 8, 10.0, (column, row) => (column + row) % 3 > 0)
@@ -124,7 +128,7 @@ test "a design that was saved before there were heights keeps its sheet, spot fo
     fingerprint(design.sheet(name))
   })
 
-  expect fingerprints == [868004725, 626435141, 5687279, 9956008, 814895156, 673138002]
+  expect fingerprints == [66548083, 790041325, 577975839, 375446736, 20105225, 337389349]
 }
 
 test "a saved height or lean beyond its limits is refused, as too many pleats are" {
@@ -135,7 +139,7 @@ test "a saved height or lean beyond its limits is refused, as too many pleats ar
   }
 }
 
-// The numbers are from the last version in which a copy was a plain list of marks.
+// These are the sheets of the last version in which a copy was a plain list of marks.
 test "a design that was saved with a copy in it keeps its sheet, spot for spot" {
   set_time_limit(120s)
   name = trace(40, 8, 10.0, (column, row) => (column + row) % 3 > 0)
@@ -152,5 +156,5 @@ test "a design that was saved with a copy in it keeps its sheet, spot for spot" 
     fingerprint(design.sheet(name))
   })
 
-  expect fingerprints == [997838014, 11635127]
+  expect fingerprints == [833821282, 985310910]
 }

@@ -89,7 +89,8 @@ pub fn Spot.after(self, seat: Seat, touch: Touch) -> Spot {
       front = if @shows_ink_of(seat.other()) { seat.other() } else { seat }
       Spot { ..@with_layer(seat, :inked(ink)), front }
     }
-    :erase => @with_layer(seat, :bare)
+    // This leaves no trace of the ink, so a mark that's rubbed out can go without any redrawing.
+    :erase => Spot { ..@with_layer(seat, :bare), front: seat.other() }
     :bring_forward => if @covers_ink_of(seat) { Spot { ..self, front: seat } } else { self }
   }
 }

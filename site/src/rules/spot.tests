@@ -23,3 +23,7 @@ test "erasing uncovers the other seat's ink, which then stays in front" (first: 
   expect spot.printed_ink() == :teal
   expect spot.painted(first, :gold).printed_ink() == :teal
 }
+
+test "an erased spot is the same whether or not the seat had ink on it" (spot: Spot, seat: Seat) {
+  expect spot.painted(seat, :gold).after(seat, :erase) == spot.after(seat, :erase)
+}
