@@ -25,7 +25,7 @@ pub fn Step.has_name(self) -> Bool {
   match self {
     :mark(mark) => mark.brush.tool == :name
     :bring_forward(_) => false
-    :overlay(overlay) => overlay.has_name()
+    :overlay(overlay) => overlay.has_any(mark => mark.brush.tool == :name)
   }
 }
 
@@ -165,28 +165,44 @@ pub proof fn clearing_is_harmless(
   }
 }
 
+// Takes some marks out of a picture, and out of the copies in it.
+pub fn Design.remove(edit self, seat: Seat, is_gone: pure fn(Mark) -> Bool) {
+  claim @setup == old @setup and @backdrops == old @backdrops
+  claim @steps == without(old @steps, seat, is_gone)
+
+  @steps = @steps.filter_map(step => {
+    if step.value.seat() != seat { return step }
+    if step.value is :mark(mark) and is_gone(mark) { return none }
+    if step.value is :overlay(overlay) and overlay.has_any(is_gone) {
+      return Frozen.of(Step.overlay(overlay.without(is_gone)))
+    }
+
+    step
+  })
+}
+
+pub spec fn without(
+  steps: [Frozen<Step>],
+  seat: Seat,
+  is_gone: pure fn(Mark) -> Bool,
+) -> [Frozen<Step>] {
+  steps.filter_map(step => match step.value {
+    :mark(mark) if mark.seat == seat and is_gone(mark) => none
+    :overlay(overlay) if overlay.seat == seat and overlay.has_any(is_gone) =>
+      Frozen.of(Step.overlay(overlay.without(is_gone)))
+    else => step
+  })
+}
+
 pub fn Design.remove_name(edit self, seat: Seat) {
   claim @setup == old @setup and @backdrops == old @backdrops
   claim @steps == without_name(old @steps, seat)
 
-  @steps = @steps.filter_map(step => {
-    if step.value.seat() != seat or not step.value.has_name() {
-      step
-    } else if step.value is :overlay(overlay) {
-      Frozen.of(Step.overlay(overlay.without_name()))
-    } else {
-      none
-    }
-  })
+  @remove(seat, mark => mark.brush.tool == :name)
 }
 
 pub spec fn without_name(steps: [Frozen<Step>], seat: Seat) -> [Frozen<Step>] {
-  steps.filter_map(step => match step.value {
-    :mark(mark) if mark.seat == seat and mark.brush.tool == :name => none
-    :overlay(overlay) if overlay.seat == seat and overlay.has_name() =>
-      Frozen.of(Step.overlay(overlay.without_name()))
-    else => step
-  })
+  without(steps, seat, mark => mark.brush.tool == :name)
 }
 
 pub spec fn steps_of(steps: [Frozen<Step>], seat: Seat) -> [Frozen<Step>] {

@@ -64,16 +64,13 @@ pub fn Overlay.copied_to(self, seat: Seat) -> Overlay {
   }
 }
 
-pub fn Overlay.has_name(self) -> Bool {
-  @films.any(film => film.marks.any(mark => mark.brush.tool == :name))
+pub fn Overlay.has_any(self, is_wanted: pure fn(Mark) -> Bool) -> Bool {
+  @films.any(film => film.marks.any(is_wanted))
 }
 
-pub fn Overlay.without_name(self) -> Overlay {
+pub fn Overlay.without(self, is_gone: pure fn(Mark) -> Bool) -> Overlay {
   Overlay {
     seat: @seat,
-    films: @films.map(film => Film {
-      ..film,
-      marks: film.marks.filter(mark => mark.brush.tool != :name),
-    }),
+    films: @films.map(film => Film { ..film, marks: film.marks.filter(mark => not is_gone(mark)) }),
   }
 }
