@@ -25,6 +25,12 @@ It's written in Stet, whose pages are experimental. It has only been tried in Ch
 - **Draw** on either view with the Brush, Feather, Name or Eraser (B, F, N, E). *Repeat* makes each
   mark all round the fan. Escape or Undo drops a stroke that's under way, and Undo goes back 50
   steps.
+- **A mark that's wholly rubbed out is gone for good,** for every guest, at any settings and in
+  later copies. That's a stroke, feather, name or copy that the Eraser has just gone over, and that
+  has no ink left on the paper for the guest and settings shown. It may have taken several strokes,
+  and undoing the last brings it back. A mark that has ink left stays, even if other ink covers
+  that. So does one that had no ink to erase, such as a name while there are no guests. Exactly equal
+  marks in one picture, such as two copies of the same one, count as one mark.
 - **With a keyboard,** Tab to a view. The arrows move its nib, faster with Shift, and Space or Enter
   puts the tool down and lifts it.
 - **Copy** gives the other picture a copy of this one's strokes, feathers, name and erasing, in

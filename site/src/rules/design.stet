@@ -131,6 +131,21 @@ pub fn Design.has_marks(self, seat: Seat) -> Bool {
   @steps.any(step => step.value.seat() == seat and step.value is not :bring_forward(_))
 }
 
+// A picture's marks apart from its erasing, and those of the copies in it.
+pub fn Design.inked_marks(self, seat: Seat) -> List<Mark> {
+  var marks = List<Mark>()
+  for step in @steps {
+    if step.value.seat() != seat { continue }
+    match step.value {
+      :mark(mark) => marks.push(mark)
+      :bring_forward(_) => continue
+      :overlay(overlay) => for film in overlay.films { marks.extend(film.marks) }
+    }
+  }
+
+  marks.filter(mark => mark.brush.tool != :eraser)
+}
+
 pub fn Design.is_blank(self, seat: Seat) -> Bool {
   @backdrops.of(seat) == :white and not @steps.any(step => step.value.seat() == seat)
 }

@@ -118,6 +118,21 @@ pub fn Mark.misses_paper(self, setup: Setup) -> Bool {
   not sheet.strips.any(strip => strip.has_any(spot => spot.has_ink_of(@seat)))
 }
 
+// Whether the mark would touch any spot of a sheet that's wanted.
+pub fn Mark.meets(self, sheet: Sheet, name: Stencil, is_wanted: pure fn(Spot) -> Bool) -> Bool {
+  claim result == any at: Address { @touches(sheet.setup, name, at) and is_wanted(sheet.spot(at)) }
+
+  @coats(sheet.setup, name, 0)
+    .any(coat => sheet.has_behind(@seat, coat.blots, @brush.keeps_to_own_faces(), is_wanted))
+}
+
+// Whether the mark inks or erases a spot, which has to be on paper that its seat sees.
+pub spec fn Mark.touches(self, setup: Setup, name: Stencil, at: Address) -> Bool {
+  is_on_paper(setup, at)
+    and blank_spot(setup, at).is_seen_from(@seat)
+    and @touch_at(setup, name, 0, at) is not none
+}
+
 fn Brush.keeps_to_own_faces(self) -> Bool { @own_faces_only and @tool != :eraser }
 
 // What the mark does to a spot, if anything.

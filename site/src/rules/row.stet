@@ -30,6 +30,12 @@ pub fn Row.has_any(self, is_wanted: pure fn(Spot) -> Bool) -> Bool {
   @runs.any(run => is_wanted(run.spot))
 }
 
+pub fn Row.has_any_in(self, span: Span, is_wanted: pure fn(Spot) -> Bool) -> Bool {
+  claim result == any x in 0..row_length { span.has(x) and is_wanted(@at(x)) }
+
+  @runs.any(run => max(run.from, span.from) < min(run.to, span.to) and is_wanted(run.spot))
+}
+
 pub fn Row.count(self, is_included: pure fn(Spot) -> Bool) -> Int {
   claim result == range_list(0, row_length).count(x => is_included(@at(x)))
 

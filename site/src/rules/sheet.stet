@@ -1,6 +1,7 @@
 // The whole piece of paper, with both pictures on it.
 import ./blot { Blot, covers_of }
 import ./fan { Fan }
+import ./ink { Ink }
 import ./row { row_length }
 import ./seat { Seat }
 import ./setup { Setup }
@@ -137,6 +138,38 @@ pub fn Sheet.draw(
   }
 }
 
+// Whether `draw` would reach a spot that the seat sees, and that's wanted.
+pub fn Sheet.has_behind(
+  self,
+  seat: Seat,
+  blots: [Blot],
+  own_faces_only: Bool,
+  is_wanted: pure fn(Spot) -> Bool,
+) -> Bool {
+  claim result == any at: Address {
+    is_on_paper(@setup, at)
+      and reaches(@setup, seat, blots, own_faces_only, at)
+      and @spot(at).is_seen_from(seat)
+      and is_wanted(@spot(at))
+  }
+
+  viewpoint = @setup.viewpoint(seat)
+  for i, face in @fan.faces {
+    if not viewpoint.sees_front_of(face) or (own_faces_only and face.leans_toward != seat) {
+      continue
+    }
+
+    rows = @strips[i].rows
+    for cover in covers_of(blots, viewpoint.projection(face), rows.size) {
+      if rows[cover.y].value.has_any_in(cover.span, spot => spot.is_seen_from(seat) and is_wanted(spot)) {
+        return true
+      }
+    }
+  }
+
+  false
+}
+
 // Whether a spot is in line with a blot from the seat, on a face that it may draw on.
 pub spec fn reaches(
   setup: Setup,
@@ -163,7 +196,17 @@ pub fn Sheet.bring_forward(edit self, seat: Seat) {
     if is_on_paper(@setup, at) { @spot(at) == (old self).spot(at).after(seat, :bring_forward) }
   }
 
-  for edit strip in @strips { strip.bring_forward(seat) }
+  for edit strip in @strips { strip.touch_all(seat, :bring_forward) }
+}
+
+// Inks all the paper that a seat sees.
+pub fn Sheet.flood(edit self, seat: Seat, ink: Ink) {
+  claim @setup == old @setup
+  claim every at: Address {
+    if is_on_paper(@setup, at) { @spot(at) == (old self).spot(at).after(seat, :paint(ink)) }
+  }
+
+  for edit strip in @strips { strip.touch_all(seat, :paint(ink)) }
 }
 
 // Paints the sheet wherever the seat has ink on `top`, in that ink.

@@ -95,15 +95,15 @@ pub fn Strip.touch(edit self, seat: Seat, touch: Touch, covers: [Cover]) {
   }
 }
 
-pub fn Strip.bring_forward(edit self, seat: Seat) {
+pub fn Strip.touch_all(edit self, seat: Seat, touch: Touch) {
   claim @rows.size == old @rows.size and @left == old @left and @right == old @right
   claim every y in 0..@rows.size, x in 0..row_length {
-    @at(x, y) == (old self).at(x, y).after(seat, :bring_forward)
+    @at(x, y) == (old self).at(x, y).after(seat, touch)
   }
 
   covers = List.filled_by(@rows.size, y => Cover { y, span: Span { from: 0, to: row_length } })
 
-  @touch(seat, :bring_forward, covers)
+  @touch(seat, touch, covers)
 }
 
 pub fn Strip.lay_over(edit self, seat: Seat, top: Strip) {

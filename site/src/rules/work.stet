@@ -7,6 +7,7 @@ import ./design {
 }
 import ./lettering { Stencil }
 import ./mark { Mark, Place, point_of, trail_grows }
+import ./rubbing { rubbed_out_by }
 import ./seat { Seat }
 import ./setup { Setup }
 import ./sheet { Address, Sheet, blank_spot, is_on_paper }
@@ -234,13 +235,17 @@ pub fn Gesture.is_idle(self) -> Bool {
   @sheet == @base.sheet and @mark.misses_paper(@base.design.setup)
 }
 
+// An eraser takes the marks that it has wholly rubbed out with it.
 pub fn Gesture.finish(self) -> Work {
   claim result.sheet.value.keeps_picture_of(@mark.seat.other(), @base.sheet.value)
-  claim result.design
-    == Design { ..@base.design, steps: @base.design.steps + [Frozen.of(:mark(@mark))] }
 
   var design = @base.design
   design.steps.push(Frozen.of(:mark(@mark)))
+  if @mark.brush.tool == :eraser {
+    gone = rubbed_out_by(@mark, design, @base.name.value)
+    design.remove(@mark.seat, mark => gone.has(mark))
+  }
+
   Work { design, name: @base.name, sheet: @sheet }
 }
 

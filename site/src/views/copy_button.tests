@@ -1,7 +1,10 @@
 import test_tabs { BrowserTab, TestColor, css }
 import ../draw/folding { Peacock, Speck, fold }
 import ../draw/png { Color }
-import ../helpers { download_pages, draw, in_picture, inks_at, open_cleared, seated, to_left, to_right, ink_name, open_first_visit, set_up, view_of }
+import ../helpers {
+  download_pages, draw, in_picture, inks_at, open_cleared, seated, to_left, to_right, ink_name,
+  open_first_visit, set_up, view_of,
+}
 import ../rules/geometry { Point, Vector, polar }
 import ../rules/helpers as rays { eye_of }
 import ../rules/seat { Seat }
