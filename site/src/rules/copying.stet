@@ -1,6 +1,6 @@
 // Copying one seat's picture to the other.
 import ./design { Step }
-import ./film { Film, on_top }
+import ./film { Film, bare_pile, films_have_their_inks, have_inks, inks_of, on_top, top_ink }
 import ./ink { Ink }
 import ./lettering { Stencil }
 import ./mark { Mark }
@@ -43,7 +43,13 @@ pub fn copy_of(steps: [Frozen<Step>], from: Seat) -> Overlay {
 
   seat = from.other()
   var films = List<Film>(), latest = Film {}
-  for step in steps {
+  for i, step in steps {
+    invariant every inks: List<Ink?>, setup: Setup, name: Stencil, at: Address {
+      if have_inks(films, inks, setup, name, at) {
+        latest.ink(inks, setup, name, at) == copied_ink(steps[..i], from, setup, name, at)
+      }
+    }
+
     if step.value.seat() != from { continue }
     match step.value {
       :mark(mark) => latest.marks.push(mark.copied_to(seat))
@@ -56,15 +62,55 @@ pub fn copy_of(steps: [Frozen<Step>], from: Seat) -> Overlay {
     }
   }
 
-  Overlay { seat, films: films + [latest] }
+  spec earlier = films
+  copied = Overlay { seat, films: films + [latest] }
+  prove every setup: Setup, name: Stencil, at: Address {
+    copied.ink(setup, name, at) == copied_ink(steps, from, setup, name, at)
+  } by {
+    films_have_their_inks(copied.films, setup, name, at)
+    prove have_inks(earlier, inks_of(copied.films, setup, name, at), setup, name, at)
+  }
+
+  copied
 }
 
 // Gives a pile of `films` that looks like the overlay, and adds those that were missing.
 fn add_all(edit films: List<Film>, overlay: Overlay) -> List<Size> {
+  claim every inks: List<Ink?>, setup: Setup, name: Stencil, at: Address {
+    if have_inks(films, inks, setup, name, at) {
+      have_inks(old films, inks, setup, name, at)
+        and top_ink(result, inks) == overlay.ink(setup, name, at)
+    }
+  }
+
+  prove every setup: Setup, name: Stencil, at: Address {
+    have_inks(overlay.films, inks_of(overlay.films, setup, name, at), setup, name, at)
+  } by {
+    films_have_their_inks(overlay.films, setup, name, at)
+  }
+
   var piles = List<List<Size>>()
-  for film in overlay.films {
+  for i, film in overlay.films {
+    invariant piles.size == i
+    invariant every inks: List<Ink?>, setup: Setup, name: Stencil, at: Address {
+      if have_inks(films, inks, setup, name, at) {
+        have_inks(old films, inks, setup, name, at) and every done in 0..i {
+          top_ink(piles[done], inks) == inks_of(overlay.films, setup, name, at)[done]
+        }
+      }
+    }
+
     var under = List<Size>()
-    for index in film.under { put_on_top(edit under, piles[index]) }
+    for k, index in film.under {
+      invariant every inks: List<Ink?>, setup: Setup, name: Stencil, at: Address {
+        if have_inks(films, inks, setup, name, at) {
+          top_ink(under, inks) == top_ink(film.under[..k], inks_of(overlay.films, setup, name, at))
+        }
+      }
+
+      put_on_top(edit under, piles[index])
+    }
+
     piles.push(add(edit films, Film { under, marks: film.marks }))
   }
 
@@ -74,6 +120,13 @@ fn add_all(edit films: List<Film>, overlay: Overlay) -> List<Size> {
 // The same for one film. If equal films weren't shared, the design would grow by half or more each
 // time that it was copied.
 fn add(edit films: List<Film>, film: Film) -> List<Size> {
+  claim every inks: List<Ink?>, setup: Setup, name: Stencil, at: Address {
+    if have_inks(films, inks, setup, name, at) {
+      have_inks(old films, inks, setup, name, at)
+        and top_ink(result, inks) == film.ink(inks, setup, name, at)
+    }
+  }
+
   if film.marks.is_empty() { return film.under }
   if films.find(film) is some(index) { return [index] }
   films.push(film)
@@ -82,6 +135,14 @@ fn add(edit films: List<Film>, film: Film) -> List<Size> {
 
 // A film hides itself completely, so it's only needed once in a pile.
 fn put_on_top(edit pile: List<Size>, top: [Size]) {
+  claim every inks: List<Ink?> {
+    top_ink(pile, inks) == on_top(top_ink(top, inks), top_ink(old pile, inks))
+  } by {
+    piles_join((old pile).filter(index => not top.has(index)), top, inks)
+    bare_pile(top, inks)
+    if top_ink(top, inks) is none { bare_films_are_not_missed(old pile, top, inks) }
+  }
+
   pile.retain(index => not top.has(index))
   pile.extend(top)
 }

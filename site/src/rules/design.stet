@@ -2,8 +2,8 @@
 import json { Json }
 import ./ink { Ink }
 import ./lettering { Stencil }
-import ./mark { Mark }
-import ./overlay { Overlay, nameless_ink_is_fixed, removing_name_adds_no_ink }
+import ./mark { Choice, Mark }
+import ./overlay { Overlay, nameless_ink_is_fixed, removing_adds_no_ink }
 import ./seat { Seat }
 import ./setup { Setup }
 import ./sheet { Address, Sheet, blank_spot, is_on_paper }
@@ -25,7 +25,7 @@ pub fn Step.has_name(self) -> Bool {
   match self {
     :mark(mark) => mark.brush.tool == :name
     :bring_forward(_) => false
-    :overlay(overlay) => overlay.has_any(mark => mark.brush.tool == :name)
+    :overlay(overlay) => overlay.has_any(:names)
   }
 }
 
@@ -133,13 +133,22 @@ pub fn Design.has_marks(self, seat: Seat) -> Bool {
 
 // A picture's marks apart from its erasing, and those of the copies in it.
 pub fn Design.inked_marks(self, seat: Seat) -> List<Mark> {
+  claim every mark: Mark {
+    result.has(mark)
+      == (mark.seat == seat and mark.brush.tool != :eraser and has_mark(@steps, mark))
+  }
+
   var marks = List<Mark>()
-  for step in @steps {
+  for i, step in @steps {
+    invariant every mark: Mark {
+      marks.has(mark) == (mark.seat == seat and has_mark(@steps[..i], mark))
+    }
+
     if step.value.seat() != seat { continue }
     match step.value {
       :mark(mark) => marks.push(mark)
       :bring_forward(_) => continue
-      :overlay(overlay) => for film in overlay.films { marks.extend(film.marks) }
+      :overlay(overlay) => marks.append(overlay.films.flat_map(film => film.marks))
     }
   }
 
@@ -181,30 +190,26 @@ pub proof fn clearing_is_harmless(
 }
 
 // Takes some marks out of a picture, and out of the copies in it.
-pub fn Design.remove(edit self, seat: Seat, is_gone: pure fn(Mark) -> Bool) {
+pub fn Design.remove(edit self, seat: Seat, gone: Choice) {
   claim @setup == old @setup and @backdrops == old @backdrops
-  claim @steps == without(old @steps, seat, is_gone)
+  claim @steps == without(old @steps, seat, gone)
 
   @steps = @steps.filter_map(step => {
     if step.value.seat() != seat { return step }
-    if step.value is :mark(mark) and is_gone(mark) { return none }
-    if step.value is :overlay(overlay) and overlay.has_any(is_gone) {
-      return Frozen.of(Step.overlay(overlay.without(is_gone)))
+    if step.value is :mark(mark) and gone.has(mark) { return none }
+    if step.value is :overlay(overlay) and overlay.has_any(gone) {
+      return Frozen.of(Step.overlay(overlay.without(gone)))
     }
 
     step
   })
 }
 
-pub spec fn without(
-  steps: [Frozen<Step>],
-  seat: Seat,
-  is_gone: pure fn(Mark) -> Bool,
-) -> [Frozen<Step>] {
+pub spec fn without(steps: [Frozen<Step>], seat: Seat, gone: Choice) -> [Frozen<Step>] {
   steps.filter_map(step => match step.value {
-    :mark(mark) if mark.seat == seat and is_gone(mark) => none
-    :overlay(overlay) if overlay.seat == seat and overlay.has_any(is_gone) =>
-      Frozen.of(Step.overlay(overlay.without(is_gone)))
+    :mark(mark) if mark.seat == seat and gone.has(mark) => none
+    :overlay(overlay) if overlay.seat == seat and overlay.has_any(gone) =>
+      Frozen.of(Step.overlay(overlay.without(gone)))
     else => step
   })
 }
@@ -213,11 +218,19 @@ pub fn Design.remove_name(edit self, seat: Seat) {
   claim @setup == old @setup and @backdrops == old @backdrops
   claim @steps == without_name(old @steps, seat)
 
-  @remove(seat, mark => mark.brush.tool == :name)
+  @remove(seat, :names)
 }
 
 pub spec fn without_name(steps: [Frozen<Step>], seat: Seat) -> [Frozen<Step>] {
-  without(steps, seat, mark => mark.brush.tool == :name)
+  without(steps, seat, :names)
+}
+
+pub spec fn has_mark(steps: [Frozen<Step>], mark: Mark) -> Bool {
+  steps.any(step => match step.value {
+    :mark(made) => made == mark
+    :bring_forward(_) => false
+    :overlay(overlay) => overlay.films.any(film => film.marks.has(mark))
+  })
 }
 
 pub spec fn steps_of(steps: [Frozen<Step>], seat: Seat) -> [Frozen<Step>] {

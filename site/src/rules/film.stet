@@ -7,6 +7,8 @@ import ./mark { Mark }
 import ./setup { Setup }
 import ./sheet { Address }
 
+part proofs/film
+
 // A film starts with the ink of the earlier films that `under` lists, from the bottom up. Its marks
 // are made over that, and its erasers leave those earlier films as they are.
 pub data Film { under: List<Size> = [], marks: List<Mark> = [] }
@@ -48,4 +50,21 @@ pub spec fn inks_of(films: [Film], setup: Setup, name: Stencil, at: Address) -> 
   last = films.last() else return []
   earlier = inks_of(films[..films.size - 1], setup, name, at)
   earlier + [last.ink(earlier, setup, name, at)]
+}
+
+pub spec fn are_in_order(films: [Film]) -> Bool {
+  every i, film in films {
+    every index in film.under { index < i }
+  }
+}
+
+// Whether each film has the ink that's listed for it. This stays true if later films are left out.
+pub spec fn have_inks(
+  films: [Film],
+  inks: [Ink?],
+  setup: Setup,
+  name: Stencil,
+  at: Address,
+) -> Bool {
+  films.size <= inks.size and every i, film in films { inks[i] == film.ink(inks, setup, name, at) }
 }

@@ -8,7 +8,7 @@ import ./ink { Ink }
 import ./lettering { Stencil }
 import ./seat { Seat }
 import ./setup { Setup }
-import ./sheet { Address, Sheet, blank_spot, is_on_paper, reaches }
+import ./sheet { Address, Sheet, blank_spot, is_on_paper, reaches, sight_is_fixed }
 import ./spot { Spot, Touch }
 import ./viewpoint { Viewpoint }
 
@@ -48,6 +48,16 @@ pub data Brush {
 // Only a copy has a `first_seat`, which is the one that its original was drawn from. A steep eye
 // can make a name smaller, so a copied name has to go by that seat's eye to stay in its place.
 pub data Mark { seat: Seat, brush: Brush, trail: Trail, first_seat: Seat? = none }
+
+// Some of a picture's marks.
+pub type Choice = names | these(List<Mark>)
+
+pub fn Choice.has(self, mark: Mark) -> Bool {
+  match self {
+    :names => mark.brush.tool == :name
+    :these(marks) => marks.has(mark)
+  }
+}
 
 Tool is Json
 Brush is Json
@@ -120,14 +130,35 @@ pub fn Mark.misses_paper(self, setup: Setup) -> Bool {
 
 // Whether the mark would touch any spot of a sheet that's wanted.
 pub fn Mark.meets(self, sheet: Sheet, name: Stencil, is_wanted: pure fn(Spot) -> Bool) -> Bool {
-  claim result == any at: Address { @touches(sheet.setup, name, at) and is_wanted(sheet.spot(at)) }
+  claim result == any at: Address {
+    @touches(sheet.setup, name, at) and is_wanted(sheet.spot(at))
+  }
 
-  @coats(sheet.setup, name, 0)
-    .any(coat => sheet.has_behind(@seat, coat.blots, @brush.keeps_to_own_faces(), is_wanted))
+  coats = @coats(sheet.setup, name, 0)
+  prove every at: Address {
+    @touches(sheet.setup, name, at)
+      == (is_on_paper(sheet.setup, at)
+        and sheet.spot(at).is_seen_from(@seat)
+        and any coat in coats { @reaches(sheet.setup, coat.blots, at) })
+  } by {
+    if is_on_paper(sheet.setup, at) { sight_is_fixed(sheet, @seat, at) }
+    prove (@top_touch(coats, sheet.setup, at) is not none)
+      == any coat in coats { @reaches(sheet.setup, coat.blots, at) }
+  }
+
+  for coat in coats {
+    if sheet.has_behind(@seat, coat.blots, @brush.keeps_to_own_faces(), is_wanted) { return true }
+  }
+
+  false
 }
 
 // Whether the mark inks or erases a spot, which has to be on paper that its seat sees.
 pub spec fn Mark.touches(self, setup: Setup, name: Stencil, at: Address) -> Bool {
+  opaque
+
+  claim if result { is_on_paper(setup, at) }
+
   is_on_paper(setup, at)
     and blank_spot(setup, at).is_seen_from(@seat)
     and @touch_at(setup, name, 0, at) is not none
@@ -173,6 +204,8 @@ spec fn Mark.top_touch(self, coats: [Coat], setup: Setup, at: Address) -> Touch?
   claim if result is some(touch) {
     any coat in coats { coat.touch == touch }
   }
+
+  claim (result is not none) == any coat in coats { @reaches(setup, coat.blots, at) }
 
   top = coats.last() else return none
   if @reaches(setup, top.blots, at) {

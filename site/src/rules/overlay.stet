@@ -1,10 +1,13 @@
 // Marks that were copied from the other picture. They're drawn on a blank sheet, and the ink that
 // they leave there is laid over the real one. So an eraser among them takes off only their own ink.
 import json { Json }
-import ./film { Film, ink_left_by, inks_of, top_ink }
+import ./film {
+  Film, bare_pile, films_have_their_inks, have_inks, same_inks_pile_alike, ink_left_by, inks_of,
+  top_ink,
+}
 import ./ink { Ink }
 import ./lettering { Stencil }
-import ./mark { Mark }
+import ./mark { Choice, Mark }
 import ./seat { Seat }
 import ./setup { Setup }
 import ./sheet { Address, Sheet, is_on_paper }
@@ -42,35 +45,82 @@ pub fn Overlay.draw_on(self, edit sheet: Sheet, name: Stencil) {
     }
   }
 
+  spec setup = sheet.setup
+  prove every at: Address {
+    have_inks(@films, inks_of(@films, setup, name, at), setup, name, at)
+  } by {
+    films_have_their_inks(@films, setup, name, at)
+  }
+
   blank = Sheet(sheet.setup)
   var drawn = List<Sheet>()
-  for film in @films {
+  for done, film in @films {
+    invariant drawn.size == done and every earlier in drawn { earlier.setup == setup }
+    invariant every i in 0..done, at: Address {
+      @shows(drawn[i], blank, inks_of(@films, setup, name, at)[i], at)
+    }
+
     var alone = blank
     for i, index in film.under {
+      invariant alone.setup == setup
+      invariant every at: Address {
+        @shows(alone, blank, top_ink(film.under[..i], inks_of(@films, setup, name, at)), at)
+      }
+
       if i == 0 { alone = drawn[index] } else { alone.lay_over(@seat, drawn[index]) }
     }
 
-    for mark in film.marks { mark.draw_on(edit alone, name) }
+    for i, mark in film.marks {
+      invariant alone.setup == setup
+      invariant every at: Address {
+        under = top_ink(film.under, inks_of(@films, setup, name, at))
+        @shows(alone, blank, ink_left_by(film.marks[..i], under, setup, name, at), at)
+      }
+
+      mark.draw_on(edit alone, name)
+    }
+
     drawn.push(alone)
   }
 
   sheet.lay_over(@seat, drawn[drawn.size - 1])
 }
 
+// Whether a film's sheet has this ink at a spot, if the seat sees that.
+spec fn Overlay.shows(self, sheet: Sheet, blank: Sheet, ink: Ink?, at: Address) -> Bool {
+  not is_on_paper(blank.setup, at)
+    or sheet.spot(at).layer(@seat) == blank.spot(at).after_ink(@seat, ink).layer(@seat)
+}
+
 pub fn Overlay.copied_to(self, seat: Seat) -> Overlay {
+  claim result.seat == seat and result.films.size == @films.size
+  claim every i, film in @films {
+    result.films[i].under == film.under
+      and result.films[i].marks == film.marks.map(mark => mark.copied_to(seat))
+  }
+
   Overlay {
     seat,
     films: @films.map(film => Film { ..film, marks: film.marks.map(mark => mark.copied_to(seat)) }),
   }
 }
 
-pub fn Overlay.has_any(self, is_wanted: pure fn(Mark) -> Bool) -> Bool {
-  @films.any(film => film.marks.any(is_wanted))
+pub fn Overlay.has_any(self, choice: Choice) -> Bool {
+  @films.any(film => film.marks.any(mark => choice.has(mark)))
 }
 
-pub fn Overlay.without(self, is_gone: pure fn(Mark) -> Bool) -> Overlay {
+pub fn Overlay.without(self, gone: Choice) -> Overlay {
+  claim result.seat == @seat and result.films.size == @films.size
+  claim every i, film in @films {
+    result.films[i].under == film.under
+      and result.films[i].marks == film.marks.filter(mark => not gone.has(mark))
+  }
+
   Overlay {
     seat: @seat,
-    films: @films.map(film => Film { ..film, marks: film.marks.filter(mark => not is_gone(mark)) }),
+    films: @films.map(film => Film {
+      ..film,
+      marks: film.marks.filter(mark => not gone.has(mark)),
+    }),
   }
 }

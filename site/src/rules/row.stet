@@ -33,6 +33,11 @@ pub fn Row.has_any(self, is_wanted: pure fn(Spot) -> Bool) -> Bool {
 pub fn Row.has_any_in(self, span: Span, is_wanted: pure fn(Spot) -> Bool) -> Bool {
   claim result == any x in 0..row_length { span.has(x) and is_wanted(@at(x)) }
 
+  prove every run in @runs {
+    x = max(run.from, span.from)
+    x >= run.to or (0 <= x < row_length and @at(x) == run.spot)
+  }
+
   @runs.any(run => max(run.from, span.from) < min(run.to, span.to) and is_wanted(run.spot))
 }
 

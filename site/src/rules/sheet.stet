@@ -7,7 +7,7 @@ import ./seat { Seat }
 import ./setup { Setup }
 import ./sight { sight_of }
 import ./spot { Layer, Spot, Touch, unseen }
-import ./strip { Strip }
+import ./strip { Strip, is_covered }
 
 pub type Sheet {
   pub readonly setup: Setup,
@@ -69,6 +69,12 @@ pub spec fn blank_spot(setup: Setup, at: Address) -> Spot {
 spec fn blank_layer(setup: Setup, seat: Seat, at: Address) -> Layer {
   sight = sight_of(setup.fan(), at.face, setup.viewpoint(seat))
   if sight.sees(at.x, at.y) { :bare } else { :hidden }
+}
+
+// A sheet never changes which spots a seat sees.
+pub proof fn sight_is_fixed(sheet: Sheet, seat: Seat, at: Address) {
+  require is_on_paper(sheet.setup, at)
+  claim sheet.spot(at).is_seen_from(seat) == blank_spot(sheet.setup, at).is_seen_from(seat)
 }
 
 pub spec fn Sheet.spot(self, at: Address) -> Spot {
@@ -155,15 +161,28 @@ pub fn Sheet.has_behind(
 
   viewpoint = @setup.viewpoint(seat)
   for i, face in @fan.faces {
+    invariant every at: Address {
+      not (is_on_paper(@setup, at)
+        and at.face < i
+        and reaches(@setup, seat, blots, own_faces_only, at)
+        and @spot(at).is_seen_from(seat)
+        and is_wanted(@spot(at)))
+    }
+
     if not viewpoint.sees_front_of(face) or (own_faces_only and face.leans_toward != seat) {
       continue
     }
 
-    rows = @strips[i].rows
-    for cover in covers_of(blots, viewpoint.projection(face), rows.size) {
-      if rows[cover.y].value.has_any_in(cover.span, spot => spot.is_seen_from(seat) and is_wanted(spot)) {
-        return true
-      }
+    covers = covers_of(blots, viewpoint.projection(face), @strips[i].rows.size)
+    prove every y in 0..@strips[i].rows.size, x in 0..row_length {
+      at = Address { face: i, x, y }
+      is_on_paper(@setup, at)
+        and reaches(@setup, seat, blots, own_faces_only, at) == is_covered(covers, x, y)
+        and @spot(at) == @strips[i].at(x, y)
+    }
+
+    if @strips[i].has_any_in(covers, spot => spot.is_seen_from(seat) and is_wanted(spot)) {
+      return true
     }
   }
 

@@ -139,6 +139,18 @@ pub fn Strip.has_any(self, is_wanted: pure fn(Spot) -> Bool) -> Bool {
   @rows.any(row => row.value.has_any(is_wanted))
 }
 
+pub fn Strip.has_any_in(self, covers: [Cover], is_wanted: pure fn(Spot) -> Bool) -> Bool {
+  claim result == any y in 0..@rows.size, x in 0..row_length {
+    is_covered(covers, x, y) and is_wanted(@at(x, y))
+  }
+
+  for cover in covers {
+    if @rows[cover.y].value.has_any_in(cover.span, is_wanted) { return true }
+  }
+
+  false
+}
+
 pub fn Strip.is_seen_from(self, seat: Seat) -> Bool {
   claim result == any y in 0..@rows.size, x in 0..row_length { @at(x, y).layer(seat) != :hidden }
 

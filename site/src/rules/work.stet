@@ -2,12 +2,12 @@
 // while, so each new step is added to the sheet that's already there.
 import ./copying { copied_ink, copy_of }
 import ./design {
-  Design, Step, name_is_unused, only_name_is_removed, steps_of, removing_name_is_harmless,
-  spot_after, steps_keep_sight, without_name,
+  Design, Step, name_is_unused, no_name_is_no_change, steps_of, removing_is_harmless, spot_after,
+  steps_keep_sight, without_name, other_steps_stay, has_mark,
 }
 import ./lettering { Stencil }
 import ./mark { Mark, Place, point_of, trail_grows }
-import ./rubbing { rubbed_out_by }
+import ./rubbing { is_rubbed_out, remove_rubbed_out }
 import ./seat { Seat }
 import ./setup { Setup }
 import ./sheet { Address, Sheet, blank_spot, is_on_paper }
@@ -128,10 +128,11 @@ pub fn Work.with_copy(self, from: Seat) -> Work {
       work.sheet.value.spot(at).keeps_picture_of(from, @sheet.value.spot(at))
     }
   } by {
-    removing_name_is_harmless(@design.steps, to, setup, @name.value, at)
+    removing_is_harmless(@design.steps, to, :names, setup, @name.value, at)
   }
 
-  proof only_name_is_removed(@design.steps, to)
+  proof other_steps_stay(@design.steps, to, :names)
+  proof no_name_is_no_change(@design.steps, to)
   work.with_step(:overlay(copy_of(@design.steps, from)))
 }
 
@@ -171,7 +172,7 @@ pub fn Gesture.new(work: Work, mark: Mark) -> Gesture {
       base.sheet.value.spot(at).keeps_picture_of(mark.seat.other(), work.sheet.value.spot(at))
     }
   } by {
-    removing_name_is_harmless(work.design.steps, mark.seat, design.setup, work.name.value, at)
+    removing_is_harmless(work.design.steps, mark.seat, :names, design.setup, work.name.value, at)
   }
 
   Gesture { mark, base, sheet: base.with_step(:mark(mark)).sheet }
@@ -237,15 +238,28 @@ pub fn Gesture.is_idle(self) -> Bool {
 
 // An eraser takes the marks that it has wholly rubbed out with it.
 pub fn Gesture.finish(self) -> Work {
+  spec setup = @base.design.setup
+  spec steps = @base.design.steps + [Frozen.of(Step.mark(@mark))]
+  spec is_erasing = @mark.brush.tool == :eraser
   claim result.sheet.value.keeps_picture_of(@mark.seat.other(), @base.sheet.value)
+  claim result.design.setup == setup and result.design.backdrops == @base.design.backdrops
+  claim is_erasing or result.design.steps == steps
+
+  // Just the marks that are wholly rubbed out are gone, and the others stay in their order.
+  claim every mark: Mark {
+    has_mark(result.design.steps, mark)
+      == (has_mark(steps, mark)
+        and not (is_erasing and is_rubbed_out(mark, @mark, steps, setup, @base.name.value)))
+  }
+
+  // That changes no spot of the sheet, and none of the other picture's steps.
+  claim identical(result.sheet, @sheet)
+  claim steps_of(result.design.steps, @mark.seat.other())
+    == steps_of(@base.design.steps, @mark.seat.other())
 
   var design = @base.design
   design.steps.push(Frozen.of(:mark(@mark)))
-  if @mark.brush.tool == :eraser {
-    gone = rubbed_out_by(@mark, design, @base.name.value)
-    design.remove(@mark.seat, mark => gone.has(mark))
-  }
-
+  if @mark.brush.tool == :eraser { remove_rubbed_out(edit design, @mark, @base.name.value) }
   Work { design, name: @base.name, sheet: @sheet }
 }
 

@@ -19,37 +19,53 @@ pub proof fn name_is_unused(
   }
 }
 
-// Once a name is taken out, the other steps never cover ink of the other seat's that showed.
-pub proof fn removing_name_is_harmless(
+// Once some marks are taken out, the other steps never cover ink of the other seat's that showed.
+pub proof fn removing_is_harmless(
   steps: [Frozen<Step>],
   seat: Seat,
+  gone: Choice,
   setup: Setup,
   name: Stencil,
   at: Address,
 ) {
   require is_on_paper(setup, at)
+  require every mark: Mark { not gone.has(mark) or mark.brush.tool != :eraser }
 
   spec was = spot_after(steps, setup, name, at)
-  spec now = spot_after(without_name(steps, seat), setup, name, at)
+  spec now = spot_after(without(steps, seat, gone), setup, name, at)
   claim now.keeps_picture_of(seat.other(), was)
   claim now.is_seen_from(seat) == was.is_seen_from(seat)
     and (was.has_ink_of(seat) or not now.has_ink_of(seat))
 
   if steps.size > 0 {
-    removing_name_is_harmless(steps[..steps.size - 1], seat, setup, name, at)
+    removing_is_harmless(steps[..steps.size - 1], seat, gone, setup, name, at)
     if steps[steps.size - 1].value is :overlay(overlay) {
-      removing_name_adds_no_ink(overlay, setup, name, at)
+      removing_adds_no_ink(overlay, gone, overlay.films.size - 1, setup, name, at)
     }
   }
 }
 
-// Taking a seat's name out leaves the other seat's steps, and does nothing if it has no name.
-pub proof fn only_name_is_removed(steps: [Frozen<Step>], seat: Seat) {
-  claim steps_of(without_name(steps, seat), seat.other()) == steps_of(steps, seat.other())
+pub proof fn other_steps_stay(steps: [Frozen<Step>], seat: Seat, gone: Choice) {
+  claim steps_of(without(steps, seat, gone), seat.other()) == steps_of(steps, seat.other())
+
+  if steps.size > 0 { other_steps_stay(steps[..steps.size - 1], seat, gone) }
+}
+
+pub proof fn only_those_marks_go(steps: [Frozen<Step>], seat: Seat, gone: Choice, mark: Mark) {
+  claim has_mark(without(steps, seat, gone), mark)
+    == (has_mark(steps, mark) and not (mark.seat == seat and gone.has(mark)))
+
+  if steps.size > 0 {
+    only_those_marks_go(steps[..steps.size - 1], seat, gone, mark)
+  }
+}
+
+// Taking a seat's name out does nothing if it has no name.
+pub proof fn no_name_is_no_change(steps: [Frozen<Step>], seat: Seat) {
   claim steps.any(step => step.value.seat() == seat and step.value.has_name())
     or identical(without_name(steps, seat), steps)
 
-  if steps.size > 0 { only_name_is_removed(steps[..steps.size - 1], seat) }
+  if steps.size > 0 { no_name_is_no_change(steps[..steps.size - 1], seat) }
 }
 
 // No step changes which spots a seat sees.
