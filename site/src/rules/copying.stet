@@ -62,13 +62,11 @@ pub fn copy_of(steps: [Frozen<Step>], from: Seat) -> Overlay {
     }
   }
 
-  spec earlier = films
   copied = Overlay { seat, films: films + [latest] }
   prove every setup: Setup, name: Stencil, at: Address {
     copied.ink(setup, name, at) == copied_ink(steps, from, setup, name, at)
   } by {
     films_have_their_inks(copied.films, setup, name, at)
-    prove have_inks(earlier, inks_of(copied.films, setup, name, at), setup, name, at)
   }
 
   copied

@@ -142,8 +142,6 @@ pub fn Mark.meets(self, sheet: Sheet, name: Stencil, is_wanted: pure fn(Spot) ->
         and any coat in coats { @reaches(sheet.setup, coat.blots, at) })
   } by {
     if is_on_paper(sheet.setup, at) { sight_is_fixed(sheet, @seat, at) }
-    prove (@top_touch(coats, sheet.setup, at) is not none)
-      == any coat in coats { @reaches(sheet.setup, coat.blots, at) }
   }
 
   for coat in coats {

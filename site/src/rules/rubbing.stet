@@ -173,10 +173,8 @@ fn rubbed_out_by(eraser: Mark, design: Design, name: Stencil) -> List<Mark> {
     }
   }
 
-  prove identical(steps[..steps.size], steps[..])
   spec all = suspects
   for i, step in reverse design.steps {
-    invariant paper.setup == setup
     invariant every mark in suspects {
       all.has(mark) and mark.seat == eraser.seat and mark.brush.tool != :eraser
     }

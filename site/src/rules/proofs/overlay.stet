@@ -74,7 +74,6 @@ pub proof fn removing_adds_no_ink(
   }
 
   bare_pile(film.under, was)
-  bare_pile(film.under, now)
   fewer_marks_add_no_ink(
     film.marks,
     gone,

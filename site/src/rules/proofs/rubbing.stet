@@ -49,10 +49,6 @@ proof fn search_goes_down(
   claim is_spared_on_any(mark, films, before, i + 1, setup, name, at)
     == ((is_open and is_spared_among(mark, films[i].marks, setup, name, at))
       or is_spared_on_any(mark, films, after, i, setup, name, at))
-
-  prove is_spared_on_any(mark, films, before, i + 1, setup, name, at)
-    == ((is_open and is_spared_in(mark, films, i, setup, name, at))
-      or is_spared_on_any(mark, films, before, i, setup, name, at))
 }
 
 // A spot is the same without any marks that have no ink left on it.
