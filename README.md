@@ -10,16 +10,6 @@ It's written in Stet, whose pages are experimental. It has only been tried in Ch
     stet test --scripts # the page tests and the script need Chromium
     stet prove
 
-## Questions for the owner
-
-1. **Should Copy add to a picture that already has marks, or replace them?** Every case clears it
-   first. Copy adds, since a stroke in one view must never silently replace the other's. For the
-   same reason, copied erasing only takes off copied ink. To replace, press Clear and then Copy.
-2. **Should a copied name shrink if the other eye can't see all of it?** It doesn't, since a copy
-   must be at the same place as its original. So with few pleats and very different heights, part of
-   it can miss the paper, with no warning. At 8 pleats with heights of 0° and 45°, a small "Jo" lost
-   most of its "J".
-
 ## Using it
 
 - **Draw** on either view with the Brush, Feather, Name or Eraser (B, F, N, E). *Repeat* makes each
@@ -29,8 +19,9 @@ It's written in Stet, whose pages are experimental. It has only been tried in Ch
   later copies. That's a stroke, feather, name or copy that the Eraser has just gone over, and that
   has no ink left on the paper for the guest and settings shown. It may have taken several strokes,
   and undoing the last brings it back. A mark that has ink left stays, even if other ink covers
-  that. So does one that had no ink to erase, such as a name while there are no guests. Exactly equal
-  marks in one picture, such as two copies of the same one, count as one mark.
+  that. So does one that had no ink to erase, such as a name while there are no guests. Exactly
+  equal marks in one picture, such as two copies of the same one, count as one mark. A picture whose
+  name is gone has no name, for Copy, the Guests panel and Print.
 - **With a keyboard,** Tab to a view. The arrows move its nib, faster with Shift, and Space or Enter
   puts the tool down and lifts it.
 - **Copy** gives the other picture a copy of this one's strokes, feathers, name and erasing, in
@@ -68,8 +59,7 @@ It's written in Stet, whose pages are experimental. It has only been tried in Ch
 A name keeps its place on the fan as the heights and the lean change, so it tilts with the fan. It's
 made smaller, and moved toward the middle, only if a steep look would lose some of it past the rim
 or through the hole. With a level eye and no lean it's never adjusted, so that old sheets stay as
-they were, and on a few wide fans with few pleats a corner of it can miss the paper. A copied
-name is fitted for the eye that it was first placed for, so that the two always match.
+they were, and on a few wide fans with few pleats a corner of it can miss the paper.
 
 A first visit opens the sample with Seats at 55°, both heights at 25° and Lean at 30°. A design that
 was saved before there were heights opens with them and Lean at 0°, and keeps its sheet. A saved
@@ -78,8 +68,24 @@ design with any setting beyond its limits isn't opened.
 The design and the guests are saved in the browser, where they outlast a crash, and nothing is sent
 anywhere. Opening the page, or changing the fan or the guest, carries every mark again, which takes
 about two seconds for 200 long strokes, or for 50 with *Repeat*. Copies count too, so clear a
-picture before copying a newer version of the same drawing into it. Erasing between copies costs no
-more than drawing does.
+picture before copying a newer version of the same drawing into it. Erasing between copies costs
+about what drawing does. Lifting the Eraser takes up to a third of a second on 200 long strokes, and
+about half a second if it rubs them all out.
+
+## Limits
+
+- Copy adds to the other picture, and doesn't warn when part of a copy misses the paper. To replace
+  the picture, press Clear first.
+- A copied name is fitted for the eye that it was first placed for, so that the two always match.
+- A name is always centered, and only moves up and down.
+- The first touch on a view draws, even if a pen follows.
+- A heavy design with many guests can take a minute to get ready for printing.
+- A partly erased mark can show slivers from a new angle, or for another guest.
+- A mark that an earlier version left wholly under erasing is still in the design, so that its sheet
+  stays as it was. Going over it with the Eraser again removes it.
+- If a different mark is wholly rubbed out before every copy back and forth, and each is left in the
+  other picture, the design grows by half or more each time. Fifteen rounds on 15 dots reached
+  214 KB. Rubbing the mark out of both pictures avoids that.
 
 ## The rules, and how they're checked
 
@@ -133,11 +139,21 @@ A background isn't a stroke, so on shared paper either seat's ink covers it with
 - Only tested: that a mark beside the fan is dropped, and that a stroke goes on through any other
   change to the design or the guest. A touch that the browser cancels leaves nothing.
 
+**A mark that's wholly rubbed out never prints again, and erasing drops no other.**
+- Proved: when the Eraser is lifted, the design loses just those marks that it went over and that
+  have no ink left, for the guest and settings shown. That includes the marks inside a copy. Since
+  sheets and copies are made from the design's marks alone, a mark that's gone is in none of them.
+- Proved: dropping them changes no spot of the sheet that's shown, and none of the other picture's
+  steps.
+- Only tested: what the Guests panel, Copy and Print then say, and that Undo brings the mark back.
+  Generated runs of drawing, erasing and copying are compared with a slow model, from two angles.
+
 **Changing the settings loses nothing.**
 - Proved: after a change of any setting, the design has just the marks that it had, and going back
   to the earlier settings gives the earlier sheet, spot for spot.
 - Only tested: that a mark stays in its place on the fan, and that a design from before there were
-  heights gives the sheet that it did then. That's compared spot for spot on six fans.
+  heights gives the sheet that it did then. That's compared spot for spot on six fans, and on two
+  for a copy that an earlier version saved.
 
 **A copied mark is at the same place on the fan as its original,** at any settings, on the screen
 and in print.
@@ -154,14 +170,15 @@ and in print.
   no ink in any other way, whatever was erased in the copy. The exception is a name that's replaced.
 - Only tested: finding a picture's name, and taking it out of an earlier copy. So are the message,
   when the button is disabled, and that one Undo puts both pictures back exactly. Generated runs of
-  drawing and copying are compared with a slow model.
+  drawing and copying are compared with a slow model. It's also only tested that a copy's size is in
+  proportion to the marks that were made.
 
 The rules for the settings and for Copy have two gaps:
 - The proofs keep the marks, and not how they look from a new angle. After a copy or a change of
-  settings, a mark near the rim can miss the paper, and erased ink can come back between the
-  eraser's passes. Nothing warns of either (REVIEWS.md).
+  settings, a mark near the rim can miss the paper, and a partly erased one can show slivers between
+  the eraser's passes. Nothing warns of either.
 - What Copy does to the ink is proved for the guest and the settings at the moment of copying. The
-  other guests' pages are only tested, and no test changes the settings after a copy.
+  other guests' pages are only tested, and so are other settings.
 
 **What's printed is what was drawn.**
 - Proved: a sheet that's made afresh from the same marks and letter shapes has the same spots as the
@@ -183,8 +200,9 @@ The rules for the settings and for Copy have two gaps:
 The proofs cover only site/src/rules, and say nothing of how long a step takes. How the page calls
 the rules is only tested, by page tests that read pixels back. That covers turning a pointer's or
 the nib's position into a place on the fan, choosing the guest, lettering, Undo and saving. It also
-covers fitting the whole peacock in a view, and the turning eye's height. The limits on the settings
-are checked when a saved design is read. No test kills the browser.
+covers fitting the whole peacock in a view, the turning eye's height, and touches on the sliders.
+The quotes in guests' names are only tested too. The limits on the settings are checked when a saved
+design is read. No test kills the browser.
 
 ## What it assumes
 
@@ -199,7 +217,7 @@ doesn't make up for that. Nobody has yet folded a printout.
 
 | In site/src | |
 |-|-|
-| rules/ | The fan, what each seat sees, and the ink. It has no vars or views. Start at spot.stet, strip.stet and sheet.stet. Copy is in copying.stet, overlay.stet and film.stet. |
+| rules/ | The fan, what each seat sees, and the ink. It has no vars or views. Start at spot.stet, strip.stet and sheet.stet. Copy is in copying.stet, overlay.stet and film.stet, and the Eraser's rule is in rubbing.stet. |
 | rules/proofs/ | Lemmas that the proofs use |
 | draw/ | Painting on a canvas: the faces, the folded fan, its stand and prop, and the printed page. For the tests, png.tests, reading.tests and folding.tests decode a printed page, measure it and fold it. |
 | studio.stet, guests.stet | The state, with its history and saving |

@@ -1,5 +1,7 @@
 # Reviews
 
+The bugs below have been fixed, and the owner has settled the questions. README.md says what holds.
+
 ## 2027-01-09, at 86962be
 
 I read the code and its claims, and drove the built site in Chromium with mouse and key events.

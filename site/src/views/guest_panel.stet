@@ -44,7 +44,7 @@ pub view GuestPanel() {
     </MultiSelect>
     <p class="hint">{@hint}</p>
     <p class="hint">
-      "Commas separate guests. To keep a name whole, put it in double quotes, as in \"King, Jr.\""
+      "Commas separate guests. To keep a name whole, put it in double quotes, as in \"Ray, Jr.\""
     </p>
   </section>
 }
