@@ -118,6 +118,7 @@ pub fn remove_rubbed_out(edit design: Design, eraser: Mark, name: Stencil) {
   spec steps = (old design).steps
   spec setup = (old design).setup
   claim design.setup == setup and design.backdrops == old design.backdrops
+  claim any choice: Choice { design.steps == without(steps, eraser.seat, choice) }
   claim steps_of(design.steps, eraser.seat.other()) == steps_of(steps, eraser.seat.other())
   claim every mark: Mark {
     has_mark(design.steps, mark)

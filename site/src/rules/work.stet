@@ -3,10 +3,10 @@
 import ./copying { copied_ink, copy_of }
 import ./design {
   Design, Step, name_is_unused, no_name_is_no_change, steps_of, removing_is_harmless, spot_after,
-  steps_keep_sight, without_name, other_steps_stay, has_mark,
+  steps_keep_sight, without, without_name, other_steps_stay, has_mark,
 }
 import ./lettering { Stencil }
-import ./mark { Mark, Place, point_of, trail_grows }
+import ./mark { Choice, Mark, Place, point_of, trail_grows }
 import ./rubbing { is_rubbed_out, remove_rubbed_out }
 import ./seat { Seat }
 import ./setup { Setup }
@@ -251,6 +251,9 @@ pub fn Gesture.finish(self) -> Work {
       == (has_mark(steps, mark)
         and not (is_erasing and is_rubbed_out(mark, @mark, steps, setup, @base.name.value)))
   }
+
+  claim not is_erasing
+    or any gone: Choice { result.design.steps == without(steps, @mark.seat, gone) }
 
   // That changes no spot of the sheet, and none of the other picture's steps.
   claim identical(result.sheet, @sheet)
