@@ -84,8 +84,10 @@ about half a second if it rubs them all out.
 - A mark that an earlier version left wholly under erasing is still in the design, so that its sheet
   stays as it was. Going over it with the Eraser again removes it.
 - If a different mark is wholly rubbed out before every copy back and forth, and each is left in the
-  other picture, the design grows by half or more each time. Fifteen rounds on 15 dots reached
-  214 KB. Rubbing the mark out of both pictures avoids that.
+  other picture, the design grows by half or more each time. With 18 dots, twelve rounds saved 1 MB,
+  sixteen saved 5 MB, and the eighteenth wasn't saved. Rubbing the mark out of both pictures avoids
+  that.
+- Curly quotes, which some phones type, don't keep a guest's name whole.
 
 ## The rules, and how they're checked
 
