@@ -1,19 +1,20 @@
 import test_tabs { css, role, wait }
 import ./draw/reading { prop_on }
-import ./helpers {
-  add_guest, download_pages, ink_at, ink_name, left, old_sample, open_first_visit, open_page, right,
-  shows_setup, view_of, open_phone, swipe,
-}
 import ./rules/geometry { Vector }
+import ./rules/helpers { first_visit_setup }
 import ./rules/setup { Setup }
+import ./testing/colors { ink_name }
+import ./testing/tabs {
+  add_guest, download_pages, ink_at, left, level_save, open_first_visit, open_level_save,
+  open_phone, right, shows_setup, swipe, view_of,
+}
 
 with test_tabs
 
 test "a first visit opens a leaning peacock, with a different picture from each seat" {
   set_time_limit(120s)
   tab = open_first_visit()
-  setup = Setup { seat_angle: 55, left_height: 25, right_height: 25, lean: 30 }
-  expect shows_setup(tab, setup)
+  expect shows_setup(tab, first_visit_setup)
   expect tab.texts(css(".legend strong"))
     == ["Both seats see the hatched paper, on faces 1–2, 4, 33 and 35–36."]
   expect tab.texts(css(".covered p")).is_empty()
@@ -23,7 +24,7 @@ test "a first visit opens a leaning peacock, with a different picture from each 
     (Seat.left, 28.0, 789.0, "copper"), (Seat.left, 28.0, 750.0, "blush"),
     (Seat.right, 119.0, 770.0, "sky"), (Seat.right, -17.0, 880.0, "midnight"),
   ] {
-    seen = view_of(setup, seat)
+    seen = view_of(first_visit_setup, seat)
     expect ink_name(seen.color_at(tab, seen.eye.picture_of(Vector { x, y }))) == ink
   }
 
@@ -35,7 +36,7 @@ test "a first visit opens a leaning peacock, with a different picture from each 
 test "a design that was saved before there were heights opens level and upright, as it was" {
   set_time_limit(120s)
   tab = open_first_visit()
-  tab.store(:unsent, "design", old_sample())
+  tab.store(:unsent, "design", level_save())
   tab.reload()
   expect shows_setup(tab, Setup { left_height: 0, right_height: 0, lean: 0 })
   expect tab.has_text(css(".legend"), "faces 1–4 and 33–36.")
@@ -58,7 +59,7 @@ test "clicking about at random breaks nothing" {
 }
 
 test "every tip that a pointer can get is on a control, where the focus shows it too" {
-  tab = open_page()
+  tab = open_level_save()
   expect tab.count(css("[data-tip]:not(button, input, select, :has([data-tip]))")) == 0
 
   tab.focus("Size")

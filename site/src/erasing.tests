@@ -1,15 +1,15 @@
 // What's wholly rubbed out is gone, on the screen and on every page.
 import test_tabs { BrowserTab, css }
 import ./draw/png { Color, Picture }
-import ./helpers {
-  add_guest, download_pages, draw, inks_at, open_cleared, open_first_visit, open_printing, to_right,
-}
 import ./rules/geometry { polar }
+import ./testing/colors { berry, teal }
+import ./testing/tabs {
+  add_guest, download_pages, draw, inks_at, open_cleared_first_visit, open_first_visit,
+  open_printing, to_right,
+}
 
 with test_tabs
 
-const berry: Color = (168, 31, 77)
-const teal: Color = (11, 107, 104)
 const no_name = "Neither picture has a name in it."
 
 // The pixels of an ink on a page's ring of paper.
@@ -62,7 +62,7 @@ test "a name that's rubbed out doesn't replace the other picture's, on Copy" {
 
 test "rubbing out a short name takes the longer ones too, until that's undone" {
   set_time_limit(180s)
-  tab = open_cleared()
+  tab = open_cleared_first_visit()
   tab.click("Show Theo’s peacock")
   pick(tab, "Name", 4)
   draw(tab, :left, [(0.0, 560.0)])
@@ -102,7 +102,7 @@ fn make_dot_and_rub_it_out(tab: BrowserTab) {
 
 test "a dot that's rubbed out with a small Eraser doesn't come back in a copy" {
   set_time_limit(120s)
-  tab = open_cleared()
+  tab = open_cleared_first_visit()
   tab.type("Lean", "0")
   make_dot_and_rub_it_out(tab)
   pick(tab, "Brush", 4, ink: "Teal")
@@ -114,7 +114,7 @@ test "a dot that's rubbed out with a small Eraser doesn't come back in a copy" {
 
 test "a dot that's rubbed out with a small Eraser doesn't come back when the seats move" {
   set_time_limit(120s)
-  tab = open_cleared()
+  tab = open_cleared_first_visit()
   make_dot_and_rub_it_out(tab)
   tab.type("Seats", "45")
   expect printed(tab, berry) == [0]
@@ -133,7 +133,7 @@ test "a name that had no ink to erase stays" {
 
 test "rubbing out one of a Repeat's dots leaves its others, and rubbing out all leaves their copy" {
   set_time_limit(120s)
-  tab = open_cleared()
+  tab = open_cleared_first_visit()
   pick(tab, "Brush", 4, ink: "Teal")
   tab.click("Repeat")
   draw(tab, :left, [(0.0, 650.0)])

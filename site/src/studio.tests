@@ -1,16 +1,18 @@
 import test_tabs { BrowserTab, css, open_tab, wait }
-import ./helpers {
-  add_guest, aim, draw_overlap, ink_at, ink_name, left, on_canvas, open_blank_page, open_page,
-  right, start_stroke, stroke, old_sample, open_first_visit, shows_setup, view_of,
-}
 import ./rules/geometry { Vector }
+import ./rules/helpers { first_visit_setup }
+import ./testing/colors { ink_name }
+import ./testing/tabs {
+  add_guest, aim, draw_overlap, ink_at, left, level_save, on_canvas, open_cleared_level_save,
+  open_first_visit, open_level_save, right, shows_setup, start_stroke, stroke, view_of,
+}
 
 with test_tabs
 
 const across_the_top = [(-200.0, 600.0), (200.0, 600.0)]
 
 test "a stroke shows whole from its own seat, and not at all from the other" {
-  tab = open_blank_page()
+  tab = open_cleared_level_save()
   stroke(tab, left, across_the_top)
   tab.click("Berry ink")
   stroke(tab, right, [(-200.0, 500.0), (200.0, 500.0)])
@@ -23,7 +25,7 @@ test "a stroke shows whole from its own seat, and not at all from the other" {
 }
 
 test "size, repeat and the feather do what they say" {
-  tab = open_blank_page()
+  tab = open_cleared_level_save()
   tab.type("Size", "10")
   tab.click("Repeat")
   stroke(tab, left, [(0.0, 700.0)])
@@ -40,7 +42,7 @@ test "size, repeat and the feather do what they say" {
 }
 
 test "the eraser takes off its own seat's ink, down to the background" {
-  tab = open_page()
+  tab = open_level_save()
   tab.click("Eraser")
   tab.type("Size", "10")
   stroke(tab, left, [(-150.0, 780.0), (150.0, 780.0)])
@@ -52,7 +54,7 @@ test "the eraser takes off its own seat's ink, down to the background" {
 
 test "undo and redo go through strokes, backgrounds and clearing" {
   set_time_limit(120s)
-  tab = open_page()
+  tab = open_level_save()
   expect tab.is_disabled("Undo") and tab.is_disabled("Redo")
   stroke(tab, left, [(20.0, 740.0)])
   tab.type("Background of the left picture", "On gold")
@@ -73,14 +75,14 @@ test "undo and redo go through strokes, backgrounds and clearing" {
 }
 
 test "a stroke that misses the fan isn't a step to undo" {
-  tab = open_page()
+  tab = open_level_save()
   stroke(tab, left, [(-700.0, 900.0), (-600.0, 950.0)])
   expect tab.is_disabled("Undo")
 }
 
 test "Escape or Undo in the middle of a stroke drops just that stroke" {
   set_time_limit(120s)
-  tab = open_blank_page()
+  tab = open_cleared_level_save()
   for key in ["escape", "ctrl+z"] {
     start_stroke(tab, left, across_the_top)
     expect ink_at(tab, left, 50.0, 600.0) == "sapphire"
@@ -96,7 +98,7 @@ fn open_tablet() -> BrowserTab {
   tab = test_tabs.open_blank_tab()
   tab.add_touch_screen()
   tab.resize(1440, 1200)
-  tab.store(:local, "design", old_sample())
+  tab.store(:local, "design", level_save())
   tab.visit("/")
   tab
 }
@@ -138,7 +140,7 @@ type Interruption =
 test "whatever else changes during a stroke, both the change and the whole stroke are kept" {
   set_time_limit(120s)
   interruption = Interruption.all[each(0..Interruption.all.size)]
-  tab = open_blank_page()
+  tab = open_cleared_level_save()
   draw_overlap(tab)
   tab.type("Background of the right picture", "On berry")
   tab.click("Undo")
@@ -171,9 +173,9 @@ test "whatever else changes during a stroke, both the change and the whole strok
 
 test "the design outlasts a reload, and follows another tab" {
   set_time_limit(120s)
-  tab = open_blank_page()
+  tab = open_cleared_level_save()
   stroke(tab, left, across_the_top)
-  other = open_page()
+  other = open_level_save()
   expect ink_at(other, left, 50.0, 600.0) == "sapphire"
 
   stroke(other, right, across_the_top)
@@ -215,14 +217,14 @@ test "a saved design that breaks the limits gives way to the sample" {
   for setting in [`"pleats":100000`, `"left_height":50`, `"right_height":-5`, `"lean":45`] {
     tab.store(:unsent, "design", "\{\"setup\":\{{setting}}}")
     tab.reload()
-    expect shows_setup(tab, Setup { seat_angle: 55, left_height: 25, right_height: 25, lean: 30 })
-    seen = view_of(sample().setup, :right)
+    expect shows_setup(tab, first_visit_setup)
+    seen = view_of(first_visit_setup, :right)
     expect ink_name(seen.color_at(tab, seen.eye.picture_of(Vector { x: 119.0, y: 770.0 }))) == "sky"
   }
 }
 
 test "ink lands under the pointer when the seats are close together" {
-  tab = open_blank_page()
+  tab = open_cleared_level_save()
   tab.type("Spread", "110")
   tab.type("Seats", "30")
   tab.type("Size", "3")
@@ -236,7 +238,7 @@ test "ink lands under the pointer when the seats are close together" {
 
 test "a stroke that leaves the canvas, or is cut short by printing, is kept" {
   set_time_limit(120s)
-  tab = open_blank_page()
+  tab = open_cleared_level_save()
   stroke(tab, left, [(0.0, 500.0), (1200.0, 500.0)])
   expect ink_at(tab, left, 200.0, 500.0) == "sapphire"
     and ink_at(tab, right, -360.0, 500.0) == "white"
@@ -251,7 +253,7 @@ test "a stroke that leaves the canvas, or is cut short by printing, is kept" {
 
 // That's all that the page hears if the button is let go over a menu.
 test "a stroke ends where the browser takes the pointer away" {
-  tab = open_blank_page()
+  tab = open_cleared_level_save()
   start_stroke(tab, left, across_the_top)
   tab.fire_event(left, "lostpointercapture")
   aim(tab, left, 200.0, 400.0)

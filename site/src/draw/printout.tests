@@ -1,8 +1,9 @@
 import random
 import test_tabs
-import ../helpers { download_pages, open_blank_page, set_up, view_of }
 import ../rules/geometry { Vector }
-import ../rules/helpers as rays { Eye, eye_of }
+import ../rules/helpers { Eye, eye_of, first_visit_setup }
+import ../testing/colors { berry, blush, copper, gold, white }
+import ../testing/tabs { download_pages, open_cleared_level_save, set_up, view_of }
 import ./folding { Peacock, Speck, fold }
 import ./png { Color }
 import ./reading { cut_beyond, end_of_line, glue_lines_on, lines_on, prop_on }
@@ -15,7 +16,7 @@ const fans = [(8, 110), (8, 180), (13, 135), (23, 165), (24, 110), (24, 180)]
 test "on any fan, the printed folds take turns, and the stand has a line for each valley" {
   set_time_limit(120s)
   (pleats, spread) = fans[each(0..fans.size)]
-  tab = open_blank_page()
+  tab = open_cleared_level_save()
   set_up(tab, Setup { pleats, spread })
   page = download_pages(tab)[0]
 
@@ -40,7 +41,7 @@ test "on any fan, the printed folds take turns, and the stand has a line for eac
 test "the printed prop holds the stand at the lean, and reaches under the point 80 mm up it" {
   set_time_limit(120s)
   (lean, least_reach) = [(5, 69.8), (20, 273.7), (30, 400.0), (40, 514.3)][each(0..4)]
-  tab = open_blank_page()
+  tab = open_cleared_level_save()
   set_up(tab, Setup { lean })
   prop = prop_on(download_pages(tab)[0]) else panic("a leaning peacock has a prop")
   expect prop.degrees.is_near(90.0 - F64(lean), 0.5) and prop.reach >= least_reach
@@ -64,12 +65,6 @@ test "at any lean, the prop is cut to that lean, and is clear of all else on the
     }
   }
 }
-
-const white: Color = (255, 255, 255)
-const blush: Color = (251, 220, 208)
-const copper: Color = (185, 101, 44)
-const gold: Color = (233, 180, 58)
-const berry: Color = (168, 31, 77)
 
 // Neither is like itself or the other in a mirror, and they cross at both ends of the fan. They're
 // in the fan's middle plane.
@@ -148,14 +143,14 @@ const setups: List<Setup> = [
   Setup { pleats: 24, spread: 110, seat_angle: 55 },
   Setup { pleats: 23, spread: 180, seat_angle: 25 },
   Setup { pleats: 8, spread: 180, seat_angle: 25, left_height: 45, right_height: 45 },
-  Setup { seat_angle: 55, left_height: 25, right_height: 25, lean: 30 },
+  first_visit_setup,
   Setup { pleats: 21, spread: 165, seat_angle: 60, left_height: 45, lean: 40 },
 ]
 
 test "a printed page folds back into what each seat drew, and is blank where neither sees it" {
   set_time_limit(180s)
   setup = setups[each(0..setups.size)]
-  tab = open_blank_page()
+  tab = open_cleared_level_save()
   set_up(tab, setup)
   tab.type("Background of the left picture", "On blush")
   tab.type("Background of the right picture", "On copper")

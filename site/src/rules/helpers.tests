@@ -3,6 +3,12 @@ import ./geometry { Point, Vector }
 import ./seat { Seat }
 import ./setup { Setup }
 
+// This is written out, so that it checks the sample's own.
+pub const first_visit_setup = Setup { seat_angle: 55, left_height: 25, right_height: 25, lean: 30 }
+
+// Each seat has a height of its own, so that using the wrong one shows.
+pub const uneven_setup = Setup { seat_angle: 50, left_height: 40, right_height: 10, lean: 25 }
+
 // An eye that's `degrees` round to the right and `height` degrees up, and the lean of the fan that
 // it looks at. The rules turn the eye into the fan's axes, and these tests tip the fan in the room.
 pub data Eye { degrees: F64, height: F64 = 0.0, lean: F64 = 0.0 }

@@ -1,6 +1,6 @@
 import random
 import ./geometry { Point, polar }
-import ./helpers { Eye, eye_of, facing, is_first_seen }
+import ./helpers { Eye, eye_of, facing, first_visit_setup, is_first_seen }
 
 const gold = Touch.paint(:gold)
 const teal = Touch.paint(:teal)
@@ -135,7 +135,7 @@ test "the shared faces follow the heights and the lean" {
     (raised, [2, 4, 6, 8, 10, 12, 25, 27, 29, 31, 33, 35]),
     (Setup { ..raised, lean: 30 }, [1, 2, 3, 4, 6, 8, 29, 31, 33, 34, 35, 36]),
     (Setup { left_height: 35, right_height: 15 }, [2, 4, 6, 8, 10, 12, 29, 31, 33, 35]),
-    (Setup { seat_angle: 55, left_height: 25, right_height: 25, lean: 30 }, [1, 2, 4, 33, 35, 36]),
+    (first_visit_setup, [1, 2, 4, 33, 35, 36]),
     (steep, [2, 4, 6, 8, 9, 11, 13, 15]),
     (Setup { pleats: 24, spread: 110, seat_angle: 60, left_height: 45, lean: 40 }, [2, 4, 6]),
   ]

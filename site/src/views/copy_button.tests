@@ -1,14 +1,15 @@
-import test_tabs { BrowserTab, TestColor, css }
+import test_tabs { BrowserTab, css }
 import ../draw/folding { Peacock, Speck, fold }
 import ../draw/png { Color }
-import ../helpers {
-  download_pages, draw, in_picture, inks_at, open_cleared, seated, to_left, to_right, ink_name,
-  open_first_visit, set_up, view_of,
-}
 import ../rules/geometry { Point, Vector, polar }
-import ../rules/helpers as rays { eye_of }
+import ../rules/helpers { eye_of, first_visit_setup }
 import ../rules/seat { Seat }
 import ../rules/setup { Setup }
+import ../testing/colors { berry, copper, gold, ink_name, printed_ink_name, teal }
+import ../testing/tabs {
+  download_pages, draw, in_picture, inks_at, open_cleared_first_visit, open_first_visit, set_up,
+  to_left, to_right, view_of,
+}
 
 with test_tabs
 
@@ -29,7 +30,7 @@ fn draw_line_with_gap(tab: BrowserTab) {
 
 test "Copy is disabled while its picture has no marks, whatever its background" {
   set_time_limit(120s)
-  tab = open_cleared()
+  tab = open_cleared_first_visit()
   expect tab.is_disabled(to_right) and tab.is_disabled(to_left)
   tab.type("Background of the left picture", "On sky")
   expect tab.is_disabled(to_right) and tab.is_disabled(to_left)
@@ -41,7 +42,7 @@ test "Copy is disabled while its picture has no marks, whatever its background" 
 
 test "a copied line has its gap, and then belongs to the other picture" {
   set_time_limit(120s)
-  tab = open_cleared()
+  tab = open_cleared_first_visit()
   draw_line_with_gap(tab)
   tab.click(to_right)
   expect inks_at(tab, :right, along_line) == ["teal", "white", "teal"]
@@ -62,7 +63,7 @@ const on_top = "The copy is on top of the right picture’s marks. Undo takes it
 
 test "a copy goes on top of the other picture's marks, erases none of them, and says so" {
   set_time_limit(120s)
-  tab = open_cleared()
+  tab = open_cleared_first_visit()
   draw_line_with_gap(tab)
   tab.click(to_right)
   expect not tab.is_visible(on_top)
@@ -83,7 +84,7 @@ test "a copy goes on top of the other picture's marks, erases none of them, and 
 
 test "a copied name replaces the other picture's, which is said, and the Name tool moves it" {
   set_time_limit(120s)
-  tab = open_cleared()
+  tab = open_cleared_first_visit()
   tab.store(:unsent, "guests", `{"names":["███"]}`)
   low = (20.0, 450.0)
   high = (20.0, 660.0)
@@ -154,22 +155,23 @@ fn faces_with(peacock: Peacock, ink: Color) -> List<Int> {
 }
 
 // What a seat sees of a folded page at a point of its picture, unless that's at an edge.
-fn printed_at(peacock: Peacock, seat: Seat, point: Point, setup: Setup = seated) -> Text? {
-  (r, g, b) = try peacock.plain_color_at(point, eye_of(setup, seat))
-  ink_name(TestColor { r, g, b, a: 255 })
+fn printed_at(
+  peacock: Peacock,
+  seat: Seat,
+  point: Point,
+  setup: Setup = first_visit_setup,
+) -> Text? {
+  printed_ink_name(try peacock.plain_color_at(point, eye_of(setup, seat)))
 }
-
-const gold: Color = (233, 180, 58)
-const berry: Color = (168, 31, 77)
 
 test "a copied dot is round and in its place, for the other seat's own eye" {
   set_time_limit(180s)
   (from, setup, faces) = [
-    (Seat.left, seated, [13, 15, 17]),
-    (Seat.right, Setup { ..seated, left_height: 35, right_height: 15 }, [14, 16, 18]),
+    (Seat.left, first_visit_setup, [13, 15, 17]),
+    (Seat.right, Setup { ..first_visit_setup, left_height: 35, right_height: 15 }, [14, 16, 18]),
   ][each(0..2)]
 
-  tab = open_cleared()
+  tab = open_cleared_first_visit()
   set_up(tab, setup)
   if from == :left { tab.type("Background of the left picture", "On sky") }
   tab.click("Gold ink")
@@ -264,7 +266,7 @@ test "a copy is one step to undo, is saved, and outlasts its original" {
   pages = download_pages(tab)
   peacock = fold(pages[0])
   expect pages.size == 3 and faces_with(peacock, berry).size > 8
-  for ink in [berry, (185, 101, 44), (11, 107, 104)] {
+  for ink in [berry, copper, teal] {
     faces = faces_with(peacock, ink)
     expect not faces.is_empty() and faces.all(number => number % 2 == 0)
   }

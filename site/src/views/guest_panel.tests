@@ -1,7 +1,7 @@
 import test_tabs { BrowserTab, css }
-import ../helpers {
-  add_guest, download_pages, open_first_visit, ink_at, left, open_blank_page, open_page, right,
-  stroke,
+import ../testing/tabs {
+  add_guest, download_pages, ink_at, left, open_cleared_level_save, open_first_visit,
+  open_level_save, right, stroke,
 }
 
 with test_tabs
@@ -12,7 +12,7 @@ const gap = "[     ]"
 
 test "the name follows the guest who's shown, even after an undo" {
   set_time_limit(120s)
-  tab = open_page()
+  tab = open_level_save()
   add_guest(tab, block)
   expect ink_at(tab, left, 20.0, 590.0) == "berry"
   stroke(tab, right, [(0.0, 600.0)])
@@ -28,7 +28,7 @@ test "the name follows the guest who's shown, even after an undo" {
 }
 
 test "the Name tool puts the name in a picture, and then moves it" {
-  tab = open_blank_page()
+  tab = open_cleared_level_save()
   expect tab.has_text(css(".guests .hint"), "Neither picture has a name in it.")
   add_guest(tab, block)
   tab.click("Name")
@@ -41,7 +41,7 @@ test "the Name tool puts the name in a picture, and then moves it" {
 }
 
 test "the list is saved, and with nobody on it the Name tool says what's missing" {
-  tab = open_page()
+  tab = open_level_save()
   for _ in 0..3 { tab.click(css(".chip:first-of-type .chip-remove")) }
   tab.reload()
   expect tab.has_text(css(".guests .hint"), "Add your guests")
@@ -52,13 +52,13 @@ test "the list is saved, and with nobody on it the Name tool says what's missing
 }
 
 test "typing a name doesn't pick tools" {
-  tab = open_page()
+  tab = open_level_save()
   add_guest(tab, "Stefan")
   expect tab.attribute("Brush", "aria-pressed") == "true"
 }
 
 test "a name that's typed twice, or is blank, adds nobody" {
-  tab = open_page()
+  tab = open_level_save()
   add_guest(tab, "Theo")
   add_guest(tab, "   ")
   expect tab.count(css(".chip")) == 3
@@ -66,7 +66,7 @@ test "a name that's typed twice, or is blank, adds nobody" {
 }
 
 test "erasing counts for every guest, even where the name that's shown has no ink" {
-  tab = open_page()
+  tab = open_level_save()
   add_guest(tab, block)
   add_guest(tab, gap)
   tab.click("Eraser")

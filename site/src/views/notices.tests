@@ -1,14 +1,14 @@
 import random
 import test_tabs { BrowserTab, TestColor, css, wait }
 import ../draw/folding { Peacock, Speck, fold }
-import ../helpers {
-  download_pages, set_up, draw_overlap, left, on_canvas, on_last_face, open_blank_page, right,
-  stroke, view_of,
-}
 import ../rules/geometry { Point }
-import ../rules/helpers as rays { Eye, eye_of }
+import ../rules/helpers { Eye, eye_of }
 import ../rules/ink { Ink }
 import ../rules/setup { Setup }
+import ../testing/tabs {
+  download_pages, draw_overlap, left, on_canvas, on_last_face, open_cleared_level_save, right,
+  set_up, stroke, view_of,
+}
 
 with test_tabs
 
@@ -24,7 +24,7 @@ fn is_pink(color: TestColor) -> Bool { color.r > color.g + 100 and color.b > col
 // The faces slope by 62 degrees, so a seat at 45 sees both sides of a ridge once the pleat is more
 // than 58 degrees from upright. Each face takes up 150 / 36 degrees, from 75.
 test "the faces that both seats see are named and hatched, and the others aren't" {
-  tab = open_blank_page()
+  tab = open_cleared_level_save()
   expect tab.texts(css(".legend strong"))
     == ["Both seats see the hatched paper, on faces 1–4 and 33–36."]
   expect pixels_near(tab, right, on_last_face).any(is_orange)
@@ -42,7 +42,7 @@ fn contrast_of(pixels: [TestColor]) -> Int {
 const plain_to_see = 40
 
 test "the hatching shows on a gold background" {
-  tab = open_blank_page()
+  tab = open_cleared_level_save()
   tab.type("Background of the right picture", "On gold")
   expect contrast_of(pixels_near(tab, right, (40.0, 600.0))) < 20
   expect contrast_of(pixels_near(tab, right, on_last_face)) >= plain_to_see
@@ -51,7 +51,7 @@ test "the hatching shows on a gold background" {
 // The backgrounds and both strokes are in one ink, so any contrast is the hatching's.
 test "both kinds of hatching show on every ink" {
   set_time_limit(180s)
-  tab = open_blank_page()
+  tab = open_cleared_level_save()
   tab.type("Size", "10")
   for ink in Ink.all {
     for seat in ["left", "right"] {
@@ -95,7 +95,7 @@ const setups: List<Setup> = [
 test "on any fan, the paper that both seats see is hatched, and no other paper is" {
   set_time_limit(180s)
   setup = setups[each(0..setups.size)]
-  tab = open_blank_page()
+  tab = open_cleared_level_save()
   set_up(tab, setup)
   peacock = fold(download_pages(tab)[0])
 
@@ -146,7 +146,7 @@ test "on any fan, the paper that both seats see is hatched, and no other paper i
 
 // The dot is 3.6 mm across, so it looks like 10 mm², on a face that's foreshortened to 0.52.
 test "a stroke over the other seat's ink is reported, until it's undone" {
-  tab = open_blank_page()
+  tab = open_cleared_level_save()
   expect tab.texts(css(".covered p")).is_empty()
   draw_overlap(tab)
   expect tab.texts(css(".covered p"))
@@ -165,14 +165,14 @@ test "a stroke over the other seat's ink is reported, until it's undone" {
 }
 
 test "a brush that keeps to its own faces stays clear of the other picture" {
-  tab = open_blank_page()
+  tab = open_cleared_level_save()
   tab.click("Own faces only")
   draw_overlap(tab)
   expect tab.texts(css(".covered p")).is_empty()
 }
 
 test "keeping just one picture to its own faces isn't enough, and the tip says so" {
-  tab = open_blank_page()
+  tab = open_cleared_level_save()
   stroke(tab, left, [(330.0, 150.0), (500.0, 220.0)])
   tab.click("Own faces only")
   stroke(tab, right, [on_last_face])

@@ -1,11 +1,12 @@
 import random
 import test_tabs { BrowserTab, TestColor, css, wait }
 import ../draw/folding { Peacock, fold }
-import ../draw/png { Color, Picture }
+import ../draw/png { Picture }
 import ../rules/geometry { Point }
-import ../rules/helpers as rays { Eye }
-import ../helpers {
-  download_pages, ink_at, set_up, draw_overlap, ink_name, left, open_blank_page, open_page,
+import ../rules/helpers { Eye }
+import ../testing/colors { as_pixel, berry, gold, ink_name, printed_ink_name }
+import ../testing/tabs {
+  download_pages, draw_overlap, ink_at, left, open_cleared_level_save, open_level_save,
   open_printing, right, stroke,
 }
 
@@ -33,7 +34,7 @@ fn line_on_paper(tab: BrowserTab, crease: Int) -> Text {
 
 test "the printed fold lines take turns between ridge and valley" {
   set_time_limit(120s)
-  tab = open_blank_page()
+  tab = open_cleared_level_save()
   tab.set_printing(true)
   expect List.filled_by(37, crease => line_on_paper(tab, crease)).join(" ")
     == "cut {"ridge valley ".repeat(17)}ridge cut"
@@ -45,11 +46,11 @@ test "the printed fold lines take turns between ridge and valley" {
 
 // The dot is 60 mm from the hub, in the middle of face 36.
 test "the printed sheet has the ink that's in front, and no hatching" {
-  tab = open_blank_page()
+  tab = open_cleared_level_save()
   draw_overlap(tab)
   tab.set_printing(true)
   expect [590.0, 596.0, 602.0, 608.0, 614.0].all(distance => {
-    color_on_paper(tab, distance, 35.5) == TestColor { r: 233, g: 180, b: 58, a: 255 }
+    color_on_paper(tab, distance, 35.5) == as_pixel(gold)
   })
 
   expect ink_name(color_on_paper(tab, 680.0, 35.5)) == "teal"
@@ -57,7 +58,7 @@ test "the printed sheet has the ink that's in front, and no hatching" {
 
 test "each guest gets a different sheet, to print or download" {
   set_time_limit(120s)
-  tab = open_page()
+  tab = open_level_save()
   open_printing(tab)
   titles: List<Text> = ["Amelia’s peacock", "Theo’s peacock", "Noor’s peacock"]
   expect tab.texts(css("figcaption strong")) == titles
@@ -78,7 +79,7 @@ test "each guest gets a different sheet, to print or download" {
 }
 
 test "a design with no name is one sheet, which says if some of its ink is covered" {
-  tab = open_blank_page()
+  tab = open_cleared_level_save()
   draw_overlap(tab)
   open_printing(tab)
   expect tab.texts(css("figcaption strong")) == ["Your peacock"]
@@ -88,7 +89,7 @@ test "a design with no name is one sheet, which says if some of its ink is cover
 
 test "closing the dialog before it's ready, and opening it again, repeats no sheet" {
   set_time_limit(120s)
-  tab = open_page()
+  tab = open_level_save()
   tab.store(:unsent, "guests", `{"names":["A","B","C","D","E","F","G","H"]}`)
   tab.reload()
   tab.press("ctrl+p")
@@ -101,7 +102,7 @@ test "closing the dialog before it's ready, and opening it again, repeats no she
 // The dot is under the middle of a solid block, and between a pair of brackets.
 test "a warning is given for just the guest whose name runs into the other picture" {
   set_time_limit(120s)
-  tab = open_blank_page()
+  tab = open_cleared_level_save()
   tab.store(:unsent, "guests", `{"names":["[     ]","███"]}`)
   tab.reload()
   stroke(tab, right, [(0.0, 600.0)])
@@ -117,7 +118,7 @@ test "a warning is given for just the guest whose name runs into the other pictu
 }
 
 test "the stand has a white line for each valley, at the angle that the fan was drawn for" {
-  tab = open_blank_page()
+  tab = open_cleared_level_save()
   tab.set_printing(true)
   scale = tab.bounding_box(paper).width / 1900.0
   for crease in 1..36 {
@@ -126,8 +127,6 @@ test "the stand has a white line for each valley, at the angle that the fan was 
     expect (tab.color_at(paper, x * scale, y * scale).r > 128) == (crease % 2 == 0)
   }
 }
-
-const berry: Color = (168, 31, 77)
 
 // In any font, the block is at the start, in the middle and at the end of these names.
 const block_names = ["█____", "__█__", "____█"]
@@ -156,7 +155,7 @@ fn block_in_title(page: Picture) -> Int? {
 test "each guest's picture folds into their own name, which only its seat sees" {
   set_time_limit(180s)
   (canvas, degrees) = [(left, -45.0), (right, 45.0)][each(0..2)]
-  tab = open_blank_page()
+  tab = open_cleared_level_save()
   tab.store(:unsent, "guests", `{"names":["█____","__█__","____█"]}`)
   tab.reload()
   tab.click("Show __█__’s peacock")
@@ -177,7 +176,7 @@ test "each guest's picture folds into their own name, which only its seat sees" 
 // The points keep to the top of the fan, which isn't hatched on the screen.
 test "a guest's page of the sample folds into the two pictures that the screen shows for them" {
   set_time_limit(180s)
-  tab = open_blank_page()
+  tab = open_cleared_level_save()
   blank = fold(download_pages(tab)[0])
   for _ in 0..2 { tab.click("Undo") }
   peacock = blank.with_page(download_pages(tab)[1])
@@ -191,8 +190,8 @@ test "a guest's page of the sample folds into the two pictures that the screen s
     var rng = random.new(1), met = Map<Text, Int>()
     for _ in 0..2000 {
       point = Point { x: 500.0 * rng.float() - 250.0, y: 490.0 + 250.0 * rng.float() }
-      (r, g, b) = peacock.plain_color_at(point, Eye { degrees }) else continue
-      printed = ink_name(TestColor { r, g, b, a: 255 })
+      color = peacock.plain_color_at(point, Eye { degrees }) else continue
+      printed = printed_ink_name(color)
       met.get_or_insert(printed, 0) += 1
       if met.get(printed) is some(1..=40) {
         expect (point, ink_at(tab, canvas, point.x, point.y)) == (point, printed)
@@ -205,7 +204,7 @@ test "a guest's page of the sample folds into the two pictures that the screen s
 
 test "the browser's own Print gives the page of the guest who's shown" {
   set_time_limit(120s)
-  tab = open_page()
+  tab = open_level_save()
   pages = download_pages(tab)
   tab.click("Show Noor’s peacock")
   tab.set_printing(true)

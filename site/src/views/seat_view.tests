@@ -1,13 +1,14 @@
 import test_tabs { BrowserTab, TestColor }
 import ../draw/folding { fold }
-import ../helpers {
-  download_pages, ink_at, ink_name, left, open_blank_page, open_page, right, set_up, stroke,
+import ../rules/geometry { Vector }
+import ../rules/helpers { Eye, uneven_setup }
+import ../rules/mark { Tool }
+import ../rules/setup { Setup }
+import ../testing/colors { ink_name, printed_ink_name }
+import ../testing/tabs {
+  download_pages, ink_at, left, open_cleared_level_save, open_level_save, right, set_up, stroke,
   view_of,
 }
-import ../rules/geometry { Vector }
-import ../rules/helpers as rays { Eye }
-import ../rules/setup { Setup }
-import ../rules/mark { Tool }
 
 with test_tabs
 
@@ -17,7 +18,7 @@ fn press_keys(tab: BrowserTab, keys: Str) {
 
 // The nib starts 59 mm above the hub, and a step with Shift is 8 mm.
 test "a line can be drawn with the keyboard alone" {
-  tab = open_blank_page()
+  tab = open_cleared_level_save()
   tab.focus("Background of the left picture")
   press_keys(tab, "tab shift+left space shift+right shift+right space shift+right")
   expect [-120.0, -60.0, 50.0, 150.0].map(x => ink_at(tab, left, x, 594.0))
@@ -27,7 +28,7 @@ test "a line can be drawn with the keyboard alone" {
 test "each tool does the same from the keyboard as from a pointer, in both views" {
   set_time_limit(180s)
   (seat, canvas) = [("left", left), ("right", right)][each(0..2)]
-  tab = open_page()
+  tab = open_level_save()
   for tool in Tool.all {
     tab.click(tool.label)
     stroke(tab, canvas, [(0.0, 593.75), (78.125, 593.75), (78.125, 609.375)])
@@ -44,7 +45,7 @@ test "each tool does the same from the keyboard as from a pointer, in both views
 
 test "leaving the nib keeps its stroke, Escape drops it, and a pointer takes over from it" {
   set_time_limit(120s)
-  tab = open_blank_page()
+  tab = open_cleared_level_save()
   tab.focus("Draw from the left seat")
   press_keys(tab, "space shift+right escape shift+down space shift+left tab")
   tab.reload()
@@ -57,15 +58,13 @@ test "leaving the nib keeps its stroke, Escape drops it, and a pointer takes ove
     and ink_at(tab, right, 150.0, 600.0) == "sapphire"
 }
 
-const seated = Setup { seat_angle: 50, left_height: 40, right_height: 10, lean: 25 }
-
 test "every tool marks where it's pointed from a raised eye, with a pointer or the nib" {
   set_time_limit(180s)
   seat = Seat.all[each(0..2)]
-  seen = view_of(seated, seat)
-  tab = open_blank_page()
+  seen = view_of(uneven_setup, seat)
+  tab = open_cleared_level_save()
   tab.store(:unsent, "guests", `{"names":["███"]}`)
-  set_up(tab, seated)
+  set_up(tab, uneven_setup)
 
   // The nib is taken to the middle of the fan, where a name goes.
   width = tab.bounding_box(seen.canvas).width
@@ -103,7 +102,7 @@ test "from the steepest eye, a straight line is under the pointer, and folds bac
   set_time_limit(180s)
   steep = Setup { pleats: 8, spread: 180, seat_angle: 25, left_height: 45, right_height: 45 }
   seen = view_of(steep, :left)
-  tab = open_blank_page()
+  tab = open_cleared_level_save()
   set_up(tab, steep)
   tab.click("Berry ink")
   seen.stroke(tab, [Point { x: -900.0, y: 330.0 }, Point { x: 900.0, y: 330.0 }])
@@ -118,8 +117,7 @@ test "from the steepest eye, a straight line is under the pointer, and folds bac
       point = Point { x: F64(x), y }
       speck = peacock.look(point, seen.eye, slack: -6.0) else continue
       if not 0.03 < speck.share < 0.97 { continue }
-      (r, g, b) = peacock.color(speck)
-      expect (point, ink_name(TestColor { r, g, b, a: 255 })) == (point, ink)
+      expect (point, printed_ink_name(peacock.color(speck))) == (point, ink)
       on_paper += 1
       if y == 330.0 {
         shown = ink_name(seen.color_at(tab, point))
@@ -137,7 +135,7 @@ test "from the steepest eye, a straight line is under the pointer, and folds bac
 test "each view shows the whole leaning peacock, with its stand on the table" {
   set_time_limit(120s)
   setup = Setup { pleats: 24, spread: 110, seat_angle: 60, left_height: 45, lean: 40 }
-  tab = open_blank_page()
+  tab = open_cleared_level_save()
   set_up(tab, setup)
   fan = setup.fan()
   for seat in Seat.all {
@@ -162,7 +160,7 @@ test "each view shows the whole leaning peacock, with its stand on the table" {
 // The point is on the prop, 3 mm above the table and 33 mm back, where the stand doesn't hide it.
 test "both seats see the prop behind a leaning stand, and an upright one has none" {
   set_time_limit(120s)
-  tab = open_blank_page()
+  tab = open_cleared_level_save()
   for lean in [30, 0] {
     setup = Setup { seat_angle: 55, left_height: 10, right_height: 10, lean }
     set_up(tab, setup)

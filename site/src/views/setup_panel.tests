@@ -1,9 +1,9 @@
 import test_tabs { BrowserTab, css }
-import ../helpers {
-  download_pages, ink_at, left, open_blank_page, open_page, open_phone, swipe, right, set_up,
-  shows_setup, stroke, view_of,
-}
 import ../rules/geometry { Vector }
+import ../testing/tabs {
+  download_pages, ink_at, left, open_cleared_level_save, open_level_save, open_phone, right, set_up,
+  shows_setup, stroke, swipe, view_of,
+}
 
 with test_tabs
 
@@ -13,7 +13,7 @@ fn slide(tab: BrowserTab, slider: Str, to: Str) {
 }
 
 test "both pictures are carried onto a fan with other pleats, as one step to undo" {
-  tab = open_blank_page()
+  tab = open_cleared_level_save()
   stroke(tab, left, [(-200.0, 600.0), (200.0, 600.0)])
   slide(tab, "Pleats", "9")
   expect tab.has_text(css(".legend"), "faces 1–2 and 17–18.")
@@ -27,14 +27,14 @@ test "both pictures are carried onto a fan with other pleats, as one step to und
 // At a spread of 110 degrees the faces slope by 70, so a seat at 45 only sees both sides of a pleat
 // that's more than 68 degrees from upright. The outermost is at 55.
 test "a narrow fan has no shared faces" {
-  tab = open_blank_page()
+  tab = open_cleared_level_save()
   slide(tab, "Spread", "110")
   expect tab.texts(css(".legend"))
     == ["No face is seen from both seats, so the two pictures can’t meet."]
 }
 
 test "moving the seats until two strokes meet is reported, and the earlier stroke stays in front" {
-  tab = open_blank_page()
+  tab = open_cleared_level_save()
   stroke(tab, left, [(-200.0, 600.0), (200.0, 600.0)])
   stroke(tab, right, [(-200.0, 600.0), (200.0, 600.0)])
   expect tab.texts(css(".covered p")).is_empty()
@@ -51,7 +51,7 @@ fn shared_faces(tab: BrowserTab) -> Text {
 }
 
 test "the heights and the lean go by fives, and a hint says what height to choose" {
-  tab = open_page()
+  tab = open_level_save()
   for (slider, most) in [("Left height", "45"), ("Right height", "45"), ("Lean", "40")] {
     expect ["min", "max", "step"].map(name => tab.attribute(slider, name) else "")
       == ["0", most, "5"]
@@ -62,7 +62,7 @@ test "the heights and the lean go by fives, and a hint says what height to choos
 
 test "each change of a height or the lean changes the shared faces, as one step to undo" {
   set_time_limit(120s)
-  tab = open_blank_page()
+  tab = open_cleared_level_save()
   slide(tab, "Left height", "30")
   slide(tab, "Right height", "30")
   upright = "2, 4, 6, 8, 10, 12, 25, 27, 29, 31, 33 and 35."
@@ -82,7 +82,7 @@ test "each change of a height or the lean changes the shared faces, as one step 
 // The ticket says about 75 mm², and work.tests has the exact size.
 test "raising the eyes until two dots meet is reported, and lowering them gives the earlier page" {
   set_time_limit(120s)
-  tab = open_blank_page()
+  tab = open_cleared_level_save()
   tab.type("Size", "10")
   for seat in Seat.all {
     seen = view_of(Setup {}, seat)
@@ -103,7 +103,7 @@ test "raising the eyes until two dots meet is reported, and lowering them gives 
 
 test "the heights, the lean and the page are the same after a reload" {
   set_time_limit(120s)
-  tab = open_page()
+  tab = open_level_save()
   tab.store(:unsent, "guests", `{"names":["Amelia"]}`)
   setup = Setup { pleats: 24, spread: 110, seat_angle: 60, left_height: 45, lean: 40 }
   set_up(tab, setup)
@@ -123,7 +123,7 @@ fn slope_of(tab: BrowserTab, line: Str) -> F64 {
 }
 
 test "the sketch shows the lean and each seat's height" {
-  tab = open_blank_page()
+  tab = open_cleared_level_save()
   set_up(tab, Setup { left_height: 35, right_height: 15, lean: 20 })
   expect [".stand", ".plan-left .sight", ".plan-right .sight"].map(line => slope_of(tab, line))
     == [110.0, 35.0, 15.0]

@@ -1,5 +1,6 @@
 import test_tabs { BrowserTab, css }
-import ../helpers { ink_name, left, open_blank_page, right, stroke }
+import ../testing/colors { ink_name }
+import ../testing/tabs { left, open_cleared_level_save, right, stroke }
 
 with test_tabs
 
@@ -14,7 +15,7 @@ fn ink_on_sheet(tab: BrowserTab, distance: F64, faces: F64) -> Text {
 }
 
 test "the flat sheet has each stroke in stripes, and leaves out the hidden valleys" {
-  tab = open_blank_page()
+  tab = open_cleared_level_save()
   tab.type("Size", "10")
   stroke(tab, left, [(-200.0, 700.0), (200.0, 700.0)])
   tab.click("Berry ink")

@@ -1,16 +1,18 @@
 import test_tabs { css, wait }
-import ../helpers {
-  draw_overlap, folded, folded_ink_at, left, on_last_face, open_blank_page, right, stroke, ink_name,
-  set_up, view_of, View,
-}
 import ../rules/geometry { Point, Vector }
+import ../rules/helpers { uneven_setup }
 import ../rules/seat { Seat }
 import ../rules/setup { Setup }
+import ../testing/colors { ink_name }
+import ../testing/tabs {
+  View, draw_overlap, folded, folded_ink_at, left, on_last_face, open_cleared_level_save, right,
+  set_up, stroke, view_of,
+}
 
 with test_tabs
 
 test "turning to each seat shows the picture that was drawn from it" {
-  tab = open_blank_page()
+  tab = open_cleared_level_save()
   tab.type("Size", "10")
   stroke(tab, left, [(-200.0, 600.0), (200.0, 600.0)])
   tab.click("Berry ink")
@@ -28,7 +30,7 @@ test "turning to each seat shows the picture that was drawn from it" {
 }
 
 test "the ink that was there first stays in front until the other is brought forward" {
-  tab = open_blank_page()
+  tab = open_cleared_level_save()
   draw_overlap(tab)
   tab.type("Turn", "45")
   expect folded_ink_at(tab, on_last_face.0, on_last_face.1) == "gold"
@@ -37,7 +39,7 @@ test "the ink that was there first stays in front until the other is brought for
 }
 
 test "closing the fan folds it upright, and leaves the design alone" {
-  tab = open_blank_page()
+  tab = open_cleared_level_save()
   saved = tab.stored(:unsent, "design")
   expect folded_ink_at(tab, 500.0, 500.0) == "white"
   tab.type("Open", "0")
@@ -46,7 +48,7 @@ test "closing the fan folds it upright, and leaves the design alone" {
 }
 
 test "a drag turns the fan, takes over from a glide, and stops when it's let go" {
-  tab = open_blank_page()
+  tab = open_cleared_level_save()
   width = tab.bounding_box(folded).width
   tab.click("Right seat")
   tab.point_at(folded, 20.0, 100.0)
@@ -60,7 +62,7 @@ test "a drag turns the fan, takes over from a glide, and stops when it's let go"
 
 test "on every canvas, however a drag ends, moving on changes nothing" {
   set_time_limit(120s)
-  tab = open_blank_page()
+  tab = open_cleared_level_save()
   canvas = [left, right, folded][each(0..3)]
   for ending in ["pointerup", "pointercancel", "lostpointercapture"] {
     tab.point_at(canvas, 200.0, 150.0)
@@ -74,7 +76,7 @@ test "on every canvas, however a drag ends, moving on changes nothing" {
 }
 
 test "the eye's height follows the turn, from one seat's to the other's" {
-  tab = open_blank_page()
+  tab = open_cleared_level_save()
   set_up(tab, Setup { left_height: 35, right_height: 15 })
   tab.set_frame_rate(5)
   for (stop, height) in [("Left seat", 35), ("Front", 25), ("Right seat", 15)] {
@@ -90,19 +92,18 @@ test "the eye's height follows the turn, from one seat's to the other's" {
 // From any other eye, the dots would be elsewhere, or in pieces.
 test "turning to a seat shows the leaning peacock from that seat's own eye" {
   set_time_limit(120s)
-  seated = Setup { seat_angle: 50, left_height: 40, right_height: 10, lean: 25 }
-  tab = open_blank_page()
-  set_up(tab, seated)
+  tab = open_cleared_level_save()
+  set_up(tab, uneven_setup)
   tab.type("Size", "6")
   tab.set_frame_rate(5)
   for (seat, stop) in [(Seat.left, "Left seat"), (Seat.right, "Right seat")] {
-    seen = view_of(seated, seat)
+    seen = view_of(uneven_setup, seat)
     dots = [-200.0, 250.0].map(x => seen.eye.picture_of(Vector { x, y: 620.0 }))
     for dot in dots { seen.stroke(tab, [dot]) }
 
     tab.click(stop)
     wait(2s)
-    turned = View { ..seen, canvas: folded, frame: frame.for_turning(seated) }
+    turned = View { ..seen, canvas: folded, frame: frame.for_turning(uneven_setup) }
     for dot in dots {
       expect [-48.0, -18.0, 18.0, 48.0].map(y => ink_name(turned.color_at(tab, Point {
         x: dot.x,

@@ -1,21 +1,21 @@
 // Page tests aim at points of the fan, and read colors back, with their own arithmetic.
 import json
 import test_tabs { BrowserTab, TestColor, becomes_true, css, open_blank_tab, wait }
-import ./draw/png { Picture }
-import ./rules/frame { Frame }
-import ./rules/geometry { Point, Vector }
-import ./rules/helpers { Eye, eye_of }
-import ./rules/ink { Ink }
-import ./rules/sample { sample }
-import ./rules/seat { Seat }
-import ./rules/setup { Setup }
+import ../draw/png { Picture }
+import ../rules/frame { Frame }
+import ../rules/geometry { Point, Vector }
+import ../rules/helpers { Eye, eye_of, first_visit_setup }
+import ../rules/sample { sample }
+import ../rules/seat { Seat }
+import ../rules/setup { Setup }
+import ./colors { ink_name }
 
 pub const left = css(".seat-left canvas")
 pub const right = css(".seat-right canvas")
 pub const folded = css(".turntable canvas")
 
 // The sample as it was saved before there were heights and a lean.
-pub fn old_sample() -> Text {
+pub fn level_save() -> Text {
   setup = `{"pleats":18,"spread":150,"seat_angle":45}`
   (backdrops, steps) = (json.encode(sample().backdrops), json.encode(sample().steps))
   "\{\"setup\":{setup},\"backdrops\":{backdrops},\"steps\":{steps}}"
@@ -23,9 +23,9 @@ pub fn old_sample() -> Text {
 
 // Most tests start from that old design, where a point of a level eye's picture is easy to work
 // out.
-pub fn open_page() -> BrowserTab {
+pub fn open_level_save() -> BrowserTab {
   tab = open_blank_tab()
-  tab.store(:local, "design", old_sample())
+  tab.store(:local, "design", level_save())
   visit(tab)
 }
 
@@ -74,24 +74,8 @@ pub fn folded_ink_at(tab: BrowserTab, x: F64, y: F64) -> Text {
   ink_name(tab.color_at(folded, (1000.0 + x) * scale, (1000.0 - y) * scale))
 }
 
-// The ink that a pixel is closest to, in any light, or "nothing" where the canvas is clear.
-pub fn ink_name(color: TestColor) -> Text {
-  if color.a < 128 { return "nothing" }
-  nearest =
-    Ink.all.min_by(ink => [0, 8, 16, 24, 32].map(shade => mismatch(ink, shade, color)).min() else 0)
-  nearest?.name else panic("there are inks")
-}
-
-fn mismatch(ink: Ink, shade_percent: Int, color: TestColor) -> Int {
-  hex = "{ink.color}"
-  [(1, color.r, 30), (3, color.g, 20), (5, color.b, 40)].sum(((at, seen, shade)) => {
-    channel = hex[at..at + 2].parse_digits(16) else panic("a color is in hex")
-    (seen - (channel * (100 - shade_percent) + shade * shade_percent) / 100).pow(2)
-  })
-}
-
-pub fn open_blank_page() -> BrowserTab {
-  tab = open_page()
+pub fn open_cleared_level_save() -> BrowserTab {
+  tab = open_level_save()
   tab.click("Clear the left picture")
   tab.click("Clear the right picture")
   tab
@@ -163,23 +147,22 @@ pub fn View.stroke(self, tab: BrowserTab, points: [Point]) {
 
 pub const to_right = "Copy the left picture to the right"
 pub const to_left = "Copy the right picture to the left"
-pub const seated = Setup { seat_angle: 55, left_height: 25, right_height: 25, lean: 30 }
 
 // A place is in the fan's middle plane, in tenths of a millimeter from the hub.
-pub fn in_picture(seat: Seat, place: (F64, F64), setup: Setup = seated) -> Point {
+pub fn in_picture(seat: Seat, place: (F64, F64), setup: Setup = first_visit_setup) -> Point {
   view_of(setup, seat).eye.picture_of(Vector { x: place.0, y: place.1 })
 }
 
 pub fn inks_at(tab: BrowserTab, seat: Seat, places: [(F64, F64)]) -> List<Text> {
-  seen = view_of(seated, seat)
+  seen = view_of(first_visit_setup, seat)
   places.map(place => ink_name(seen.color_at(tab, in_picture(seat, place))))
 }
 
-pub fn draw(tab: BrowserTab, seat: Seat, places: [(F64, F64)], setup: Setup = seated) {
+pub fn draw(tab: BrowserTab, seat: Seat, places: [(F64, F64)], setup: Setup = first_visit_setup) {
   view_of(setup, seat).stroke(tab, places.map(place => in_picture(seat, place, setup: setup)))
 }
 
-pub fn open_cleared() -> BrowserTab {
+pub fn open_cleared_first_visit() -> BrowserTab {
   tab = open_first_visit()
   for seat in Seat.all { tab.click("Clear the {seat.name} picture") }
   tab
