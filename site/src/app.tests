@@ -1,12 +1,11 @@
 import test_tabs { css, role, wait }
 import ./draw/reading { prop_on }
-import ./rules/geometry { Vector }
 import ./rules/helpers { first_visit_setup }
 import ./rules/setup { Setup }
-import ./testing/colors { ink_name }
+import ./testing/aiming { level_left, level_right, view_of }
 import ./testing/tabs {
-  add_guest, download_pages, ink_at, left, level_save, open_first_visit, open_level_save,
-  open_phone, right, shows_setup, swipe, view_of,
+  add_guest, download_pages, level_save, open_first_visit, open_first_visit_on_phone,
+  open_level_save, shows_setup, swipe,
 }
 
 with test_tabs
@@ -24,8 +23,7 @@ test "a first visit opens a leaning peacock, with a different picture from each 
     (Seat.left, 28.0, 789.0, "copper"), (Seat.left, 28.0, 750.0, "blush"),
     (Seat.right, 119.0, 770.0, "sky"), (Seat.right, -17.0, 880.0, "midnight"),
   ] {
-    seen = view_of(first_visit_setup, seat)
-    expect ink_name(seen.color_at(tab, seen.eye.picture_of(Vector { x, y }))) == ink
+    expect view_of(first_visit_setup, seat).inks_on_fan(tab, [(x, y)]) == [ink]
   }
 
   props = download_pages(tab).filter_map(page => prop_on(page))
@@ -41,9 +39,11 @@ test "a design that was saved before there were heights opens level and upright,
   expect shows_setup(tab, Setup { left_height: 0, right_height: 0, lean: 0 })
   expect tab.has_text(css(".legend"), "faces 1–4 and 33–36.")
   expect prop_on(download_pages(tab)[0]) is none
-  expect ink_at(tab, left, 20.0, 789.0) == "copper" and ink_at(tab, left, 20.0, 750.0) == "blush"
-  expect ink_at(tab, right, 84.0, 770.0) == "sky" and ink_at(tab, right, -12.0, 880.0) == "midnight"
-  expect ink_at(tab, left, 700.0, 900.0) == "nothing"
+  expect level_left.ink_in_picture(tab, 20.0, 789.0) == "copper"
+    and level_left.ink_in_picture(tab, 20.0, 750.0) == "blush"
+  expect level_right.ink_in_picture(tab, 84.0, 770.0) == "sky"
+    and level_right.ink_in_picture(tab, -12.0, 880.0) == "midnight"
+  expect level_left.ink_in_picture(tab, 700.0, 900.0) == "nothing"
 }
 
 test "the page fits a phone" {
@@ -74,7 +74,7 @@ const sliders = [
 
 test "a touch that scrolls leaves any slider as it was, and a tap or a sideways drag sets it" {
   set_time_limit(240s)
-  tab = open_phone()
+  tab = open_first_visit_on_phone()
   expect tab.count(css("input[type=range]")) == sliders.size
   for slider in sliders {
     (was, screen) = (tab.value(slider), tab.screen())

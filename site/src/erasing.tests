@@ -2,10 +2,13 @@
 import test_tabs { BrowserTab, css }
 import ./draw/png { Color, Picture }
 import ./rules/geometry { polar }
+import ./rules/helpers { first_visit_setup }
+import ./rules/setup { Setup }
+import ./testing/aiming { first_visit_left, first_visit_right, view_of }
 import ./testing/colors { berry, teal }
 import ./testing/tabs {
-  add_guest, download_pages, draw, inks_at, open_cleared_first_visit, open_first_visit,
-  open_printing, to_right,
+  add_guest, copy_to_right, download_pages, open_cleared_first_visit, open_first_visit,
+  open_printing,
 }
 
 with test_tabs
@@ -37,7 +40,10 @@ fn pick(tab: BrowserTab, tool: Str, size: Int, ink: Str = "Berry") {
 // One stroke goes to and fro between two sides, at each of some heights.
 fn scrub(tab: BrowserTab, side: F64, heights: [F64]) {
   pick(tab, "Eraser", 10)
-  draw(tab, :left, [(0.0, heights[0])] + heights.flat_map(y => [(-side, y), (side, y)]))
+  first_visit_left.draw_on_fan(
+    tab,
+    [(0.0, heights[0])] + heights.flat_map(y => [(-side, y), (side, y)]),
+  )
 }
 
 test "a name that's rubbed out doesn't replace the other picture's, on Copy" {
@@ -48,16 +54,17 @@ test "a name that's rubbed out doesn't replace the other picture's, on Copy" {
   expect tab.has_text(css(".guests"), no_name)
 
   pick(tab, "Name", 4)
-  draw(tab, :right, [(0.0, 560.0)])
+  first_visit_right.draw_on_fan(tab, [(0.0, 560.0)])
   names = printed(tab, berry)
   expect names.size == 3 and names.all(amount => amount > 5000)
 
   pick(tab, "Brush", 4, ink: "Gold")
-  draw(tab, :left, [(0.0, 850.0)])
-  expect inks_at(tab, :right, [(0.0, 850.0)]) == ["midnight"]
-  tab.click(to_right)
+  first_visit_left.draw_on_fan(tab, [(0.0, 850.0)])
+  expect first_visit_right.inks_on_fan(tab, [(0.0, 850.0)]) == ["midnight"]
+  tab.click(copy_to_right)
   expect tab.is_visible("The copy is on top of the right picture’s marks. Undo takes it back.")
-  expect inks_at(tab, :right, [(0.0, 850.0)]) == ["gold"] and printed(tab, berry) == names
+  expect first_visit_right.inks_on_fan(tab, [(0.0, 850.0)]) == ["gold"]
+    and printed(tab, berry) == names
 }
 
 test "rubbing out a short name takes the longer ones too, until that's undone" {
@@ -65,7 +72,7 @@ test "rubbing out a short name takes the longer ones too, until that's undone" {
   tab = open_cleared_first_visit()
   tab.click("Show Theo’s peacock")
   pick(tab, "Name", 4)
-  draw(tab, :left, [(0.0, 560.0)])
+  first_visit_left.draw_on_fan(tab, [(0.0, 560.0)])
   names = printed(tab, berry)
   expect names.size == 3 and names.all(amount => amount > 5000)
 
@@ -106,8 +113,8 @@ test "a dot that's rubbed out with a small Eraser doesn't come back in a copy" {
   tab.type("Lean", "0")
   make_dot_and_rub_it_out(tab)
   pick(tab, "Brush", 4, ink: "Teal")
-  draw(tab, :left, [(-400.0, 400.0)])
-  tab.click(to_right)
+  view_of(Setup { ..first_visit_setup, lean: 0 }, :left).draw_on_fan(tab, [(-400.0, 400.0)])
+  tab.click(copy_to_right)
   [page] = download_pages(tab) else panic("there's no name")
   expect amount_of(teal, page) > 0 and amount_of(berry, page) == 0
 }
@@ -126,7 +133,7 @@ test "a name that had no ink to erase stays" {
   whole = printed(tab, berry)[0]
   for _ in 0..3 { tab.click(css(".chip:first-of-type .chip-remove")) }
   tab.click("Eraser")
-  draw(tab, :left, [(0.0, 320.0)])
+  first_visit_left.draw_on_fan(tab, [(0.0, 320.0)])
   add_guest(tab, "Amelia")
   expect printed(tab, berry) == [whole]
 }
@@ -136,23 +143,23 @@ test "rubbing out one of a Repeat's dots leaves its others, and rubbing out all 
   tab = open_cleared_first_visit()
   pick(tab, "Brush", 4, ink: "Teal")
   tab.click("Repeat")
-  draw(tab, :left, [(0.0, 650.0)])
+  first_visit_left.draw_on_fan(tab, [(0.0, 650.0)])
   original = printed(tab, teal)[0]
-  tab.click(to_right)
+  tab.click(copy_to_right)
   both = printed(tab, teal)[0]
 
   dots = List
     .filled_by(11, i => polar(650.0, (18.0 * F64(i - 5)).to_radians()))
     .map(point => (point.x, point.y))
-  copies = inks_at(tab, :right, dots[4..7])
+  copies = first_visit_right.inks_on_fan(tab, dots[4..7])
   tab.click("Repeat")
   pick(tab, "Eraser", 10)
-  draw(tab, :left, [dots[5]])
-  expect inks_at(tab, :left, dots[4..7]) == ["teal", "white", "teal"]
+  first_visit_left.draw_on_fan(tab, [dots[5]])
+  expect first_visit_left.inks_on_fan(tab, dots[4..7]) == ["teal", "white", "teal"]
 
-  draw(tab, :left, dots)
-  expect inks_at(tab, :left, dots[4..7]) == ["white", "white", "white"]
-  expect inks_at(tab, :right, dots[4..7]) == copies and not copies.has("white")
+  first_visit_left.draw_on_fan(tab, dots)
+  expect first_visit_left.inks_on_fan(tab, dots[4..7]) == ["white", "white", "white"]
+  expect first_visit_right.inks_on_fan(tab, dots[4..7]) == copies and not copies.has("white")
   copied = printed(tab, teal)[0]
   tab.click("Clear the left picture")
   expect printed(tab, teal) == [copied] and both - original <= copied < both

@@ -1,10 +1,11 @@
 import test_tabs { BrowserTab, css, open_tab, wait }
-import ./rules/geometry { Vector }
 import ./rules/helpers { first_visit_setup }
+import ./testing/aiming {
+  draw_level_overlap, first_visit_right, left_canvas, level_left, level_right, right_canvas,
+}
 import ./testing/colors { ink_name }
 import ./testing/tabs {
-  add_guest, aim, draw_overlap, ink_at, left, level_save, on_canvas, open_cleared_level_save,
-  open_first_visit, open_level_save, right, shows_setup, start_stroke, stroke, view_of,
+  add_guest, level_save, open_cleared_level_save, open_first_visit, open_level_save, shows_setup,
 }
 
 with test_tabs
@@ -13,40 +14,42 @@ const across_the_top = [(-200.0, 600.0), (200.0, 600.0)]
 
 test "a stroke shows whole from its own seat, and not at all from the other" {
   tab = open_cleared_level_save()
-  stroke(tab, left, across_the_top)
+  level_left.draw_in_picture(tab, across_the_top)
   tab.click("Berry ink")
-  stroke(tab, right, [(-200.0, 500.0), (200.0, 500.0)])
+  level_right.draw_in_picture(tab, [(-200.0, 500.0), (200.0, 500.0)])
   for x in [-190.0, -110.0, -30.0, 50.0, 130.0, 190.0] {
-    expect [600.0, 500.0].map(y => ink_at(tab, left, x, y)) == ["sapphire", "white"]
-    expect [600.0, 500.0].map(y => ink_at(tab, right, x, y)) == ["white", "berry"]
+    expect [600.0, 500.0].map(y => level_left.ink_in_picture(tab, x, y)) == ["sapphire", "white"]
+    expect [600.0, 500.0].map(y => level_right.ink_in_picture(tab, x, y)) == ["white", "berry"]
   }
 
-  expect ink_at(tab, left, 240.0, 600.0) == "white"
+  expect level_left.ink_in_picture(tab, 240.0, 600.0) == "white"
 }
 
 test "size, repeat and the feather do what they say" {
   tab = open_cleared_level_save()
   tab.type("Size", "10")
   tab.click("Repeat")
-  stroke(tab, left, [(0.0, 700.0)])
+  level_left.draw_in_picture(tab, [(0.0, 700.0)])
 
   // The next dot is 18 degrees round, and the view narrows its 216 to 153.
-  expect [(15.0, 760.0), (153.0, 666.0), (15.0, 790.0)].map(((x, y)) => ink_at(tab, left, x, y))
-    == ["sapphire", "sapphire", "white"]
+  expect [(15.0, 760.0), (153.0, 666.0), (15.0, 790.0)].map(
+    ((x, y)) => level_left.ink_in_picture(tab, x, y)
+  ) == ["sapphire", "sapphire", "white"]
 
   tab.click("Repeat")
   tab.press("f")
-  stroke(tab, right, [(-300.0, 500.0), (0.0, 700.0)])
-  expect ink_at(tab, right, -10.0, 670.0) == "midnight"
-    and ink_at(tab, right, -300.0, 500.0) == "white"
+  level_right.draw_in_picture(tab, [(-300.0, 500.0), (0.0, 700.0)])
+  expect level_right.ink_in_picture(tab, -10.0, 670.0) == "midnight"
+    and level_right.ink_in_picture(tab, -300.0, 500.0) == "white"
 }
 
 test "the eraser takes off its own seat's ink, down to the background" {
   tab = open_level_save()
   tab.click("Eraser")
   tab.type("Size", "10")
-  stroke(tab, left, [(-150.0, 780.0), (150.0, 780.0)])
-  expect ink_at(tab, left, 20.0, 789.0) == "blush" and ink_at(tab, right, 84.0, 770.0) == "sky"
+  level_left.draw_in_picture(tab, [(-150.0, 780.0), (150.0, 780.0)])
+  expect level_left.ink_in_picture(tab, 20.0, 789.0) == "blush"
+    and level_right.ink_in_picture(tab, 84.0, 770.0) == "sky"
 
   tab.click("Gold ink")
   expect tab.attribute("Brush", "aria-pressed") == "true"
@@ -56,27 +59,30 @@ test "undo and redo go through strokes, backgrounds and clearing" {
   set_time_limit(120s)
   tab = open_level_save()
   expect tab.is_disabled("Undo") and tab.is_disabled("Redo")
-  stroke(tab, left, [(20.0, 740.0)])
+  level_left.draw_in_picture(tab, [(20.0, 740.0)])
   tab.type("Background of the left picture", "On gold")
   tab.click("Clear the left picture")
-  expect tab.is_disabled("Clear the left picture") and ink_at(tab, right, 84.0, 770.0) == "sky"
+  expect tab.is_disabled("Clear the left picture")
+    and level_right.ink_in_picture(tab, 84.0, 770.0) == "sky"
 
   for (stroke_ink, background) in [
     ("white", "white"), ("sapphire", "gold"), ("sapphire", "blush"),
   ] {
-    expect (ink_at(tab, left, 20.0, 740.0), ink_at(tab, left, 20.0, 420.0))
-      == (stroke_ink, background)
+    expect (
+      level_left.ink_in_picture(tab, 20.0, 740.0),
+      level_left.ink_in_picture(tab, 20.0, 420.0),
+    ) == (stroke_ink, background)
     tab.press("ctrl+z")
   }
 
-  expect ink_at(tab, left, 20.0, 740.0) == "blush" and tab.is_disabled("Undo")
+  expect level_left.ink_in_picture(tab, 20.0, 740.0) == "blush" and tab.is_disabled("Undo")
   tab.click("Redo")
-  expect ink_at(tab, left, 20.0, 740.0) == "sapphire"
+  expect level_left.ink_in_picture(tab, 20.0, 740.0) == "sapphire"
 }
 
 test "a stroke that misses the fan isn't a step to undo" {
   tab = open_level_save()
-  stroke(tab, left, [(-700.0, 900.0), (-600.0, 950.0)])
+  level_left.draw_in_picture(tab, [(-700.0, 900.0), (-600.0, 950.0)])
   expect tab.is_disabled("Undo")
 }
 
@@ -84,12 +90,13 @@ test "Escape or Undo in the middle of a stroke drops just that stroke" {
   set_time_limit(120s)
   tab = open_cleared_level_save()
   for key in ["escape", "ctrl+z"] {
-    start_stroke(tab, left, across_the_top)
-    expect ink_at(tab, left, 50.0, 600.0) == "sapphire"
+    level_left.drag_in_picture(tab, across_the_top)
+    expect level_left.ink_in_picture(tab, 50.0, 600.0) == "sapphire"
     tab.press(key)
-    aim(tab, left, 200.0, 500.0)
+    level_left.aim_in_picture(tab, 200.0, 500.0)
     tab.pointer_up()
-    expect ink_at(tab, left, 50.0, 600.0) == "white" and ink_at(tab, left, 200.0, 500.0) == "white"
+    expect level_left.ink_in_picture(tab, 50.0, 600.0) == "white"
+      and level_left.ink_in_picture(tab, 200.0, 500.0) == "white"
     expect tab.is_disabled("Redo")
   }
 }
@@ -105,25 +112,25 @@ fn open_tablet() -> BrowserTab {
 
 test "a second finger doesn't draw, and a touch that's interrupted leaves nothing" {
   tab = open_tablet()
-  (x, y) = on_canvas(tab, left, 20.0, 740.0)
-  tab.finger_down(left, x, y)
-  tab.finger_down(right, x, y, finger: 2)
-  tab.finger_move(right, x + 40.0, y, finger: 2)
+  (x, y) = level_left.pixel_for_picture(tab, 20.0, 740.0)
+  tab.finger_down(left_canvas, x, y)
+  tab.finger_down(right_canvas, x, y, finger: 2)
+  tab.finger_move(right_canvas, x + 40.0, y, finger: 2)
   tab.finger_up(finger: 2)
-  expect ink_at(tab, left, 20.0, 740.0) == "sapphire" and tab.is_disabled("Undo")
+  expect level_left.ink_in_picture(tab, 20.0, 740.0) == "sapphire" and tab.is_disabled("Undo")
 
   tab.cancel_touch()
-  expect ink_at(tab, left, 20.0, 740.0) == "blush" and tab.is_disabled("Undo")
+  expect level_left.ink_in_picture(tab, 20.0, 740.0) == "blush" and tab.is_disabled("Undo")
 }
 
 test "a hand that brushes the fan's settings doesn't take the stroke away" {
   tab = open_tablet()
-  (x, y) = on_canvas(tab, left, 20.0, 740.0)
-  tab.finger_down(left, x, y)
+  (x, y) = level_left.pixel_for_picture(tab, 20.0, 740.0)
+  tab.finger_down(left_canvas, x, y)
   tab.finger_down(css(".setup .sliders"), 4.0, 4.0, finger: 2)
   tab.finger_up(finger: 2)
   tab.finger_up()
-  expect ink_at(tab, left, 20.0, 740.0) == "sapphire"
+  expect level_left.ink_in_picture(tab, 20.0, 740.0) == "sapphire"
 }
 
 // Every way to change the work but Undo, which is meant to drop the stroke.
@@ -141,11 +148,11 @@ test "whatever else changes during a stroke, both the change and the whole strok
   set_time_limit(120s)
   interruption = Interruption.all[each(0..Interruption.all.size)]
   tab = open_cleared_level_save()
-  draw_overlap(tab)
+  draw_level_overlap(tab)
   tab.type("Background of the right picture", "On berry")
   tab.click("Undo")
 
-  start_stroke(tab, left, [(-200.0, 600.0), (0.0, 600.0)])
+  level_left.drag_in_picture(tab, [(-200.0, 600.0), (0.0, 600.0)])
   match interruption {
     :background => tab.type("Background of the right picture", "On berry")
     :clear => tab.press_in("Clear the right picture", "enter")
@@ -157,12 +164,12 @@ test "whatever else changes during a stroke, both the change and the whole strok
     :other_tab => tab.store(:unsent, "design", `{"backdrops":{"right":"berry"}}`)
   }
 
-  aim(tab, left, 200.0, 600.0)
+  level_left.aim_in_picture(tab, 200.0, 600.0)
   tab.pointer_up()
-  expect (interruption, [-150.0, 150.0].map(x => ink_at(tab, left, x, 600.0)))
+  expect (interruption, [-150.0, 150.0].map(x => level_left.ink_in_picture(tab, x, 600.0)))
     == (interruption, ["teal", "teal"])
   expect match interruption {
-    :background | :redo | :other_tab => ink_at(tab, right, 20.0, 600.0) == "berry"
+    :background | :redo | :other_tab => level_right.ink_in_picture(tab, 20.0, 600.0) == "berry"
     :clear => tab.is_disabled("Clear the right picture")
     :copying => tab.has_text(css("body"), "The copy is on top of the left picture’s marks.")
     :bring_to_front => tab.is_visible("Bring the right picture to the front")
@@ -174,18 +181,18 @@ test "whatever else changes during a stroke, both the change and the whole strok
 test "the design outlasts a reload, and follows another tab" {
   set_time_limit(120s)
   tab = open_cleared_level_save()
-  stroke(tab, left, across_the_top)
+  level_left.draw_in_picture(tab, across_the_top)
   other = open_level_save()
-  expect ink_at(other, left, 50.0, 600.0) == "sapphire"
+  expect level_left.ink_in_picture(other, 50.0, 600.0) == "sapphire"
 
-  stroke(other, right, across_the_top)
+  level_right.draw_in_picture(other, across_the_top)
   wait(1s)
-  expect ink_at(tab, right, 50.0, 600.0) == "sapphire" and tab.is_disabled("Undo")
+  expect level_right.ink_in_picture(tab, 50.0, 600.0) == "sapphire" and tab.is_disabled("Undo")
 
   other.click("Undo")
   other.reload()
-  expect ink_at(other, left, 50.0, 600.0) == "sapphire"
-    and ink_at(other, right, 50.0, 600.0) == "white"
+  expect level_left.ink_in_picture(other, 50.0, 600.0) == "sapphire"
+    and level_right.ink_in_picture(other, 50.0, 600.0) == "white"
 }
 
 // A test can't kill the browser, so this looks at where things are kept.
@@ -202,12 +209,12 @@ test "what an earlier version saved is opened, and then gives way to newer work"
   tab.store(:local, "design", `{"backdrops":{"left":"teal"}}`)
   tab.store(:local, "guests", `{"names":["Ada"]}`)
   tab.reload()
-  expect ink_at(tab, left, 50.0, 600.0) == "teal" and tab.count(css(".chip")) == 1
+  expect level_left.ink_in_picture(tab, 50.0, 600.0) == "teal" and tab.count(css(".chip")) == 1
 
-  stroke(tab, left, across_the_top)
+  level_left.draw_in_picture(tab, across_the_top)
   add_guest(tab, "Zoë")
   tab.reload()
-  expect [600.0, 500.0].map(y => ink_at(tab, left, 20.0, y)) == ["sapphire", "teal"]
+  expect [600.0, 500.0].map(y => level_left.ink_in_picture(tab, 20.0, y)) == ["sapphire", "teal"]
   expect tab.count(css(".chip")) == 2 and tab.is_visible("Show Ada’s peacock")
 }
 
@@ -218,8 +225,7 @@ test "a saved design that breaks the limits gives way to the sample" {
     tab.store(:unsent, "design", "\{\"setup\":\{{setting}}}")
     tab.reload()
     expect shows_setup(tab, first_visit_setup)
-    seen = view_of(first_visit_setup, :right)
-    expect ink_name(seen.color_at(tab, seen.eye.picture_of(Vector { x: 119.0, y: 770.0 }))) == "sky"
+    expect first_visit_right.inks_on_fan(tab, [(119.0, 770.0)]) == ["sky"]
   }
 }
 
@@ -228,37 +234,37 @@ test "ink lands under the pointer when the seats are close together" {
   tab.type("Spread", "110")
   tab.type("Seats", "30")
   tab.type("Size", "3")
-  tab.point_at(right, 330.0, 170.0)
+  tab.point_at(right_canvas, 330.0, 170.0)
   tab.pointer_down()
   tab.pointer_up()
   expect [(330.0, 170.0), (330.0, 178.0), (330.0, 162.0), (338.0, 170.0), (322.0, 170.0)].map(
-    ((x, y)) => ink_name(tab.color_at(right, x, y))
+    ((x, y)) => ink_name(tab.color_at(right_canvas, x, y))
   ) == ["sapphire", "white", "white", "white", "white"]
 }
 
 test "a stroke that leaves the canvas, or is cut short by printing, is kept" {
   set_time_limit(120s)
   tab = open_cleared_level_save()
-  stroke(tab, left, [(0.0, 500.0), (1200.0, 500.0)])
-  expect ink_at(tab, left, 200.0, 500.0) == "sapphire"
-    and ink_at(tab, right, -360.0, 500.0) == "white"
+  level_left.draw_in_picture(tab, [(0.0, 500.0), (1200.0, 500.0)])
+  expect level_left.ink_in_picture(tab, 200.0, 500.0) == "sapphire"
+    and level_right.ink_in_picture(tab, -360.0, 500.0) == "white"
 
-  start_stroke(tab, left, across_the_top)
+  level_left.drag_in_picture(tab, across_the_top)
   tab.press("ctrl+p")
   tab.pointer_up()
   tab.click("Close")
   tab.reload()
-  expect ink_at(tab, left, 50.0, 600.0) == "sapphire"
+  expect level_left.ink_in_picture(tab, 50.0, 600.0) == "sapphire"
 }
 
 // That's all that the page hears if the button is let go over a menu.
 test "a stroke ends where the browser takes the pointer away" {
   tab = open_cleared_level_save()
-  start_stroke(tab, left, across_the_top)
-  tab.fire_event(left, "lostpointercapture")
-  aim(tab, left, 200.0, 400.0)
-  expect [(20.0, 600.0), (200.0, 450.0)].map(((x, y)) => ink_at(tab, left, x, y))
+  level_left.drag_in_picture(tab, across_the_top)
+  tab.fire_event(left_canvas, "lostpointercapture")
+  level_left.aim_in_picture(tab, 200.0, 400.0)
+  expect [(20.0, 600.0), (200.0, 450.0)].map(((x, y)) => level_left.ink_in_picture(tab, x, y))
     == ["sapphire", "white"]
   tab.reload()
-  expect ink_at(tab, left, 20.0, 600.0) == "sapphire"
+  expect level_left.ink_in_picture(tab, 20.0, 600.0) == "sapphire"
 }

@@ -2,8 +2,9 @@ import random
 import test_tabs
 import ../rules/geometry { Vector }
 import ../rules/helpers { Eye, eye_of, first_visit_setup }
+import ../testing/aiming { view_of }
 import ../testing/colors { berry, blush, copper, gold, white }
-import ../testing/tabs { download_pages, open_cleared_level_save, set_up, view_of }
+import ../testing/tabs { download_pages, open_cleared_level_save, set_up }
 import ./folding { Peacock, Speck, fold }
 import ./png { Color }
 import ./reading { cut_beyond, end_of_line, glue_lines_on, lines_on, prop_on }
@@ -156,9 +157,9 @@ test "a printed page folds back into what each seat drew, and is blank where nei
   tab.type("Background of the right picture", "On copper")
   tab.type("Size", "7")
   tab.click("Gold ink")
-  view_of(setup, :left).stroke(tab, as_seen(left_path, eye_of(setup, :left)))
+  view_of(setup, :left).draw_on_fan(tab, left_path)
   tab.click("Berry ink")
-  view_of(setup, :right).stroke(tab, as_seen(right_path, eye_of(setup, :right)))
+  view_of(setup, :right).draw_on_fan(tab, right_path)
   page = download_pages(tab)[0]
   expect (prop_on(page) is none) == (setup.lean == 0)
   peacock = fold(page)

@@ -1,14 +1,14 @@
 import test_tabs { BrowserTab, css }
 import ../draw/folding { Peacock, Speck, fold }
 import ../draw/png { Color }
-import ../rules/geometry { Point, Vector, polar }
-import ../rules/helpers { eye_of, first_visit_setup }
+import ../rules/geometry { Point, polar }
+import ../rules/helpers { first_visit_setup }
 import ../rules/seat { Seat }
 import ../rules/setup { Setup }
-import ../testing/colors { berry, copper, gold, ink_name, printed_ink_name, teal }
+import ../testing/aiming { OnFan, View, first_visit_left, first_visit_right, level_left, view_of }
+import ../testing/colors { berry, copper, gold, printed_ink_name, teal }
 import ../testing/tabs {
-  download_pages, draw, in_picture, inks_at, open_cleared_first_visit, open_first_visit, set_up,
-  to_left, to_right, view_of,
+  copy_to_left, copy_to_right, download_pages, open_cleared_first_visit, open_first_visit, set_up,
 }
 
 with test_tabs
@@ -22,41 +22,41 @@ const along_line = [(-180.0, 650.0), (0.0, 650.0), (180.0, 650.0)]
 
 fn draw_line_with_gap(tab: BrowserTab) {
   tab.click("Teal ink")
-  draw(tab, :left, line)
+  first_visit_left.draw_on_fan(tab, line)
   tab.click("Eraser")
   tab.type("Size", "10")
-  draw(tab, :left, [middle])
+  first_visit_left.draw_on_fan(tab, [middle])
 }
 
 test "Copy is disabled while its picture has no marks, whatever its background" {
   set_time_limit(120s)
   tab = open_cleared_first_visit()
-  expect tab.is_disabled(to_right) and tab.is_disabled(to_left)
+  expect tab.is_disabled(copy_to_right) and tab.is_disabled(copy_to_left)
   tab.type("Background of the left picture", "On sky")
-  expect tab.is_disabled(to_right) and tab.is_disabled(to_left)
-  draw(tab, :left, [middle])
-  expect tab.is_enabled(to_right) and tab.is_disabled(to_left)
-  tab.click(to_right)
-  expect tab.is_enabled(to_left) and tab.value("Background of the right picture") == "white"
+  expect tab.is_disabled(copy_to_right) and tab.is_disabled(copy_to_left)
+  first_visit_left.draw_on_fan(tab, [middle])
+  expect tab.is_enabled(copy_to_right) and tab.is_disabled(copy_to_left)
+  tab.click(copy_to_right)
+  expect tab.is_enabled(copy_to_left) and tab.value("Background of the right picture") == "white"
 }
 
 test "a copied line has its gap, and then belongs to the other picture" {
   set_time_limit(120s)
   tab = open_cleared_first_visit()
   draw_line_with_gap(tab)
-  tab.click(to_right)
-  expect inks_at(tab, :right, along_line) == ["teal", "white", "teal"]
+  tab.click(copy_to_right)
+  expect first_visit_right.inks_on_fan(tab, along_line) == ["teal", "white", "teal"]
 
   tab.click("Berry ink")
   tab.type("Size", "4")
-  draw(tab, :left, [middle])
-  expect inks_at(tab, :right, along_line) == ["teal", "white", "teal"]
+  first_visit_left.draw_on_fan(tab, [middle])
+  expect first_visit_right.inks_on_fan(tab, along_line) == ["teal", "white", "teal"]
 
-  draw(tab, :right, [along_line[2]])
+  first_visit_right.draw_on_fan(tab, [along_line[2]])
   tab.click("Eraser")
-  draw(tab, :right, [along_line[0]])
-  expect inks_at(tab, :right, along_line) == ["white", "white", "berry"]
-  expect inks_at(tab, :left, along_line) == ["teal", "berry", "teal"]
+  first_visit_right.draw_on_fan(tab, [along_line[0]])
+  expect first_visit_right.inks_on_fan(tab, along_line) == ["white", "white", "berry"]
+  expect first_visit_left.inks_on_fan(tab, along_line) == ["teal", "berry", "teal"]
 }
 
 const on_top = "The copy is on top of the right picture’s marks. Undo takes it back."
@@ -65,21 +65,22 @@ test "a copy goes on top of the other picture's marks, erases none of them, and 
   set_time_limit(120s)
   tab = open_cleared_first_visit()
   draw_line_with_gap(tab)
-  tab.click(to_right)
+  tab.click(copy_to_right)
   expect not tab.is_visible(on_top)
   tab.click("Undo")
 
   tab.click("Gold ink")
-  draw(tab, :right, line)
-  tab.click(to_right)
-  expect inks_at(tab, :right, along_line + [(200.0, 700.0)]) == ["teal", "gold", "teal", "gold"]
+  first_visit_right.draw_on_fan(tab, line)
+  tab.click(copy_to_right)
+  expect first_visit_right.inks_on_fan(tab, along_line + [(200.0, 700.0)])
+    == ["teal", "gold", "teal", "gold"]
   expect tab.is_visible(on_top)
   tab.set_printing(true)
   expect not tab.is_visible(on_top)
   tab.set_printing(false)
 
   tab.click("Undo")
-  expect inks_at(tab, :right, along_line) == ["gold", "gold", "gold"]
+  expect first_visit_right.inks_on_fan(tab, along_line) == ["gold", "gold", "gold"]
 }
 
 test "a copied name replaces the other picture's, which is said, and the Name tool moves it" {
@@ -90,26 +91,27 @@ test "a copied name replaces the other picture's, which is said, and the Name to
   high = (20.0, 660.0)
   tab.click("Name")
   tab.type("Size", "1")
-  draw(tab, :right, [low])
+  first_visit_right.draw_on_fan(tab, [low])
 
   // A picture with no name leaves the other's alone.
   tab.click("Brush")
-  draw(tab, :left, [(0.0, 800.0)])
-  tab.click(to_right)
-  expect tab.is_visible(on_top) and inks_at(tab, :right, [low, high]) == ["sapphire", "white"]
+  first_visit_left.draw_on_fan(tab, [(0.0, 800.0)])
+  tab.click(copy_to_right)
+  expect tab.is_visible(on_top)
+    and first_visit_right.inks_on_fan(tab, [low, high]) == ["sapphire", "white"]
 
   tab.click("Name")
   tab.click("Berry ink")
-  draw(tab, :left, [high])
-  tab.click(to_right)
-  expect inks_at(tab, :right, [low, high]) == ["white", "berry"]
+  first_visit_left.draw_on_fan(tab, [high])
+  tab.click(copy_to_right)
+  expect first_visit_right.inks_on_fan(tab, [low, high]) == ["white", "berry"]
   expect tab.is_visible(
     "The copy is on top of the right picture’s marks, and its name replaces the one there. Undo takes it back."
   )
 
-  draw(tab, :right, [low])
-  expect inks_at(tab, :right, [low, high]) == ["berry", "white"]
-  expect inks_at(tab, :left, [low, high]) == ["white", "berry"]
+  first_visit_right.draw_on_fan(tab, [low])
+  expect first_visit_right.inks_on_fan(tab, [low, high]) == ["berry", "white"]
+  expect first_visit_left.inks_on_fan(tab, [low, high]) == ["white", "berry"]
 }
 
 test "each view's heading and controls are whole and apart, from a phone up" {
@@ -154,14 +156,13 @@ fn faces_with(peacock: Peacock, ink: Color) -> List<Int> {
   })
 }
 
-// What a seat sees of a folded page at a point of its picture, unless that's at an edge.
-fn printed_at(
-  peacock: Peacock,
-  seat: Seat,
-  point: Point,
-  setup: Setup = first_visit_setup,
-) -> Text? {
-  printed_ink_name(try peacock.plain_color_at(point, eye_of(setup, seat)))
+// What a view's eye sees of a folded page at a point, unless that's at an edge.
+fn printed_in_picture(peacock: Peacock, seen: View, point: Point) -> Text? {
+  printed_ink_name(try peacock.plain_color_at(point, seen.eye))
+}
+
+fn printed_on_fan(peacock: Peacock, seen: View, place: OnFan) -> Text? {
+  printed_in_picture(peacock, seen, seen.picture_of(place))
 }
 
 test "a copied dot is round and in its place, for the other seat's own eye" {
@@ -177,25 +178,26 @@ test "a copied dot is round and in its place, for the other seat's own eye" {
   tab.click("Gold ink")
   tab.type("Size", "10")
   place = (-150.0, 600.0)
-  draw(tab, from, [place], setup: setup)
+  view_of(setup, from).draw_on_fan(tab, [place])
   expect faces_with(fold(download_pages(tab)[0]), gold) == faces
 
   tab.focus("Background of the {from.name} picture")
   tab.press("tab")
-  expect tab.is_focused(if from == :left { to_right } else { to_left })
+  expect tab.is_focused(if from == :left { copy_to_right } else { copy_to_left })
   tab.press(if from == :left { "space" } else { "enter" })
   peacock = fold(download_pages(tab)[0])
   expect faces_with(peacock, gold) == [13, 14, 15, 16, 17, 18]
 
   // The dot's radius is 7.2 mm.
-  center = in_picture(from.other(), place, setup: setup)
+  other = view_of(setup, from.other())
+  center = other.picture_of(place)
   for (distance, ink) in [(64.0, "gold"), (80.0, "white")] {
     ring = List.filled_by(24, i => center + polar(distance, (15.0 * F64(i)).to_radians()))
-    plain = ring.filter(point => printed_at(peacock, from.other(), point, setup: setup) is not none)
+    plain = ring.filter(point => printed_in_picture(peacock, other, point) is not none)
     expect plain.size >= 16
     for point in plain {
-      expect printed_at(peacock, from.other(), point, setup: setup) == ink
-      expect ink_name(view_of(setup, from.other()).color_at(tab, point)) == ink
+      expect printed_in_picture(peacock, other, point) == ink
+      expect other.ink_in_picture(tab, point.x, point.y) == ink
     }
   }
 }
@@ -209,9 +211,9 @@ test "each guest's name is in the same place from both seats, on the screen and 
   set_time_limit(240s)
   tab = open_first_visit()
   tab.click("Clear the right picture")
-  tab.click(to_right)
-  expect inks_at(tab, :left, on_sample) == sample_on("blush")
-  expect inks_at(tab, :right, on_sample) == sample_on("white")
+  tab.click(copy_to_right)
+  expect first_visit_left.inks_on_fan(tab, on_sample) == sample_on("blush")
+  expect first_visit_right.inks_on_fan(tab, on_sample) == sample_on("white")
 
   pages = download_pages(tab)
   expect pages.size == 3
@@ -223,15 +225,17 @@ test "each guest's name is in the same place from both seats, on the screen and 
     for x in -420..=420 by 17 {
       for y in 480..=660 by 23 {
         place = (F64(x), F64(y))
-        original = printed_at(peacock, :left, in_picture(:left, place)) else continue
-        copied = printed_at(peacock, :right, in_picture(:right, place)) else continue
+        original = printed_on_fan(peacock, first_visit_left, place) else continue
+        copied = printed_on_fan(peacock, first_visit_right, place) else continue
         if original == "copper" { continue }
         expect (place, copied) == (place, if original == "blush" { "white" } else { original })
         is_inked.push(original == "berry")
 
         // Reading the screen is slow, so it's only done for the letters.
         if original == "berry" {
-          expect Seat.all.flat_map(seat => inks_at(tab, seat, [place])) == ["berry", "berry"]
+          expect [first_visit_left, first_visit_right].flat_map(seen => seen.inks_on_fan(tab, [
+            place,
+          ])) == ["berry", "berry"]
         }
       }
     }
@@ -248,7 +252,7 @@ test "a copy is one step to undo, is saved, and outlasts its original" {
   tab = open_first_visit()
   tab.click("Clear the right picture")
   (saved_before, page_before) = (tab.stored(:unsent, "design"), download_pages(tab)[0])
-  tab.click(to_right)
+  tab.click(copy_to_right)
   page = download_pages(tab)[0]
   expect page != page_before
 
@@ -262,7 +266,7 @@ test "a copy is one step to undo, is saved, and outlasts its original" {
 
   // What's left is the copy alone, which keeps to the right seat's own faces.
   tab.click("Clear the left picture")
-  expect inks_at(tab, :right, on_sample) == sample_on("white")
+  expect first_visit_right.inks_on_fan(tab, on_sample) == sample_on("white")
   pages = download_pages(tab)
   peacock = fold(pages[0])
   expect pages.size == 3 and faces_with(peacock, berry).size > 8
@@ -275,7 +279,7 @@ test "a copy is one step to undo, is saved, and outlasts its original" {
 test "Copy's message goes when the copy is undone" {
   set_time_limit(120s)
   tab = open_first_visit()
-  tab.click(to_right)
+  tab.click(copy_to_right)
   expect tab.is_visible(on_top)
   tab.click("Undo")
   expect not tab.is_visible(on_top)
@@ -302,14 +306,14 @@ test "whatever follows a copy, its message is up just until Undo can't take the 
 // Neither picture is ever blank here, so every copy has a message.
 fn check_message_through(tab: BrowserTab, deeds: [Deed]) {
   save_dots(tab, -1)
-  tab.click(to_right)
+  tab.click(copy_to_right)
 
   // This is how many steps there are to undo after the latest copy, until that's gone.
   var later_steps: Int? = 0
   for i, deed in deeds {
     match deed {
-      :copying => tab.click(to_right)
-      :drawing => draw(tab, :left, [(0.0, 500.0)])
+      :copying => tab.click(copy_to_right)
+      :drawing => level_left.draw_on_fan(tab, [(0.0, 500.0)])
       :undo => if tab.is_enabled("Undo") { tab.click("Undo") }
       :undo_by_key => tab.press("ctrl+z")
       :undo_in_stroke => {
@@ -343,8 +347,9 @@ test "fifteen dabs and copies, back and forth, save under 300 KB and give the sa
   tab.click("Eraser")
   for i in 0..15 {
     seat = Seat.all[i % 2]
-    draw(tab, seat, [(50.0 * F64(i - 7), 560.0 + 20.0 * F64(i % 3))])
-    tab.click(if seat == :left { to_right } else { to_left })
+    place = (50.0 * F64(i - 7), 560.0 + 20.0 * F64(i % 3))
+    view_of(first_visit_setup, seat).draw_on_fan(tab, [place])
+    tab.click(if seat == :left { copy_to_right } else { copy_to_left })
     saved = tab.stored(:unsent, "design") else panic("the design is saved")
     expect saved.size < 300_000
   }

@@ -1,7 +1,7 @@
 import test_tabs { BrowserTab, css }
+import ../testing/aiming { level_left, level_right }
 import ../testing/tabs {
-  add_guest, download_pages, ink_at, left, open_cleared_level_save, open_first_visit,
-  open_level_save, right, stroke,
+  add_guest, download_pages, open_cleared_level_save, open_first_visit, open_level_save,
 }
 
 with test_tabs
@@ -14,16 +14,16 @@ test "the name follows the guest who's shown, even after an undo" {
   set_time_limit(120s)
   tab = open_level_save()
   add_guest(tab, block)
-  expect ink_at(tab, left, 20.0, 590.0) == "berry"
-  stroke(tab, right, [(0.0, 600.0)])
+  expect level_left.ink_in_picture(tab, 20.0, 590.0) == "berry"
+  level_right.draw_in_picture(tab, [(0.0, 600.0)])
 
   add_guest(tab, gap)
-  expect ink_at(tab, left, 20.0, 590.0) == "blush"
+  expect level_left.ink_in_picture(tab, 20.0, 590.0) == "blush"
   tab.click("Undo")
-  expect ink_at(tab, left, 20.0, 590.0) == "blush"
+  expect level_left.ink_in_picture(tab, 20.0, 590.0) == "blush"
 
   tab.click("Show {block}’s peacock")
-  expect ink_at(tab, left, 20.0, 590.0) == "berry"
+  expect level_left.ink_in_picture(tab, 20.0, 590.0) == "berry"
   expect tab.has_text(css(".guests .hint"), "You’re looking at {block}’s.")
 }
 
@@ -33,11 +33,11 @@ test "the Name tool puts the name in a picture, and then moves it" {
   add_guest(tab, block)
   tab.click("Name")
   tab.type("Size", "1")
-  stroke(tab, right, [(0.0, 450.0)])
-  expect [450.0, 660.0].map(y => ink_at(tab, right, 20.0, y)) == ["sapphire", "white"]
-  stroke(tab, right, [(0.0, 660.0)])
-  expect [450.0, 660.0].map(y => ink_at(tab, right, 20.0, y)) == ["white", "sapphire"]
-  expect ink_at(tab, left, 20.0, 660.0) == "white"
+  level_right.draw_in_picture(tab, [(0.0, 450.0)])
+  expect [450.0, 660.0].map(y => level_right.ink_in_picture(tab, 20.0, y)) == ["sapphire", "white"]
+  level_right.draw_in_picture(tab, [(0.0, 660.0)])
+  expect [450.0, 660.0].map(y => level_right.ink_in_picture(tab, 20.0, y)) == ["white", "sapphire"]
+  expect level_left.ink_in_picture(tab, 20.0, 660.0) == "white"
 }
 
 test "the list is saved, and with nobody on it the Name tool says what's missing" {
@@ -46,7 +46,7 @@ test "the list is saved, and with nobody on it the Name tool says what's missing
   tab.reload()
   expect tab.has_text(css(".guests .hint"), "Add your guests")
   tab.click("Name")
-  stroke(tab, left, [(0.0, 600.0)])
+  level_left.draw_in_picture(tab, [(0.0, 600.0)])
   expect tab.is_visible("Add a guest first, so that there’s a name to put here.")
   expect tab.is_disabled("Undo")
 }
@@ -70,10 +70,10 @@ test "erasing counts for every guest, even where the name that's shown has no in
   add_guest(tab, block)
   add_guest(tab, gap)
   tab.click("Eraser")
-  stroke(tab, left, [(20.0, 590.0)])
+  level_left.draw_in_picture(tab, [(20.0, 590.0)])
 
   tab.click("Show {block}’s peacock")
-  expect [20.0, -60.0].map(x => ink_at(tab, left, x, 590.0)) == ["blush", "berry"]
+  expect [20.0, -60.0].map(x => level_left.ink_in_picture(tab, x, 590.0)) == ["blush", "berry"]
 }
 
 // The guests who were added to a first visit's three.

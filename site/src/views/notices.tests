@@ -5,17 +5,18 @@ import ../rules/geometry { Point }
 import ../rules/helpers { Eye, eye_of }
 import ../rules/ink { Ink }
 import ../rules/setup { Setup }
-import ../testing/tabs {
-  download_pages, draw_overlap, left, on_canvas, on_last_face, open_cleared_level_save, right,
-  set_up, stroke, view_of,
+import ../testing/aiming {
+  InPicture, View, draw_level_overlap, level_left, level_right, on_last_face, over_last_face,
+  view_of,
 }
+import ../testing/tabs { download_pages, open_cleared_level_save, set_up }
 
 with test_tabs
 
 // The pixels along a short level line of a seat's picture.
-fn pixels_near(tab: BrowserTab, canvas: Str, place: (F64, F64)) -> List<TestColor> {
-  (x, y) = on_canvas(tab, canvas, place.0, place.1)
-  List.filled_by(12, i => tab.color_at(canvas, x + F64(i - 6), y))
+fn pixels_near(tab: BrowserTab, seen: View, point: InPicture) -> List<TestColor> {
+  (x, y) = seen.pixel_for_picture(tab, point.0, point.1)
+  List.filled_by(12, i => tab.color_at(seen.canvas, x + F64(i - 6), y))
 }
 
 fn is_orange(color: TestColor) -> Bool { color.r > color.b + 50 and color.g > color.b + 20 }
@@ -27,9 +28,9 @@ test "the faces that both seats see are named and hatched, and the others aren't
   tab = open_cleared_level_save()
   expect tab.texts(css(".legend strong"))
     == ["Both seats see the hatched paper, on faces 1–4 and 33–36."]
-  expect pixels_near(tab, right, on_last_face).any(is_orange)
-  expect pixels_near(tab, left, (-405.0, 176.0)).any(is_orange)
-  expect not pixels_near(tab, right, (20.0, 600.0)).any(is_orange)
+  expect pixels_near(tab, level_right, on_last_face).any(is_orange)
+  expect pixels_near(tab, level_left, (-405.0, 176.0)).any(is_orange)
+  expect not pixels_near(tab, level_right, (20.0, 600.0)).any(is_orange)
 }
 
 // How much lighter the lightest pixel is than the darkest, out of 255.
@@ -44,8 +45,8 @@ const plain_to_see = 40
 test "the hatching shows on a gold background" {
   tab = open_cleared_level_save()
   tab.type("Background of the right picture", "On gold")
-  expect contrast_of(pixels_near(tab, right, (40.0, 600.0))) < 20
-  expect contrast_of(pixels_near(tab, right, on_last_face)) >= plain_to_see
+  expect contrast_of(pixels_near(tab, level_right, (40.0, 600.0))) < 20
+  expect contrast_of(pixels_near(tab, level_right, on_last_face)) >= plain_to_see
 }
 
 // The backgrounds and both strokes are in one ink, so any contrast is the hatching's.
@@ -58,12 +59,12 @@ test "both kinds of hatching show on every ink" {
       tab.type("Background of the {seat} picture", "On {ink.name}")
     }
 
-    shared = contrast_of(pixels_near(tab, right, on_last_face))
+    shared = contrast_of(pixels_near(tab, level_right, on_last_face))
 
     tab.click("{ink.label} ink")
-    stroke(tab, right, [on_last_face])
-    stroke(tab, left, [(330.0, 150.0), (500.0, 220.0)])
-    overlap = contrast_of(pixels_near(tab, right, on_last_face))
+    level_right.draw_in_picture(tab, [on_last_face])
+    level_left.draw_in_picture(tab, over_last_face)
+    overlap = contrast_of(pixels_near(tab, level_right, on_last_face))
     expect (ink, min(shared, plain_to_see), min(overlap, plain_to_see))
       == (ink, plain_to_see, plain_to_see)
     for _ in 0..2 { tab.click("Undo") }
@@ -129,7 +130,8 @@ test "on any fan, the paper that both seats see is hatched, and no other paper i
       }
 
       is_hatched = patch.any(speck => {
-        color = seen.color_at(tab, peacock.seen_at(speck, seen.eye))
+        point = peacock.seen_at(speck, seen.eye)
+        color = seen.color_in_picture(tab, point.x, point.y)
 
         // Blank paper is a cool gray, so even the edge of an orange stripe tells.
         color.r > color.b + 10
@@ -148,11 +150,11 @@ test "on any fan, the paper that both seats see is hatched, and no other paper i
 test "a stroke over the other seat's ink is reported, until it's undone" {
   tab = open_cleared_level_save()
   expect tab.texts(css(".covered p")).is_empty()
-  draw_overlap(tab)
+  draw_level_overlap(tab)
   expect tab.texts(css(".covered p"))
     == ["19 mm² of this picture is under the right one’s ink, on face 36."]
   expect tab.count(css(".seat-left .covered p")) == 1
-  expect pixels_near(tab, right, on_last_face).any(is_pink)
+  expect pixels_near(tab, level_right, on_last_face).any(is_pink)
 
   tab.click("Bring the left picture to the front")
   expect tab.texts(css(".covered p"))
@@ -161,21 +163,21 @@ test "a stroke over the other seat's ink is reported, until it's undone" {
   tab.click("Undo")
   tab.click("Undo")
   expect tab.texts(css(".covered p")).is_empty()
-  expect not pixels_near(tab, right, on_last_face).any(is_pink)
+  expect not pixels_near(tab, level_right, on_last_face).any(is_pink)
 }
 
 test "a brush that keeps to its own faces stays clear of the other picture" {
   tab = open_cleared_level_save()
   tab.click("Own faces only")
-  draw_overlap(tab)
+  draw_level_overlap(tab)
   expect tab.texts(css(".covered p")).is_empty()
 }
 
 test "keeping just one picture to its own faces isn't enough, and the tip says so" {
   tab = open_cleared_level_save()
-  stroke(tab, left, [(330.0, 150.0), (500.0, 220.0)])
+  level_left.draw_in_picture(tab, over_last_face)
   tab.click("Own faces only")
-  stroke(tab, right, [on_last_face])
+  level_right.draw_in_picture(tab, [on_last_face])
   expect tab.count(css(".seat-right .covered p")) == 1
   expect tab.attribute(css("label[data-tip]", text: "Own faces only"), "data-tip")
     == "Keeps ink to the faces that lean toward your seat. If both seats do, their inks never meet."

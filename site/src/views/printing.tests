@@ -1,30 +1,21 @@
 import random
-import test_tabs { BrowserTab, TestColor, css, wait }
+import test_tabs { BrowserTab, css, wait }
 import ../draw/folding { Peacock, fold }
 import ../draw/png { Picture }
 import ../rules/geometry { Point }
 import ../rules/helpers { Eye }
+import ../testing/aiming { color_on_flat_sheet, draw_level_overlap, level_left, level_right }
 import ../testing/colors { as_pixel, berry, gold, ink_name, printed_ink_name }
-import ../testing/tabs {
-  download_pages, draw_overlap, ink_at, left, open_cleared_level_save, open_level_save,
-  open_printing, right, stroke,
-}
+import ../testing/tabs { download_pages, open_cleared_level_save, open_level_save, open_printing }
 
 with test_tabs
 
 const paper = css(".paper-only")
 
-// The color at a distance from the hub, and `faces` of the way round from the sheet's left edge.
-fn color_on_paper(tab: BrowserTab, distance: F64, faces: F64) -> TestColor {
-  scale = tab.bounding_box(paper).width / 1900.0
-  angle = (320.0 * faces / 36.0 - 160.0).to_radians()
-  (x, y) = (950.0 + distance * angle.sin(), 950.0 - distance * angle.cos())
-  tab.color_at(paper, x * scale, y * scale)
-}
-
 // A long dash covers the first of these two points and not the second, and dots do the opposite.
 fn line_on_paper(tab: BrowserTab, crease: Int) -> Text {
-  match [306.0, 330.0].map(distance => color_on_paper(tab, distance, F64(crease)).g < 200) {
+  colors = [306.0, 330.0].map(distance => color_on_flat_sheet(tab, paper, distance, F64(crease)))
+  match colors.map(color => color.g < 200) {
     [true, true] => "cut"
     [true, false] => "ridge"
     [false, true] => "valley"
@@ -47,13 +38,13 @@ test "the printed fold lines take turns between ridge and valley" {
 // The dot is 60 mm from the hub, in the middle of face 36.
 test "the printed sheet has the ink that's in front, and no hatching" {
   tab = open_cleared_level_save()
-  draw_overlap(tab)
+  draw_level_overlap(tab)
   tab.set_printing(true)
   expect [590.0, 596.0, 602.0, 608.0, 614.0].all(distance => {
-    color_on_paper(tab, distance, 35.5) == as_pixel(gold)
+    color_on_flat_sheet(tab, paper, distance, 35.5) == as_pixel(gold)
   })
 
-  expect ink_name(color_on_paper(tab, 680.0, 35.5)) == "teal"
+  expect ink_name(color_on_flat_sheet(tab, paper, 680.0, 35.5)) == "teal"
 }
 
 test "each guest gets a different sheet, to print or download" {
@@ -80,7 +71,7 @@ test "each guest gets a different sheet, to print or download" {
 
 test "a design with no name is one sheet, which says if some of its ink is covered" {
   tab = open_cleared_level_save()
-  draw_overlap(tab)
+  draw_level_overlap(tab)
   open_printing(tab)
   expect tab.texts(css("figcaption strong")) == ["Your peacock"]
   expect tab.texts(css("figcaption .warning"))
@@ -105,9 +96,9 @@ test "a warning is given for just the guest whose name runs into the other pictu
   tab = open_cleared_level_save()
   tab.store(:unsent, "guests", `{"names":["[     ]","███"]}`)
   tab.reload()
-  stroke(tab, right, [(0.0, 600.0)])
+  level_right.draw_in_picture(tab, [(0.0, 600.0)])
   tab.click("Name")
-  stroke(tab, left, [(0.0, 600.0)])
+  level_left.draw_in_picture(tab, [(0.0, 600.0)])
   tab.type("Seats", "25")
   open_printing(tab)
   expect tab.count(css("figure:first-child .warning")) == 0
@@ -154,20 +145,21 @@ fn block_in_title(page: Picture) -> Int? {
 
 test "each guest's picture folds into their own name, which only its seat sees" {
   set_time_limit(180s)
-  (canvas, degrees) = [(left, -45.0), (right, 45.0)][each(0..2)]
+  seen = [level_left, level_right][each(0..2)]
   tab = open_cleared_level_save()
   tab.store(:unsent, "guests", `{"names":["█____","__█__","____█"]}`)
   tab.reload()
   tab.click("Show __█__’s peacock")
   tab.click("Berry ink")
   tab.click("Name")
-  stroke(tab, canvas, [(0.0, 600.0)])
+  seen.draw_in_picture(tab, [(0.0, 600.0)])
 
   pages = download_pages(tab)
   expect tab.downloads().map(file => file.name) == block_names.map(name => "{name}’s peacock.png")
   peacocks = pages.map(page => fold(page))
-  expect peacocks.map(peacock => part_with_block(peacock, degrees)) == ["start", "middle", "end"]
-  expect peacocks.all(peacock => part_with_block(peacock, -degrees) == "none")
+  expect peacocks.map(peacock => part_with_block(peacock, seen.eye.degrees))
+    == ["start", "middle", "end"]
+  expect peacocks.all(peacock => part_with_block(peacock, -seen.eye.degrees) == "none")
 
   blocks = pages.filter_map(block_in_title)
   expect blocks.size == 3 and blocks[0] < blocks[1] < blocks[2]
@@ -182,19 +174,19 @@ test "a guest's page of the sample folds into the two pictures that the screen s
   peacock = blank.with_page(download_pages(tab)[1])
   tab.click("Show Theo’s peacock")
 
-  for (canvas, degrees, inks) in [
-    (left, -45.0, "berry blush"),
-    (right, 45.0, "copper emerald gold midnight sapphire sky teal"),
+  for (seen, inks) in [
+    (level_left, "berry blush"),
+    (level_right, "copper emerald gold midnight sapphire sky teal"),
   ] {
     // Reading the screen is slow, so each ink gets at most 40 points.
     var rng = random.new(1), met = Map<Text, Int>()
     for _ in 0..2000 {
       point = Point { x: 500.0 * rng.float() - 250.0, y: 490.0 + 250.0 * rng.float() }
-      color = peacock.plain_color_at(point, Eye { degrees }) else continue
+      color = peacock.plain_color_at(point, seen.eye) else continue
       printed = printed_ink_name(color)
       met.get_or_insert(printed, 0) += 1
       if met.get(printed) is some(1..=40) {
-        expect (point, ink_at(tab, canvas, point.x, point.y)) == (point, printed)
+        expect (point, seen.ink_in_picture(tab, point.x, point.y)) == (point, printed)
       }
     }
 

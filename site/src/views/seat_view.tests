@@ -4,11 +4,9 @@ import ../rules/geometry { Vector }
 import ../rules/helpers { Eye, uneven_setup }
 import ../rules/mark { Tool }
 import ../rules/setup { Setup }
+import ../testing/aiming { level_left, level_right, view_of }
 import ../testing/colors { ink_name, printed_ink_name }
-import ../testing/tabs {
-  download_pages, ink_at, left, open_cleared_level_save, open_level_save, right, set_up, stroke,
-  view_of,
-}
+import ../testing/tabs { download_pages, open_cleared_level_save, open_level_save, set_up }
 
 with test_tabs
 
@@ -21,17 +19,17 @@ test "a line can be drawn with the keyboard alone" {
   tab = open_cleared_level_save()
   tab.focus("Background of the left picture")
   press_keys(tab, "tab shift+left space shift+right shift+right space shift+right")
-  expect [-120.0, -60.0, 50.0, 150.0].map(x => ink_at(tab, left, x, 594.0))
+  expect [-120.0, -60.0, 50.0, 150.0].map(x => level_left.ink_in_picture(tab, x, 594.0))
     == ["white", "sapphire", "sapphire", "white"]
 }
 
 test "each tool does the same from the keyboard as from a pointer, in both views" {
   set_time_limit(180s)
-  (seat, canvas) = [("left", left), ("right", right)][each(0..2)]
+  (seat, seen) = [("left", level_left), ("right", level_right)][each(0..2)]
   tab = open_level_save()
   for tool in Tool.all {
     tab.click(tool.label)
-    stroke(tab, canvas, [(0.0, 593.75), (78.125, 593.75), (78.125, 609.375)])
+    seen.draw_in_picture(tab, [(0.0, 593.75), (78.125, 593.75), (78.125, 609.375)])
     by_pointer = tab.stored(:unsent, "design")
     tab.click("Undo")
     expect tab.stored(:unsent, "design") != by_pointer
@@ -49,13 +47,13 @@ test "leaving the nib keeps its stroke, Escape drops it, and a pointer takes ove
   tab.focus("Draw from the left seat")
   press_keys(tab, "space shift+right escape shift+down space shift+left tab")
   tab.reload()
-  expect [594.0, 516.0].map(y => ink_at(tab, left, 20.0, y)) == ["white", "sapphire"]
+  expect [594.0, 516.0].map(y => level_left.ink_in_picture(tab, 20.0, y)) == ["white", "sapphire"]
 
   tab.focus("Draw from the left seat")
   press_keys(tab, "space shift+right")
-  stroke(tab, right, [(-200.0, 600.0), (200.0, 600.0)])
-  expect ink_at(tab, left, 20.0, 594.0) == "sapphire"
-    and ink_at(tab, right, 150.0, 600.0) == "sapphire"
+  level_right.draw_in_picture(tab, [(-200.0, 600.0), (200.0, 600.0)])
+  expect level_left.ink_in_picture(tab, 20.0, 594.0) == "sapphire"
+    and level_right.ink_in_picture(tab, 150.0, 600.0) == "sapphire"
 }
 
 test "every tool marks where it's pointed from a raised eye, with a pointer or the nib" {
@@ -68,8 +66,9 @@ test "every tool marks where it's pointed from a raised eye, with a pointer or t
 
   // The nib is taken to the middle of the fan, where a name goes.
   width = tab.bounding_box(seen.canvas).width
-  middle = seen.on_canvas(tab, seen.eye.picture_of(Vector { y: 560.0 })) * (100.0 / width)
-  (across, down) = ((middle.x - 50.0).round(), (middle.y - 26.0).round())
+  middle = seen.picture_of((0.0, 560.0))
+  (column, row) = seen.pixel_for_picture(tab, middle.x, middle.y)
+  (across, down) = ((100.0 * column / width - 50.0).round(), (100.0 * row / width - 26.0).round())
   tab.focus("Draw from the {seat.name} seat")
   for _ in 0..across.abs().to_int_clamped() {
     tab.press(if across < 0.0 { "left" } else { "right" })
@@ -105,7 +104,7 @@ test "from the steepest eye, a straight line is under the pointer, and folds bac
   tab = open_cleared_level_save()
   set_up(tab, steep)
   tab.click("Berry ink")
-  seen.stroke(tab, [Point { x: -900.0, y: 330.0 }, Point { x: 900.0, y: 330.0 }])
+  seen.draw_in_picture(tab, [(-900.0, 330.0), (900.0, 330.0)])
   peacock = fold(download_pages(tab)[0])
 
   // The brush reaches 1.8 mm to each side. On the screen, stripes cover up to 30% of shared paper.
@@ -120,7 +119,7 @@ test "from the steepest eye, a straight line is under the pointer, and folds bac
       expect (point, printed_ink_name(peacock.color(speck))) == (point, ink)
       on_paper += 1
       if y == 330.0 {
-        shown = ink_name(seen.color_at(tab, point))
+        shown = seen.ink_in_picture(tab, point.x, point.y)
         expect shown == ink or [2, 4, 6, 8, 9, 11, 13, 15].has(speck.face + 1)
         on_screen.push(shown)
       }
@@ -142,7 +141,7 @@ test "each view shows the whole leaning peacock, with its stand on the table" {
     seen = view_of(setup, seat)
     for face in [0, 12, 24, 36, 47] {
       tip = seen.eye.picture_of(fan.faces[face].at(Point { x: 850.0, y: 20.0 }))
-      expect ink_name(seen.color_at(tab, tip)) == "white"
+      expect seen.ink_in_picture(tab, tip.x, tip.y) == "white"
     }
 
     // The stand's bottom corners are green, and are nearer than the table's far edge.
@@ -150,8 +149,9 @@ test "each view shows the whole leaning peacock, with its stand on the table" {
     table_edge = style.cut(':').1?.cut('%').0.trim().to_float() else panic("the table has an edge")
     for x in [-225.0, 225.0] {
       corner = seen.eye.picture_of(Vector { x, y: -180.0, z: 390.0 * fan.creases[0].direction.z })
-      expect seen.color_at(tab, corner) == TestColor { r: 11, g: 79, b: 77, a: 255 }
-      expect seen.on_canvas(tab, corner).y
+      expect seen.color_in_picture(tab, corner.x, corner.y)
+        == TestColor { r: 11, g: 79, b: 77, a: 255 }
+      expect seen.pixel_for_picture(tab, corner.x, corner.y).1
         > tab.bounding_box(seen.canvas).height * table_edge / 100.0
     }
   }
@@ -169,7 +169,8 @@ test "both seats see the prop behind a leaning stand, and an upright one has non
       base =
         seen.eye.picture_of(Vector { y: -200.0, z: 390.0 * setup.fan().creases[0].direction.z })
       behind = Eye { ..seen.eye, lean: 0.0 }.picture_of(Vector { y: 30.0, z: -330.0 })
-      expect (lean, seen.color_at(tab, base + behind).a == 255) == (lean, lean > 0)
+      point = base + behind
+      expect (lean, seen.color_in_picture(tab, point.x, point.y).a == 255) == (lean, lean > 0)
     }
   }
 }

@@ -1,8 +1,8 @@
 import test_tabs { BrowserTab, css }
-import ../rules/geometry { Vector }
+import ../testing/aiming { level_left, level_right, view_of }
 import ../testing/tabs {
-  download_pages, ink_at, left, open_cleared_level_save, open_level_save, open_phone, right, set_up,
-  shows_setup, stroke, swipe, view_of,
+  download_pages, open_cleared_level_save, open_first_visit_on_phone, open_level_save, set_up,
+  shows_setup, swipe,
 }
 
 with test_tabs
@@ -14,11 +14,13 @@ fn slide(tab: BrowserTab, slider: Str, to: Str) {
 
 test "both pictures are carried onto a fan with other pleats, as one step to undo" {
   tab = open_cleared_level_save()
-  stroke(tab, left, [(-200.0, 600.0), (200.0, 600.0)])
+  level_left.draw_in_picture(tab, [(-200.0, 600.0), (200.0, 600.0)])
   slide(tab, "Pleats", "9")
   expect tab.has_text(css(".legend"), "faces 1–2 and 17–18.")
-  expect [-150.0, -30.0, 50.0, 150.0].all(x => ink_at(tab, left, x, 600.0) == "sapphire")
-  expect ink_at(tab, right, 50.0, 600.0) == "white"
+  expect [-150.0, -30.0, 50.0, 150.0].all(
+    x => level_left.ink_in_picture(tab, x, 600.0) == "sapphire"
+  )
+  expect level_right.ink_in_picture(tab, 50.0, 600.0) == "white"
 
   tab.click("Undo")
   expect tab.value("Pleats") == "18" and tab.has_text(css(".legend"), "faces 1–4 and 33–36.")
@@ -35,8 +37,8 @@ test "a narrow fan has no shared faces" {
 
 test "moving the seats until two strokes meet is reported, and the earlier stroke stays in front" {
   tab = open_cleared_level_save()
-  stroke(tab, left, [(-200.0, 600.0), (200.0, 600.0)])
-  stroke(tab, right, [(-200.0, 600.0), (200.0, 600.0)])
+  level_left.draw_in_picture(tab, [(-200.0, 600.0), (200.0, 600.0)])
+  level_right.draw_in_picture(tab, [(-200.0, 600.0), (200.0, 600.0)])
   expect tab.texts(css(".covered p")).is_empty()
 
   slide(tab, "Seats", "25")
@@ -85,8 +87,7 @@ test "raising the eyes until two dots meet is reported, and lowering them gives 
   tab = open_cleared_level_save()
   tab.type("Size", "10")
   for seat in Seat.all {
-    seen = view_of(Setup {}, seat)
-    seen.stroke(tab, [seen.eye.picture_of(Vector { x: -350.0, y: 490.0 })])
+    view_of(Setup {}, seat).draw_on_fan(tab, [(-350.0, 490.0)])
     tab.click("Gold ink")
   }
 
@@ -131,7 +132,7 @@ test "the sketch shows the lean and each seat's height" {
 
 test "a swipe up from Pleats leaves the fan alone, and a sideways drag is one step to undo" {
   set_time_limit(120s)
-  tab = open_phone()
+  tab = open_first_visit_on_phone()
   swipe(tab, "Pleats", from: 0.05, to: 0.05, up: 160.0)
   expect tab.value("Pleats") == "18" and tab.is_disabled("Undo")
   tab.reload()

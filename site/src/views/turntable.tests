@@ -1,22 +1,21 @@
 import test_tabs { css, wait }
-import ../rules/geometry { Point, Vector }
 import ../rules/helpers { uneven_setup }
 import ../rules/seat { Seat }
 import ../rules/setup { Setup }
-import ../testing/colors { ink_name }
-import ../testing/tabs {
-  View, draw_overlap, folded, folded_ink_at, left, on_last_face, open_cleared_level_save, right,
-  set_up, stroke, view_of,
+import ../testing/aiming {
+  View, draw_level_overlap, left_canvas, level_left, level_right, level_turntable, on_last_face,
+  right_canvas, turntable_canvas, view_of,
 }
+import ../testing/tabs { open_cleared_level_save, set_up }
 
 with test_tabs
 
 test "turning to each seat shows the picture that was drawn from it" {
   tab = open_cleared_level_save()
   tab.type("Size", "10")
-  stroke(tab, left, [(-200.0, 600.0), (200.0, 600.0)])
+  level_left.draw_in_picture(tab, [(-200.0, 600.0), (200.0, 600.0)])
   tab.click("Berry ink")
-  stroke(tab, right, [(-200.0, 600.0), (200.0, 600.0)])
+  level_right.draw_in_picture(tab, [(-200.0, 600.0), (200.0, 600.0)])
 
   tab.set_frame_rate(5)
   for (stop, readout, ink) in [
@@ -25,37 +24,40 @@ test "turning to each seat shows the picture that was drawn from it" {
     tab.click(stop)
     wait(2s)
     expect tab.texts(css("output[for=turn]")) == [readout]
-    expect [-150.0, -30.0, 30.0, 150.0].all(x => folded_ink_at(tab, x, 600.0) == ink)
+    expect [-150.0, -30.0, 30.0, 150.0].all(
+      x => level_turntable.ink_in_picture(tab, x, 600.0) == ink
+    )
   }
 }
 
 test "the ink that was there first stays in front until the other is brought forward" {
   tab = open_cleared_level_save()
-  draw_overlap(tab)
+  draw_level_overlap(tab)
   tab.type("Turn", "45")
-  expect folded_ink_at(tab, on_last_face.0, on_last_face.1) == "gold"
+  expect level_turntable.ink_in_picture(tab, on_last_face.0, on_last_face.1) == "gold"
   tab.click("Bring the left picture to the front")
-  expect folded_ink_at(tab, on_last_face.0, on_last_face.1) == "teal"
+  expect level_turntable.ink_in_picture(tab, on_last_face.0, on_last_face.1) == "teal"
 }
 
 test "closing the fan folds it upright, and leaves the design alone" {
   tab = open_cleared_level_save()
   saved = tab.stored(:unsent, "design")
-  expect folded_ink_at(tab, 500.0, 500.0) == "white"
+  expect level_turntable.ink_in_picture(tab, 500.0, 500.0) == "white"
   tab.type("Open", "0")
-  expect folded_ink_at(tab, 500.0, 500.0) == "nothing" and folded_ink_at(tab, 0.0, 700.0) == "white"
+  expect level_turntable.ink_in_picture(tab, 500.0, 500.0) == "nothing"
+    and level_turntable.ink_in_picture(tab, 0.0, 700.0) == "white"
   expect tab.stored(:unsent, "design") == saved
 }
 
 test "a drag turns the fan, takes over from a glide, and stops when it's let go" {
   tab = open_cleared_level_save()
-  width = tab.bounding_box(folded).width
+  width = tab.bounding_box(turntable_canvas).width
   tab.click("Right seat")
-  tab.point_at(folded, 20.0, 100.0)
+  tab.point_at(turntable_canvas, 20.0, 100.0)
   tab.pointer_down()
-  tab.point_at(folded, width - 5.0, 100.0)
+  tab.point_at(turntable_canvas, width - 5.0, 100.0)
   tab.pointer_up()
-  tab.point_at(folded, 20.0, 100.0)
+  tab.point_at(turntable_canvas, 20.0, 100.0)
   wait(1s)
   expect tab.texts(css("output[for=turn]")) == ["80° left"]
 }
@@ -63,7 +65,7 @@ test "a drag turns the fan, takes over from a glide, and stops when it's let go"
 test "on every canvas, however a drag ends, moving on changes nothing" {
   set_time_limit(120s)
   tab = open_cleared_level_save()
-  canvas = [left, right, folded][each(0..3)]
+  canvas = [left_canvas, right_canvas, turntable_canvas][each(0..3)]
   for ending in ["pointerup", "pointercancel", "lostpointercapture"] {
     tab.point_at(canvas, 200.0, 150.0)
     tab.pointer_down()
@@ -98,17 +100,15 @@ test "turning to a seat shows the leaning peacock from that seat's own eye" {
   tab.set_frame_rate(5)
   for (seat, stop) in [(Seat.left, "Left seat"), (Seat.right, "Right seat")] {
     seen = view_of(uneven_setup, seat)
-    dots = [-200.0, 250.0].map(x => seen.eye.picture_of(Vector { x, y: 620.0 }))
-    for dot in dots { seen.stroke(tab, [dot]) }
+    places = [(-200.0, 620.0), (250.0, 620.0)]
+    for place in places { seen.draw_on_fan(tab, [place]) }
 
     tab.click(stop)
     wait(2s)
-    turned = View { ..seen, canvas: folded, frame: frame.for_turning(uneven_setup) }
-    for dot in dots {
-      expect [-48.0, -18.0, 18.0, 48.0].map(y => ink_name(turned.color_at(tab, Point {
-        x: dot.x,
-        y: dot.y + y,
-      }))) == ["white", "sapphire", "sapphire", "white"]
+    turned = View { ..seen, canvas: turntable_canvas, frame: frame.for_turning(uneven_setup) }
+    for dot in places.map(place => turned.picture_of(place)) {
+      expect [-48.0, -18.0, 18.0, 48.0].map(y => turned.ink_in_picture(tab, dot.x, dot.y + y))
+        == ["white", "sapphire", "sapphire", "white"]
     }
   }
 }
