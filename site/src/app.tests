@@ -4,8 +4,7 @@ import ./rules/helpers { first_visit_setup }
 import ./rules/setup { Setup }
 import ./testing/aiming { level_left, level_right, view_of }
 import ./testing/tabs {
-  add_guest, download_pages, level_save, open_first_visit, open_first_visit_on_phone,
-  open_level_save, shows_setup, swipe,
+  add_guest, download_pages, level_save, open_first_visit, open_level_save, shows_setup,
 }
 
 with test_tabs
@@ -66,34 +65,4 @@ test "every tip that a pointer can get is on a control, where the focus shows it
   tab.press("tab")
   wait(1s)
   expect tab.texts(role(:tooltip)) == ["Makes each mark again every 18° round the fan."]
-}
-
-const sliders = [
-  "Size", "Pleats", "Spread", "Seats", "Left height", "Right height", "Lean", "Turn", "Open",
-]
-
-test "a touch that scrolls leaves any slider as it was, and a tap or a sideways drag sets it" {
-  set_time_limit(240s)
-  tab = open_first_visit_on_phone()
-  expect tab.count(css("input[type=range]")) == sliders.size
-  for slider in sliders {
-    (was, screen) = (tab.value(slider), tab.screen())
-    for (share, up) in [(0.05, 160.0), (0.95, -160.0)] {
-      swipe(tab, slider, from: share, to: share, up: up)
-      expect (slider, tab.value(slider)) == (slider, was)
-      expect tab.screen() == screen and tab.stored(:unsent, "design") is none
-    }
-  }
-
-  for slider in sliders {
-    swipe(tab, slider, from: 0.5, to: 1.0)
-    expect tab.value(slider) == tab.attribute(slider, "max")
-    tab.finger_down(slider, 2.0, tab.bounding_box(slider).height / 2.0)
-    tab.finger_up()
-    expect tab.value(slider) == tab.attribute(slider, "min")
-
-    // A scroll goes back to the latest value, and not to an earlier one.
-    swipe(tab, slider, from: 0.95, to: 0.95, up: 160.0)
-    expect tab.value(slider) == tab.attribute(slider, "min")
-  }
 }

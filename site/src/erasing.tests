@@ -1,14 +1,14 @@
-// What's wholly rubbed out is gone, on the screen and on every page.
+// The Eraser, on the screen and on every page.
 import test_tabs { BrowserTab, css }
 import ./draw/png { Color, Picture }
 import ./rules/geometry { polar }
 import ./rules/helpers { first_visit_setup }
 import ./rules/setup { Setup }
-import ./testing/aiming { first_visit_left, first_visit_right, view_of }
+import ./testing/aiming { first_visit_left, first_visit_right, level_left, level_right, view_of }
 import ./testing/colors { berry, teal }
 import ./testing/tabs {
   add_guest, copy_to_right, download_pages, open_cleared_first_visit, open_first_visit,
-  open_printing,
+  open_level_save, open_printing,
 }
 
 with test_tabs
@@ -44,6 +44,18 @@ fn scrub(tab: BrowserTab, side: F64, heights: [F64]) {
     tab,
     [(0.0, heights[0])] + heights.flat_map(y => [(-side, y), (side, y)]),
   )
+}
+
+test "the eraser takes off its own seat's ink, down to the background" {
+  tab = open_level_save()
+  tab.click("Eraser")
+  tab.type("Size", "10")
+  level_left.draw_in_picture(tab, [(-150.0, 780.0), (150.0, 780.0)])
+  expect level_left.ink_in_picture(tab, 20.0, 789.0) == "blush"
+    and level_right.ink_in_picture(tab, 84.0, 770.0) == "sky"
+
+  tab.click("Gold ink")
+  expect tab.attribute("Brush", "aria-pressed") == "true"
 }
 
 test "a name that's rubbed out doesn't replace the other picture's, on Copy" {

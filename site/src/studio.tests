@@ -43,18 +43,6 @@ test "size, repeat and the feather do what they say" {
     and level_right.ink_in_picture(tab, -300.0, 500.0) == "white"
 }
 
-test "the eraser takes off its own seat's ink, down to the background" {
-  tab = open_level_save()
-  tab.click("Eraser")
-  tab.type("Size", "10")
-  level_left.draw_in_picture(tab, [(-150.0, 780.0), (150.0, 780.0)])
-  expect level_left.ink_in_picture(tab, 20.0, 789.0) == "blush"
-    and level_right.ink_in_picture(tab, 84.0, 770.0) == "sky"
-
-  tab.click("Gold ink")
-  expect tab.attribute("Brush", "aria-pressed") == "true"
-}
-
 test "undo and redo go through strokes, backgrounds and clearing" {
   set_time_limit(120s)
   tab = open_level_save()

@@ -1,4 +1,5 @@
-import ./mark { Brush }
+import ./mark { Brush, Place }
+import ./slow_model { Deed, check_against_model }
 import ./work { Gesture, Work }
 
 const dot = Mark { seat: :left, brush: Brush { ink: :teal, scale: 6 }, trail: [(0, 600)] }
@@ -31,4 +32,31 @@ test "a mark that an earlier version left under erasing stays until the Eraser g
   elsewhere = Mark { ..dab, trail: [(400, 400)] }
   expect after([dot, dab], [elsewhere]) == steps_for([dot, dab, elsewhere])
   expect after([dot, dab], [upper_half]) == steps_for([dab, upper_half])
+}
+
+// Each half takes off half of the dot, and a scrub takes off everything near the top of the fan.
+type Touchup = dot | feather | name | off_paper | upper_half | lower_half | scrub | copying
+
+fn deed_of(touchup: Touchup, seat: Seat) -> Deed {
+  eraser = Brush { tool: :eraser, scale: 10 }
+  (brush, trail): (Brush, List<Place>) = match touchup {
+    :dot => (Brush { ink: :teal, scale: 6 }, [(0, 600)])
+    :feather => (Brush { tool: :feather, scale: 1 }, [(0, 500)])
+    :name => (Brush { tool: :name, ink: :berry, scale: 1 }, [(0, 640)])
+    :off_paper => (Brush {}, [(0, 2000)])
+    :upper_half => (eraser, [(-400, 665), (400, 665)])
+    :lower_half => (eraser, [(-400, 535), (400, 535)])
+    :scrub => (eraser, [(-120, 900), (-120, 0), (0, 0), (0, 900), (120, 900), (120, 0)])
+    :copying => return :copy_from(seat)
+  }
+
+  :draw(Mark { seat, brush, trail })
+}
+
+test "erasing drops just the marks that it leaves nothing of, from any drawing and copying" (
+  touchups: [(Seat, Touchup); 10],
+) {
+  set_time_limit(180s)
+  start = [Touchup.dot, :name, :copying].map(touchup => deed_of(touchup, :left))
+  check_against_model(start + touchups.map(((seat, touchup)) => deed_of(touchup, seat)))
 }

@@ -1,4 +1,4 @@
-import test_tabs { BrowserTab, TestColor }
+import test_tabs { BrowserTab, TestColor, css }
 import ../draw/folding { fold }
 import ../rules/geometry { Vector }
 import ../rules/helpers { Eye, uneven_setup }
@@ -6,7 +6,9 @@ import ../rules/mark { Tool }
 import ../rules/setup { Setup }
 import ../testing/aiming { level_left, level_right, view_of }
 import ../testing/colors { ink_name, printed_ink_name }
-import ../testing/tabs { download_pages, open_cleared_level_save, open_level_save, set_up }
+import ../testing/tabs {
+  download_pages, open_cleared_level_save, open_first_visit, open_level_save, set_up,
+}
 
 with test_tabs
 
@@ -172,5 +174,37 @@ test "both seats see the prop behind a leaning stand, and an upright one has non
       point = base + behind
       expect (lean, seen.color_in_picture(tab, point.x, point.y).a == 255) == (lean, lean > 0)
     }
+  }
+}
+
+test "each view's heading and controls are whole and apart, from a phone up" {
+  set_time_limit(120s)
+  tab = open_first_visit()
+  for width in [320, 390, 770, 1200, 1360, 1440] {
+    tab.resize(width, 1400)
+    expect not tab.overflows_horizontally(css("html"))
+    for seat in Seat.all {
+      header = tab.bounding_box(css(".seat-{seat.name} > header"))
+      boxes = tab.bounding_boxes(css(".seat-{seat.name} > header > *"))
+      expect boxes.size == 4 and boxes[0].height < 30.0 and boxes[1].y.is_near(boxes[3].y, 2.0)
+      for i, box in boxes {
+        expect header.x <= box.x and box.x + box.width <= header.x + header.width
+        expect boxes[..i].all(
+          earlier => earlier.x + earlier.width <= box.x or earlier.y + earlier.height <= box.y
+        )
+      }
+
+      for part in ["h2", "select", "button:first-of-type", "button:last-of-type"] {
+        expect not tab.overflows_horizontally(css(".seat-{seat.name} > header > {part}"))
+      }
+    }
+  }
+
+  tab.resize(390, 800)
+  for seat in Seat.all {
+    tab.type("Background of the {seat.name} picture", "On sky")
+    tab.click("Copy the {seat.name} picture to the {seat.other().name}")
+    tab.click("Clear the {seat.name} picture")
+    expect tab.is_disabled("Clear the {seat.name} picture")
   }
 }

@@ -81,7 +81,7 @@ test "each change of a height or the lean changes the shared faces, as one step 
   expect shared_faces(tab) == "2, 4, 6, 8, 10, 12, 29, 31, 33 and 35."
 }
 
-// The ticket says about 75 mm², and work.tests has the exact size.
+// Two true circles would share 74.1 mm², and work.tests has the exact size.
 test "raising the eyes until two dots meet is reported, and lowering them gives the earlier page" {
   set_time_limit(120s)
   tab = open_cleared_level_save()

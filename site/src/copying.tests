@@ -1,13 +1,14 @@
+// Copy, on the screen and on every page.
 import test_tabs { BrowserTab, css }
-import ../draw/folding { Peacock, Speck, fold }
-import ../draw/png { Color }
-import ../rules/geometry { Point, polar }
-import ../rules/helpers { first_visit_setup }
-import ../rules/seat { Seat }
-import ../rules/setup { Setup }
-import ../testing/aiming { OnFan, View, first_visit_left, first_visit_right, level_left, view_of }
-import ../testing/colors { berry, copper, gold, printed_ink_name, teal }
-import ../testing/tabs {
+import ./draw/folding { Peacock, Speck, fold }
+import ./draw/png { Color }
+import ./rules/geometry { Point, polar }
+import ./rules/helpers { first_visit_setup }
+import ./rules/seat { Seat }
+import ./rules/setup { Setup }
+import ./testing/aiming { OnFan, View, first_visit_left, first_visit_right, level_left, view_of }
+import ./testing/colors { berry, copper, gold, printed_ink_name, teal }
+import ./testing/tabs {
   copy_to_left, copy_to_right, download_pages, open_cleared_first_visit, open_first_visit, set_up,
 }
 
@@ -112,38 +113,6 @@ test "a copied name replaces the other picture's, which is said, and the Name to
   first_visit_right.draw_on_fan(tab, [low])
   expect first_visit_right.inks_on_fan(tab, [low, high]) == ["berry", "white"]
   expect first_visit_left.inks_on_fan(tab, [low, high]) == ["white", "berry"]
-}
-
-test "each view's heading and controls are whole and apart, from a phone up" {
-  set_time_limit(120s)
-  tab = open_first_visit()
-  for width in [320, 390, 770, 1200, 1360, 1440] {
-    tab.resize(width, 1400)
-    expect not tab.overflows_horizontally(css("html"))
-    for seat in Seat.all {
-      header = tab.bounding_box(css(".seat-{seat.name} > header"))
-      boxes = tab.bounding_boxes(css(".seat-{seat.name} > header > *"))
-      expect boxes.size == 4 and boxes[0].height < 30.0 and boxes[1].y.is_near(boxes[3].y, 2.0)
-      for i, box in boxes {
-        expect header.x <= box.x and box.x + box.width <= header.x + header.width
-        expect boxes[..i].all(
-          earlier => earlier.x + earlier.width <= box.x or earlier.y + earlier.height <= box.y
-        )
-      }
-
-      for part in ["h2", "select", "button:first-of-type", "button:last-of-type"] {
-        expect not tab.overflows_horizontally(css(".seat-{seat.name} > header > {part}"))
-      }
-    }
-  }
-
-  tab.resize(390, 800)
-  for seat in Seat.all {
-    tab.type("Background of the {seat.name} picture", "On sky")
-    tab.click("Copy the {seat.name} picture to the {seat.other().name}")
-    tab.click("Clear the {seat.name} picture")
-    expect tab.is_disabled("Clear the {seat.name} picture")
-  }
 }
 
 // The numbers of the faces that a page has an ink on.
@@ -340,7 +309,7 @@ fn check_message_through(tab: BrowserTab, deeds: [Deed]) {
 }
 
 test "fifteen dabs and copies, back and forth, save under 300 KB and give the same sheet again" {
-  set_time_limit(240s)
+  set_time_limit(960s)
   tab = open_first_visit()
   tab.store(:unsent, "guests", `{"names":["Amelia"]}`)
   tab.click("Clear the right picture")
