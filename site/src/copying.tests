@@ -254,6 +254,21 @@ test "Copy's message goes when the copy is undone" {
   expect not tab.is_visible(on_top)
 }
 
+test "OK takes the message down and leaves the copy, and Redo doesn't bring the message back" {
+  set_time_limit(120s)
+  tab = open_first_visit()
+  tab.click(copy_to_right)
+  copied = tab.stored(:unsent, "design")
+  expect copied is not none and tab.is_visible(on_top)
+  tab.click("OK")
+  expect not tab.is_visible(on_top) and tab.stored(:unsent, "design") == copied
+
+  tab.click("Undo")
+  expect tab.stored(:unsent, "design") != copied
+  tab.click("Redo")
+  expect not tab.is_visible(on_top) and tab.stored(:unsent, "design") == copied
+}
+
 type Deed = copying | drawing | undo | undo_by_key | undo_in_stroke | other_tab
 
 // Another tab saves a design with a dot in each picture.

@@ -4,7 +4,9 @@ import ./draw/png { Color, Picture }
 import ./rules/geometry { polar }
 import ./rules/helpers { first_visit_setup }
 import ./rules/setup { Setup }
-import ./testing/aiming { first_visit_left, first_visit_right, level_left, level_right, view_of }
+import ./testing/aiming {
+  View, first_visit_left, first_visit_right, level_left, level_right, view_of,
+}
 import ./testing/colors { berry, teal }
 import ./testing/tabs {
   add_guest, copy_to_right, download_pages, open_cleared_first_visit, open_first_visit,
@@ -38,12 +40,18 @@ fn pick(tab: BrowserTab, tool: Str, size: Int, ink: Str = "Berry") {
 }
 
 // One stroke goes to and fro between two sides, at each of some heights.
-fn scrub(tab: BrowserTab, side: F64, heights: [F64]) {
+fn scrub(tab: BrowserTab, seen: View, side: F64, heights: [F64]) {
   pick(tab, "Eraser", 10)
-  first_visit_left.draw_on_fan(
-    tab,
-    [(0.0, heights[0])] + heights.flat_map(y => [(-side, y), (side, y)]),
-  )
+  seen.draw_on_fan(tab, [(0.0, heights[0])] + heights.flat_map(y => [(-side, y), (side, y)]))
+}
+
+// Passes at these heights overlap, and cover the whole fan.
+fn whole_fan() -> List<F64> { List.filled_by(14, i => 75.0 * F64(i)) }
+
+const nib = "Draw from the left seat"
+
+fn dab_with_nib(tab: BrowserTab) {
+  for _ in 0..2 { tab.press_in(nib, "space") }
 }
 
 test "the eraser takes off its own seat's ink, down to the background" {
@@ -62,7 +70,7 @@ test "a name that's rubbed out doesn't replace the other picture's, on Copy" {
   set_time_limit(180s)
   tab = open_first_visit()
   expect not tab.has_text(css(".guests"), no_name)
-  scrub(tab, 950.0, List.filled_by(14, i => 75.0 * F64(i)))
+  scrub(tab, first_visit_left, 950.0, whole_fan())
   expect tab.has_text(css(".guests"), no_name)
 
   pick(tab, "Name", 4)
@@ -88,7 +96,7 @@ test "rubbing out a short name takes the longer ones too, until that's undone" {
   names = printed(tab, berry)
   expect names.size == 3 and names.all(amount => amount > 5000)
 
-  scrub(tab, 340.0, [620.0, 540.0, 460.0])
+  scrub(tab, first_visit_left, 340.0, [620.0, 540.0, 460.0])
   tab.click("Show Amelia’s peacock")
   expect tab.has_text(css(".guests"), no_name) and printed(tab, berry) == [0]
   open_printing(tab)
@@ -104,9 +112,8 @@ test "rubbing out a short name takes the longer ones too, until that's undone" {
 
 // The passes only just meet, so that from another angle there'd be stripes between them.
 fn make_dot_and_rub_it_out(tab: BrowserTab) {
-  nib = "Draw from the left seat"
   pick(tab, "Brush", 10)
-  for _ in 0..2 { tab.press_in(nib, "space") }
+  dab_with_nib(tab)
   expect printed(tab, berry)[0] > 5000
 
   pick(tab, "Eraser", 4)
@@ -175,4 +182,36 @@ test "rubbing out one of a Repeat's dots leaves its others, and rubbing out all 
   copied = printed(tab, teal)[0]
   tab.click("Clear the left picture")
   expect printed(tab, teal) == [copied] and both - original <= copied < both
+}
+
+test "the Eraser reaches the other seat's faces, even with Own faces only" {
+  set_time_limit(120s)
+  tab = open_cleared_first_visit()
+  tab.type("Seats", "25")
+  pick(tab, "Brush", 6)
+  dab_with_nib(tab)
+  expect printed(tab, berry)[0] > 1000
+
+  tab.click("Own faces only")
+  pick(tab, "Eraser", 10)
+  dab_with_nib(tab)
+  expect printed(tab, berry) == [0]
+}
+
+test "a dot that was copied twice is rubbed out of both copies, until that's undone" {
+  set_time_limit(180s)
+  tab = open_cleared_first_visit()
+  dot = [(0.0, 650.0)]
+  pick(tab, "Brush", 4)
+  first_visit_left.draw_on_fan(tab, dot)
+  for _ in 0..2 { tab.click(copy_to_right) }
+  tab.click("Clear the left picture")
+  copied = printed(tab, berry)
+
+  scrub(tab, first_visit_right, 950.0, whole_fan())
+  tab.type("Seats", "25")
+  expect printed(tab, berry) == [0]
+
+  for _ in 0..2 { tab.click("Undo") }
+  expect first_visit_right.inks_on_fan(tab, dot) == ["berry"] and printed(tab, berry) == copied
 }

@@ -1,11 +1,13 @@
 import test_tabs { BrowserTab, css, open_tab, wait }
 import ./rules/helpers { first_visit_setup }
 import ./testing/aiming {
-  draw_level_overlap, first_visit_right, left_canvas, level_left, level_right, right_canvas,
+  draw_level_overlap, first_visit_left, first_visit_right, left_canvas, level_left, level_right,
+  right_canvas,
 }
 import ./testing/colors { ink_name }
 import ./testing/tabs {
-  add_guest, level_save, open_cleared_level_save, open_first_visit, open_level_save, shows_setup,
+  add_guest, level_save, open_cleared_first_visit, open_cleared_level_save, open_first_visit,
+  open_level_save, shows_setup,
 }
 
 with test_tabs
@@ -66,6 +68,28 @@ test "undo and redo go through strokes, backgrounds and clearing" {
   expect level_left.ink_in_picture(tab, 20.0, 740.0) == "blush" and tab.is_disabled("Undo")
   tab.click("Redo")
   expect level_left.ink_in_picture(tab, 20.0, 740.0) == "sapphire"
+}
+
+test "Undo goes back exactly 50 steps" {
+  set_time_limit(240s)
+  tab = open_cleared_first_visit()
+  places = List.filled_by(52, i => (60.0 * F64(i % 13 - 6), 450.0 + 80.0 * F64(i / 13)))
+  for place in places { first_visit_left.draw_on_fan(tab, [place]) }
+  for _ in 0..50 { tab.click("Undo") }
+  expect tab.is_disabled("Undo")
+  expect first_visit_left.inks_on_fan(tab, places)
+    == List<Text>.filled_by(52, i => if i < 2 { "sapphire" } else { "white" })
+}
+
+test "Ctrl+Shift+Z brings back what Ctrl+Z took" {
+  set_time_limit(120s)
+  tab = open_first_visit()
+  dot = [(28.0, 740.0)]
+  first_visit_left.draw_on_fan(tab, dot)
+  tab.press("ctrl+z")
+  expect first_visit_left.inks_on_fan(tab, dot) == ["blush"] and tab.is_enabled("Redo")
+  tab.press("ctrl+shift+z")
+  expect first_visit_left.inks_on_fan(tab, dot) == ["sapphire"] and tab.is_disabled("Redo")
 }
 
 test "a stroke that misses the fan isn't a step to undo" {

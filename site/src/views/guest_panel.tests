@@ -81,6 +81,17 @@ fn added_guests(tab: BrowserTab) -> List<Text> {
   tab.texts(css(".chip"))[3..].map(chip => chip.strip_suffix(" ×") else chip)
 }
 
+test "a semicolon separates guests, and changing the list isn't a step to undo" {
+  tab = open_first_visit()
+  add_guest(tab, "Al; Bo")
+  expect added_guests(tab) == ["Al", "Bo"]
+  expect tab.has_text(css(".guests .hint"), "You’re looking at Bo’s.")
+
+  tab.click(css(".chip:nth-of-type(5) .chip-remove"))
+  expect added_guests(tab) == ["Al"] and tab.is_disabled("Undo")
+  expect tab.has_text(css(".guests .hint"), "You’re looking at Amelia’s.")
+}
+
 test "double quotes keep a name whole, and are neither shown nor printed" {
   set_time_limit(120s)
   tab = open_first_visit()

@@ -1,8 +1,8 @@
 import test_tabs { BrowserTab, css }
 import ../testing/aiming { level_left, level_right, view_of }
 import ../testing/tabs {
-  download_pages, open_cleared_level_save, open_first_visit_on_phone, open_level_save, set_up,
-  shows_setup, swipe,
+  download_pages, open_cleared_level_save, open_first_visit, open_first_visit_on_phone,
+  open_level_save, set_up, shows_setup, swipe,
 }
 
 with test_tabs
@@ -140,6 +140,22 @@ test "a swipe up from Pleats leaves the fan alone, and a sideways drag is one st
 
   swipe(tab, "Pleats", from: 0.6, to: 0.0)
   expect tab.value("Pleats") == "8"
+  tab.click("Undo")
+  expect tab.value("Pleats") == "18" and tab.is_disabled("Undo")
+}
+
+test "a slider that's held changes just its readout, and letting go is one step to undo" {
+  set_time_limit(120s)
+  tab = open_first_visit()
+  box = tab.bounding_box("Pleats")
+  tab.point_at("Pleats", 0.6 * box.width, box.height / 2.0)
+  tab.pointer_down()
+  for share in [0.3, 0.0] { tab.point_at("Pleats", share * box.width, box.height / 2.0) }
+  expect tab.texts(css("output[for=pleats]")) == ["8"]
+  expect shared_faces(tab) == "1–2, 4, 33 and 35–36." and tab.is_disabled("Undo")
+
+  tab.pointer_up()
+  expect shared_faces(tab) == "2 and 15."
   tab.click("Undo")
   expect tab.value("Pleats") == "18" and tab.is_disabled("Undo")
 }
