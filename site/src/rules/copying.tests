@@ -89,12 +89,12 @@ test "whatever is drawn or erased between copies, a copy is in proportion to the
   for i, (brush, copies_twice) in rounds {
     seat = Seat.all[i % 2]
     mark = Mark { seat, brush, trail: [(i16(10 * i), 600)] }
-    if brush.tool == :name { design.remove_name(seat) }
+    if brush.tool == :name { design.remove(seat, :names) }
     design.steps.push(Frozen.of(:mark(mark)))
     made += json.encode(mark).size
 
     for from in if copies_twice { [seat, seat.other()][..] } else { [seat][..] } {
-      if design.has_name_in(from) { design.remove_name(from.other()) }
+      if design.has_name_in(from) { design.remove(from.other(), :names) }
       copied = copy_of(design.steps, from)
       expect json.encode(copied).size <= 4 * made
       design.steps.push(Frozen.of(:overlay(copied)))

@@ -2,7 +2,7 @@
 import json { Json }
 import ./ink { Ink }
 import ./lettering { Stencil }
-import ./mark { Choice, Mark }
+import ./mark { Mark, MarkSet }
 import ./overlay { Overlay, nameless_ink_is_fixed, removing_adds_no_ink }
 import ./seat { Seat }
 import ./setup { Setup }
@@ -190,7 +190,7 @@ pub proof fn clearing_is_harmless(
 }
 
 // Takes some marks out of a picture, and out of the copies in it.
-pub fn Design.remove(edit self, seat: Seat, gone: Choice) {
+pub fn Design.remove(edit self, seat: Seat, gone: MarkSet) {
   claim @setup == old @setup and @backdrops == old @backdrops
   claim @steps == without(old @steps, seat, gone)
 
@@ -205,24 +205,13 @@ pub fn Design.remove(edit self, seat: Seat, gone: Choice) {
   })
 }
 
-pub spec fn without(steps: [Frozen<Step>], seat: Seat, gone: Choice) -> [Frozen<Step>] {
+pub spec fn without(steps: [Frozen<Step>], seat: Seat, gone: MarkSet) -> [Frozen<Step>] {
   steps.filter_map(step => match step.value {
     :mark(mark) if mark.seat == seat and gone.has(mark) => none
     :overlay(overlay) if overlay.seat == seat and overlay.has_any(gone) =>
       Frozen.of(Step.overlay(overlay.without(gone)))
     else => step
   })
-}
-
-pub fn Design.remove_name(edit self, seat: Seat) {
-  claim @setup == old @setup and @backdrops == old @backdrops
-  claim @steps == without_name(old @steps, seat)
-
-  @remove(seat, :names)
-}
-
-pub spec fn without_name(steps: [Frozen<Step>], seat: Seat) -> [Frozen<Step>] {
-  without(steps, seat, :names)
 }
 
 pub spec fn has_mark(steps: [Frozen<Step>], mark: Mark) -> Bool {

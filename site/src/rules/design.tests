@@ -35,9 +35,9 @@ test "the left seat sees the sample's name whole, however long it is" {
 
 test "removing one seat's name leaves every other mark" {
   var design = sample()
-  design.remove_name(:right)
+  design.remove(:right, :names)
   expect design == sample()
-  design.remove_name(:left)
+  design.remove(:left, :names)
   expect design.steps == sample().steps[..7] and not design.has_name()
 }
 
@@ -52,9 +52,9 @@ test "a name is found inside an overlay, and removed from it alone" {
     ],
   }
 
-  design.remove_name(:left)
+  design.remove(:left, :names)
   expect design.has_name()
-  design.remove_name(:right)
+  design.remove(:right, :names)
   expect design.steps
     == [Frozen.of(:overlay(Overlay { seat: :right, films: [Film { marks: [dot, dot] }] }))]
   expect not design.has_name()

@@ -49,10 +49,10 @@ pub data Brush {
 // can make a name smaller, so a copied name has to go by that seat's eye to stay in its place.
 pub data Mark { seat: Seat, brush: Brush, trail: Trail, first_seat: Seat? = none }
 
-// Some of a picture's marks.
-pub type Choice = names | these(List<Mark>)
+// Which marks to look for or take out: every name, or those that are listed.
+pub type MarkSet = names | these(List<Mark>)
 
-pub fn Choice.has(self, mark: Mark) -> Bool {
+pub fn MarkSet.has(self, mark: Mark) -> Bool {
   match self {
     :names => mark.brush.tool == :name
     :these(marks) => marks.has(mark)

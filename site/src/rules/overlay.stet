@@ -7,7 +7,7 @@ import ./film {
 }
 import ./ink { Ink }
 import ./lettering { Stencil }
-import ./mark { Choice, Mark }
+import ./mark { Mark, MarkSet }
 import ./seat { Seat }
 import ./setup { Setup }
 import ./sheet { Address, Sheet, is_on_paper }
@@ -105,11 +105,11 @@ pub fn Overlay.copied_to(self, seat: Seat) -> Overlay {
   }
 }
 
-pub fn Overlay.has_any(self, choice: Choice) -> Bool {
-  @films.any(film => film.marks.any(mark => choice.has(mark)))
+pub fn Overlay.has_any(self, wanted: MarkSet) -> Bool {
+  @films.any(film => film.marks.any(mark => wanted.has(mark)))
 }
 
-pub fn Overlay.without(self, gone: Choice) -> Overlay {
+pub fn Overlay.without(self, gone: MarkSet) -> Overlay {
   claim result.seat == @seat and result.films.size == @films.size
   claim every i, film in @films {
     result.films[i].under == film.under

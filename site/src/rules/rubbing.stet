@@ -6,7 +6,7 @@ import ./design {
 import ./film { Film, films_have_their_inks, ink_left_by, inks_of, same_inks_pile_alike, top_ink }
 import ./ink { Ink }
 import ./lettering { Stencil }
-import ./mark { Choice, Mark }
+import ./mark { Mark, MarkSet }
 import ./overlay { Overlay }
 import ./seat { Seat }
 import ./setup { Setup }
@@ -118,7 +118,7 @@ pub fn remove_rubbed_out(edit design: Design, eraser: Mark, name: Stencil) {
   spec steps = (old design).steps
   spec setup = (old design).setup
   claim design.setup == setup and design.backdrops == old design.backdrops
-  claim any choice: Choice { design.steps == without(steps, eraser.seat, choice) }
+  claim any marks: MarkSet { design.steps == without(steps, eraser.seat, marks) }
   claim steps_of(design.steps, eraser.seat.other()) == steps_of(steps, eraser.seat.other())
   claim every mark: Mark {
     has_mark(design.steps, mark)
@@ -131,7 +131,7 @@ pub fn remove_rubbed_out(edit design: Design, eraser: Mark, name: Stencil) {
     }
   }
 
-  gone = Choice.these(rubbed_out_by(eraser, design, name))
+  gone = MarkSet.these(rubbed_out_by(eraser, design, name))
   design.remove(eraser.seat, gone)
   proof other_steps_stay(steps, eraser.seat, gone)
   prove every mark: Mark {

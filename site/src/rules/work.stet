@@ -3,10 +3,10 @@
 import ./copying { copied_ink, copy_of }
 import ./design {
   Design, Step, name_is_unused, no_name_is_no_change, steps_of, removing_is_harmless, spot_after,
-  steps_keep_sight, without, without_name, other_steps_stay, has_mark,
+  steps_keep_sight, without, other_steps_stay, has_mark,
 }
 import ./lettering { Stencil }
-import ./mark { Choice, Mark, Place, point_of, trail_grows }
+import ./mark { Mark, MarkSet, Place, point_of, trail_grows }
 import ./rubbing { is_rubbed_out, remove_rubbed_out }
 import ./seat { Seat }
 import ./setup { Setup }
@@ -86,12 +86,38 @@ pub fn Work.with_name(self, name: Frozen<Stencil>) -> Work {
   Work { ..self, name }
 }
 
+// Takes some marks out of a seat's picture. They can't be erasers, since the ink that came back
+// could cover the other seat's.
+pub fn Work.without(self, seat: Seat, gone: MarkSet) -> Work {
+  proved require every mark: Mark { not gone.has(mark) or mark.brush.tool != :eraser }
+  claim result.design == Design { ..@design, steps: without(@design.steps, seat, gone) }
+  claim identical(result.name, @name)
+
+  // The other picture keeps its marks, and all that was printed of them.
+  claim steps_of(result.design.steps, seat.other()) == steps_of(@design.steps, seat.other())
+  claim result.sheet.value.keeps_picture_of(seat.other(), @sheet.value)
+
+  var design = @design
+  design.remove(seat, gone)
+  work = @with_design(design)
+  prove every at: Address {
+    if is_on_paper(design.setup, at) {
+      work.sheet.value.spot(at).keeps_picture_of(seat.other(), @sheet.value.spot(at))
+    }
+  } by {
+    removing_is_harmless(@design.steps, seat, gone, design.setup, @name.value, at)
+  }
+
+  proof other_steps_stay(@design.steps, seat, gone)
+  work
+}
+
 // Lays a copy of a seat's marks over the other picture. A copied name replaces that picture's own.
 pub fn Work.with_copy(self, from: Seat) -> Work {
   spec to = from.other()
   spec setup = @design.setup
   spec kept = if @design.has_name_in(from) {
-    without_name(@design.steps, to)
+    without(@design.steps, to, :names)
   } else {
     @design.steps
   }
@@ -120,18 +146,7 @@ pub fn Work.with_copy(self, from: Seat) -> Work {
     }
   }
 
-  var design = @design
-  if design.has_name_in(from) { design.remove_name(from.other()) }
-  work = @with_design(design)
-  prove every at: Address {
-    if is_on_paper(setup, at) {
-      work.sheet.value.spot(at).keeps_picture_of(from, @sheet.value.spot(at))
-    }
-  } by {
-    removing_is_harmless(@design.steps, to, :names, setup, @name.value, at)
-  }
-
-  proof other_steps_stay(@design.steps, to, :names)
+  work = if @design.has_name_in(from) { @without(from.other(), :names) } else { self }
   proof no_name_is_no_change(@design.steps, to)
   work.with_step(:overlay(copy_of(@design.steps, from)))
 }
@@ -155,7 +170,7 @@ pub fn Gesture.new(work: Work, mark: Mark) -> Gesture {
   claim result.base.design == Design {
     ..work.design,
     steps: if mark.brush.tool == :name {
-      without_name(work.design.steps, mark.seat)
+      without(work.design.steps, mark.seat, :names)
     } else {
       work.design.steps
     },
@@ -164,17 +179,7 @@ pub fn Gesture.new(work: Work, mark: Mark) -> Gesture {
   // Taking the old name away leaves the other seat's picture as it was too.
   claim result.base.sheet.value.keeps_picture_of(mark.seat.other(), work.sheet.value)
 
-  var design = work.design
-  if mark.brush.tool == :name { design.remove_name(mark.seat) }
-  base = work.with_design(design)
-  prove every at: Address {
-    if is_on_paper(design.setup, at) {
-      base.sheet.value.spot(at).keeps_picture_of(mark.seat.other(), work.sheet.value.spot(at))
-    }
-  } by {
-    removing_is_harmless(work.design.steps, mark.seat, :names, design.setup, work.name.value, at)
-  }
-
+  base = if mark.brush.tool == :name { work.without(mark.seat, :names) } else { work }
   Gesture { mark, base, sheet: base.with_step(:mark(mark)).sheet }
 }
 
@@ -253,7 +258,7 @@ pub fn Gesture.finish(self) -> Work {
   }
 
   claim not is_erasing
-    or any gone: Choice { result.design.steps == without(steps, @mark.seat, gone) }
+    or any gone: MarkSet { result.design.steps == without(steps, @mark.seat, gone) }
 
   // That changes no spot of the sheet, and none of the other picture's steps.
   claim identical(result.sheet, @sheet)

@@ -23,7 +23,7 @@ pub proof fn name_is_unused(
 pub proof fn removing_is_harmless(
   steps: [Frozen<Step>],
   seat: Seat,
-  gone: Choice,
+  gone: MarkSet,
   setup: Setup,
   name: Stencil,
   at: Address,
@@ -45,13 +45,13 @@ pub proof fn removing_is_harmless(
   }
 }
 
-pub proof fn other_steps_stay(steps: [Frozen<Step>], seat: Seat, gone: Choice) {
+pub proof fn other_steps_stay(steps: [Frozen<Step>], seat: Seat, gone: MarkSet) {
   claim steps_of(without(steps, seat, gone), seat.other()) == steps_of(steps, seat.other())
 
   if steps.size > 0 { other_steps_stay(steps[..steps.size - 1], seat, gone) }
 }
 
-pub proof fn only_those_marks_go(steps: [Frozen<Step>], seat: Seat, gone: Choice, mark: Mark) {
+pub proof fn only_those_marks_go(steps: [Frozen<Step>], seat: Seat, gone: MarkSet, mark: Mark) {
   claim has_mark(without(steps, seat, gone), mark)
     == (has_mark(steps, mark) and not (mark.seat == seat and gone.has(mark)))
 
@@ -63,7 +63,7 @@ pub proof fn only_those_marks_go(steps: [Frozen<Step>], seat: Seat, gone: Choice
 // Taking a seat's name out does nothing if it has no name.
 pub proof fn no_name_is_no_change(steps: [Frozen<Step>], seat: Seat) {
   claim steps.any(step => step.value.seat() == seat and step.value.has_name())
-    or identical(without_name(steps, seat), steps)
+    or identical(without(steps, seat, :names), steps)
 
   if steps.size > 0 { no_name_is_no_change(steps[..steps.size - 1], seat) }
 }

@@ -50,7 +50,7 @@ proof fn nameless_marks_are_fixed(
 // Taking marks out puts no ink where there was none, as long as the erasers stay.
 pub proof fn removing_adds_no_ink(
   overlay: Overlay,
-  gone: Choice,
+  gone: MarkSet,
   i: Int,
   setup: Setup,
   name: Stencil,
@@ -87,7 +87,7 @@ pub proof fn removing_adds_no_ink(
 
 proof fn fewer_marks_add_no_ink(
   marks: [Mark],
-  gone: Choice,
+  gone: MarkSet,
   was: Ink?,
   now: Ink?,
   setup: Setup,

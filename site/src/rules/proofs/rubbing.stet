@@ -55,7 +55,7 @@ proof fn search_goes_down(
 proof fn erased_marks_are_not_missed(
   steps: [Frozen<Step>],
   seat: Seat,
-  gone: Choice,
+  gone: MarkSet,
   setup: Setup,
   name: Stencil,
   at: Address,
@@ -94,7 +94,7 @@ proof fn erased_marks_are_not_missed(
 proof fn erased_marks_leave_film_alone(
   overlay: Overlay,
   i: Int,
-  gone: Choice,
+  gone: MarkSet,
   setup: Setup,
   name: Stencil,
   at: Address,
@@ -137,7 +137,7 @@ proof fn erased_marks_leave_film_alone(
 
 proof fn erased_marks_leave_others_alone(
   marks: [Mark],
-  gone: Choice,
+  gone: MarkSet,
   was: Ink?,
   now: Ink?,
   setup: Setup,
