@@ -5,12 +5,13 @@ import widgets/toasts
 import ./draw/stencils { stencil_of }
 import ./guests
 import ./rules/design { Design }
+import ./rules/gesture { Gesture }
 import ./rules/ink { Ink }
 import ./rules/mark { Mark, Place }
 import ./rules/sample { sample }
 import ./rules/seat { Seat }
 import ./rules/setup { Setup }
-import ./rules/work { Gesture, Work }
+import ./rules/work { Work }
 
 // Each step of the history keeps its sheet, so that Undo needn't carry the design again. A sheet
 // can take a few megabytes.

@@ -1,9 +1,10 @@
 import json
 import ./design { Design }
+import ./gesture { Gesture }
 import ./mark { Brush, Mark, Place }
 import ./sample { sample }
 import ./slow_model { Deed, blank_work, check_against_model, layers_of }
-import ./work { Gesture, Work }
+import ./work { Work }
 
 fn drawn(work: Work, seat: Seat, brush: Brush, trail: [Place]) -> Work {
   Gesture(work, Mark { seat, brush, trail }).finish()

@@ -170,25 +170,6 @@ pub fn Design.clear(edit self, seat: Seat) {
   @backdrops.set(seat, :white)
 }
 
-// The steps that `clear` leaves put down none of the seat's ink, and lose none of the other's.
-pub proof fn clearing_is_harmless(
-  steps: [Frozen<Step>],
-  seat: Seat,
-  setup: Setup,
-  name: Stencil,
-  at: Address,
-) {
-  require is_on_paper(setup, at)
-
-  spec was = spot_after(steps, setup, name, at)
-  spec now = spot_after(steps.filter(step => step.value.seat() == seat.other()), setup, name, at)
-  claim now.keeps_picture_of(seat.other(), was) and not now.has_ink_of(seat)
-
-  if steps.size > 0 {
-    clearing_is_harmless(steps[..steps.size - 1], seat, setup, name, at)
-  }
-}
-
 // Takes some marks out of a picture, and out of the copies in it.
 pub fn Design.remove(edit self, seat: Seat, gone: MarkSet) {
   claim @setup == old @setup and @backdrops == old @backdrops

@@ -1,6 +1,7 @@
+import ./gesture { Gesture }
 import ./mark { Brush, Place }
 import ./slow_model { Deed, check_against_model }
-import ./work { Gesture, Work }
+import ./work { Work }
 
 const dot = Mark { seat: :left, brush: Brush { ink: :teal, scale: 6 }, trail: [(0, 600)] }
 const dab = Mark { ..dot, brush: Brush { tool: :eraser, scale: 10 } }

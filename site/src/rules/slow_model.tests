@@ -1,5 +1,6 @@
 // A slow model of drawing, erasing and copying, for copying.tests and rubbing.tests.
 import ./design { Design }
+import ./gesture { Gesture }
 import ./lettering { Stencil, trace }
 import ./mark { Brush, Mark }
 import ./row { row_length }
@@ -7,7 +8,7 @@ import ./seat { Seat }
 import ./setup { Setup }
 import ./sheet { Sheet }
 import ./spot { Layer }
-import ./work { Gesture, Work }
+import ./work { Work }
 
 pub fn sloping_name() -> Frozen<Stencil> {
   Frozen.of(trace(20, 7, 10.0, (column, row) => column > row))
