@@ -2,7 +2,8 @@
 import ./design { Design, Step, has_mark, spot_after, steps_keep_sight, steps_of, without }
 import ./lettering { Stencil }
 import ./mark { Mark, MarkSet, Place, point_of, trail_grows }
-import ./rubbing { is_rubbed_out, remove_rubbed_out }
+import ./rubbed_out { is_rubbed_out }
+import ./rubbing { remove_rubbed_out }
 import ./sheet { Address, Sheet, blank_spot, is_on_paper }
 import ./work { Work }
 
