@@ -1,5 +1,5 @@
-// What it means for a mark to be wholly rubbed out. None of this runs. The search in rubbing.stet is
-// proved to find just these marks.
+// What it means for a mark to be wholly rubbed out. None of this runs. The search in rubbing.stet
+// is proved to find just these marks.
 import ./design { Step }
 import ./film { Film }
 import ./lettering { Stencil }

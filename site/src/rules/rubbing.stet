@@ -1,4 +1,9 @@
-// Finds the marks that an eraser has wholly rubbed out.
+// Finds the marks that an eraser has wholly rubbed out, as rubbed_out.stet defines them.
+//
+// Each of the picture's inked marks starts as a suspect. The search goes from the last step back to
+// the first, and keeps the spots that no eraser has reached in the steps that it has passed. A mark
+// that touches one of those has ink left, which clears it. Of the suspects that remain, those that
+// this eraser went over are rubbed out.
 import ./design {
   Design, Step, has_mark, only_those_marks_go, other_steps_stay, steps_of, removing_is_harmless,
   spot_after, steps_keep_sight, without,
@@ -13,14 +18,10 @@ import ./rubbed_out {
 }
 import ./seat { Seat }
 import ./setup { Setup }
-import ./sheet { Address, Sheet, blank_spot, is_on_paper }
+import ./sheet { Address, blank_spot, is_on_paper }
+import ./unerased { Unerased }
 
-part proofs/rubbing
-
-spec fn is_inked(paper: Sheet, seat: Seat, at: Address) -> Bool {
-  opaque
-  paper.spot(at).has_ink_of(seat)
-}
+part proofs/rubbing, proofs/search
 
 // `eraser` is the design's last step.
 pub fn remove_rubbed_out(edit design: Design, eraser: Mark, name: Stencil) {
@@ -44,25 +45,10 @@ pub fn remove_rubbed_out(edit design: Design, eraser: Mark, name: Stencil) {
 
   gone = MarkSet.these(rubbed_out_by(eraser, design, name))
   design.remove(eraser.seat, gone)
-  proof other_steps_stay(steps, eraser.seat, gone)
-  prove every mark: Mark {
-    has_mark(design.steps, mark) == (has_mark(steps, mark) and not gone.has(mark))
-  } by {
-    only_those_marks_go(steps, eraser.seat, gone, mark)
-  }
-
-  prove every at: Address {
-    if is_on_paper(setup, at) {
-      spot_after(design.steps, setup, name, at) == spot_after(steps, setup, name, at)
-    }
-  } by {
-    erased_marks_are_not_missed(steps, eraser.seat, gone, setup, name, at)
-  }
+  proof only_erased_marks_go(steps, eraser.seat, gone, setup, name)
 }
 
-// The search goes from the last step back to the first. Its paper starts covered in ink, and each
-// eraser is drawn on it in turn, so the ink shows where an earlier mark is spared. A mark stops
-// being a suspect as soon as any of it is.
+// What its loops keep true is spelled out in proofs/search.stet.
 fn rubbed_out_by(eraser: Mark, design: Design, name: Stencil) -> List<Mark> {
   require eraser.brush.tool == :eraser
 
@@ -73,48 +59,25 @@ fn rubbed_out_by(eraser: Mark, design: Design, name: Stencil) -> List<Mark> {
   }
 
   var suspects = design.inked_marks(eraser.seat)
-  var paper = Sheet(design.setup)
-  paper.flood(eraser.seat, :white)
-  var stroke = copy paper
-  eraser.draw_on(edit stroke, name)
-
-  prove every mark: Mark, at: Address {
-    if mark.seat == eraser.seat and mark.touches(setup, name, at) {
-      is_inked(paper, mark.seat, at)
-        and stroke.spot(at).has_ink_of(mark.seat) != eraser.touches(setup, name, at)
-    }
+  var unerased = Unerased.everywhere(design.setup, eraser.seat)
+  var beside_eraser = copy unerased
+  beside_eraser.erase(eraser, name)
+  prove every mark in suspects, at: Address {
+    if mark.touches(setup, name, at) { beside_eraser.has(at) != eraser.touches(setup, name, at) }
   }
 
   spec all = suspects
   for i, step in reverse design.steps {
-    invariant every mark in suspects {
-      all.has(mark) and mark.seat == eraser.seat and mark.brush.tool != :eraser
-    }
-
-    invariant every mark in suspects, at: Address {
-      if mark.touches(setup, name, at) {
-        is_spared(mark, steps, setup, name, at)
-          == (is_inked(paper, mark.seat, at) and is_spared(mark, steps[..i], setup, name, at))
-      }
-    }
-
-    invariant every mark in all {
-      suspects.has(mark) or any at: Address {
-        mark.touches(setup, name, at) and is_spared(mark, steps, setup, name, at)
-      }
-    }
+    invariant unerased.is_for(setup, eraser.seat)
+    invariant has_searched_steps(steps, i, all, suspects, unerased, name)
 
     if suspects.is_empty() { break }
-    prove every mark in suspects, at: Address {
-      is_spared(mark, steps[..i + 1], setup, name, at)
-        == spares(step.value, mark, is_spared(mark, steps[..i], setup, name, at), setup, name, at)
-    }
-
+    proof spared_by_one_more_step(steps, i, setup, name)
     if step.value.seat() != eraser.seat { continue }
     match step.value {
-      :mark(mark) => look_at(mark, edit paper, name, edit suspects)
+      :mark(mark) => clear_suspects_by_mark(mark, edit unerased, name, edit suspects)
       :bring_forward(_) => continue
-      :overlay(overlay) => look_through(overlay, paper, name, edit suspects)
+      :overlay(overlay) => clear_suspects_by_overlay(overlay, unerased, name, edit suspects)
     }
   }
 
@@ -129,192 +92,111 @@ fn rubbed_out_by(eraser: Mark, design: Design, name: Stencil) -> List<Mark> {
         == (suspects[..i].has(other) and is_rubbed_out(other, eraser, steps, setup, name))
     }
 
-    if mark.meets(stroke, name, spot => not spot.has_ink_of(mark.seat)) { gone.push(mark) }
+    if beside_eraser.lacks_some_of(mark, name) { gone.push(mark) }
   }
 
   gone
 }
 
-fn look_at(mark: Mark, edit paper: Sheet, name: Stencil, edit suspects: List<Mark>) {
-  spec setup = (old paper).setup
-  claim paper.setup == old paper.setup
+// An eraser takes its spots out of `unerased`. Any other mark clears itself if it touches one.
+fn clear_suspects_by_mark(
+  mark: Mark,
+  edit unerased: Unerased,
+  name: Stencil,
+  edit suspects: List<Mark>,
+) {
+  require mark.seat == unerased.seat
+
+  spec was = old unerased
+  claim unerased.is_for(was.setup(), was.seat)
   claim every at: Address {
-    if is_on_paper(setup, at) {
-      is_inked(paper, mark.seat, at)
-        == (is_inked(old paper, mark.seat, at) and mark.touch_at(setup, name, 0, at) != :erase)
-    }
+    unerased.has(at) == (was.has(at) and mark.touch_at(was.setup(), name, 0, at) != :erase)
   }
 
   claim every other: Mark {
     suspects.has(other)
       == ((old suspects).has(other)
-        and not (other == mark and mark.brush.tool != :eraser and any at: Address {
-          mark.touches(setup, name, at) and is_inked(old paper, mark.seat, at)
-        }))
+        and not (other == mark
+          and mark.brush.tool != :eraser
+          and any at: Address { mark.touches(was.setup(), name, at) and was.has(at) }))
   }
 
   if mark.brush.tool == :eraser {
-    mark.draw_on(edit paper, name)
-  } else if suspects.has(mark) and mark.meets(paper, name, spot => spot.has_ink_of(mark.seat)) {
+    unerased.erase(mark, name)
+  } else if suspects.has(mark) and unerased.has_some_of(mark, name) {
     suspects.retain(other => other != mark)
   }
 }
 
-fn look_over(
-  marks: [Mark],
-  seat: Seat,
-  edit paper: Sheet,
+// The same for each of a film's own marks, from the last back to the first.
+fn clear_suspects_by_film(
+  film: Film,
+  edit unerased: Unerased,
   name: Stencil,
   edit suspects: List<Mark>,
 ) {
-  require marks.all(mark => mark.seat == seat) and suspects.all(mark => mark.brush.tool != :eraser)
+  require film.marks.all(mark => mark.seat == unerased.seat)
+  require suspects.all(mark => mark.brush.tool != :eraser)
 
-  spec setup = (old paper).setup
-  claim paper.setup == old paper.setup
-  claim every at: Address {
-    if is_on_paper(setup, at) {
-      is_inked(paper, seat, at)
-        == (is_inked(old paper, seat, at) and not is_erased_by(marks, setup, name, at))
-    }
-  }
-
+  spec marks = film.marks
+  claim is_left_by(marks, old unerased, unerased, name)
   claim every mark: Mark {
     suspects.has(mark)
-      == ((old suspects).has(mark) and not any at: Address {
-        mark.touches(setup, name, at)
-          and is_inked(old paper, seat, at)
-          and is_spared_among(mark, marks, setup, name, at)
-      })
+      == ((old suspects).has(mark) and not has_ink_left_among(mark, marks, old unerased, name))
   }
 
-  for i, later in reverse marks {
-    invariant paper.setup == old paper.setup
-    invariant every at: Address {
-      if is_on_paper(setup, at) {
-        is_inked(paper, seat, at)
-          == (is_inked(old paper, seat, at) and not is_erased_by(marks[i..], setup, name, at))
-      }
-    }
+  for i, mark in reverse film.marks {
+    invariant is_left_by(marks[i..], old unerased, unerased, name)
+    invariant has_searched_marks(marks, i, old suspects, suspects, old unerased, unerased, name)
 
-    invariant every mark in suspects { (old suspects).has(mark) }
-    invariant every mark in suspects, at: Address {
-      if mark.touches(setup, name, at) {
-        (is_inked(old paper, seat, at) and is_spared_among(mark, marks, setup, name, at))
-          == (is_inked(paper, seat, at) and is_spared_among(mark, marks[..i], setup, name, at))
-      }
-    }
-
-    invariant every mark in old suspects {
-      suspects.has(mark) or any at: Address {
-        mark.touches(setup, name, at)
-          and is_inked(old paper, seat, at)
-          and is_spared_among(mark, marks, setup, name, at)
-      }
-    }
-
-    look_at(later, edit paper, name, edit suspects)
+    proof spared_by_one_more_mark(marks, i, unerased.setup(), name)
+    clear_suspects_by_mark(mark, edit unerased, name, edit suspects)
   }
 }
 
-// A film's ink is spared wherever any of the films that it's under would spare it.
-fn look_through(overlay: Overlay, paper: Sheet, name: Stencil, edit suspects: List<Mark>) {
+// The same for each film of a copy, from the top down. A copy's erasers only take off its own ink,
+// so `unerased` stays as it is. Each film has a set of its own, with the spots that any of the
+// films over it leaves unerased.
+fn clear_suspects_by_overlay(
+  overlay: Overlay,
+  unerased: Unerased,
+  name: Stencil,
+  edit suspects: List<Mark>,
+) {
+  require unerased.seat == overlay.seat
   require suspects.all(mark => mark.brush.tool != :eraser and mark.seat == overlay.seat)
 
-  spec seat = overlay.seat
   spec films = overlay.films
-  spec setup = paper.setup
   claim every mark: Mark {
     suspects.has(mark)
-      == ((old suspects).has(mark) and not any at: Address {
-        mark.touches(setup, name, at)
-          and is_inked(paper, seat, at)
-          and is_spared_in(mark, films, films.size - 1, setup, name, at)
-      })
+      == ((old suspects).has(mark) and not has_ink_left_in(mark, films, unerased, name))
   }
 
-  prove every mark: Mark, at: Address {
-    if is_spared_in(mark, films, films.size - 1, setup, name, at) {
-      films.any(film => film.marks.has(mark))
-    }
-  } by {
-    spared_mark_is_there(mark, films, films.size - 1, setup, name, at)
-  }
-
+  proof spared_marks_are_there(films, unerased.setup(), name)
   if not overlay.has_any(:these(suspects)) { return }
 
-  var papers = List.filled(overlay.films.size, Sheet(paper.setup))
-  papers[papers.size - 1] = paper
+  var of_film = List.filled(overlay.films.size, unerased.emptied())
+  of_film[of_film.size - 1] = unerased
   for i, film in reverse overlay.films {
-    invariant papers.size == films.size and every each in papers { each.setup == setup }
-    invariant every mark in suspects { (old suspects).has(mark) }
-    invariant every mark in suspects, at: Address {
-      if mark.touches(setup, name, at) {
-        (is_inked(paper, seat, at) and is_spared_in(mark, films, films.size - 1, setup, name, at))
-          == is_spared_on_any(mark, films, papers, i, setup, name, at)
-      }
-    }
+    invariant of_film.size == films.size and are_all_like(of_film, unerased)
+    invariant has_searched_films(films, i, old suspects, suspects, unerased, of_film, name)
 
-    invariant every mark in old suspects {
-      suspects.has(mark) or any at: Address {
-        mark.touches(setup, name, at)
-          and is_inked(paper, seat, at)
-          and is_spared_in(mark, films, films.size - 1, setup, name, at)
-      }
-    }
-
-    spec before = papers
-    spec was_suspect = suspects
-    var own = copy papers[i]
-    look_over(film.marks, overlay.seat, edit own, name, edit suspects)
-    lay_over_each(edit papers, film.under, overlay.seat, own)
-    prove every mark in was_suspect, at: Address {
-      if mark.touches(setup, name, at) {
-        is_spared_on_any(mark, films, before, i + 1, setup, name, at)
-          == ((is_inked(before[i], seat, at) and is_spared_among(mark, film.marks, setup, name, at))
-            or is_spared_on_any(mark, films, papers, i, setup, name, at))
-      }
-    } by {
-      search_goes_down(mark, films, before, papers, i, setup, name, at)
-    }
+    spec before = of_film
+    var remaining = copy of_film[i]
+    clear_suspects_by_film(film, edit remaining, name, edit suspects)
+    hand_down(remaining, film.under, edit of_film)
+    proof search_goes_down(films, before, of_film, i, unerased.setup(), name)
   }
 }
 
-// Whether one of the first `count` films spares the mark at a spot where its paper has ink.
-spec fn is_spared_on_any(
-  mark: Mark,
-  films: [Film],
-  papers: [Sheet],
-  count: Int,
-  setup: Setup,
-  name: Stencil,
-  at: Address,
-) -> Bool {
-  opaque
-  any j in 0..min(count, papers.size) {
-    is_inked(papers[j], mark.seat, at) and is_spared_in(mark, films, j, setup, name, at)
-  }
-}
+// Adds what a film leaves unerased to the set of each film that's under it.
+fn hand_down(remaining: Unerased, under: [Size], edit of_film: List<Unerased>) {
+  proved require are_all_like(of_film, remaining)
+  claim is_handed_down(remaining, under, old of_film, of_film)
 
-fn lay_over_each(edit papers: List<Sheet>, indexes: [Size], seat: Seat, top: Sheet) {
-  require papers.all(paper => paper.setup == top.setup)
-  claim papers.size == old papers.size and papers.all(paper => paper.setup == top.setup)
-  claim every j in 0..papers.size, at: Address {
-    if is_on_paper(top.setup, at) {
-      is_inked(papers[j], seat, at)
-        == (is_inked((old papers)[j], seat, at) or (indexes.has(j) and is_inked(top, seat, at)))
-    }
-  }
+  for k, index in under {
+    invariant is_handed_down(remaining, under[..k], old of_film, of_film)
 
-  for k, index in indexes {
-    invariant papers.size == old papers.size and papers.all(paper => paper.setup == top.setup)
-    invariant every j in 0..papers.size, at: Address {
-      if is_on_paper(top.setup, at) {
-        is_inked(papers[j], seat, at)
-          == (is_inked((old papers)[j], seat, at)
-            or (indexes[..k].has(j) and is_inked(top, seat, at)))
-      }
-    }
-
-    papers[index].lay_over(seat, top)
+    of_film[index].add_all(remaining)
   }
 }

@@ -1,54 +1,42 @@
+// Why the marks that the search finds can go without any redrawing.
 part of rubbing
 
-proof fn spared_mark_is_there(
-  mark: Mark,
-  films: [Film],
-  i: Int,
+// Taking out marks that have no ink left loses no other mark, and changes no spot.
+proof fn only_erased_marks_go(
+  steps: [Frozen<Step>],
+  seat: Seat,
+  gone: MarkSet,
   setup: Setup,
   name: Stencil,
-  at: Address,
 ) {
-  decreases max(i, 0)
-  claim if is_spared_in(mark, films, i, setup, name, at) { films.any(film => film.marks.has(mark)) }
-
-  if 0 <= i < films.size {
-    prove every index in films[i].under {
-      if index < i and is_spared_in(mark, films, index, setup, name, at) {
-        films.any(film => film.marks.has(mark))
-      }
-    } by {
-      if index < i { spared_mark_is_there(mark, films, index, setup, name, at) }
+  require every mark: Mark, at: Address {
+    if gone.has(mark) {
+      mark.seat == seat
+        and mark.brush.tool != :eraser
+        and not (mark.touches(setup, name, at) and is_spared(mark, steps, setup, name, at))
     }
   }
-}
 
-// Once film `i` has handed its paper down, the search only needs the films before it.
-proof fn search_goes_down(
-  mark: Mark,
-  films: [Film],
-  before: [Sheet],
-  after: [Sheet],
-  i: Int,
-  setup: Setup,
-  name: Stencil,
-  at: Address,
-) {
-  require 0 <= i < films.size and before.size == after.size == films.size
-  require every index in films[i].under { index < i }
-
-  spec is_open = is_inked(before[i], mark.seat, at)
-
-  require every j in 0..i {
-    is_inked(after[j], mark.seat, at)
-      == (is_inked(before[j], mark.seat, at)
-        or (films[i].under.has(j)
-          and is_open
-          and not is_erased_by(films[i].marks, setup, name, at)))
+  spec kept = without(steps, seat, gone)
+  claim steps_of(kept, seat.other()) == steps_of(steps, seat.other()) by {
+    other_steps_stay(steps, seat, gone)
   }
 
-  claim is_spared_on_any(mark, films, before, i + 1, setup, name, at)
-    == ((is_open and is_spared_among(mark, films[i].marks, setup, name, at))
-      or is_spared_on_any(mark, films, after, i, setup, name, at))
+  claim every mark: Mark {
+    has_mark(kept, mark) == (has_mark(steps, mark) and not (mark.seat == seat and gone.has(mark)))
+  } by {
+    only_those_marks_go(steps, seat, gone, mark)
+  }
+
+  claim every at: Address {
+    if is_on_paper(setup, at) {
+      spot_after(kept, setup, name, at) == spot_after(steps, setup, name, at)
+    }
+  } by {
+    if is_on_paper(setup, at) {
+      erased_marks_are_not_missed(steps, seat, gone, setup, name, at)
+    }
+  }
 }
 
 // A spot is the same without any marks that have no ink left on it.
