@@ -1,9 +1,8 @@
-// Copying one seat's picture to the other.
+// Copying one seat's picture to the other. overlay.stet says what overlays, films and piles are.
 import ./design { Step }
-import ./film { Film, bare_pile, films_have_their_inks, have_inks, inks_of, on_top, top_ink }
+import ./film { Film, Pile, bare_pile, films_have_their_inks, have_inks, inks_of, on_top, top_ink }
 import ./ink { Ink }
 import ./lettering { Stencil }
-import ./mark { Mark }
 import ./overlay { Overlay }
 import ./seat { Seat }
 import ./setup { Setup }
@@ -55,8 +54,8 @@ pub fn copy_of(steps: [Frozen<Step>], from: Seat) -> Overlay {
       :mark(mark) => latest.marks.push(mark.copied_to(seat))
       :bring_forward(_) => continue
       :overlay(overlay) => {
-        var under = add(edit films, latest)
-        put_on_top(edit under, add_all(edit films, overlay.copied_to(seat)))
+        var under = add_film_as_pile(edit films, latest)
+        put_on_top(edit under, add_overlay_as_pile(edit films, overlay.copied_to(seat)))
         latest = Film { under }
       }
     }
@@ -72,8 +71,8 @@ pub fn copy_of(steps: [Frozen<Step>], from: Seat) -> Overlay {
   copied
 }
 
-// Gives a pile of `films` that looks like the overlay, and adds those that were missing.
-fn add_all(edit films: List<Film>, overlay: Overlay) -> List<Size> {
+// Adds any of the overlay's films that `films` lacks, and gives a pile that looks like the overlay.
+fn add_overlay_as_pile(edit films: List<Film>, overlay: Overlay) -> Pile {
   claim every inks: List<Ink?>, setup: Setup, name: Stencil, at: Address {
     if have_inks(films, inks, setup, name, at) {
       have_inks(old films, inks, setup, name, at)
@@ -87,7 +86,7 @@ fn add_all(edit films: List<Film>, overlay: Overlay) -> List<Size> {
     films_have_their_inks(overlay.films, setup, name, at)
   }
 
-  var piles = List<List<Size>>()
+  var piles = List<Pile>()
   for i, film in overlay.films {
     invariant piles.size == i
     invariant every inks: List<Ink?>, setup: Setup, name: Stencil, at: Address {
@@ -98,7 +97,7 @@ fn add_all(edit films: List<Film>, overlay: Overlay) -> List<Size> {
       }
     }
 
-    var under = List<Size>()
+    var under = Pile()
     for k, index in film.under {
       invariant every inks: List<Ink?>, setup: Setup, name: Stencil, at: Address {
         if have_inks(films, inks, setup, name, at) {
@@ -109,15 +108,15 @@ fn add_all(edit films: List<Film>, overlay: Overlay) -> List<Size> {
       put_on_top(edit under, piles[index])
     }
 
-    piles.push(add(edit films, Film { under, marks: film.marks }))
+    piles.push(add_film_as_pile(edit films, Film { under, marks: film.marks }))
   }
 
   piles[piles.size - 1]
 }
 
-// The same for one film. If equal films weren't shared, the design would grow by half or more each
-// time that it was copied.
-fn add(edit films: List<Film>, film: Film) -> List<Size> {
+// Adds the film if it's needed, and gives a pile that looks like it. If equal films weren't shared,
+// the design would grow by half or more each time that it was copied.
+fn add_film_as_pile(edit films: List<Film>, film: Film) -> Pile {
   claim every inks: List<Ink?>, setup: Setup, name: Stencil, at: Address {
     if have_inks(films, inks, setup, name, at) {
       have_inks(old films, inks, setup, name, at)
@@ -132,7 +131,7 @@ fn add(edit films: List<Film>, film: Film) -> List<Size> {
 }
 
 // A film hides itself completely, so it's only needed once in a pile.
-fn put_on_top(edit pile: List<Size>, top: [Size]) {
+fn put_on_top(edit pile: Pile, top: [Size]) {
   claim every inks: List<Ink?> {
     top_ink(pile, inks) == on_top(top_ink(top, inks), top_ink(old pile, inks))
   } by {

@@ -1,5 +1,4 @@
-// A copy is kept as clear films with ink on them. One film can be used in many others, so what two
-// pictures have in common is only kept and drawn once, however often it's copied to and fro.
+// The ink that films and piles have on a spot. overlay.stet says how they fit together.
 import json { Json }
 import ./ink { Ink }
 import ./lettering { Stencil }
@@ -9,9 +8,8 @@ import ./sheet { Address }
 
 part proofs/film
 
-// A film starts with the ink of the earlier films that `under` lists, from the bottom up. Its marks
-// are made over that, and its erasers leave those earlier films as they are.
-pub data Film { under: List<Size> = [], marks: List<Mark> = [] }
+pub type Pile = List<Size>
+pub data Film { under: Pile = [], marks: List<Mark> = [] }
 
 Film is Json
 

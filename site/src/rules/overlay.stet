@@ -1,10 +1,23 @@
-// Marks that were copied from the other picture. They're drawn on a blank sheet, and the ink that
-// they leave there is laid over the real one. So an eraser among them takes off only their own ink.
+// An overlay is a copy of one picture, kept as one step of the other. It's made of films.
+//
+// - A *film* is a clear sheet. It starts with the ink of the pile that's under it, and then has its
+//   own marks made on it. Its erasers take ink off this film alone.
+// - A *pile* is some of the overlay's earlier films, listed by their indexes from the bottom up. At
+//   each spot, it has the ink of the top film that has any.
+// - An *overlay* is a list of films, whose last is the whole copy. That film's ink is laid over the
+//   real sheet, so nothing that was erased in a copy comes off the picture that it's laid on.
+//
+// Say that a picture has a dot, then an overlay with just a feather, and then a dab of the Eraser.
+// A copy of that picture has three films:
+//
+//     0: Film { marks: [dot] }
+//     1: Film { marks: [feather] }
+//     2: Film { under: [0, 1], marks: [dab] }
+//
+// One film can be in many piles, so what two pictures have in common is only kept and drawn once in
+// each copy. film.stet defines the ink of a film and of a pile, and copying.stet builds overlays.
 import json { Json }
-import ./film {
-  Film, bare_pile, films_have_their_inks, have_inks, same_inks_pile_alike, ink_left_by, inks_of,
-  top_ink,
-}
+import ./film { Film, bare_pile, films_have_their_inks, have_inks, ink_left_by, inks_of, top_ink }
 import ./ink { Ink }
 import ./lettering { Stencil }
 import ./mark { Mark, MarkSet }
@@ -14,7 +27,6 @@ import ./sheet { Address, Sheet, is_on_paper }
 
 part proofs/overlay
 
-// The last film is the whole copy.
 pub data Overlay { seat: Seat, films: List<Film> }
   where films.size > 0
     and (every film in films, mark in film.marks { mark.seat == seat })
