@@ -1,7 +1,9 @@
 // A ridge points toward the guests, and a valley away from them.
 pub type Fold = ridge | valley
 
-pub type Pleats = Int where 8 <= it <= 24
+pub type Pleats = Int where least_pleats <= it <= most_pleats
+pub const least_pleats = 8
+pub const most_pleats = 24
 
 // The fan's creases from left to right. The first and the last are the sheet's two straight edges.
 // Both the folded fan and the printed fold lines are made from this list.

@@ -22,7 +22,8 @@ pub table Tool | label: Str | leaves_trail: Bool {
   eraser       | "Eraser"   | true
 }
 
-pub type Scale = Int where 1 <= it <= 10
+pub type Scale = Int where 1 <= it <= most_scale
+pub const most_scale = 10
 
 // A point of the fan's middle plane. A mark therefore stays in its place when a seat moves.
 pub type Place = (i16, i16)

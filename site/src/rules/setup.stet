@@ -5,16 +5,22 @@ import ./seat { Seat }
 import ./viewpoint { Viewpoint }
 
 // The angle between the open fan's two edges, in degrees.
-pub type Spread = Int where 110 <= it <= 180
+pub type Spread = Int where least_spread <= it <= most_spread
+pub const least_spread = 110
+pub const most_spread = 180
 
 // How far round from the front each seat is, in degrees.
-pub type SeatAngle = Int where 25 <= it <= 60
+pub type SeatAngle = Int where least_seat_angle <= it <= most_seat_angle
+pub const least_seat_angle = 25
+pub const most_seat_angle = 60
 
 // How far above the table an eye is, in degrees.
-pub type Height = Int where 0 <= it <= 45
+pub type Height = Int where 0 <= it <= most_height
+pub const most_height = 45
 
 // How far the stand and the fan are tipped back from upright, in degrees.
-pub type Lean = Int where 0 <= it <= 40
+pub type Lean = Int where 0 <= it <= most_lean
+pub const most_lean = 40
 
 // The fan as it stands on the table, and where the guests sit. A design that was saved before there
 // were heights and a lean gets their defaults, and so keeps its sheet.
@@ -33,14 +39,6 @@ pub fn Setup.fan(self) -> Fan { Fan(@pleats, F64(@spread)) }
 
 pub fn Setup.height(self, seat: Seat) -> Height {
   if seat == :left { @left_height } else { @right_height }
-}
-
-pub fn Setup.with_height(self, seat: Seat, height: Height) -> Setup {
-  if seat == :left {
-    Setup { ..self, left_height: height }
-  } else {
-    Setup { ..self, right_height: height }
-  }
 }
 
 pub fn Setup.viewpoint(self, seat: Seat) -> Viewpoint {

@@ -1,13 +1,57 @@
 // The fan's shape and lean, and where the guests sit.
 import ../rules/fan { flat_degrees }
+import ../rules/folds { least_pleats, most_pleats }
 import ../rules/geometry { Point, polar }
 import ../rules/seat { Seat }
-import ../rules/setup { SeatAngle, Setup, Spread }
+import ../rules/setup {
+  Setup, least_seat_angle, least_spread, most_height, most_lean, most_seat_angle, most_spread,
+}
 import ../studio
+import ./slider { SliderRow }
+
+table Setting  | id: Literal    | label: Str     | least: Int       | most: Int       | step: Int {
+  pleats       | "pleats"       | "Pleats"       | least_pleats     | most_pleats     | 1
+  spread       | "spread"       | "Spread"       | least_spread     | most_spread     | 5
+  seats        | "seats"        | "Seats"        | least_seat_angle | most_seat_angle | 5
+  left_height  | "height-left"  | "Left height"  | 0                | most_height     | 5
+  right_height | "height-right" | "Right height" | 0                | most_height     | 5
+  lean         | "lean"         | "Lean"         | 0                | most_lean       | 5
+}
+
+fn Setting.value_in(self, setup: Setup) -> Int {
+  match self {
+    :pleats => setup.pleats
+    :spread => setup.spread
+    :seats => setup.seat_angle
+    :left_height => setup.left_height
+    :right_height => setup.right_height
+    :lean => setup.lean
+  }
+}
+
+fn Setting.changed_in(self, setup: Setup, value: Int) -> Setup {
+  match self {
+    :pleats => Setup { ..setup, pleats: value }
+    :spread => Setup { ..setup, spread: value }
+    :seats => Setup { ..setup, seat_angle: value }
+    :left_height => Setup { ..setup, left_height: value }
+    :right_height => Setup { ..setup, right_height: value }
+    :lean => Setup { ..setup, lean: value }
+  }
+}
+
+fn Setting.readout(self, value: Int) -> Text {
+  match self {
+    :pleats => "{value}"
+    :seats => "±{value}°"
+    :spread | :left_height | :right_height | :lean => "{value}°"
+  }
+}
 
 pub view SetupPanel() {
-  // The setup while a slider is being dragged. The design is only carried again once it's let go,
-  // and not at all if the browser cancels the touch to scroll the page.
+  // The setup while a slider is being dragged. Carrying the design is slow, and is a step to undo,
+  // so it waits until the slider is let go. After a scroll the Slider goes back by itself, but the
+  // trial still has to end, or it would hide the next Undo.
   var trial: Setup? = none
 
   live shown = @trial else studio.design.setup
@@ -26,65 +70,23 @@ pub view SetupPanel() {
         on.pointerup={settle()}
         on.pointercancel={@trial = none}
       >
-        <label for="pleats">"Pleats"</label>
-        <input
-          id="pleats"
-          type="range"
-          min="8"
-          max="24"
-          value={@shown.pleats}
-          on.input={@trial = Setup { ..@shown, pleats: value }}
-        />
-        <output for="pleats">"{@shown.pleats}"</output>
-        <label for="spread">"Spread"</label>
-        <input
-          id="spread"
-          type="range"
-          min="110"
-          max="180"
-          step="5"
-          value={@shown.spread}
-          on.input={@trial = Setup { ..@shown, spread: value }}
-        />
-        <output for="spread">"{@shown.spread}°"</output>
-        <label for="seats">"Seats"</label>
-        <input
-          id="seats"
-          type="range"
-          min="25"
-          max="60"
-          step="5"
-          value={@shown.seat_angle}
-          on.input={@trial = Setup { ..@shown, seat_angle: value }}
-        />
-        <output for="seats">"±{@shown.seat_angle}°"</output>
-        for seat in Seat.all {
-          <label for="height-{seat.name}">
-            if seat == :left { "Left height" } else { "Right height" }
-          </label>
-          <input
-            id="height-{seat.name}"
-            type="range"
-            min="0"
-            max="45"
-            step="5"
-            aria-describedby="height-hint"
-            value={@shown.height(seat)}
-            on.input={@trial = @shown.with_height(seat, value)}
+        for setting in Setting.all {
+          position = setting.value_in(@shown)
+
+          <SliderRow
+            id={setting.id}
+            label={setting.label}
+            readout={setting.readout(position)}
+            min={setting.least}
+            max={setting.most}
+            step={setting.step}
+            aria-describedby={
+              if setting is :left_height | :right_height { "height-hint" } else { none }
+            }
+            position={position}
+            on.input={@trial = setting.changed_in(@shown, value)}
           />
-          <output for="height-{seat.name}">"{@shown.height(seat)}°"</output>
         }
-        <label for="lean">"Lean"</label>
-        <input
-          id="lean"
-          type="range"
-          min="0"
-          max="40"
-          step="5"
-          value={@shown.lean}
-          on.input={@trial = Setup { ..@shown, lean: value }}
-        />
-        <output for="lean">"{@shown.lean}°"</output>
       </div>
       <div class="sketches"><Plan setup={@shown}/><Profile setup={@shown}/></div>
     </div>

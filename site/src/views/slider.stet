@@ -12,3 +12,10 @@ pub view Slider(position: Int, on.input: Int, ...input) {
     ...
   />
 }
+
+// The three cells of one row in a grid of class `sliders`.
+pub view SliderRow(id: Literal, label: Str, readout: Str, position: Int, on.input: Int, ...input) {
+  <label for="{id}">{label}</label>
+  <Slider id="{id}" aria-label={label} position={position} on.input={on.input(value)} .../>
+  <output for="{id}">{readout}</output>
+}

@@ -1,7 +1,7 @@
 // The choice of tool, ink and size.
 import icons { Icon }
 import ../rules/ink { Ink }
-import ../rules/mark { Brush, Tool }
+import ../rules/mark { Brush, Tool, most_scale }
 import ./slider { Slider }
 
 pub var brush = Brush { ink: :sapphire }
@@ -54,7 +54,8 @@ pub view Toolbar() {
       }
     </div>
     <label class="inline">
-      "Size" <Slider min="1" max="10" position={@brush.scale} on.input={@brush.scale = value}/>
+      "Size"
+      <Slider min="1" max={most_scale} position={@brush.scale} on.input={@brush.scale = value}/>
     </label>
     <label class="inline" data-tip={repeat_tip}>
       <input

@@ -4,7 +4,7 @@ import ../rules/fan { Fan }
 import ../rules/frame { farthest_turn }
 import ../studio
 import ./canvases { FanCanvas }
-import ./slider { Slider }
+import ./slider { SliderRow }
 
 // Paper has some thickness, so a shut fan is still this many degrees wide.
 const shut_degrees = 4.0
@@ -81,18 +81,24 @@ pub view Turntable() {
       on.lostpointercapture={@dragging_pointer = none}
     />
     <div class="sliders">
-      <label for="turn">"Turn"</label>
-      <Slider id="turn" min="-80" max="80" position={@whole_turn} on.input={turn_to(F64(value))}/>
-      <output for="turn">{describe(@whole_turn)}</output>
-      <label for="open">"Open"</label>
-      <Slider
+      <SliderRow
+        id="turn"
+        label="Turn"
+        readout={describe(@whole_turn)}
+        min={-farthest_turn}
+        max={farthest_turn}
+        position={@whole_turn}
+        on.input={turn_to(F64(value))}
+      />
+      <SliderRow
         id="open"
+        label="Open"
+        readout="{@percent_open}%"
         min="0"
         max="100"
         position={@percent_open}
         on.input={@percent_open = value}
       />
-      <output for="open">"{@percent_open}%"</output>
     </div>
     <p class="hint">"Seen from {@setup.height_at(@turn).to_fixed(0)}° above the table."</p>
   </section>
