@@ -2,6 +2,7 @@
 import storage
 import extra/undo
 import widgets/toasts
+import ./copy_message
 import ./draw/stencils { stencil_of }
 import ./guests
 import ./rules/design { Design }
@@ -28,9 +29,6 @@ var work = Work(@saved.value, @name)
 var history = undo.History<Work>.new(max_steps: undo_steps)
 var gesture: Gesture? = none
 
-// The design just after the copy that the latest message is about.
-var announced: Design? = none
-
 pub live design = @work.design
 pub live sheet = if @gesture is some(gesture) { gesture.sheet } else { @work.sheet }
 
@@ -56,7 +54,7 @@ fn set_work(next: Work) {
 // Another tab has changed the design. Undo would now erase that tab's work.
 fn reopen() {
   @history.clear()
-  announce_copy.stop()
+  copy_message.on_history_lost()
   set_work(@work.with_design(@saved.value))
 }
 
@@ -101,35 +99,16 @@ pub fn bring_forward(seat: Seat) { commit(@work.with_step(:bring_forward(seat)))
 
 pub fn clear(seat: Seat) { redesign(next => next.clear(seat)) }
 
-// A copy can cover the other picture's marks, or replace its name, and that's never done silently.
 pub fn copy_picture(from: Seat) {
-  (was, to) = (@work.design, from.other())
+  before = @work.design
   commit(@work.with_copy(from))
-  if was.has_marks(to) {
-    replaced = if was.has_name_in(from) and was.has_name_in(to) {
-      ", and its name replaces the one there"
-    } else {
-      ""
-    }
-
-    announce_copy(
-      "The copy is on top of the {to.name} picture’s marks{replaced}. Undo takes it back."
-    )
-  }
-}
-
-// Only a toast with a button can be taken down early, which is done by stopping this.
-action announce_copy(message: Text) {
-  restart if running
-
-  @announced = @work.design
-  _ = await toasts.show_with_button(message, "OK")
+  copy_message.on_copy(from, before, @work.design)
 }
 
 // In the middle of a gesture, the gesture is the thing to undo.
 pub fn step_back() {
   if @is_marking { return cancel_mark() }
-  if @announced == @work.design { announce_copy.stop() }
+  copy_message.on_undo(@work.design)
   if @history.undo(edit @work) { resume() }
 }
 
