@@ -1,5 +1,4 @@
 // The design that's being worked on, and every way to change it.
-import storage
 import extra/undo
 import widgets/toasts
 import ./copy_message
@@ -9,20 +8,16 @@ import ./rules/design { Design }
 import ./rules/gesture { Gesture }
 import ./rules/ink { Ink }
 import ./rules/mark { Mark, Place }
-import ./rules/sample { sample }
 import ./rules/seat { Seat }
 import ./rules/setup { Setup }
 import ./rules/work { Work }
+import ./saving { saved_design }
 
 // Each step of the history keeps its sheet, so that Undo needn't carry the design again. A sheet
 // can take a few megabytes.
 const undo_steps = 50
 
-// Unlike plain local storage, `:unsent` outlasts a crash. Earlier versions saved in the plain kind.
-live saved_earlier = storage.slot("design", sample())
-
-live saved =
-  storage.slot("design", @saved_earlier.value, area: :unsent, on.outside_change: reopen())
+live saved = saved_design(on.outside_change: reopen())
 
 var name = Frozen.of(stencil_of(guests.shown))
 var work = Work(@saved.value, @name)
