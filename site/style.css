@@ -192,13 +192,13 @@ label.inline input[type="range"] { width: 120px }
   }
   .printing > header { display: flex; flex-wrap: wrap; align-items: center; gap: 8px }
   .printing hgroup { flex: 1 1 260px }
-  .proofs {
+  .printed-pages {
     display: grid;
     grid-template-columns: repeat(auto-fit, minmax(250px, 1fr));
     gap: 18px;
     margin-top: 16px;
   }
-  .proofs figure { width: 100%; max-width: 460px; margin: 0 auto }
+  .printed-pages figure { width: 100%; max-width: 460px; margin: 0 auto }
   .leaf {
     box-sizing: content-box;
     aspect-ratio: 190 / 256;
@@ -206,8 +206,8 @@ label.inline input[type="range"] { width: 120px }
     border-radius: 4px;
     background: #fff;
   }
-  .proofs img { display: block; width: 100% }
-  .proofs figcaption {
+  .printed-pages img { display: block; width: 100% }
+  .printed-pages figcaption {
     display: flex;
     flex-wrap: wrap;
     align-items: center;
@@ -215,7 +215,7 @@ label.inline input[type="range"] { width: 120px }
     min-height: 40px;
     overflow-wrap: anywhere;
   }
-  .proofs figcaption p { flex-basis: 100%; margin: 0 }
+  .printed-pages figcaption p { flex-basis: 100%; margin: 0 }
 }
 
 @page { size: portrait; margin: 10mm }
@@ -223,11 +223,11 @@ label.inline input[type="range"] { width: 120px }
 @media print {
   :root, body { background: #fff }
   .page { padding: 0 }
-  .masthead, .page main, .printing > header, .proofs figcaption { display: none }
+  .masthead, .page main, .printing > header, .printed-pages figcaption { display: none }
   dialog.printing { width: auto; max-width: none; margin: 0; padding: 0; border: 0 }
-  .proofs, .proofs figure { margin: 0 }
-  .proofs figure + figure { break-before: page }
-  .proofs img, .paper-only { display: block; width: 190mm; max-width: 100%; margin: 0 auto }
+  .printed-pages, .printed-pages figure { margin: 0 }
+  .printed-pages figure + figure { break-before: page }
+  .printed-pages img, .paper-only { display: block; width: 190mm; max-width: 100%; margin: 0 auto }
 }
 
 @media screen and (max-width: 1150px) {

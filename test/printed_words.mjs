@@ -93,7 +93,7 @@ async function readPages(sliders) {
 
   const newPen = () => new OffscreenCanvas(1900, 2560).getContext("2d", { willReadFrequently: true })
   const pages = []
-  for (const [i, picture] of document.querySelectorAll(".proofs img").entries()) {
+  for (const [i, picture] of document.querySelectorAll(".printed-pages img").entries()) {
     await picture.decode()
     const [page, alone] = [newPen(), newPen()]
     page.drawImage(picture, 0, 0)

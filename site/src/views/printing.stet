@@ -21,7 +21,7 @@ pub fn open_dialog() {
 }
 
 // `picture` is none if the browser had no room to make one.
-data Proof { picture: File?, warnings: List<Text> }
+data PrintedPage { picture: File?, warnings: List<Text> }
 
 // A design with no name in it is the same for everyone, and is printed once.
 live names: List<Text> = if studio.design.has_name() and not guests.names.is_empty() {
@@ -40,12 +40,12 @@ fn paint_page(canvas: HTMLCanvasElement, sheet: Sheet, name: Str) {
   printout.paint_page(canvas, sheet.setup, textures, title_for(name))
 }
 
-fn proof_for(name: Str) -> Proof {
+fn page_for(name: Str) -> PrintedPage {
   sheet = studio.design.sheet(stencil_of(name))
   canvas = new_canvas(1, 1)
   paint_page(canvas, sheet, name)
   warnings = Seat.all.filter_map(seat => warning_for(sheet, seat))
-  Proof { picture: png_of(canvas, "{title_for(name)}.png"), warnings }
+  PrintedPage { picture: png_of(canvas, "{title_for(name)}.png"), warnings }
 }
 
 // A data address is made at once, where a blob would wait until the browser is idle.
@@ -67,18 +67,18 @@ pub view Printing() {
 }
 
 view PrintDialog() {
-  var proofs: List<Proof> = []
+  var pages: List<PrintedPage> = []
 
-  live is_ready = @proofs.size == @names.size
+  live is_ready = @pages.size == @names.size
 
   // There's a frame between one sheet and the next, so that the dialog can be closed meanwhile.
   task prepare {
     restart on studio.design, @names
 
-    @proofs = []
+    @pages = []
     for name in copy @names {
       _ = await Window.next_frame()
-      @proofs.push(proof_for(name))
+      @pages.push(page_for(name))
     }
   }
 
@@ -90,7 +90,7 @@ view PrintDialog() {
           if @is_ready {
             "{@names.size.with_noun("sheet", "sheets")} for A4 or Letter paper"
           } else {
-            "Preparing sheet {@proofs.size + 1} of {@names.size}…"
+            "Preparing sheet {@pages.size + 1} of {@names.size}…"
           }
         </p>
       </hgroup>
@@ -100,22 +100,22 @@ view PrintDialog() {
         "Print now"
       </button>
     </header>
-    <div class="proofs">
+    <div class="printed-pages">
       for i, name in @names key i {
-        <ProofCard title={title_for(name)} proof={@proofs.get(i)}/>
+        <PageCard title={title_for(name)} page={@pages.get(i)}/>
       }
     </div>
   </dialog.Dialog>
 }
 
-view ProofCard(title: Str, proof: Proof?) {
+view PageCard(title: Str, page: PrintedPage?) {
   <figure>
     <div class="leaf">
-      if proof?.picture is some(picture) { <img file={picture} alt="The sheet for {title}"/> }
+      if page?.picture is some(picture) { <img file={picture} alt="The sheet for {title}"/> }
     </div>
     <figcaption>
       <strong>{title}</strong>
-      if proof is some(made) {
+      if page is some(made) {
         if made.picture is some(picture) {
           <button
             class="ghost small"

@@ -64,7 +64,7 @@ test "each guest gets a different sheet, to print or download" {
   expect Set.of(files.map(file => file.body)).size == 3
 
   tab.set_printing(true)
-  expect tab.bounding_boxes(css(".proofs img")).map(box => box.width.round())
+  expect tab.bounding_boxes(css(".printed-pages img")).map(box => box.width.round())
     == [718.0, 718.0, 718.0]
   expect not tab.is_visible("Print now")
 }
@@ -87,7 +87,7 @@ test "closing the dialog before it's ready, and opening it again, repeats no she
   expect tab.is_disabled("Print now")
   tab.click("Close")
   open_printing(tab)
-  expect tab.count(css(".proofs img")) == 8
+  expect tab.count(css(".printed-pages img")) == 8
 }
 
 // The dot is under the middle of a solid block, and between a pair of brackets.
