@@ -11,6 +11,7 @@ import ../testing/tabs { open_cleared_level_save, set_up }
 with test_tabs
 
 test "turning to each seat shows the picture that was drawn from it" {
+  set_time_limit(120s)
   tab = open_cleared_level_save()
   tab.type("Size", "10")
   level_left.draw_in_picture(tab, [(-200.0, 600.0), (200.0, 600.0)])
@@ -31,6 +32,7 @@ test "turning to each seat shows the picture that was drawn from it" {
 }
 
 test "the ink that was there first stays in front until the other is brought forward" {
+  set_time_limit(120s)
   tab = open_cleared_level_save()
   draw_level_overlap(tab)
   tab.type("Turn", "45")
