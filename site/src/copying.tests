@@ -1,5 +1,5 @@
 // Copy, on the screen and on every page.
-import test_tabs { BrowserTab, css }
+import test_tabs { BrowserTab }
 import ./copy_message { on_top }
 import ./draw/folding { Peacock, Speck, fold }
 import ./draw/png { Color }

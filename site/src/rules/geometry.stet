@@ -1,7 +1,5 @@
 // Every length in the rules is in tenths of a millimeter, and y points up.
 
-pub const units_per_mm = 10.0
-
 pub data Point { x: F64 = 0.0, y: F64 = 0.0 }
 pub Point is vector
 

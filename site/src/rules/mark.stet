@@ -146,7 +146,7 @@ pub fn Mark.meets(self, sheet: Sheet, name: Stencil, is_wanted: pure fn(Spot) ->
   }
 
   for coat in coats {
-    if sheet.has_behind(@seat, coat.blots, @brush.keeps_to_own_faces(), is_wanted) { return true }
+    if sheet.would_reach(@seat, coat.blots, @brush.keeps_to_own_faces(), is_wanted) { return true }
   }
 
   false

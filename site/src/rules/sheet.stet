@@ -1,6 +1,6 @@
 // The whole piece of paper, with both pictures on it.
 import ./blot { Blot, covers_of }
-import ./fan { Fan }
+import ./fan { Face, Fan }
 import ./ink { Ink }
 import ./row { row_length }
 import ./seat { Seat }
@@ -8,6 +8,7 @@ import ./setup { Setup }
 import ./sight { sight_of }
 import ./spot { Layer, Spot, Touch, unseen }
 import ./strip { Strip, is_covered }
+import ./viewpoint { Viewpoint }
 
 pub type Sheet {
   pub readonly setup: Setup,
@@ -96,8 +97,12 @@ pub spec fn Sheet.keeps_picture_of(self, seat: Seat, before: Sheet) -> Bool {
   }
 }
 
-// Touches the paper that a seat sees behind the blots. A seat's own faces are those that lean
-// toward it.
+// A seat's own faces are those that lean toward it.
+fn can_draw_on(face: Face, seat: Seat, viewpoint: Viewpoint, own_faces_only: Bool) -> Bool {
+  viewpoint.sees_front_of(face) and (face.leans_toward == seat or not own_faces_only)
+}
+
+// Touches the paper that a seat sees behind the blots.
 pub fn Sheet.draw(
   edit self,
   seat: Seat,
@@ -135,9 +140,7 @@ pub fn Sheet.draw(
     }
 
     face = @fan.faces[i]
-    if not viewpoint.sees_front_of(face) or (own_faces_only and face.leans_toward != seat) {
-      continue
-    }
+    if not can_draw_on(face, seat, viewpoint, own_faces_only) { continue }
 
     covers = covers_of(blots, viewpoint.projection(face), @strips[i].rows.size)
     @strips[i].touch(seat, touch, covers)
@@ -145,7 +148,7 @@ pub fn Sheet.draw(
 }
 
 // Whether `draw` would reach a spot that the seat sees, and that's wanted.
-pub fn Sheet.has_behind(
+pub fn Sheet.would_reach(
   self,
   seat: Seat,
   blots: [Blot],
@@ -169,9 +172,7 @@ pub fn Sheet.has_behind(
         and is_wanted(@spot(at)))
     }
 
-    if not viewpoint.sees_front_of(face) or (own_faces_only and face.leans_toward != seat) {
-      continue
-    }
+    if not can_draw_on(face, seat, viewpoint, own_faces_only) { continue }
 
     covers = covers_of(blots, viewpoint.projection(face), @strips[i].rows.size)
     prove every y in 0..@strips[i].rows.size, x in 0..row_length {

@@ -53,8 +53,6 @@ pub fn Viewpoint.projection(self, face: Face) -> Projection {
   Projection { along: @project(face.along), across: @project(face.across) }
 }
 
-pub fn Projection.to_picture(self, point: Point) -> Point { @along * point.x + @across * point.y }
-
 pub fn Projection.to_face(self, point: Point) -> Point {
   Point { x: point.cross(@across), y: @along.cross(point) } / @along.cross(@across)
 }
