@@ -146,7 +146,6 @@ fn clear_suspects_by_film(
   }
 
   for i, mark in reverse film.marks {
-    invariant is_left_by(marks[i..], old unerased, unerased, name)
     invariant has_searched_marks(marks, i, old suspects, suspects, old unerased, unerased, name)
 
     proof spared_by_one_more_mark(marks, i, unerased.setup(), name)
