@@ -1,10 +1,15 @@
 import test_tabs { css, role, wait }
-import ./draw/reading { prop_on }
+import ./draw/folding { Peacock, fold }
+import ./draw/reading { Kind, prop_on }
 import ./rules/helpers { first_visit_setup }
 import ./rules/setup { Setup }
-import ./testing/aiming { level_left, level_right, view_of }
+import ./testing/aiming {
+  View, first_visit_left, first_visit_right, level_left, level_right, view_of,
+}
+import ./testing/colors { printed_ink_name }
 import ./testing/tabs {
-  add_guest, download_pages, level_save, open_first_visit, open_level_save, shows_setup,
+  add_guest, download_pages, level_save, open_first_visit, open_level_save, open_printing,
+  shows_setup,
 }
 
 with test_tabs
@@ -28,6 +33,42 @@ test "a first visit opens a leaning peacock, with a different picture from each 
   props = download_pages(tab).filter_map(page => prop_on(page))
   expect props.size == 3
     and props.all(prop => prop.degrees.is_near(60.0, 0.5) and prop.reach >= 400.0)
+}
+
+// The inks that a view's eye sees across the top of a folded page.
+fn inks_across_top(peacock: Peacock, seen: View) -> Set<Text> {
+  var inks = Set<Text>()
+  for x in -400..=400 by 7 {
+    for y in 480..=660 by 15 {
+      point = seen.picture_of((F64(x), F64(y)))
+      inks.add(printed_ink_name(peacock.plain_color_at(point, seen.eye) else continue))
+    }
+  }
+
+  inks
+}
+
+test "README.md's example gives a page that folds into a name and the feathers" {
+  set_time_limit(180s)
+  tab = open_first_visit()
+  add_guest(tab, "Priya")
+  expect tab.has_text(css(".guests .hint"), "You’re looking at Priya’s.")
+  open_printing(tab)
+  expect tab.is_visible("4 sheets for A4 or Letter paper")
+  expect tab.texts(css("figcaption strong")).last() == "Priya’s peacock"
+  tab.click("Close")
+  pages = download_pages(tab)
+
+  // The lines are measured on a blank page, since they're hard to tell from dark ink.
+  for seat in Seat.all { tab.click("Clear the {seat.name} picture") }
+  peacock = fold(download_pages(tab)[0]).with_page(pages[3])
+  expect [Kind.ridge, :valley].map(kind => peacock.lines.count(line => line.kind == kind))
+    == [18, 17]
+
+  (left, right) =
+    (inks_across_top(peacock, first_visit_left), inks_across_top(peacock, first_visit_right))
+  expect left.has("berry") and not left.has("emerald")
+  expect right.has("emerald") and not right.has("berry")
 }
 
 test "a design that was saved before there were heights opens level and upright, as it was" {
